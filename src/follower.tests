@@ -1,0 +1,57 @@
+import system { FakeDisk }
+
+with Fs, Disk, FileInfo, FileControl = FakeDisk.new()
+
+fn write(bytes: [u8]) { Fs.files["log"] = copy bytes }
+
+fn texts(batch: Batch) -> List<Text> { batch.lines.map(line => line.bytes.utf8_lossy()) }
+
+test "half a line waits for its end" {
+  var follower = Follower.new()
+  write("one\ntw")
+  expect texts(follower.poll("log")) == ["one"]
+  expect texts(follower.poll("log")) == []
+  write("one\ntwo\n")
+  expect texts(follower.poll("log")) == ["two"]
+}
+
+test "each line arrives once, however the writes and reads are cut" (cuts: List<u8>, batch: u8) {
+  first = `{"a":{"b":"é}"}}`
+  last = `{"c":1}`
+  log = "{first}\n\n  \nbroken\n{last}"
+  var follower = Follower.new(), lines = List<Line>()
+  for end in cuts.map(cut => Int(cut) % log.size).sorted() + [log.size] {
+    write(log.bytes[..end])
+    loop {
+      polled = follower.poll("log", Int(batch) + 1)
+      expect not polled.is_restart
+      lines.append(polled.lines)
+      if follower.is_caught_up() { break }
+    }
+  }
+
+  expect lines.map(line => line.bytes.utf8_lossy()) == [first, "broken", last]
+  expect lines.map(line => line.place.line) == [1, 4, 5]
+  expect lines.all(line => log.bytes[line.place.offset..][..line.place.size] == line.bytes)
+}
+
+test "a log that's cut short or rewritten is read from its start" {
+  var follower = Follower.new()
+  write("one\ntwo\n")
+  _ = follower.poll("log")
+  replacement = each("new\n", "a longer line than before\n")
+  write(replacement)
+  batch = follower.poll("log")
+  expect batch.is_restart and texts(batch) == [replacement.trim()]
+}
+
+test "a log that's missing for a while is picked up where it was" {
+  var follower = Follower.new()
+  write("one\n")
+  _ = follower.poll("log")
+  io.rename("log", "away")
+  expect follower.poll("log") fails io.Error { reason: :missing, .. }
+  io.rename("away", "log")
+  write("one\ntwo\n")
+  expect texts(follower.poll("log")) == ["two"]
+}

@@ -1,0 +1,51 @@
+// crawl-yield LOG
+//
+// Follows a crawler's log on the terminal until the curator quits.
+import cli
+import io
+import screen_io { ScreenIo }
+import terminal
+import extra/term_ui as ui
+import ./app { App }
+import ./view
+
+// Follows a crawler's LOG, which has a line of JSON with a "url" and a "text" for each fetch, and
+// shows how much new text each address pattern yields.
+data Options { log: cli.File }
+
+Options is cli.Cli { log as "LOG" }
+
+// How long the program has to finish after a signal such as SIGTERM.
+const time_to_stop = 5s
+
+fn open(options: Options) -> App {
+  log = io.open(options.log.path())
+  if log.stat().kind is not :file { fail log.error(:not_file) }
+  App.new(options.log.path())
+}
+
+// `ui.run` would copy the whole crawl for each key, so this runs without its undo.
+fn run_on_screen(edit app: App) -> ui.Ending {
+  (ending, received) = terminal.full_screen(time_to_stop, screen => with ScreenIo = screen.io() {
+    ui.run_without_undo(view: (edit provider) => with ui.View = edit provider {
+      view.show(edit app)
+    })
+  })
+
+  // If a signal stopped the program, it exits by that signal once main has returned.
+  if received is some(signal) { Signals.exit_with_signal(signal) }
+  ending
+}
+
+fn main() -> u8 {
+  options = cli.read<Options>("crawl-yield") catch e { return cli.report(e) }
+  var app = open(options) catch e { return io.report(1, "crawl-yield: {e}") }
+  ending = run_on_screen(edit app) catch e {
+    return io.report(1, "crawl-yield: can't use the terminal: {e}")
+  }
+
+  match ending {
+    :quit => 0
+    :interrupted => 130  // as a shell reports Ctrl-C
+  }
+}
