@@ -1,0 +1,55 @@
+fn texts(page: Str) -> List<Text> {
+  split(page)
+    .flat_map(sentence => sentence.passages)
+    .map(passage => "{page[passage.start..passage.end].trim()}")
+}
+
+fn fingerprints(page: Str) -> List<Fingerprint> {
+  split(page).map(sentence => sentence.fingerprint)
+}
+
+expect texts("One. Two!  Three") == ["One.", "Two!", "Three"]
+expect texts("今日は晴れ。明日は雨。") == ["今日は晴れ。", "明日は雨。"]
+expect texts("") == [] and texts(" \n... 1 2 3\n4 5 6.") == []
+
+test "a heading is a passage, but a wrapped line isn't" {
+  expect texts("Title\r\nThe tide came\r\nin early.") == ["Title", "The tide came\r\nin early."]
+  expect texts("one item\n\nanother item") == ["one item", "another item"]
+}
+
+test "a bullet or the last sentence's quote isn't part of a passage" {
+  expect fingerprints(`"Go." She went.`)[1] == fingerprints("* She went.")[0]
+}
+
+test "letters, digits and case tell passages apart" {
+  expect fingerprints("Page 1.") != fingerprints(each("Page 2.", "page 1.", "Page 1!", "2 Page 1."))
+}
+
+expect split("Il  a été\tlà.")[0].passages[0].characters == 9
+
+table Token   | written: Str {
+  word        | "word"
+  name        | "Name"
+  number      | "12"
+  period      | "."
+  quote       | "\""
+  ideograph   | "雨"
+  wide_period | "。"
+}
+
+const gaps = ["", " ", "\t", "\n", "\r\n", "\n\n", "\u{a0}", "\u{3000}", "\u{200b}"]
+
+test "no change of spacing changes a page's sentences" (tokens: List<(Token, u8, u8)>) {
+  var first = Text(), second = Text()
+  for (token, one, other) in tokens {
+    first.add("{token.written}{gaps[one % gaps.size]}")
+    second.add("{gaps[other % gaps.size]}{token.written}")
+  }
+
+  expect fingerprints(first) == fingerprints(second)
+}
+
+test "every letter of any page is in exactly one passage" (page: Text) {
+  letters = page.char_list().filter(char => unicode.is_letter(char))
+  expect texts(page).join("").char_list().filter(char => unicode.is_letter(char)) == letters
+}
