@@ -1,0 +1,47 @@
+import ./passages
+
+fn new_per_page(pages: [Str]) -> List<Int> {
+  var corpus = Corpus.new(), counts = List<Int>()
+  for page in pages {
+    counts.push(corpus.add_page(passages.split(page)).new.passages)
+  }
+
+  counts
+}
+
+expect new_per_page(["One. Two. One.", "Two. Three.", "Three.  One."]) == [2, 1, 0]
+
+test "a passage isn't new under another heading" {
+  expect new_per_page(["By price\nA red shoe.", "By size\nA  red\nshoe.", "A red shoe."])
+    == [2, 1, 0]
+}
+
+test "joining or breaking lines makes nothing new" {
+  expect new_per_page(["Tides\n\nIt rose.", "Tides It rose.", "Ti\n\ndes It\n\nrose."]) == [2, 0, 0]
+  expect new_per_page(["Tides It rose.", "Tides\n\nIt rose.", "It rose."]) == [1, 0, 0]
+}
+
+test "a page holds its passages however they're cut, and only its new ones are measured" {
+  var corpus = Corpus.new()
+  first = corpus.add_page(passages.split("Tides\n\nIt rose."))
+  second = corpus.add_page(passages.split("Tides It rose. It fell."))
+  expect first
+    == Harvest { new: Amount { passages: 2, characters: 12 }, first_new: 0, held: [0, 1] }
+  expect second.new == Amount { passages: 1, characters: 7 } and second.held == [0, 1, 2]
+  expect second.includes_as_new(2) and not second.includes_as_new(1)
+}
+
+test "the counts match a plain set of sentences" (pages: List<List<(u8, u8)>>) {
+  gaps = ["", " ", "  ", "\t", "\n", "\u{a0}"]
+  var corpus = Corpus.new(), seen = Set<Int>()
+  for page in pages {
+    var text = Text(), expected = 0
+    for (number, spacing) in page {
+      gap = gaps[spacing % gaps.size]
+      text.add("Sentence{gap}number {number % 12}.{gap}")
+      if seen.add(number % 12) { expected += 1 }
+    }
+
+    expect corpus.add_page(passages.split(text)).new.passages == expected
+  }
+}
