@@ -30,6 +30,21 @@ pub fn Address.origin(self) -> Str { @text[..@origin_size] }
 // The path and the query.
 pub fn Address.tail(self) -> Str { @text[@origin_size..] }
 
+// A path segment, a query's name or a query's value, with the separator that comes before it.
+pub data Part { separator: Ascii, value: Str }
+
+// Returns the part that a tail begins with, or none if it's empty.
+pub fn first_part(tail: Str) -> Part? {
+  separator = try tail.get(0)
+  rest = tail[1..]
+  Part { separator: Ascii(separator), value: rest[..rest.find_in(separators) else rest.size] }
+}
+
+pub fn Part.size(self) -> Size { 1 + @value.size }
+
+expect first_part("/shop?sort=up") == Part { separator: '/', value: "shop" }
+expect first_part("?&") == Part { separator: '?', value: "" } and first_part("") is none
+
 test "an address is split at the end of its host, and loses its fragment" {
   address = Address.parse("https://example.org:8080/é?b=c#top") else panic("it's valid")
   expect address.origin() == "https://example.org:8080" and address.tail() == "/é?b=c"

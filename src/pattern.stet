@@ -1,0 +1,101 @@
+// Address patterns, and which addresses they match.
+import ./address { Address, Part, first_part }
+
+pub const digits = ascii_set("0123456789")
+
+pub type Shape =
+  | word(Text)
+  // A skeleton, such as "page-#", in which each # stands for a run of digits. No address has a #.
+  | numbered(Text)
+
+pub type Values =
+  | one(Shape)
+  // Any value that isn't empty, and isn't one of the shapes that have their own branch beside it.
+  | others(except: List<Shape>)
+
+pub data Step { separator: Ascii, values: Values }
+
+// An open pattern also matches any address that continues past its steps.
+pub data Pattern { origin: Text, steps: List<Step> = [], is_open: Bool = false }
+
+// Replaces each run of digits with a #.
+pub fn skeleton(value: Str) -> Text {
+  var outline = Text(), rest = value
+  while rest.find_in(digits) is some(at) {
+    outline.add("{rest[..at]}#")
+    rest = rest[rest.skip(at, digits)..]
+  }
+
+  outline + rest
+}
+
+// This is `skeleton(value) == wanted`, without building a text.
+fn has_skeleton(value: [u8], wanted: [u8]) -> Bool {
+  var at = 0
+  for byte in wanted {
+    next = value.get(at) else return false
+    if not (if byte == '#' { next.is_digit() } else { next == byte }) { return false }
+    at = if byte == '#' { value.skip(at, digits) } else { at + 1 }
+  }
+
+  at == value.size
+}
+
+pub fn Shape.matches(self, value: Str) -> Bool {
+  match self {
+    :word(word) => value == word
+    :numbered(wanted) => has_skeleton(value, wanted)
+  }
+}
+
+pub fn Step.matches(self, part: Part) -> Bool {
+  part.separator == @separator and match @values {
+    :one(shape) => shape.matches(part.value)
+    :others(except) =>
+      not part.value.is_empty() and not except.any(shape => shape.matches(part.value))
+  }
+}
+
+pub fn Pattern.matches(self, fetched: Address) -> Bool {
+  if fetched.origin() != @origin { return false }
+
+  var tail = fetched.tail()
+  for step in @steps {
+    part = first_part(tail) else return false
+    if not step.matches(part) { return false }
+    tail = tail[part.size()..]
+  }
+
+  @is_open or tail.is_empty()
+}
+
+// The pattern without its exceptions, which change as the crawl goes on. It identifies a branch
+// from one drawing of the tree to the next.
+pub fn Pattern.outline(self) -> Pattern {
+  steps = @steps.map(step => if step.values is :others(_) {
+    Step { ..step, values: :others([]) }
+  } else {
+    step
+  })
+
+  Pattern { origin: @origin, steps, is_open: @is_open }
+}
+
+// The pattern as a curator sees it, such as https://example.org/events/{n}/*….
+pub fn Pattern.label(self) -> Text { @origin + @label_from(0) }
+
+// The label without the origin and the steps before `first_step`.
+pub fn Pattern.label_from(self, first_step: Size) -> Text {
+  var label = Text()
+  for step in @steps[first_step..] {
+    label.push(step.separator)
+    label.add(match step.values {
+      :one(:word(word)) => word
+      :one(:numbered(shape)) => shape.replace("#", `{n}`)
+      :others(_) => "*"
+    })
+  }
+
+  if @is_open { label.add("…") }
+  label
+}
