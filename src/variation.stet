@@ -1,0 +1,82 @@
+// Notices how one part of an address varies, from the values that it has taken.
+import ./pattern { Shape, Values, skeleton }
+
+// This many values that differ only in their digits make a numbered shape.
+const min_numbered_values = 3
+
+// A shape with this many addresses is a section of the site, and keeps its own branch.
+const min_section_addresses = 5
+
+// If there are more would-be sections than this, they're really titles or session ids. Then only
+// those that are many times the usual size keep their own branches.
+const max_sections = 30
+const standout_factor = 10
+
+// This many shapes that aren't sections are merged into a wildcard.
+const min_wildcard_shapes = 5
+
+const hex_characters = ascii_set("0123456789abcdefABCDEF-#")
+
+data Candidate { shape: Shape, addresses: Size }
+
+// Takes the number of addresses that have each value. Each of those values matches exactly one of
+// the results.
+pub fn learn(addresses_by_value: Map<Str, Size>) -> List<Values> {
+  candidates = candidates_in(addresses_by_value)
+  sections = sections_among(candidates)
+  var learned: List<Values> = if candidates.size - sections.size >= min_wildcard_shapes {
+    sections.map(shape => Values.one(shape)) + [Values.others(sections)]
+  } else {
+    candidates.map(candidate => Values.one(candidate.shape))
+  }
+
+  // A wildcard never matches an empty part, so that /news/ stays apart from /news/*.
+  if addresses_by_value.has("") { learned.push(:one(:word(""))) }
+  learned
+}
+
+fn candidates_in(addresses_by_value: Map<Str, Size>) -> List<Candidate> {
+  var candidates = List<Candidate>(), families = Map<Text, List<(Str, Size)>>()
+  for value, addresses in addresses_by_value {
+    if not value.is_empty() {
+      families.get_or_insert(skeleton(value), []).push((value, addresses))
+    }
+  }
+
+  for outline, family in families {
+    if family.size >= min_numbered_values and not is_hexadecimal(outline) {
+      addresses = family.sum(member => member.1)
+      candidates.push(Candidate { shape: :numbered(outline), addresses })
+    } else {
+      for (value, addresses) in family {
+        candidates.push(Candidate { shape: :word(value), addresses })
+      }
+    }
+  }
+
+  candidates
+}
+
+fn sections_among(candidates: [Candidate]) -> List<Shape> {
+  var large = candidates.filter(candidate => {
+    candidate.addresses >= min_section_addresses and not is_random_id(candidate.shape)
+  })
+
+  if large.size > max_sections {
+    large.sort_by_int(candidate => -candidate.addresses)
+    median = large[large.size / 2].addresses
+    large.truncate(max_sections)
+    large.retain(candidate => candidate.addresses >= standout_factor * median)
+  }
+
+  large.map(candidate => candidate.shape)
+}
+
+// Random ids share skeletons such as "#a#" by chance, which says nothing about the site.
+fn is_hexadecimal(text: Str) -> Bool {
+  text.skip(0, hex_characters) == text.size and text.bytes.any(byte => byte.is_letter())
+}
+
+fn is_random_id(shape: Shape) -> Bool {
+  shape is :word(word) and word.size >= 8 and is_hexadecimal(word)
+}
