@@ -1,0 +1,113 @@
+// Measures a branch's yield, and judges whether it's exhausted.
+import ./corpus { Amount }
+import ./crawl { Fetch }
+
+pub type MinSample = Int where it >= 1, "must be at least 1"
+pub type MinYield = Decimal(2) where it > 0, "must be more than 0"
+
+pub data Policy {
+  // The number of different addresses that a branch needs before it's judged.
+  min_sample: MinSample = 20,
+  // A branch that yields fewer new passages than this per fetch is exhausted.
+  min_yield: MinYield = 0.5,
+}
+
+pub data Rate { passages: Int = 0, fetches: Int = 0 }
+
+pub fn Rate.is_below(self, minimum: MinYield) -> Bool {
+  i128(@passages) * 100 < i128(minimum.units) * i128(@fetches)
+}
+
+pub data Tally {
+  fetches: Int = 0,
+  addresses: Int = 0,
+  new: Amount = Amount {},
+  // The number of fetches that had anything new.
+  fruitful: Int = 0,
+  // The yield over the whole crawl and over its latest part, leaving out empty-handed revisits.
+  overall: Rate = Rate {},
+  recent: Rate = Rate {},
+  recent_with_text: Int = 0,
+}
+
+pub table Cause | label: Str       | explanation: Str {
+  maze          | "duplicate maze" | "These addresses keep serving text that's already been collected."
+  dried_up      | "dried up"       | "These addresses used to yield new text, but have stopped."
+  no_text       | "no text"        | "The latest of these pages have no text at all."
+}
+
+pub type Verdict =
+  | sampling
+  | productive
+  // Its recent yield is low, but some part of it is still worth fetching.
+  | mixed
+  | exhausted(Cause)
+
+pub data Judged { tally: Tally, verdict: Verdict }
+
+// Fetching an unchanged page again says nothing about the addresses that haven't been tried.
+fn is_evidence(fetch: Fetch) -> Bool { not fetch.is_revisit or fetch.harvest.new.passages > 0 }
+
+// `members` are the branch's positions in `fetches`, in order.
+pub fn measure(fetches: [Fetch], members: [Size], policy: Policy) -> Tally {
+  var tally = Tally { fetches: members.size }
+  for member in members {
+    fetch = fetches[member]
+    tally.addresses += Int(not fetch.is_revisit)
+    tally.new.add(fetch.harvest.new)
+    tally.fruitful += Int(fetch.harvest.new.passages > 0)
+    if is_evidence(fetch) { tally.overall.add(fetch) }
+  }
+
+  // The window grows with the branch, so that a short dry spell doesn't condemn a large one.
+  window = max(policy.min_sample, tally.overall.fetches / 4)
+  for member in reverse members {
+    if tally.recent.fetches == window { break }
+    fetch = fetches[member]
+    if not is_evidence(fetch) { continue }
+    tally.recent.add(fetch)
+    tally.recent_with_text += Int(not fetch.harvest.held.is_empty())
+  }
+
+  tally
+}
+
+fn Rate.add(edit self, fetch: Fetch) {
+  @fetches += 1
+  @passages += fetch.harvest.new.passages
+}
+
+// `parts` are the branches directly below this one.
+pub fn judge(tally: Tally, parts: [Judged], policy: Policy) -> Verdict {
+  claim (result is :sampling) == (tally.addresses < policy.min_sample)
+  claim if result is :exhausted(_) {
+    tally.recent.passages * 100 < policy.min_yield.units * tally.recent.fetches
+  }
+
+  // Excluding an exhausted branch never takes a productive one with it.
+  claim if result is :exhausted(_) {
+    every part in parts { part.verdict is :sampling | :exhausted(_) }
+  }
+
+  if tally.addresses < policy.min_sample { return :sampling }
+  if not tally.recent.is_below(policy.min_yield) { return :productive }
+  if parts.any(part => part.verdict is :productive | :mixed) { return :mixed }
+  if small_parts_yield_text(parts, policy) { return :mixed }
+  :exhausted(cause(tally))
+}
+
+// Parts that are too small to judge one by one are judged together.
+fn small_parts_yield_text(parts: [Judged], policy: Policy) -> Bool {
+  small = parts.filter(part => part.verdict is :sampling)
+  pooled = Rate {
+    passages: small.sum(part => part.tally.overall.passages),
+    fetches: small.sum(part => part.tally.overall.fetches),
+  }
+
+  not small.is_empty() and not pooled.is_below(policy.min_yield)
+}
+
+fn cause(tally: Tally) -> Cause {
+  if tally.recent_with_text == 0 { return :no_text }
+  if tally.fruitful * 4 > tally.addresses { :dried_up } else { :maze }
+}

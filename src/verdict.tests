@@ -1,0 +1,48 @@
+import ./helpers { Page, crawl_of, pages }
+
+fn judged(log: [Page], parts: [Judged] = []) -> Judged {
+  tally = measure(crawl_of(log).fetches, List.filled_by(log.size, i => Size(i)), Policy {})
+  Judged { tally, verdict: judge(tally, parts, Policy {}) }
+}
+
+fn fresh(count: Size) -> List<Page> { pages(count, "/fresh/#", "Story #.") }
+fn copies(count: Size) -> List<Page> { pages(count, "/copy/#", "Story 0.") }
+
+test "a branch is judged once it has its minimum sample" {
+  expect judged(copies(19)).verdict == :sampling and judged(fresh(19)).verdict == :sampling
+  expect judged(copies(20)).verdict == :exhausted(:maze)
+  expect judged(fresh(20)).verdict == :productive
+}
+
+test "fetching the same addresses again neither fills the sample nor exhausts a branch" {
+  expect judged(pages(100, "/", "Home.")).verdict == :sampling
+  recrawled = judged(fresh(20) + fresh(20) + fresh(20))
+  expect recrawled.verdict == :productive
+  expect recrawled.tally.fetches == 60 and recrawled.tally.addresses == 20
+}
+
+test "a revisit that finds new text counts" {
+  expect judged(copies(20) + pages(10, "/copy/0", "Update #.")).verdict == :productive
+}
+
+test "a yield that's exactly the minimum is productive" {
+  expect judged(fresh(10) + copies(10)).verdict == :productive
+  expect judged(fresh(10) + copies(11)).verdict == :exhausted(:dried_up)
+}
+
+test "a large branch needs a long dry spell" {
+  expect judged(fresh(400) + copies(50)).verdict == :productive
+  expect judged(fresh(400) + copies(60)).verdict == :exhausted(:dried_up)
+}
+
+test "a branch recovers when it yields again" {
+  expect judged(copies(40) + fresh(20)).verdict == :productive
+}
+
+expect judged(pages(20, "/#.png", "")).verdict == :exhausted(:no_text)
+
+test "a part that yields text protects the branch above it, even if it's small" {
+  maze = judged(copies(100))
+  expect judged(copies(100), [maze, judged(fresh(each(1, 20)))]).verdict == :mixed
+  expect judged(copies(100), [maze, judged(copies(5))]).verdict == :exhausted(:maze)
+}
