@@ -1,4 +1,5 @@
 // Builds crawls for the other modules' tests.
+import random
 import ./address { Address }
 import ./crawl { Crawl }
 import ./entry { Entry }
@@ -29,4 +30,26 @@ pub fn crawl_of(log: [Page]) -> Crawl {
   }
 
   crawl
+}
+
+// There are few of each thing, so that they often meet.
+const separators = ["/", "/", "/", "/", "?", "=", "&", ";"]
+const values = ["", "a", "news", "shop", "x.y", "*", "é", "1", "22", "333", "p1", "p2", "p3"]
+
+// Generated lists are too short to fill a sample, so this draws a long crawl from a seed. Some
+// sections of its site yield fresh text, and the rest share a few sentences.
+pub fn random_log(seed: u64) -> List<Page> {
+  var rng = random.new(seed), log = List<Page>()
+  for number in 0..rng.below(150) {
+    var tail = Text(), text = Text()
+    for _ in 0..rng.below(4) {
+      tail.add("{separators[rng.below(separators.size)]}{values[rng.below(values.size)]}")
+    }
+
+    for _ in 0..rng.below(3) { text.add("Sentence {rng.below(30)}. ") }
+    if tail.contains("news") { text.add("Story {number}.") }
+    log.push(Page { tail, text })
+  }
+
+  log
 }

@@ -1,0 +1,76 @@
+import ./helpers { Page, crawl_of, origin, pages, random_log }
+
+fn Branch.flattened(self) -> List<Branch> {
+  [self] + @children.flat_map(child => child.flattened())
+}
+
+// Describes each branch below the site's root.
+fn drawn(log: [Page]) -> List<Text> {
+  learn_site(crawl_of(log), origin, Policy {}).flattened()[1..].map(each => {
+    "{each.pattern.label_from(0)} {each.tally.fetches} {each.verdict}"
+  })
+}
+
+fn with_titles(log: [Page]) -> List<Page> {
+  List.filled_by(log.size, i => Page {
+    ..log[i],
+    tail: log[i].tail.replace("TITLE", "x".repeat(i + 1)),
+  })
+}
+
+test "articles and their printable copies get their own branches" {
+  log = pages(30, "/news/#", "Story #.")
+    + pages(25, "/news/#?print=1", "Story  #.")
+    + pages(1, "/about", "About us.")
+  expect drawn(log) == [
+    `/news/{n}… 55 mixed`,
+    `/news/{n} 30 productive`,
+    `/news/{n}?print=1 25 exhausted(maze)`,
+    "/about 1 sampling",
+  ]
+}
+
+test "titles become a wildcard, beside a section that keeps its name" {
+  log = with_titles(pages(30, "/wiki/TITLE", "Entry #."))
+    + pages(20, "/wiki/search?q=#", "No results.")
+  expect drawn(log)[1..] == ["/wiki/* 30 productive", `/wiki/search?q={n} 20 exhausted(maze)`]
+}
+
+test "filters that come in any order add up to one maze" {
+  var log = List<Page>()
+  for first in ["color", "size", "brand", "sort"] {
+    for second in ["color", "size", "brand", "sort"] {
+      log.append(pages(2, "/shop?{first}=#&{second}=#", "A red shoe."))
+    }
+  }
+
+  expect drawn(log)[0] == "/shop… 32 exhausted(maze)"
+}
+
+test "a path that repeats for ever is one maze below its first page" {
+  log = List.filled_by(200, i => Page { tail: "/a/b".repeat(i + 1), text: "Same." })
+  branches = drawn(log)
+  expect branches[..2] == ["/a/b… 200 mixed", "/a/b/a/b… 199 exhausted(maze)"]
+  expect branches.size <= max_steps
+}
+
+test "every branch counts what its pattern matches, and is judged safely" (seed: u64, size: u8) {
+  crawl = crawl_of(random_log(seed))
+  if crawl.fetches.is_empty() { return }
+  policy = Policy { min_sample: 1 + size % 8 }
+  branches = learn_site(crawl, origin, policy).flattened()
+  expect Set.of(branches.map(each => each.pattern.outline())).size == branches.size
+
+  for each in branches {
+    matched = crawl.fetches.filter(fetch => each.pattern.matches(fetch.address))
+    expect each.tally.fetches == matched.size
+    expect each.tally.addresses == Set.of(matched.map(fetch => fetch.address.text)).size
+    expect each.tally.new.passages == matched.sum(fetch => fetch.harvest.new.passages)
+    expect each.children.is_empty()
+      or each.children.sum(child => child.tally.fetches) == matched.size
+    if each.verdict is :exhausted(_) {
+      expect each.tally.addresses >= policy.min_sample
+      expect each.flattened().all(below => below.verdict is not :productive)
+    }
+  }
+}
