@@ -20,10 +20,6 @@ pub data Harvest {
   held: List<PassageId>,
 }
 
-pub fn Harvest.includes_as_new(self, id: PassageId) -> Bool {
-  @first_new <= id < @first_new + @new.passages
-}
-
 pub type Corpus {
   // The passages that have counted as new.
   ids: Map<Fingerprint, PassageId> = Map(),
@@ -37,7 +33,19 @@ pub type Corpus {
 
 pub fn Corpus.new() -> Corpus { Corpus {} }
 
-pub fn Corpus.id_of(self, text: Fingerprint) -> PassageId? { @ids.get(text) }
+// Returns the passages that were new when this page was added and gave this harvest.
+pub fn Corpus.new_passages(self, page: [Sentence], harvest: Harvest) -> List<Passage> {
+  var found = List<Passage>()
+  for sentence in page {
+    for passage in sentence.passages {
+      id = @ids.get(passage.fingerprint) else continue
+      is_next = id == harvest.first_new + found.size
+      if is_next and found.size < harvest.new.passages { found.push(passage) }
+    }
+  }
+
+  found
+}
 
 fn Corpus.has_seen(self, text: Fingerprint) -> Bool { @ids.has(text) or @recut.has(text) }
 

@@ -28,7 +28,15 @@ test "a page holds its passages however they're cut, and only its new ones are m
   expect first
     == Harvest { new: Amount { passages: 2, characters: 12 }, first_new: 0, held: [0, 1] }
   expect second.new == Amount { passages: 1, characters: 7 } and second.held == [0, 1, 2]
-  expect second.includes_as_new(2) and not second.includes_as_new(1)
+}
+
+test "a page's new passages can be found again later" {
+  var corpus = Corpus.new()
+  _ = corpus.add_page(passages.split("One."))
+  page = passages.split("Two.One.Two.Six.")
+  harvest = corpus.add_page(page)
+  _ = corpus.add_page(passages.split("Ten."))
+  expect corpus.new_passages(page, harvest).map(passage => passage.start) == [0, 12]
 }
 
 test "the counts match a plain set of sentences" (pages: List<List<(u8, u8)>>) {

@@ -1,12 +1,22 @@
 // Every fetch in the log so far, and what it yielded.
 import ./address { Address }
+import ./calendar
 import ./corpus { Corpus, Harvest }
 import ./entry { Entry }
 import ./follower { Place }
-import ./passages
+import ./passages { Fingerprint }
 
-// `is_revisit` says that the same address was fetched earlier.
-pub data Fetch { address: Address, place: Place, is_revisit: Bool, harvest: Harvest }
+pub data Fetch {
+  address: Address,
+  place: Place,
+  // The same address was fetched earlier.
+  is_revisit: Bool,
+  harvest: Harvest,
+  // The address has a date in it.
+  is_dated: Bool,
+  // If so, this many of the new passages are an earlier dated page's with another date.
+  redated: Size,
+}
 
 pub type Crawl {
   pub readonly corpus: Corpus = Corpus.new(),
@@ -14,6 +24,7 @@ pub type Crawl {
   // The positions in `fetches` for each origin.
   pub readonly sites: Map<Text, List<Size>> = Map(),
   visited: Set<Text> = Set(),
+  undated_passages: Set<Fingerprint> = Set(),
 }
   claim every fetch in @fetches { @visited.has(fetch.address.text) }
   // So the fetches that aren't revisits all have different addresses.
@@ -26,8 +37,18 @@ pub type Crawl {
 pub fn Crawl.new() -> Crawl { Crawl {} }
 
 pub fn Crawl.add(edit self, entry: Entry, place: Place) {
-  harvest = @corpus.add_page(passages.split(entry.text))
+  page = passages.split(entry.text)
+  harvest = @corpus.add_page(page)
+  is_dated = calendar.has_date(entry.address)
+  var redated = 0
+  if is_dated {
+    for passage in @corpus.new_passages(page, harvest) {
+      text = entry.text[passage.start..passage.end]
+      if not @undated_passages.add(calendar.undated(text)) { redated += 1 }
+    }
+  }
+
   is_revisit = not @visited.add(entry.address.text)
   @sites.get_or_insert(entry.address.origin(), []).push(@fetches.size)
-  @fetches.push(Fetch { address: entry.address, place, is_revisit, harvest })
+  @fetches.push(Fetch { address: entry.address, place, is_revisit, harvest, is_dated, redated })
 }

@@ -22,18 +22,23 @@ pub data Tally {
   fetches: Int = 0,
   addresses: Int = 0,
   new: Amount = Amount {},
+  // The number of new passages that only change an earlier one's date.
+  redated: Int = 0,
   // The number of fetches that had anything new.
   fruitful: Int = 0,
-  // The yield over the whole crawl and over its latest part, leaving out empty-handed revisits.
+  // The yield over the whole crawl and over its latest part, leaving out redated passages and
+  // empty-handed revisits.
   overall: Rate = Rate {},
   recent: Rate = Rate {},
   recent_with_text: Int = 0,
+  recent_dated: Int = 0,
 }
 
-pub table Cause | label: Str       | explanation: Str {
-  maze          | "duplicate maze" | "These addresses keep serving text that's already been collected."
-  dried_up      | "dried up"       | "These addresses used to yield new text, but have stopped."
-  no_text       | "no text"        | "The latest of these pages have no text at all."
+pub table Cause | label: Str         | explanation: Str {
+  calendar      | "endless calendar" | "These addresses step through dates, and little else changes."
+  maze          | "duplicate maze"   | "These addresses keep serving text that's already been collected."
+  dried_up      | "dried up"         | "These addresses used to yield new text, but have stopped."
+  no_text       | "no text"          | "The latest of these pages have no text at all."
 }
 
 pub type Verdict =
@@ -55,6 +60,7 @@ pub fn measure(fetches: [Fetch], members: [Size], policy: Policy) -> Tally {
     fetch = fetches[member]
     tally.addresses += Int(not fetch.is_revisit)
     tally.new.add(fetch.harvest.new)
+    tally.redated += fetch.redated
     tally.fruitful += Int(fetch.harvest.new.passages > 0)
     if is_evidence(fetch) { tally.overall.add(fetch) }
   }
@@ -66,6 +72,7 @@ pub fn measure(fetches: [Fetch], members: [Size], policy: Policy) -> Tally {
     fetch = fetches[member]
     if not is_evidence(fetch) { continue }
     tally.recent.add(fetch)
+    tally.recent_dated += Int(fetch.is_dated)
     tally.recent_with_text += Int(not fetch.harvest.held.is_empty())
   }
 
@@ -74,7 +81,7 @@ pub fn measure(fetches: [Fetch], members: [Size], policy: Policy) -> Tally {
 
 fn Rate.add(edit self, fetch: Fetch) {
   @fetches += 1
-  @passages += fetch.harvest.new.passages
+  @passages += fetch.harvest.new.passages - fetch.redated
 }
 
 // `parts` are the branches directly below this one.
@@ -108,6 +115,7 @@ fn small_parts_yield_text(parts: [Judged], policy: Policy) -> Bool {
 }
 
 fn cause(tally: Tally) -> Cause {
+  if tally.recent_dated * 2 > tally.recent.fetches { return :calendar }
   if tally.recent_with_text == 0 { return :no_text }
   if tally.fruitful * 4 > tally.addresses { :dried_up } else { :maze }
 }

@@ -46,3 +46,14 @@ test "a part that yields text protects the branch above it, even if it's small" 
   expect judged(copies(100), [maze, judged(fresh(each(1, 20)))]).verdict == :mixed
   expect judged(copies(100), [maze, judged(copies(5))]).verdict == :exhausted(:maze)
 }
+
+test "a calendar is spotted though each page names its date, and its count stays exact" {
+  empty_months = judged(pages(20, "/events/2031/01/#", "No events on # January."))
+  expect empty_months.verdict == :exhausted(:calendar)
+  expect empty_months.tally.new.passages == 20 and empty_months.tally.redated == 19
+}
+
+test "dated pages with their own words are productive" {
+  diary = List.filled_by(20, i => Page { tail: "/2031/01/{i}", text: "I saw {"x".repeat(i)}." })
+  expect judged(diary).verdict == :productive
+}

@@ -1,0 +1,64 @@
+// Recognizes a calendar's pages. Each names its own date, so some of its text is strictly new,
+// though it's of no more use than a copy.
+import unicode
+import ./address { Address }
+import ./passages { Fingerprint, fingerprint }
+import ./pattern { digits }
+
+// An address that has one of these and a number has a date.
+const address_hints = ["calend", "kalend", "year=", "month=", "week=", "day=", "date="]
+
+// In other languages, the names all get seen within a year or so of pages.
+const date_names = Set.of(
+  (
+    "january february march april may june july august september october november december "
+      + "jan feb mar apr jun jul aug sep sept oct nov dec "
+      + "monday tuesday wednesday thursday friday saturday sunday mon tue wed thu fri sat sun "
+      + "st nd rd th"
+  ).words().map(name => "{name}")
+)
+
+pub fn has_date(page: Address) -> Bool {
+  tail = page.tail().lower_ascii()
+  numbers = digit_runs(tail)
+  for at, number in numbers {
+    is_beside_month =
+      [at - 1, at + 1].any(near => numbers.get(near) is some(other) and is_month(other))
+    if number.size == 4 and is_beside_month or is_compact_date(number) { return true }
+  }
+
+  not numbers.is_empty() and address_hints.any(hint => tail.contains(hint))
+}
+
+fn digit_runs(text: Str) -> List<Str> {
+  var runs = List<Str>(), rest = text
+  while rest.find_in(digits) is some(start) {
+    end = rest.skip(start, digits)
+    runs.push(rest[start..end])
+    rest = rest[end..]
+  }
+
+  runs
+}
+
+fn is_month(number: Str) -> Bool { number.size <= 2 and number.to_int() is some(1..=12) }
+
+// Such as 203103 or 20310314.
+fn is_compact_date(number: Str) -> Bool {
+  number.size is 6 | 8 and number[..2] is "19" | "20" | "21" and is_month(number[4..6])
+}
+
+// The fingerprint of a passage without its numbers, or the names of its months and days.
+pub fn undated(passage: Str) -> Fingerprint {
+  var kept = Text(), word = Text()
+  for char in "{passage} ".chars {
+    if unicode.is_letter(char) {
+      word.push_char(char.lower_ascii())
+    } else {
+      if not date_names.has(word) { kept.add(word) }
+      word.clear()
+    }
+  }
+
+  fingerprint(kept)
+}
