@@ -1,39 +1,59 @@
-// The monitor's state, and what a curator can do to it. This module knows nothing about the screen.
-import ./entry { Entry }
-import ./follower { Follower, Line }
+// The interface's state, and what a curator can do to it. This module doesn't draw.
+import ./monitor { Monitor }
+import ./rows { Folds, Row }
 
-// The lines of the log that couldn't be read.
-pub data Skipped { count: Size, last_line: Size, last_reason: Text }
+// Learning a large crawl takes a while, so it rests this many times as long in between.
+const rest_factor = 5
 
 pub type App {
-  log: Path,
-  pub readonly follower: Follower = Follower.new(),
-  pub readonly fetches: Size = 0,
-  pub readonly skipped: Skipped? = none,
-  // Why the log can't be read just now.
-  pub readonly log_problem: Text? = none,
+  pub readonly monitor: Monitor,
+  pub readonly rows: List<Row> = [],
+  pub readonly selected: Size = 0,
+  pub notice: Text? = none,
+  folds: Folds = Map(),
+  next_learning: MonotonicTime? = none,
 }
 
-pub fn App.new(log: Path) -> App { App { log } }
+pub fn App.new(take monitor: Monitor) -> App { App { monitor } }
 
-// Reads what the crawler has added to the log, or the next batch of it.
-pub fn App.read_log(edit self) {
-  batch = @follower.poll(@log) catch e {
-    @log_problem = "Can't read the log: {e}"
-    return
+// Reads more of the log, and redraws the tree if that's due.
+pub fn App.tick(edit self) {
+  if @monitor.read_log() {
+    @notice = "The log was replaced, so it's being read from its start."
+    @next_learning = none
   }
 
-  @log_problem = none
-  if batch.is_restart { (@fetches, @skipped) = (0, none) }
-  for line in batch.lines { @add_line(line) }
+  start = Clock.monotonic()
+  if not @monitor.is_stale or (@next_learning is some(due) and start < due) { return }
+  @monitor.learn()
+  @refresh_rows()
+  end = Clock.monotonic()
+  @next_learning = end + (end - start) * rest_factor
 }
 
-fn App.add_line(edit self, line: Line) {
-  _ = Entry.parse(line.bytes) catch e {
-    count = (@skipped?.count else 0) + 1
-    @skipped = Skipped { count, last_line: line.place.line, last_reason: e.reason }
-    return
-  }
+// The selection follows its branch, wherever that has moved.
+fn App.refresh_rows(edit self) {
+  followed = @rows.get(@selected)?.pattern.outline()
+  @rows = rows.tree_rows(@monitor.trees, @folds)
+  @selected = @rows.find_where(row => row.pattern.outline() == followed)
+    else min(@selected, max(@rows.size - 1, 0))
+}
 
-  @fetches += 1
+pub fn App.select(edit self, row: Size) { @selected = row }
+
+pub fn App.unfold(edit self) {
+  row = @rows.get(@selected) else return
+  @folds[row.pattern.outline()] = true
+  @refresh_rows()
+}
+
+// Closes the selected branch, or else moves to its parent.
+pub fn App.fold(edit self) {
+  row = @rows.get(@selected) else return
+  if row.fold is :open {
+    @folds[row.pattern.outline()] = false
+    @refresh_rows()
+  } else if @rows[..@selected].find_last_where(above => above.depth < row.depth) is some(parent) {
+    @selected = parent
+  }
 }

@@ -1,4 +1,5 @@
 // Builds crawls for the other modules' tests.
+import json
 import random
 import ./address { Address }
 import ./crawl { Crawl }
@@ -52,4 +53,20 @@ pub fn random_log(seed: u64) -> List<Page> {
   }
 
   log
+}
+
+pub fn log_text(log: [Page]) -> Text {
+  log
+    .map(
+      page => json.object().put("url", origin + page.tail).put("text", page.text).finish() + "\n"
+    )
+    .join("")
+}
+
+// Articles, their printable copies and a calendar. The last printable copy is of a story whose own
+// page hasn't been fetched.
+pub fn news_site() -> List<Page> {
+  pages(30, "/news/#", "Story #.")
+    + pages(31, "/news/#?print=1", "Story  #.")
+    + pages(25, "/events/2031/01/#", "No events on # January.")
 }

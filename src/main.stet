@@ -7,13 +7,21 @@ import screen_io { ScreenIo }
 import terminal
 import extra/term_ui as ui
 import ./app { App }
+import ./monitor { Monitor }
+import ./verdict { MinSample, MinYield, Policy, default_min_sample, default_min_yield }
 import ./view
 
 // Follows a crawler's LOG, which has a line of JSON with a "url" and a "text" for each fetch, and
 // shows how much new text each address pattern yields.
-data Options { log: cli.File }
+data Options {
+  log: cli.File,
+  min_sample: MinSample = default_min_sample,  // judge a pattern after N different addresses
+  min_yield: MinYield = default_min_yield,  // a pattern is exhausted below N new passages per fetch
+}
 
-Options is cli.Cli { log as "LOG" }
+Options is cli.Cli {
+  log as "LOG", min_sample as "--min-sample N", min_yield as "--min-yield N"
+}
 
 // How long the program has to finish after a signal such as SIGTERM.
 const time_to_stop = 5s
@@ -21,7 +29,8 @@ const time_to_stop = 5s
 fn open(options: Options) -> App {
   log = io.open(options.log.path())
   if log.stat().kind is not :file { fail log.error(:not_file) }
-  App.new(options.log.path())
+  policy = Policy { min_sample: options.min_sample, min_yield: options.min_yield }
+  App.new(Monitor.new(options.log.path(), policy))
 }
 
 // `ui.run` would copy the whole crawl for each key, so this runs without its undo.

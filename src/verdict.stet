@@ -5,11 +5,14 @@ import ./crawl { Fetch }
 pub type MinSample = Int where it >= 1, "must be at least 1"
 pub type MinYield = Decimal(2) where it > 0, "must be more than 0"
 
+pub const default_min_sample: MinSample = 20
+pub const default_min_yield: MinYield = 0.5
+
 pub data Policy {
   // The number of different addresses that a branch needs before it's judged.
-  min_sample: MinSample = 20,
+  min_sample: MinSample = default_min_sample,
   // A branch that yields fewer new passages than this per fetch is exhausted.
-  min_yield: MinYield = 0.5,
+  min_yield: MinYield = default_min_yield,
 }
 
 pub data Rate { passages: Int = 0, fetches: Int = 0 }

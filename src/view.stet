@@ -1,28 +1,130 @@
 // What the screen shows, and what each key does.
 import extra/term_ui as ui
-import extra/tui { Style }
+import extra/tui { Run, Style }
 import ./app { App }
+import ./monitor { Monitor }
+import ./rows { Row }
+import ./verdict { Policy, Rate }
 
 const poll_interval = 250ms
 
-pub fn show(edit app: App) {
-  is_waiting = app.follower.is_caught_up() or app.log_problem is not none
-  if ui.every("poll", if is_waiting { poll_interval } else { 1ms }) { app.read_log() }
+const bold = Style { bold: true }
+const dim = Style { dim: true }
+const good = Style { color: :green }
+const caution = Style { color: :yellow }
+const bad = Style { color: :red }
 
-  ui.label(app.fetches.with_noun("fetch", "fetches"), style: Style { bold: true })
-  ui.spacer()
-  warnings(app)
+const branch_columns = [
+  ui.TableColumn { title: "Pattern" },
+  ui.TableColumn { title: "Fetches", width: :fit, align: :right },
+  ui.TableColumn { title: "New", width: :fit, align: :right },
+  ui.TableColumn { title: "/fetch", width: :fit, align: :right },
+  ui.TableColumn { title: "Lately", width: :fit, align: :right },
+  ui.TableColumn { title: "State", width: :fixed(16) },
+]
+
+pub fn show(edit app: App) {
+  is_waiting = app.monitor.follower.is_caught_up() or app.monitor.log_problem is not none
+  if ui.every("poll", if is_waiting { poll_interval } else { 1ms }) { app.tick() }
+
+  // A notice stays until the next key.
+  ui.intercept_keys(_ => {
+    app.notice = none
+    false
+  })
+
+  totals(app.monitor)
+  branch_table(edit app)
+  if ui.is_pressed(:right, help: "open") { app.unfold() }
+  if ui.is_pressed(:left, help: "close") { app.fold() }
   if ui.is_pressed(:char('q'), help: "quit") { ui.quit() }
+  messages(app)
   ui.key_help()
 }
 
-fn warnings(app: App) {
-  if app.skipped is some(skipped) {
-    lines = skipped.count.with_noun("unreadable line", "unreadable lines")
-    ui.label("Skipped {lines}. Line {skipped.last_line}: {skipped.last_reason}", style: Style {
-      color: :yellow,
-    })
+fn totals(monitor: Monitor) {
+  log = monitor.follower
+  progress = if monitor.is_complete {
+    "following the log"
+  } else {
+    "reading the log, {log.bytes_read * 100 / max(log.log_size, 1)}%"
   }
 
-  if app.log_problem is some(problem) { ui.label(problem, style: Style { color: :red }) }
+  fetches = counted(monitor.crawl.fetches.size, "fetch", "fetches")
+  passages = counted(monitor.crawl.corpus.lengths.size, "new passage", "new passages")
+  ui.row(gap: 2, () => {
+    ui.label("{fetches}, {passages}", style: bold)
+    ui.spacer()
+    ui.label(progress, style: if monitor.is_complete { dim } else { caution })
+  })
+}
+
+fn branch_table(edit app: App) {
+  if app.rows.is_empty() { return nothing_yet("No fetches have been read yet.") }
+  selected = ui.table_list(
+    "branches",
+    branch_columns,
+    app.rows.size,
+    app.selected,
+    (row, column) => { branch_cell(app.rows[row], column, app.monitor.policy) },
+  )
+  app.select(selected)
+}
+
+fn nothing_yet(explanation: Str) {
+  ui.column(height: :fill, padding: (2, 1), () => ui.text(explanation, style: dim))
+}
+
+fn branch_cell(row: Row, column: Size, policy: Policy) {
+  (state, style) = state_of(row, policy)
+  tally = row.tally
+  match column {
+    0 => {
+      mark = match row.fold {
+        :leaf => "─"
+        :open => "▾"
+        :closed => "▸"
+      }
+
+      runs = [Run { text: "{row.guide}{mark} ", style: dim }, Run { text: row.label, style }]
+      ui.styled_text(runs, wraps: false)
+    }
+    1 => ui.label(tally.fetches.with_commas(), align: :right)
+    2 => ui.label(tally.new.passages.with_commas(), align: :right)
+    3 => ui.label(
+      per_fetch(Rate { passages: tally.new.passages, fetches: tally.fetches }),
+      align: :right,
+    )
+    4 => ui.label(per_fetch(tally.recent), align: :right)
+    else => ui.label(state, style: style)
+  }
+}
+
+fn state_of(row: Row, policy: Policy) -> (Text, Style) {
+  match row.verdict {
+    :sampling => ("sampling {row.tally.addresses}/{policy.min_sample}", dim)
+    :productive => ("productive", good)
+    :mixed => ("mixed", caution)
+    :exhausted(cause) => (cause.label, bad)
+  }
+}
+
+// This rounds down, so that a rate below the minimum is never shown as reaching it.
+fn per_fetch(rate: Rate) -> Text {
+  hundredths = rate.passages * 100 / rate.fetches
+  "{hundredths / 100}.{(hundredths % 100).zero_pad(2)}"
+}
+
+fn counted(count: Int, one: Str, many: Str) -> Text {
+  "{count.with_commas()} {if count == 1 { one } else { many }}"
+}
+
+fn messages(app: App) {
+  if app.monitor.skipped is some(skipped) {
+    lines = counted(skipped.count, "unreadable line", "unreadable lines")
+    ui.label("Skipped {lines}. Line {skipped.last_line}: {skipped.last_reason}", style: caution)
+  }
+
+  if app.monitor.log_problem is some(problem) { ui.label(problem, style: bad) }
+  if app.notice is some(notice) { ui.text(notice, style: bold) }
 }

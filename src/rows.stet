@@ -1,0 +1,59 @@
+// Lays the trees out as rows.
+import ./pattern { Pattern }
+import ./tree { Branch }
+import ./verdict { Tally, Verdict }
+
+pub type Fold = leaf | open | closed
+
+pub data Row {
+  pattern: Pattern,
+  tally: Tally,
+  verdict: Verdict,
+  // The lines that join this row to the ones above it.
+  guide: Text,
+  // The part of the pattern that the row above doesn't show.
+  label: Text,
+  depth: Size,
+  fold: Fold,
+}
+
+// Whether each branch that the curator has opened or closed is open, by its pattern's outline.
+pub type Folds = Map<Pattern, Bool>
+
+pub fn tree_rows(trees: Map<Text, Branch>, folds: Folds) -> List<Row> {
+  var rows = List<Row>()
+  for origin, site in trees {
+    rows.push(row_for(site, "", origin, 0, folds))
+    add_children(edit rows, site, "", folds)
+  }
+
+  rows
+}
+
+// The last of `rows` is the parent's.
+fn add_children(edit rows: List<Row>, parent: Branch, indent: Str, folds: Folds) {
+  Row { fold: :open, depth, .. } = rows[rows.size - 1] else return
+  for index, child in parent.children {
+    is_last = index == parent.children.size - 1
+    own = child.pattern.label_from(parent.pattern.steps.size)
+    label = if own.is_empty() { "(itself)" } else { own }
+    rows.push(row_for(child, indent + if is_last { "└" } else { "├" }, label, depth + 1, folds))
+    add_children(edit rows, child, indent + if is_last { "  " } else { "│ " }, folds)
+  }
+}
+
+fn row_for(branch: Branch, guide: Str, label: Str, depth: Size, folds: Folds) -> Row {
+  // A maze's insides would fill the screen, so they start out hidden.
+  is_open =
+    folds.get(branch.pattern.outline()) else (depth == 0 or branch.verdict is not :exhausted(_))
+  fold: Fold = if branch.children.is_empty() { :leaf } else if is_open { :open } else { :closed }
+  Row {
+    pattern: branch.pattern,
+    tally: branch.tally,
+    verdict: branch.verdict,
+    guide,
+    label,
+    depth,
+    fold,
+  }
+}

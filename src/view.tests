@@ -1,0 +1,82 @@
+// A Session runs the view with no terminal.
+import io
+import system { FakeDisk }
+import ./helpers { Page, log_text, news_site, pages }
+
+with Fs, Disk, FileInfo, FileControl = FakeDisk.new()
+
+const down = "\x1b[B"
+const right = "\x1b[C"
+const left = "\x1b[D"
+
+type Screen { app: App, session: ui.Session }
+
+fn Screen.new(log: [Page]) -> Screen {
+  io.save("log", log_text(log))
+  var screen = Screen {
+    app: App.new(Monitor.new("log", Policy {})),
+    session: ui.Session.new((80, 24)),
+  }
+
+  _ = screen.render()
+  screen.wait()
+  screen
+}
+
+fn Screen.render(edit self) -> tui.Frame {
+  @session.render((edit provider) => with ui.View = edit provider { show(edit @app) })
+}
+
+fn Screen.wait(edit self) {
+  @session.advance(poll_interval)
+  _ = @render()
+}
+
+fn Screen.append(edit self, log: [Page]) {
+  io.append_lines("log", log_text(log))
+  @wait()
+}
+
+// Returns the screen's text after these keys, with each run of spaces cut to one.
+fn Screen.press(edit self, keys: Str) -> Text {
+  @session.send_keys(keys)
+  @render().text().lines().map(line => line.words().list().join(" ")).join("\n")
+}
+
+fn Screen.selection(edit self) -> Text { ui.highlighted_text(@render()) }
+
+test "the tree shows each pattern's yield and state" {
+  var screen = Screen.new(news_site())
+  expect screen.press("").lines()[..7] == [
+    "86 fetches, 56 new passages following the log",
+    "Pattern Fetches New /fetch Lately State",
+    "▾ https://a.org 86 56 0.65 0.00 mixed",
+    `├▾ /news/{n}… 61 31 0.50 0.05 mixed`,
+    "│ ├─ ?print=1 31 1 0.03 0.05 duplicate maze",
+    "│ └─ (itself) 30 30 1.00 1.00 productive",
+    `└─ /events/2031/01/{n} 25 25 1.00 0.00 endless calendar`,
+  ]
+}
+
+test "Left closes a branch or goes to its parent, and Right opens it" {
+  var screen = Screen.new(news_site())
+  expect not screen.press("{down}{down}{left}{left}").contains("?print=1")
+  expect screen.selection().contains("/news/")
+  expect screen.press(right).contains("?print=1")
+}
+
+test "the selection follows its branch as the tree is redrawn" {
+  var screen = Screen.new(news_site())
+  _ = screen.press(down)
+  screen.append(pages(100, "/forum/#", "Post #."))
+  expect screen.press("").lines()[3].contains("/forum/") and screen.selection().contains("/news/")
+}
+
+test "a log that's replaced is counted from its start" {
+  var screen = Screen.new(news_site())
+  io.save("log", log_text(pages(1, "/news/#", "Story #.")))
+  screen.wait()
+  shown = screen.press("")
+  expect shown.contains("1 fetch, 1 new passage") and shown.contains("The log was replaced")
+  expect shown.contains("sampling 1/20") and not shown.contains("/events")
+}
