@@ -1,0 +1,95 @@
+// Chooses the branches to propose for exclusion, and works out what each would have cost.
+//
+// The tree only suggests a pattern. The figures that a curator is shown come from testing every
+// fetch against that pattern, as the crawler would.
+import ./corpus { Amount }
+import ./crawl { Crawl, Fetch }
+import ./pattern { Pattern }
+import ./tree { Branch }
+import ./verdict { Cause, Policy }
+
+pub data Impact {
+  // The positions in the crawl of the fetches that the pattern matches.
+  members: List<Size>,
+  addresses: Int,
+  // The text that was new when those fetches collected it.
+  lost: Amount,
+  // The text that the corpus would lack altogether, beyond what the accepted exclusions lose.
+  irreplaceable: Amount,
+}
+
+pub type Proposal {
+  pub readonly pattern: Pattern,
+  pub readonly cause: Cause,
+  pub readonly impact: Impact,
+}
+
+pub fn propose(crawl: Crawl, branch: Branch, policy: Policy, accepted: [Pattern]) -> Proposal? {
+  claim (result is not none)
+    == (branch.verdict is :exhausted(_)
+      and sample(crawl.fetches, branch.pattern) >= policy.min_sample)
+  claim if result is some(proposal) {
+    proposal.pattern == branch.pattern
+      and is_exact(proposal.impact.lost, crawl.fetches, branch.pattern)
+  }
+
+  :exhausted(cause) = branch.verdict else return none
+  impact = assess(crawl, branch.pattern, accepted)
+  if impact.addresses < policy.min_sample { return none }
+  Proposal { pattern: branch.pattern, cause, impact }
+}
+
+spec fn sample(fetches: [Fetch], rule: Pattern) -> Int {
+  fetches.count(fetch => rule.matches(fetch.address) and not fetch.is_revisit)
+}
+
+spec fn is_exact(lost: Amount, fetches: [Fetch], rule: Pattern) -> Bool {
+  lost.passages == fetches.sum(fetch => if rule.matches(fetch.address) {
+    fetch.harvest.new.passages
+  } else {
+    0
+  })
+    and lost.characters == fetches.sum(fetch => if rule.matches(fetch.address) {
+      fetch.harvest.new.characters
+    } else {
+      0
+    })
+}
+
+pub fn assess(crawl: Crawl, rule: Pattern, accepted: [Pattern]) -> Impact {
+  claim result.addresses == sample(crawl.fetches, rule)
+  claim is_exact(result.lost, crawl.fetches, rule)
+
+  var members = List<Size>(), addresses = 0, lost = Amount {}
+  for index, fetch in crawl.fetches {
+    invariant addresses == sample(crawl.fetches[..index], rule)
+    invariant is_exact(lost, crawl.fetches[..index], rule)
+
+    if rule.matches(fetch.address) {
+      members.push(index)
+      addresses += Int(not fetch.is_revisit)
+      lost.add(fetch.harvest.new)
+    }
+  }
+
+  Impact { members, addresses, lost, irreplaceable: irreplaceable(crawl, rule, accepted) }
+}
+
+// Two mirrors can each be excluded for nothing, but not both, so a page only counts as a source if
+// no accepted exclusion blocks it.
+fn irreplaceable(crawl: Crawl, rule: Pattern, accepted: [Pattern]) -> Amount {
+  lengths = crawl.corpus.lengths
+  var is_inside = List.filled(lengths.size, false), is_outside = List.filled(lengths.size, false)
+  for fetch in crawl.fetches {
+    if accepted.any(each => each.matches(fetch.address)) { continue }
+    edit is_held = if rule.matches(fetch.address) { is_inside } else { is_outside }
+    for id in fetch.harvest.held { is_held[id] = true }
+  }
+
+  var total = Amount {}
+  for id, characters in lengths {
+    if is_inside[id] and not is_outside[id] { total.add(Amount { passages: 1, characters }) }
+  }
+
+  total
+}

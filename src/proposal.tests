@@ -1,0 +1,72 @@
+import ./helpers { Page, crawl_of, news_site, origin, pages, random_log }
+import ./tree
+
+fn below(branch: Branch) -> List<Branch> { [branch] + branch.children.flat_map(below) }
+
+fn branch_at(crawl: Crawl, label: Str) -> Branch {
+  below(tree.learn_site(crawl, origin, Policy {}))
+      .first_where(each => each.pattern.label_from(0) == label)
+    else panic("no branch is {label}")
+}
+
+test "a proposal counts the text that was first found on its pages" {
+  crawl = crawl_of(news_site())
+  copies =
+    propose(crawl, branch_at(crawl, `/news/{n}?print=1`), Policy {}, []) else panic("it's a maze")
+  expect copies.impact.members.size == 31
+  expect copies.impact.lost == Amount { passages: 1, characters: "Story30.".size }
+  expect copies.impact.irreplaceable == copies.impact.lost
+  expect propose(crawl, branch_at(crawl, `/news/{n}`), Policy {}, []) is none
+}
+
+test "text that turns up elsewhere later is still lost, but isn't irreplaceable" {
+  crawl = crawl_of(news_site() + pages(1, "/news/30", "Story 30."))
+  impact = assess(crawl, branch_at(crawl, `/news/{n}?print=1`).pattern, [])
+  expect impact.lost.passages == 1 and impact.irreplaceable.passages == 0
+}
+
+test "the second of two mirrors is irreplaceable once the first is excluded" {
+  crawl = crawl_of(pages(20, "/one/#", "Same.") + pages(20, "/two/#", "Same."))
+  (one, two) = (branch_at(crawl, `/one/{n}`).pattern, branch_at(crawl, `/two/{n}`).pattern)
+  expect assess(crawl, two, []).irreplaceable.passages == 0
+  expect assess(crawl, two, [one]).irreplaceable.passages == 1
+}
+
+// The model crawls again without the blocked pages, and compares the sentences that it gets.
+fn sentences_in(page: Page) -> List<Text> {
+  page.text.split('.')
+    .map(each => each.replace(" ", ""))
+    .filter(each => each != "")
+    .map(each => each + ".")
+}
+
+fn collected_without(log: [Page], blocked: [Pattern]) -> Set<Text> {
+  allowed = log.filter(page => not blocked.any(rule => rule.matches(helpers.address_at(page.tail))))
+  Set.of(allowed.flat_map(sentences_in))
+}
+
+fn amount_of(sentences: [Text]) -> Amount {
+  Amount { passages: sentences.size, characters: sentences.sum(each => each.size) }
+}
+
+test "both losses match a plain model's" (seed: u64, first: u8, second: u8) {
+  log = random_log(seed)
+  if log.is_empty() { return }
+  crawl = crawl_of(log)
+  branches = below(tree.learn_site(crawl, origin, Policy { min_sample: 2 }))
+  (rule, accepted) =
+    (branches[first % branches.size].pattern, branches[second % branches.size].pattern)
+
+  var seen = Set<Text>(), first_found = List<Text>()
+  for page in log {
+    for sentence in sentences_in(page) {
+      if seen.add(sentence) and rule.matches(helpers.address_at(page.tail)) {
+        first_found.push(sentence)
+      }
+    }
+  }
+
+  missing = collected_without(log, [accepted]).difference(collected_without(log, [accepted, rule]))
+  impact = assess(crawl, rule, [accepted])
+  expect impact.lost == amount_of(first_found) and impact.irreplaceable == amount_of(missing.keys())
+}
