@@ -1,0 +1,41 @@
+import system { FakeDisk }
+import ./helpers { Page, log_text, pages }
+import ./monitor { Monitor }
+import ./verdict { Policy }
+
+with Fs, Disk, FileInfo, FileControl = FakeDisk.new()
+
+fn crawl_in_log(log: [Page]) -> Crawl {
+  io.save("log", log_text(log))
+  var watcher = Monitor.new("log", Policy {})
+  _ = watcher.read_log()
+  watcher.crawl
+}
+
+test "the richest page comes first, with its new text marked, and none comes twice" {
+  crawl = crawl_in_log(
+    pages(1, "/a", "Old.") + pages(1, "/b", "Old. Fresh words. Old.") + pages(1, "/c", "Old.")
+  )
+  samples = choose("log", crawl, [0, 1, 2])
+  expect samples.map(sample => (sample.pick, sample.line))
+    == [(:richest, 2), (:latest, 3), (:first, 1)]
+  expect samples[0].content == :pieces([
+    Piece { text: "Old.", is_new: false },
+    Piece { text: " Fresh words.", is_new: true },
+    Piece { text: " Old.", is_new: false },
+  ])
+}
+
+test "a long page is shown from its new text" {
+  filler = "Déjà vu. ".repeat(3000)
+  crawl = crawl_in_log(pages(1, "/a", filler) + pages(1, "/b", "{filler}Fresh. {filler}"))
+  :pieces(pieces) = choose("log", crawl, [1])[0].content else panic("it's in the log")
+  expect pieces.size == 4 and pieces[1] == Piece { text: " Fresh.", is_new: true }
+  expect pieces[0].text == "[…] " and pieces[3].text == " […]"
+}
+
+test "another page is never shown in a sample's place" {
+  crawl = crawl_in_log(pages(1, "/a", "One."))
+  io.save("log", each("", log_text(pages(1, "/b", "Two."))))
+  expect choose("log", crawl, [0])[0].content == :unavailable("This page is no longer in the log.")
+}
