@@ -9,7 +9,7 @@ import ./verdict { Policy }
 pub data Skipped { count: Size, last_line: Size, last_reason: Text }
 
 pub type Monitor {
-  log: Path,
+  pub readonly log: Path,
   pub readonly policy: Policy,
   pub readonly follower: Follower = Follower.new(),
   pub readonly crawl: Crawl = Crawl.new(),
@@ -40,7 +40,10 @@ pub fn Monitor.read_log(edit self) -> Bool {
 
   @log_problem = none
   for line in batch.lines { @add_line(line) }
-  if not batch.lines.is_empty() or not @is_complete { @is_stale = true }
+  if not batch.lines.is_empty() or not @is_complete or not @follower.is_caught_up() {
+    @is_stale = true
+  }
+
   batch.is_restart
 }
 

@@ -14,6 +14,8 @@ pub data Impact {
   addresses: Int,
   // The text that was new when those fetches collected it.
   lost: Amount,
+  // How many of those passages only change an earlier one's date.
+  redated: Int,
   // The text that the corpus would lack altogether, beyond what the accepted exclusions lose.
   irreplaceable: Amount,
 }
@@ -72,7 +74,8 @@ pub fn assess(crawl: Crawl, rule: Pattern, accepted: [Pattern]) -> Impact {
     }
   }
 
-  Impact { members, addresses, lost, irreplaceable: irreplaceable(crawl, rule, accepted) }
+  redated = members.sum(member => crawl.fetches[member].redated)
+  Impact { members, addresses, lost, redated, irreplaceable: irreplaceable(crawl, rule, accepted) }
 }
 
 // Two mirrors can each be excluded for nothing, but not both, so a page only counts as a source if

@@ -18,6 +18,15 @@ data Member { index: Size, tail: Str }
 data Division { ended: List<Member>, groups: List<Group> }
 data Group { step: Step, members: List<Member> }
 
+pub fn Branch.find(self, outline: Pattern) -> read Branch? {
+  if @pattern.outline() == outline { return self }
+  for child in @children {
+    if child.find(outline) is some(found) { return found }
+  }
+
+  none
+}
+
 pub fn learn_site(crawl: Crawl, origin: Str, policy: Policy) -> Branch {
   fetches = crawl.fetches
   members = crawl.sites[origin].map(index => Member { index, tail: fetches[index].address.tail() })

@@ -1,18 +1,14 @@
 // What the screen shows, and what each key does.
 import extra/term_ui as ui
-import extra/tui { Run, Style }
+import extra/tui { Run }
 import ./app { App }
 import ./monitor { Monitor }
+import ./review_view
 import ./rows { Row }
 import ./verdict { Policy, Rate }
+import ./wording { bad, bold, caution, counted, dim, per_fetch, state_of }
 
 const poll_interval = 250ms
-
-const bold = Style { bold: true }
-const dim = Style { dim: true }
-const good = Style { color: :green }
-const caution = Style { color: :yellow }
-const bad = Style { color: :red }
 
 const branch_columns = [
   ui.TableColumn { title: "Pattern" },
@@ -34,17 +30,31 @@ pub fn show(edit app: App) {
   })
 
   totals(app.monitor)
-  branch_table(edit app)
-  if ui.is_pressed(:right, help: "open") { app.unfold() }
-  if ui.is_pressed(:left, help: "close") { app.fold() }
+  if app.review is some(review) {
+    review_view.show(review, app.monitor.policy)
+    review_keys(edit app)
+  } else {
+    branch_table(edit app)
+    if ui.is_pressed(:enter, help: "review") { app.open_review() }
+    if ui.is_pressed(:right, help: "open") { app.unfold() }
+    if ui.is_pressed(:left, help: "close") { app.fold() }
+  }
+
   if ui.is_pressed(:char('q'), help: "quit") { ui.quit() }
   messages(app)
   ui.key_help()
 }
 
+fn review_keys(edit app: App) {
+  if ui.is_pressed(:right, help: "next page") { app.turn_sample(1) }
+  if ui.is_pressed(:left) { app.turn_sample(-1) }
+  if ui.is_pressed(:escape, help: "back") { app.close_review() }
+}
+
 fn totals(monitor: Monitor) {
   log = monitor.follower
-  progress = if monitor.is_complete {
+  is_following = monitor.is_complete and log.is_caught_up()
+  progress = if is_following {
     "following the log"
   } else {
     "reading the log, {log.bytes_read * 100 / max(log.log_size, 1)}%"
@@ -55,7 +65,7 @@ fn totals(monitor: Monitor) {
   ui.row(gap: 2, () => {
     ui.label("{fetches}, {passages}", style: bold)
     ui.spacer()
-    ui.label(progress, style: if monitor.is_complete { dim } else { caution })
+    ui.label(progress, style: if is_following { dim } else { caution })
   })
 }
 
@@ -76,7 +86,7 @@ fn nothing_yet(explanation: Str) {
 }
 
 fn branch_cell(row: Row, column: Size, policy: Policy) {
-  (state, style) = state_of(row, policy)
+  (state, style) = state_of(row.verdict, row.tally, policy)
   tally = row.tally
   match column {
     0 => {
@@ -98,25 +108,6 @@ fn branch_cell(row: Row, column: Size, policy: Policy) {
     4 => ui.label(per_fetch(tally.recent), align: :right)
     else => ui.label(state, style: style)
   }
-}
-
-fn state_of(row: Row, policy: Policy) -> (Text, Style) {
-  match row.verdict {
-    :sampling => ("sampling {row.tally.addresses}/{policy.min_sample}", dim)
-    :productive => ("productive", good)
-    :mixed => ("mixed", caution)
-    :exhausted(cause) => (cause.label, bad)
-  }
-}
-
-// This rounds down, so that a rate below the minimum is never shown as reaching it.
-fn per_fetch(rate: Rate) -> Text {
-  hundredths = rate.passages * 100 / rate.fetches
-  "{hundredths / 100}.{(hundredths % 100).zero_pad(2)}"
-}
-
-fn counted(count: Int, one: Str, many: Str) -> Text {
-  "{count.with_commas()} {if count == 1 { one } else { many }}"
 }
 
 fn messages(app: App) {

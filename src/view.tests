@@ -7,6 +7,7 @@ with Fs, Disk, FileInfo, FileControl = FakeDisk.new()
 
 const down = "\x1b[B"
 const right = "\x1b[C"
+const escape = "\x1b"
 const left = "\x1b[D"
 
 type Screen { app: App, session: ui.Session }
@@ -79,4 +80,29 @@ test "a log that's replaced is counted from its start" {
   shown = screen.press("")
   expect shown.contains("1 fetch, 1 new passage") and shown.contains("The log was replaced")
   expect shown.contains("sampling 1/20") and not shown.contains("/events")
+}
+
+test "a review states the loss, and shows sample pages" {
+  var screen = Screen.new(news_site())
+  shown = screen.press("{down}{down}\r")
+  expect shown.contains(`https://a.org/news/{n}?print=1 duplicate maze`)
+  expect shown.contains("Sample 31 fetches of 31 addresses")
+  expect shown.contains("Would have lost 1 passage (8 characters) of new text")
+  expect shown.contains("the most new text") and shown.contains("Story 30.")
+  expect screen.press(left).contains("Story 0.")
+  expect screen.press(escape).contains("(itself)")
+}
+
+test "an open review's figures keep up with the log" {
+  var screen = Screen.new(news_site())
+  _ = screen.press("{down}{down}\r")
+  screen.append(pages(1, "/news/77?print=1", "More. Yet more."))
+  expect screen.press("").contains("Would have lost 3 passages (21 characters)")
+}
+
+test "a review closes if its branch is regrouped" {
+  var screen = Screen.new(news_site())
+  expect screen.press("{down.repeat(4)}\r").contains("24 of them only changing another's date")
+  screen.append(pages(3, "/events/2031/1#/1", "Closed."))
+  expect screen.press("").contains("regrouped")
 }

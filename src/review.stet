@@ -1,0 +1,59 @@
+// A close look at one branch: what excluding it would cost, and some of its pages.
+import ./monitor { Monitor }
+import ./pattern { Pattern }
+import ./proposal { Impact, Proposal }
+import ./samples { Sample }
+import ./verdict { Tally, Verdict }
+
+pub type Finding =
+  | proposed(Proposal)
+  | not_proposed(Impact)
+  // Some of the log hasn't been read, so any loss might be understated.
+  | still_reading(Impact)
+
+pub fn Finding.impact(self) -> read Impact {
+  match self {
+    :proposed(offer) => offer.impact
+    :not_proposed(impact) | :still_reading(impact) => impact
+  }
+}
+
+pub type Review {
+  pub readonly pattern: Pattern,
+  pub readonly tally: Tally,
+  pub readonly verdict: Verdict,
+  pub readonly finding: Finding,
+  pub readonly samples: List<Sample> = [],
+  pub readonly shown_sample: Size = 0,
+}
+
+// Returns none if the tree has no such branch.
+pub fn Review.open(watcher: Monitor, wanted: Pattern, accepted: [Pattern]) -> Review? {
+  review = try without_samples(watcher, wanted, accepted)
+  pages = samples.choose(watcher.log, watcher.crawl, review.finding.impact().members)
+  Review { ..review, samples: pages }
+}
+
+// Brings the figures up to date, but leaves the samples, since the curator may be reading one.
+pub fn Review.refreshed(self, watcher: Monitor, accepted: [Pattern]) -> Review? {
+  review = try without_samples(watcher, @pattern, accepted)
+  Review { ..review, samples: @samples, shown_sample: @shown_sample }
+}
+
+fn without_samples(watcher: Monitor, wanted: Pattern, accepted: [Pattern]) -> Review? {
+  branch = try (try watcher.trees.get(wanted.origin)).find(wanted.outline())
+  crawl = watcher.crawl
+  finding: Finding = if not (watcher.is_complete and watcher.follower.is_caught_up()) {
+    :still_reading(proposal.assess(crawl, branch.pattern, accepted))
+  } else if proposal.propose(crawl, branch, watcher.policy, accepted) is some(offer) {
+    :proposed(offer)
+  } else {
+    :not_proposed(proposal.assess(crawl, branch.pattern, accepted))
+  }
+
+  Review { pattern: branch.pattern, tally: branch.tally, verdict: branch.verdict, finding }
+}
+
+pub fn Review.turn_sample(edit self, step: Int) {
+  @shown_sample = (@shown_sample + step).floor_mod(@samples.size)
+}

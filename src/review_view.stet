@@ -1,0 +1,80 @@
+// The screen on which a curator reviews one branch.
+import extra/term_ui as ui
+import extra/tui { Run, Style }
+import ./corpus { Amount }
+import ./regex
+import ./review { Review }
+import ./samples { Sample }
+import ./verdict { Policy }
+import ./wording { bold, caution, counted, dim, good, per_fetch, state_of }
+
+pub fn show(review: Review, policy: Policy) {
+  (state, style) = state_of(review.verdict, review.tally, policy)
+  impact = review.finding.impact()
+  ui.separator()
+  ui.styled_text([
+    Run { text: "{review.pattern.label()}  ", style: bold },
+    Run { text: state, style },
+  ])
+  ui.text(advice(review))
+
+  fetches = counted(impact.members.size, "fetch", "fetches")
+  addresses = counted(impact.addresses, "address", "addresses")
+  recent = review.tally.recent
+  fact("Sample", "{fetches} of {addresses}")
+  fact(
+    "Lately",
+    "{per_fetch(recent)} per fetch in the last {recent.fetches.with_commas()}, against a minimum of {policy.min_yield}",
+  )
+  fact("Would have lost", "{amount(impact.lost)} of new text", bold)
+  if impact.redated > 0 {
+    fact("", "{impact.redated.with_commas()} of them only changing another's date")
+  }
+
+  fact("Nowhere else", "{amount(impact.irreplaceable)} that no allowed page has")
+  ui.row(gap: 1, () => {
+    ui.label("Rule", style: dim, width: :fixed(15))
+    ui.label(regex.write(review.pattern), width: :fill)
+  })
+
+  title = "Sample page {review.shown_sample + 1} of {review.samples.size}"
+  sample = review.samples[review.shown_sample]
+  ui.panel("{title}: {sample.pick.description}", height: :fill, () => sample_page(sample))
+}
+
+fn advice(review: Review) -> Text {
+  if review.finding is :still_reading(_) {
+    return "Nothing is proposed until the log has been read."
+  }
+
+  match review.verdict {
+    :exhausted(cause) => cause.explanation
+    :sampling => "Not proposed: it hasn't reached the minimum sample."
+    :productive => "Not proposed: it's still yielding new text."
+    :mixed => "Not proposed: part of it is still yielding new text."
+  }
+}
+
+fn fact(name: Str, value: Str, style: Style = Style {}) {
+  ui.row(gap: 1, () => {
+    ui.label(name, style: dim, width: :fixed(15))
+    ui.text(value, style: style, width: :fill)
+  })
+}
+
+pub fn amount(text: Amount) -> Text {
+  "{counted(text.passages, "passage", "passages")} ({counted(text.characters, "character", "characters")})"
+}
+
+fn sample_page(sample: Sample) {
+  ui.label(sample.address, style: Style { underline: true })
+  new = counted(sample.new_passages, "new passage", "new passages")
+  ui.label("Line {sample.line} of the log, with {new}. Repeated text is dimmed.", style: dim)
+  ui.scroll("sample {sample.line}", () => match sample.content {
+    :pieces([]) => ui.text("(This page has no text.)", style: dim)
+    :pieces(pieces) => ui.styled_text(pieces.map(piece => {
+      Run { text: piece.text, style: if piece.is_new { good } else { dim } }
+    }))
+    :unavailable(reason) => ui.text(reason, style: caution)
+  })
+}

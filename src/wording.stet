@@ -1,0 +1,28 @@
+// The colors and wording that the screens share.
+import extra/tui { Style }
+import ./verdict { Policy, Rate, Tally, Verdict }
+
+pub const bold = Style { bold: true }
+pub const dim = Style { dim: true }
+pub const good = Style { color: :green }
+pub const caution = Style { color: :yellow }
+pub const bad = Style { color: :red }
+
+pub fn state_of(verdict: Verdict, tally: Tally, policy: Policy) -> (Text, Style) {
+  match verdict {
+    :sampling => ("sampling {tally.addresses}/{policy.min_sample}", dim)
+    :productive => ("productive", good)
+    :mixed => ("mixed", caution)
+    :exhausted(cause) => (cause.label, bad)
+  }
+}
+
+// This rounds down, so that a rate below the minimum is never shown as reaching it.
+pub fn per_fetch(rate: Rate) -> Text {
+  hundredths = rate.passages * 100 / rate.fetches
+  "{hundredths / 100}.{(hundredths % 100).zero_pad(2)}"
+}
+
+pub fn counted(count: Int, one: Str, many: Str) -> Text {
+  "{count.with_commas()} {if count == 1 { one } else { many }}"
+}
