@@ -1,18 +1,27 @@
 // The interface's state, and what a curator can do to it. This module doesn't draw.
 import ./monitor { Monitor }
+import ./pattern { Pattern }
 import ./review { Review }
-import ./rows { Folds, Row }
+import ./rows { Folds, Listing }
 
 // Learning a large crawl takes a while, so it rests this many times as long in between.
 const rest_factor = 5
 
+pub table Tab | title: Str {
+  tree        | "Tree"
+  proposals   | "Proposals"
+}
+
 pub type App {
   pub readonly monitor: Monitor,
-  pub readonly rows: List<Row> = [],
-  pub readonly selected: Size = 0,
+  pub tab: Tab = :tree,
+  pub tree: Listing = Listing {},
+  pub proposals: Listing = Listing {},
   pub readonly review: Review? = none,
   pub notice: Text? = none,
   folds: Folds = Map(),
+  // The outlines of the proposals that the curator has turned down.
+  dismissed: Set<Pattern> = Set(),
   next_learning: MonotonicTime? = none,
 }
 
@@ -38,12 +47,17 @@ pub fn App.tick(edit self) {
   @next_learning = end + (end - start) * rest_factor
 }
 
-// The selection follows its branch, wherever that has moved.
 fn App.refresh_rows(edit self) {
-  followed = @rows.get(@selected)?.pattern.outline()
-  @rows = rows.tree_rows(@monitor.trees, @folds)
-  @selected = @rows.find_where(row => row.pattern.outline() == followed)
-    else min(@selected, max(@rows.size - 1, 0))
+  @tree.redraw(rows.tree_rows(@monitor.trees, @folds))
+
+  // Until the whole log has been read, a proposal couldn't say what it would lose.
+  @proposals.redraw(
+    if @monitor.is_complete {
+      rows.proposal_rows(@monitor.trees, proposed => @dismissed.has(proposed.outline()))
+    } else {
+      []
+    }
+  )
 }
 
 fn App.refresh_review(edit self) {
@@ -53,7 +67,8 @@ fn App.refresh_review(edit self) {
 }
 
 pub fn App.open_review(edit self) {
-  row = @rows.get(@selected) else return
+  listing = if @tab is :tree { @tree } else { @proposals }
+  row = listing.selected_row() else return
   @review = Review.open(@monitor, row.pattern, [])
 }
 
@@ -63,21 +78,28 @@ pub fn App.turn_sample(edit self, step: Int) {
   if edit @review is some(current) { current.turn_sample(step) }
 }
 
-pub fn App.select(edit self, row: Size) { @selected = row }
+pub fn App.dismiss(edit self) {
+  current = @review else return
+  @dismissed.add(current.pattern.outline())
+  @notice = "Dismissed {current.pattern.label()}"
+  @review = none
+  @refresh_rows()
+}
 
 pub fn App.unfold(edit self) {
-  row = @rows.get(@selected) else return
+  row = @tree.selected_row() else return
   @folds[row.pattern.outline()] = true
   @refresh_rows()
 }
 
 // Closes the selected branch, or else moves to its parent.
 pub fn App.fold(edit self) {
-  row = @rows.get(@selected) else return
+  row = @tree.selected_row() else return
   if row.fold is :open {
     @folds[row.pattern.outline()] = false
     @refresh_rows()
-  } else if @rows[..@selected].find_last_where(above => above.depth < row.depth) is some(parent) {
-    @selected = parent
+  } else if @tree.rows[..@tree.selected].find_last_where(above => above.depth < row.depth)
+      is some(parent) {
+    @tree.selected = parent
   }
 }

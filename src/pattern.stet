@@ -69,6 +69,31 @@ pub fn Pattern.matches(self, fetched: Address) -> Bool {
   @is_open or tail.is_empty()
 }
 
+// Returns true only if this pattern matches every address that the other does.
+pub fn Pattern.covers(self, other: Pattern) -> Bool {
+  if @origin != other.origin or @steps.size > other.steps.size { return false }
+  if not @is_open and (other.is_open or @steps.size < other.steps.size) { return false }
+  for at, step in @steps {
+    if not step.covers(other.steps[at]) { return false }
+  }
+
+  true
+}
+
+fn Step.covers(self, other: Step) -> Bool {
+  other.separator == @separator and match (@values, other.values) {
+    (_, :one(:word(value))) => @matches(Part { separator: @separator, value })
+    (:one(mine), :one(theirs)) => mine == theirs
+    (:one(_), :others(_)) => false
+    (:others(except), :one(theirs)) => not except.any(shape => theirs.covers(shape))
+    (:others(mine), :others(theirs)) => mine.all(shape => theirs.any(each => each.covers(shape)))
+  }
+}
+
+fn Shape.covers(self, other: Shape) -> Bool {
+  self == other or (other is :word(value) and @matches(value))
+}
+
 // The pattern without its exceptions, which change as the crawl goes on. It identifies a branch
 // from one drawing of the tree to the next.
 pub fn Pattern.outline(self) -> Pattern {

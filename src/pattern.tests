@@ -44,3 +44,20 @@ test "has_skeleton agrees with skeleton" (one: List<u8>, other: List<u8>) {
   expect has_skeleton(value, skeleton(value))
   expect has_skeleton(value, wanted) == (skeleton(value) == wanted)
 }
+
+const shapes: List<Shape> = [:word(""), :word("a"), :word("7"), :numbered("#"), :numbered("a#")]
+
+fn one_step(choice: Size, is_open: Bool) -> Pattern {
+  shape = shapes[choice % shapes.size]
+  values: Values = if choice < shapes.size { :one(shape) } else { :others([shape]) }
+  Pattern { origin: "https://a.org", steps: [Step { separator: '/', values }], is_open }
+}
+
+test "a pattern that covers another matches all that it does" {
+  wide = one_step(each(0..10), each(false, true))
+  narrow = one_step(each(0..10), each(false, true))
+  expect wide.covers(wide) and Pattern { origin: "https://a.org", is_open: true }.covers(narrow)
+  for tail in ["/", "/a", "/7", "/8", "/a1", "/b", "//b", "/a/b", "/7/b", "/a1/b", "/b/b"] {
+    if wide.covers(narrow) and matches_tail(narrow, tail) { expect matches_tail(wide, tail) }
+  }
+}

@@ -26,6 +26,26 @@ pub type Proposal {
   pub readonly impact: Impact,
 }
 
+// Visits a site's widest exhausted branches. The whole site is a last resort, since it may have
+// sections that the crawler hasn't found yet.
+pub fn each_candidate(site: Branch, visit: fn(Branch)) {
+  if site.verdict is :exhausted(_) and site.children.all(child => child.verdict is :sampling) {
+    return visit(site)
+  }
+
+  each_exhausted(site.children, visit)
+}
+
+fn each_exhausted(branches: [Branch], visit: fn(Branch)) {
+  for branch in branches {
+    if branch.verdict is :exhausted(_) {
+      visit(branch)
+    } else {
+      each_exhausted(branch.children, visit)
+    }
+  }
+}
+
 pub fn propose(crawl: Crawl, branch: Branch, policy: Policy, accepted: [Pattern]) -> Proposal? {
   claim (result is not none)
     == (branch.verdict is :exhausted(_)

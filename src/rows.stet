@@ -1,5 +1,6 @@
 // Lays the trees out as rows.
 import ./pattern { Pattern }
+import ./proposal
 import ./tree { Branch }
 import ./verdict { Tally, Verdict }
 
@@ -17,6 +18,19 @@ pub data Row {
   fold: Fold,
 }
 
+// Rows that are redrawn as the crawl goes on, of which one is selected.
+pub data Listing { rows: List<Row> = [], selected: Size = 0 }
+
+pub fn Listing.selected_row(self) -> read Row? { @rows.get(@selected) }
+
+// The selection follows its branch, wherever that has moved.
+pub fn Listing.redraw(edit self, take rows: List<Row>) {
+  followed = @selected_row()?.pattern.outline()
+  @selected = rows.find_where(row => row.pattern.outline() == followed)
+    else min(@selected, max(rows.size - 1, 0))
+  @rows = rows
+}
+
 // Whether each branch that the curator has opened or closed is open, by its pattern's outline.
 pub type Folds = Map<Pattern, Bool>
 
@@ -27,6 +41,28 @@ pub fn tree_rows(trees: Map<Text, Branch>, folds: Folds) -> List<Row> {
     add_children(edit rows, site, "", folds)
   }
 
+  rows
+}
+
+// Returns the proposals that `is_decided` leaves, the most wasteful first.
+pub fn proposal_rows(trees: Map<Text, Branch>, is_decided: fn(Pattern) -> Bool) -> List<Row> {
+  var rows = List<Row>()
+  for _, site in trees {
+    proposal.each_candidate(site, branch => if not is_decided(branch.pattern) {
+      Branch { pattern, tally, verdict, .. } = branch
+      rows.push(Row {
+        pattern,
+        tally,
+        verdict,
+        guide: "",
+        label: pattern.label(),
+        depth: 0,
+        fold: :leaf,
+      })
+    })
+  }
+
+  rows.sort_by(row => -row.tally.fetches)
   rows
 }
 

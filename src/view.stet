@@ -1,7 +1,7 @@
 // What the screen shows, and what each key does.
 import extra/term_ui as ui
-import extra/tui { Run }
-import ./app { App }
+import extra/tui { Run, Style }
+import ./app { App, Tab }
 import ./monitor { Monitor }
 import ./review_view
 import ./rows { Row }
@@ -19,14 +19,22 @@ const branch_columns = [
   ui.TableColumn { title: "State", width: :fixed(16) },
 ]
 
+const proposal_columns = [
+  ui.TableColumn { title: "Pattern" },
+  ui.TableColumn { title: "Fetches", width: :fit, align: :right },
+  ui.TableColumn { title: "Passages lost", width: :fit, align: :right },
+  ui.TableColumn { title: "Reason", width: :fixed(16) },
+]
+
 pub fn show(edit app: App) {
   is_waiting = app.monitor.follower.is_caught_up() or app.monitor.log_problem is not none
   if ui.every("poll", if is_waiting { poll_interval } else { 1ms }) { app.tick() }
 
-  // A notice stays until the next key.
-  ui.intercept_keys(_ => {
-    app.notice = none
-    false
+  ui.intercept_keys(event => {
+    app.notice = none  // A notice stays until the next key.
+    is_next_tab = event is :key(:tab, :plain) and app.review is none
+    if is_next_tab { app.tab = Tab.all[(Int(app.tab) + 1) % Tab.all.size] }
+    is_next_tab
   })
 
   totals(app.monitor)
@@ -34,10 +42,11 @@ pub fn show(edit app: App) {
     review_view.show(review, app.monitor.policy)
     review_keys(edit app)
   } else {
-    branch_table(edit app)
-    if ui.is_pressed(:enter, help: "review") { app.open_review() }
-    if ui.is_pressed(:right, help: "open") { app.unfold() }
-    if ui.is_pressed(:left, help: "close") { app.fold() }
+    tab_bar(edit app)
+    match app.tab {
+      :tree => tree_tab(edit app)
+      :proposals => proposals_tab(edit app)
+    }
   }
 
   if ui.is_pressed(:char('q'), help: "quit") { ui.quit() }
@@ -46,6 +55,8 @@ pub fn show(edit app: App) {
 }
 
 fn review_keys(edit app: App) {
+  is_proposed = app.review?.finding is some(:proposed(_))
+  if is_proposed and ui.is_pressed(:char('d'), help: "dismiss") { app.dismiss() }
   if ui.is_pressed(:right, help: "next page") { app.turn_sample(1) }
   if ui.is_pressed(:left) { app.turn_sample(-1) }
   if ui.is_pressed(:escape, help: "back") { app.close_review() }
@@ -69,16 +80,70 @@ fn totals(monitor: Monitor) {
   })
 }
 
-fn branch_table(edit app: App) {
-  if app.rows.is_empty() { return nothing_yet("No fetches have been read yet.") }
-  selected = ui.table_list(
-    "branches",
-    branch_columns,
-    app.rows.size,
-    app.selected,
-    (row, column) => { branch_cell(app.rows[row], column, app.monitor.policy) },
+fn tab_bar(edit app: App) {
+  ui.row(
+    gap: 1,
+    () => for index, tab in Tab.all {
+      count = match tab {
+        :tree => ""
+        :proposals => " ({app.proposals.rows.size})"
+      }
+
+      style = if tab == app.tab { Style { color: :cyan, bold: true, underline: true } } else { dim }
+      ui.label("[{index + 1}] {tab.title}{count}", style: style)
+      if ui.is_pressed(:char(Char(u8('1' + index)))) { app.tab = tab }
+    },
   )
-  app.select(selected)
+}
+
+fn tree_tab(edit app: App) {
+  rows = app.tree.rows
+  if rows.is_empty() { return nothing_yet("No fetches have been read yet.") }
+  app.tree.selected = ui.table_list(
+    "tree",
+    branch_columns,
+    rows.size,
+    app.tree.selected,
+    (row, column) => { branch_cell(rows[row], column, app.monitor.policy) },
+  )
+
+  if ui.is_pressed(:enter, help: "review") { app.open_review() }
+  if ui.is_pressed(:right, help: "open") { app.unfold() }
+  if ui.is_pressed(:left, help: "close") { app.fold() }
+}
+
+fn proposals_tab(edit app: App) {
+  rows = app.proposals.rows
+  policy = app.monitor.policy
+  if not app.monitor.is_complete {
+    return nothing_yet("Nothing is proposed until the log has been read.")
+  }
+
+  if rows.is_empty() {
+    return nothing_yet(
+      "Nothing to review. A pattern is proposed once it has {policy.min_sample} addresses and "
+        + "yields under {policy.min_yield} new passages per fetch."
+    )
+  }
+
+  app.proposals.selected = ui.table_list(
+    "proposals",
+    proposal_columns,
+    rows.size,
+    app.proposals.selected,
+    (row, column) => { proposal_cell(rows[row], column, policy) },
+  )
+
+  if ui.is_pressed(:enter, help: "review") { app.open_review() }
+}
+
+fn proposal_cell(row: Row, column: Size, policy: Policy) {
+  match column {
+    0 => ui.label(row.label)
+    1 => ui.label(row.tally.fetches.with_commas(), align: :right)
+    2 => ui.label(row.tally.new.passages.with_commas(), align: :right)
+    else => ui.label(state_of(row.verdict, row.tally, policy).0, style: bad)
+  }
 }
 
 fn nothing_yet(explanation: Str) {

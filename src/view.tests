@@ -48,8 +48,9 @@ fn Screen.selection(edit self) -> Text { ui.highlighted_text(@render()) }
 
 test "the tree shows each pattern's yield and state" {
   var screen = Screen.new(news_site())
-  expect screen.press("").lines()[..7] == [
+  expect screen.press("").lines()[..8] == [
     "86 fetches, 56 new passages following the log",
+    "[1] Tree [2] Proposals (2)",
     "Pattern Fetches New /fetch Lately State",
     "▾ https://a.org 86 56 0.65 0.00 mixed",
     `├▾ /news/{n}… 61 31 0.50 0.05 mixed`,
@@ -70,7 +71,7 @@ test "the selection follows its branch as the tree is redrawn" {
   var screen = Screen.new(news_site())
   _ = screen.press(down)
   screen.append(pages(100, "/forum/#", "Post #."))
-  expect screen.press("").lines()[3].contains("/forum/") and screen.selection().contains("/news/")
+  expect screen.press("").lines()[4].contains("/forum/") and screen.selection().contains("/news/")
 }
 
 test "a log that's replaced is counted from its start" {
@@ -105,4 +106,32 @@ test "a review closes if its branch is regrouped" {
   expect screen.press("{down.repeat(4)}\r").contains("24 of them only changing another's date")
   screen.append(pages(3, "/events/2031/1#/1", "Closed."))
   expect screen.press("").contains("regrouped")
+}
+
+test "the proposals are listed with their losses, until they're dismissed" {
+  var screen = Screen.new(news_site())
+  expect screen.press(each("2", "\t")).lines()[2..5] == [
+    "Pattern Fetches Passages lost Reason",
+    `https://a.org/news/{n}?print=1 31 1 duplicate maze`,
+    `https://a.org/events/2031/01/{n} 25 25 endless calendar`,
+  ]
+  expect screen.press("\rd").contains("Proposals (1)") and screen.selection().contains("/events/")
+  screen.append(pages(1, "/news/77?print=1", ""))
+  expect screen.press("").contains("Proposals (1)")
+}
+
+test "a proposal appears with the last address of its minimum sample" {
+  maze = pages(20, "/maze/#", "Same.")
+  var screen = Screen.new(maze[..19] + maze[..19])
+  expect screen.press("2").contains("Nothing to review")
+  screen.append(maze[19..])
+  expect screen.press("").contains("Proposals (1)")
+}
+
+test "nothing is proposed while part of the log is unread" {
+  var screen = Screen.new(pages(20, "/maze/#", "Same.") + pages(1, "/long", " ".repeat(1 << 20)))
+  expect screen.press("{down}\r").contains("Nothing is proposed until")
+  expect screen.press(escape).contains("Proposals (0)")
+  screen.wait()
+  expect screen.press("").contains("Proposals (1)")
 }
