@@ -1,8 +1,10 @@
 // The interface's state, and what a curator can do to it. This module doesn't draw.
+import ./exclusions { Exclusions }
 import ./monitor { Monitor }
 import ./pattern { Pattern }
 import ./review { Review }
 import ./rows { Folds, Listing }
+import ./wording { amount }
 
 // Learning a large crawl takes a while, so it rests this many times as long in between.
 const rest_factor = 5
@@ -10,13 +12,17 @@ const rest_factor = 5
 pub table Tab | title: Str {
   tree        | "Tree"
   proposals   | "Proposals"
+  accepted    | "Accepted"
 }
 
 pub type App {
   pub readonly monitor: Monitor,
+  pub readonly exclusions: Exclusions,
+  pub readonly exclusions_problem: Text? = none,
   pub tab: Tab = :tree,
   pub tree: Listing = Listing {},
   pub proposals: Listing = Listing {},
+  pub selected_exclusion: Size = 0,
   pub readonly review: Review? = none,
   pub notice: Text? = none,
   folds: Folds = Map(),
@@ -25,10 +31,13 @@ pub type App {
   next_learning: MonotonicTime? = none,
 }
 
-pub fn App.new(take monitor: Monitor) -> App { App { monitor } }
+pub fn App.new(take monitor: Monitor, take exclusions: Exclusions) -> App {
+  App { monitor, exclusions }
+}
 
 // Reads more of the log, and redraws the tree if that's due.
 pub fn App.tick(edit self) {
+  @reload_exclusions()
   if @monitor.read_log() {
     @notice = "The log was replaced, so it's being read from its start."
     @next_learning = none
@@ -47,13 +56,28 @@ pub fn App.tick(edit self) {
   @next_learning = end + (end - start) * rest_factor
 }
 
+fn App.reload_exclusions(edit self) {
+  has_changed = @exclusions.reload() catch e {
+    @exclusions_problem = "Can't read the exclusions: {e}"
+    return
+  }
+
+  @exclusions_problem = none
+  if has_changed {
+    @refresh_rows()
+    @refresh_review()
+  }
+}
+
 fn App.refresh_rows(edit self) {
   @tree.redraw(rows.tree_rows(@monitor.trees, @folds))
 
   // Until the whole log has been read, a proposal couldn't say what it would lose.
   @proposals.redraw(
     if @monitor.is_complete {
-      rows.proposal_rows(@monitor.trees, proposed => @dismissed.has(proposed.outline()))
+      rows.proposal_rows(@monitor.trees, proposed => {
+        proposed.is_covered_by(@exclusions.patterns) or @dismissed.has(proposed.outline())
+      })
     } else {
       []
     }
@@ -62,20 +86,53 @@ fn App.refresh_rows(edit self) {
 
 fn App.refresh_review(edit self) {
   current = @review else return
-  @review = current.refreshed(@monitor, [])
+  @review = current.refreshed(@monitor, @exclusions.patterns)
   if @review is none { @notice = "New fetches have regrouped that branch." }
 }
 
 pub fn App.open_review(edit self) {
   listing = if @tab is :tree { @tree } else { @proposals }
   row = listing.selected_row() else return
-  @review = Review.open(@monitor, row.pattern, [])
+  @review = Review.open(@monitor, row.pattern, @exclusions.patterns)
 }
 
 pub fn App.close_review(edit self) { @review = none }
 
 pub fn App.turn_sample(edit self, step: Int) {
   if edit @review is some(current) { current.turn_sample(step) }
+}
+
+// Saves the proposal under review, unless the latest fetches have overturned it.
+pub fn App.accept(edit self) {
+  shown = copy @review?.pattern
+  @next_learning = none
+  @tick()
+  @refresh_review()
+  current = @review else return
+  if current.finding is :proposed(accepted) and shown == accepted.pattern {
+    @exclusions.accept(accepted) catch e {
+      @notice = "Not saved: {e}"
+      return
+    }
+
+    @notice =
+      "Saved {accepted.pattern.label()}, which would have lost {amount(accepted.impact.lost)}."
+    @review = none
+    @reload_exclusions()
+  } else {
+    @notice = "Not saved: this proposal has just changed."
+  }
+}
+
+pub fn App.withdraw(edit self) {
+  withdrawn = @exclusions.patterns.get(@selected_exclusion) else return
+  @exclusions.withdraw(withdrawn) catch e {
+    @notice = "Not withdrawn: {e}"
+    return
+  }
+
+  @notice = "Withdrew {withdrawn.label()}"
+  @reload_exclusions()
 }
 
 pub fn App.dismiss(edit self) {

@@ -1,12 +1,14 @@
-// crawl-yield LOG
+// crawl-yield LOG [--out FILE]
 //
 // Follows a crawler's log on the terminal until the curator quits.
 import cli
+import error
 import io
 import screen_io { ScreenIo }
 import terminal
 import extra/term_ui as ui
 import ./app { App }
+import ./exclusions { Exclusions }
 import ./monitor { Monitor }
 import ./verdict { MinSample, MinYield, Policy, default_min_sample, default_min_yield }
 import ./view
@@ -15,22 +17,24 @@ import ./view
 // shows how much new text each address pattern yields.
 data Options {
   log: cli.File,
+  out: cli.File?,  // save accepted exclusions in FILE (default: exclusions.txt)
   min_sample: MinSample = default_min_sample,  // judge a pattern after N different addresses
   min_yield: MinYield = default_min_yield,  // a pattern is exhausted below N new passages per fetch
 }
 
 Options is cli.Cli {
-  log as "LOG", min_sample as "--min-sample N", min_yield as "--min-yield N"
+  log as "LOG", out as "-o --out FILE", min_sample as "--min-sample N", min_yield as "--min-yield N"
 }
 
 // How long the program has to finish after a signal such as SIGTERM.
 const time_to_stop = 5s
 
-fn open(options: Options) -> App {
+fn open(options: Options, out: Path) -> App {
   log = io.open(options.log.path())
   if log.stat().kind is not :file { fail log.error(:not_file) }
+  if io.is_same_file(options.log.path(), out) { fail error.other("--out can't be the log") }
   policy = Policy { min_sample: options.min_sample, min_yield: options.min_yield }
-  App.new(Monitor.new(options.log.path(), policy))
+  App.new(Monitor.new(options.log.path(), policy), Exclusions.open(out))
 }
 
 // `ui.run` would copy the whole crawl for each key, so this runs without its undo.
@@ -48,7 +52,8 @@ fn run_on_screen(edit app: App) -> ui.Ending {
 
 fn main() -> u8 {
   options = cli.read<Options>("crawl-yield") catch e { return cli.report(e) }
-  var app = open(options) catch e { return io.report(1, "crawl-yield: {e}") }
+  out: Path = if options.out is some(file) { file.path() } else { "exclusions.txt" }
+  var app = open(options, out) catch e { return io.report(1, "crawl-yield: {e}") }
   ending = run_on_screen(edit app) catch e {
     return io.report(1, "crawl-yield: can't use the terminal: {e}")
   }

@@ -1,6 +1,9 @@
 // These tests run the real main on a simulated machine, where waiting takes no time.
 import extra/tui
-import server/scenarios { HostProcess, becomes_true, run_command, start_command, write_file }
+import server/scenarios {
+  HostProcess, becomes_true, read_file, run_command, start_command, write_file,
+}
+import ./helpers { log_text, news_site }
 
 const one_fetch = `{"url":"https://a.org/","text":"Hello."}` + "\n"
 
@@ -44,5 +47,40 @@ test "it says so if there's no log or no terminal" with scenarios {
     expect missing.exit_code == 1 and missing.stderr.contains("no such file")
     piped = run_command("log")
     expect piped.exit_code == 1 and piped.stderr.contains("can't use the terminal")
+  })
+}
+
+test "two curators share one exclusions file, which a later run picks up" with scenarios {
+  scenarios.run(main, autostart: false, files: [("log", log_text(news_site()))], () => {
+    first = start_command("log", has_terminal: true)
+    second = start_command("log", has_terminal: true)
+    press(first, "", "Proposals (2)")
+    press(second, "", "Proposals (2)")
+    press(first, "2\r", "?print=1")
+    press(second, "2\x1b[B\r", "step through dates")
+    first.type_text("a")
+    second.type_text("a")
+    press(first, "", "Accepted (2)")
+    first.signal(:kill)
+    second.signal(:kill)
+    expect read_file("exclusions.txt")?.lines().size == 2
+
+    later = start_command("log", has_terminal: true)
+    press(later, "", "excluded")
+    press(later, "", "Proposals (0)")
+    later.type_text("q")
+    expect later.wait_for_exit(1s) == 0
+  })
+}
+
+test "the options set the sample and the yield, and bad ones are refused" with scenarios {
+  scenarios.run(main, autostart: false, files: [("log", log_text(news_site()))], () => {
+    monitor = start_command("log --min-sample 31 --min-yield 2.5", has_terminal: true)
+    press(monitor, "", "sampling 25/31")
+    press(monitor, "2", "/news/\{n}…")
+    monitor.signal(:kill)
+    expect run_command("log --min-sample 0").exit_code == 2
+    expect run_command("log --min-yield 0").exit_code == 2
+    expect run_command("log --out log").stderr.contains("--out can't be the log")
   })
 }

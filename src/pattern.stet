@@ -80,6 +80,10 @@ pub fn Pattern.covers(self, other: Pattern) -> Bool {
   true
 }
 
+pub fn Pattern.is_covered_by(self, rules: [Pattern]) -> Bool {
+  rules.any(rule => rule.covers(self))
+}
+
 fn Step.covers(self, other: Step) -> Bool {
   other.separator == @separator and match (@values, other.values) {
     (_, :one(:word(value))) => @matches(Part { separator: @separator, value })

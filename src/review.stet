@@ -8,13 +8,14 @@ import ./verdict { Tally, Verdict }
 pub type Finding =
   | proposed(Proposal)
   | not_proposed(Impact)
+  | already_excluded(Impact)
   // Some of the log hasn't been read, so any loss might be understated.
   | still_reading(Impact)
 
 pub fn Finding.impact(self) -> read Impact {
   match self {
     :proposed(offer) => offer.impact
-    :not_proposed(impact) | :still_reading(impact) => impact
+    :not_proposed(impact) | :already_excluded(impact) | :still_reading(impact) => impact
   }
 }
 
@@ -45,6 +46,8 @@ fn without_samples(watcher: Monitor, wanted: Pattern, accepted: [Pattern]) -> Re
   crawl = watcher.crawl
   finding: Finding = if not (watcher.is_complete and watcher.follower.is_caught_up()) {
     :still_reading(proposal.assess(crawl, branch.pattern, accepted))
+  } else if branch.pattern.is_covered_by(accepted) {
+    :already_excluded(proposal.assess(crawl, branch.pattern, accepted))
   } else if proposal.propose(crawl, branch, watcher.policy, accepted) is some(offer) {
     :proposed(offer)
   } else {

@@ -1,12 +1,11 @@
 // The screen on which a curator reviews one branch.
 import extra/term_ui as ui
 import extra/tui { Run, Style }
-import ./corpus { Amount }
 import ./regex
 import ./review { Review }
 import ./samples { Sample }
 import ./verdict { Policy }
-import ./wording { bold, caution, counted, dim, good, per_fetch, state_of }
+import ./wording { amount, bold, caution, counted, dim, good, per_fetch, state_of }
 
 pub fn show(review: Review, policy: Policy) {
   (state, style) = state_of(review.verdict, review.tally, policy)
@@ -47,6 +46,7 @@ fn advice(review: Review) -> Text {
     return "Nothing is proposed until the log has been read."
   }
 
+  if review.finding is :already_excluded(_) { return "An accepted exclusion covers this branch." }
   match review.verdict {
     :exhausted(cause) => cause.explanation
     :sampling => "Not proposed: it hasn't reached the minimum sample."
@@ -60,10 +60,6 @@ fn fact(name: Str, value: Str, style: Style = Style {}) {
     ui.label(name, style: dim, width: :fixed(15))
     ui.text(value, style: style, width: :fill)
   })
-}
-
-pub fn amount(text: Amount) -> Text {
-  "{counted(text.passages, "passage", "passages")} ({counted(text.characters, "character", "characters")})"
 }
 
 fn sample_page(sample: Sample) {

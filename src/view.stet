@@ -3,6 +3,7 @@ import extra/term_ui as ui
 import extra/tui { Run, Style }
 import ./app { App, Tab }
 import ./monitor { Monitor }
+import ./regex
 import ./review_view
 import ./rows { Row }
 import ./verdict { Policy, Rate }
@@ -46,6 +47,7 @@ pub fn show(edit app: App) {
     match app.tab {
       :tree => tree_tab(edit app)
       :proposals => proposals_tab(edit app)
+      :accepted => accepted_tab(edit app)
     }
   }
 
@@ -56,6 +58,7 @@ pub fn show(edit app: App) {
 
 fn review_keys(edit app: App) {
   is_proposed = app.review?.finding is some(:proposed(_))
+  if is_proposed and ui.is_pressed(:char('a'), help: "accept and save") { app.accept() }
   if is_proposed and ui.is_pressed(:char('d'), help: "dismiss") { app.dismiss() }
   if ui.is_pressed(:right, help: "next page") { app.turn_sample(1) }
   if ui.is_pressed(:left) { app.turn_sample(-1) }
@@ -87,6 +90,7 @@ fn tab_bar(edit app: App) {
       count = match tab {
         :tree => ""
         :proposals => " ({app.proposals.rows.size})"
+        :accepted => " ({app.exclusions.patterns.size})"
       }
 
       style = if tab == app.tab { Style { color: :cyan, bold: true, underline: true } } else { dim }
@@ -104,7 +108,7 @@ fn tree_tab(edit app: App) {
     branch_columns,
     rows.size,
     app.tree.selected,
-    (row, column) => { branch_cell(rows[row], column, app.monitor.policy) },
+    (row, column) => { branch_cell(rows[row], column, app) },
   )
 
   if ui.is_pressed(:enter, help: "review") { app.open_review() }
@@ -146,12 +150,35 @@ fn proposal_cell(row: Row, column: Size, policy: Policy) {
   }
 }
 
+fn accepted_tab(edit app: App) {
+  patterns = app.exclusions.patterns
+  foreign = app.exclusions.foreign_rules
+  ui.label("Saved in {app.exclusions.path.display()}", style: bold)
+  if foreign > 0 {
+    rules = counted(foreign, "rule", "rules")
+    ui.label("The figures don't allow for {rules} that someone else wrote there.", style: caution)
+  }
+
+  if patterns.is_empty() { return nothing_yet("No exclusions have been accepted.") }
+  app.selected_exclusion = ui.list("accepted", patterns.size, app.selected_exclusion, index => {
+    ui.label(patterns[index].label())
+    ui.label("  {regex.write(patterns[index])}", style: dim)
+  })
+
+  if ui.is_pressed(:char('w'), help: "withdraw") { app.withdraw() }
+}
+
 fn nothing_yet(explanation: Str) {
   ui.column(height: :fill, padding: (2, 1), () => ui.text(explanation, style: dim))
 }
 
-fn branch_cell(row: Row, column: Size, policy: Policy) {
-  (state, style) = state_of(row.verdict, row.tally, policy)
+fn branch_cell(row: Row, column: Size, app: App) {
+  (state, style) = if row.pattern.is_covered_by(app.exclusions.patterns) {
+    ("excluded", Style { color: :magenta })
+  } else {
+    state_of(row.verdict, row.tally, app.monitor.policy)
+  }
+
   tally = row.tally
   match column {
     0 => {
@@ -182,5 +209,6 @@ fn messages(app: App) {
   }
 
   if app.monitor.log_problem is some(problem) { ui.label(problem, style: bad) }
+  if app.exclusions_problem is some(problem) { ui.label(problem, style: bad) }
   if app.notice is some(notice) { ui.text(notice, style: bold) }
 }

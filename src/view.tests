@@ -1,6 +1,7 @@
 // A Session runs the view with no terminal.
 import io
 import system { FakeDisk }
+import ./exclusions { Exclusions }
 import ./helpers { Page, log_text, news_site, pages }
 
 with Fs, Disk, FileInfo, FileControl = FakeDisk.new()
@@ -15,7 +16,7 @@ type Screen { app: App, session: ui.Session }
 fn Screen.new(log: [Page]) -> Screen {
   io.save("log", log_text(log))
   var screen = Screen {
-    app: App.new(Monitor.new("log", Policy {})),
+    app: App.new(Monitor.new("log", Policy {}), Exclusions.open("out")),
     session: ui.Session.new((80, 24)),
   }
 
@@ -50,7 +51,7 @@ test "the tree shows each pattern's yield and state" {
   var screen = Screen.new(news_site())
   expect screen.press("").lines()[..8] == [
     "86 fetches, 56 new passages following the log",
-    "[1] Tree [2] Proposals (2)",
+    "[1] Tree [2] Proposals (2) [3] Accepted (0)",
     "Pattern Fetches New /fetch Lately State",
     "▾ https://a.org 86 56 0.65 0.00 mixed",
     `├▾ /news/{n}… 61 31 0.50 0.05 mixed`,
@@ -134,4 +135,51 @@ test "nothing is proposed while part of the log is unread" {
   expect screen.press(escape).contains("Proposals (0)")
   screen.wait()
   expect screen.press("").contains("Proposals (1)")
+}
+
+test "an accepted proposal is saved at once, and comes back if it's withdrawn" {
+  var screen = Screen.new(news_site())
+  expect screen.press("2\ra").contains("Proposals (1) [3] Accepted (1)")
+  expect io.read_text("out") == `^https://a\.org/news/[0-9]+\?print=1(#.*)?$` + "\n"
+  expect screen.press("1").contains("?print=1 31 1 0.03 0.05 excluded")
+  expect screen.press("3w").contains("Proposals (2) [3] Accepted (0)") and io.read_text("out") == ""
+}
+
+test "a branch that isn't proposed can't be accepted" {
+  var screen = Screen.new(news_site() + pages(19, "/maze/#", ""))
+  expect screen.press("{down.repeat(each(0, 1, 3, 5))}\ra").contains("Not proposed")
+  expect not io.exists("out")
+}
+
+test "a proposal that the latest fetches overturn isn't saved" {
+  var screen = Screen.new(news_site())
+  _ = screen.press("2\r")
+  io.append_lines("log", log_text(pages(20, "/news/9#9?print=1", "Scoop #.")))
+  expect screen.press("a").contains("Not saved") and not io.exists("out")
+}
+
+test "a save that fails is reported, and can be tried again" {
+  var screen = Screen.new(news_site())
+  Fs.free_bytes = 0
+  expect screen.press("2\ra").contains("Not saved")
+  Fs.free_bytes = 1_000_000
+  expect screen.press("a").contains("Accepted (1)")
+}
+
+test "any keys are safe at any size, and save only exhausted patterns" (
+  seed: u64,
+  choices: List<u8>,
+) {
+  var screen = Screen.new(news_site() + helpers.random_log(seed).first_items(30))
+  screen.session.resize((1 + Int(seed % 100), 1 + Int(seed % 31)))
+  for choice in choices.first_items(20) {
+    events = screen.session.active_events()
+    screen.session.send_event(events[choice % events.size])
+    _ = screen.render()
+  }
+
+  for saved in Exclusions.open("out").patterns {
+    expect screen.app.monitor.trees[saved.origin].find(saved.outline())?.verdict
+      is some(:exhausted(_))
+  }
 }

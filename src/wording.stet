@@ -1,5 +1,6 @@
 // The colors and wording that the screens share.
 import extra/tui { Style }
+import ./corpus { Amount }
 import ./verdict { Policy, Rate, Tally, Verdict }
 
 pub const bold = Style { bold: true }
@@ -25,4 +26,10 @@ pub fn per_fetch(rate: Rate) -> Text {
 
 pub fn counted(count: Int, one: Str, many: Str) -> Text {
   "{count.with_commas()} {if count == 1 { one } else { many }}"
+}
+
+pub fn amount(text: Amount) -> Text {
+  passages = counted(text.passages, "passage", "passages")
+  characters = counted(text.characters, "character", "characters")
+  "{passages} ({characters})"
 }
