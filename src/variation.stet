@@ -1,7 +1,8 @@
 // Notices how one part of an address varies, from the values that it has taken.
 import ./pattern { Shape, Values, skeleton }
 
-// This many values that differ only in their digits make a numbered shape.
+// This many values that differ only in their digits make a numbered shape. Two will do if they're
+// years, or else the only pattern for a calendar's two years would be all of /events…
 const min_numbered_values = 3
 
 // A shape with this many addresses is a section of the site, and keeps its own branch.
@@ -44,7 +45,8 @@ fn candidates_in(addresses_by_value: Map<Str, Size>) -> List<Candidate> {
   }
 
   for outline, family in families {
-    if family.size >= min_numbered_values and not is_hexadecimal(outline) {
+    is_years = family.size > 1 and family.all(member => is_year(member.0))
+    if (family.size >= min_numbered_values or is_years) and not is_hexadecimal(outline) {
       addresses = family.sum(member => member.1)
       candidates.push(Candidate { shape: :numbered(outline), addresses })
     } else {
@@ -70,6 +72,10 @@ fn sections_among(candidates: [Candidate]) -> List<Shape> {
   }
 
   large.map(candidate => candidate.shape)
+}
+
+fn is_year(value: Str) -> Bool {
+  value.size == 4 and value.parse_digits(10) is some(1900..=2199)
 }
 
 // Random ids share skeletons such as "#a#" by chance, which says nothing about the site.

@@ -17,6 +17,8 @@ test "three values that differ only in their digits are one shape" {
   expect learned([("p-1", 1), ("p-2", 1), ("p-30", 1)]) == [:one(:numbered("p-#"))]
 }
 
+expect learned([("2027", 365), ("2028", 9)]) == [:one(:numbered("#"))]
+
 test "five rare words become a wildcard, which leaves out the sections" {
   expect learned(titles(4, 1)).size == 4
   news = Shape.word("news")
