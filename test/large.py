@@ -1,0 +1,34 @@
+#!/usr/bin/env python3
+"""Runs the demo's crawl at length, and then a log of outsized pages, addresses and site counts."""
+import json
+import os
+import subprocess
+import sys
+
+from screen import Screen
+
+demo = os.path.join(os.path.dirname(os.path.abspath(__file__)), "..", "demo", "crawl.py")
+with open("demo.jsonl", "w") as file:
+    subprocess.run([sys.executable, demo, "100000"], stdout=file, check=True)
+
+with Screen("demo.jsonl") as screen:
+    screen.press("", r"100,000 fetches.*following the log.*Proposals \(4\)", seconds=120)
+    screen.press("2", r"/events/\{n\}/\{n\}/\{n\} [^\n]*endless calendar")
+    screen.press("\r", "Would have lost")
+    screen.press("a", r"Accepted \(1\)")
+
+with open("outsized.jsonl", "w") as file:
+    def fetch(url, text):
+        print(json.dumps({"url": url, "text": text}), file=file)
+
+    fetch("https://a.org/long", "".join(f"Sentence {n}. " for n in range(500_000)))
+    fetch("https://a.org/unbroken", "x" * 5_000_000)
+    fetch("https://a.org/lines", "Item\n" * 500_000)
+    for n in range(30):
+        fetch("https://a.org" + "/a" * (100_000 + n), "\x1b[2J")
+    for n in range(20_000):
+        fetch(f"https://site{n}.org/", "")
+
+with Screen("outsized.jsonl") as screen:
+    screen.press("", r"20,033 fetches, 500,003 new passages.*following the log", seconds=120)
+    screen.press("\r", "Sentence 0")
