@@ -22,13 +22,23 @@ pub fn has_date(page: Address) -> Bool {
   tail = page.tail().lower_ascii()
   numbers = digit_runs(tail)
   for at, number in numbers {
-    is_beside_month =
-      [at - 1, at + 1].any(near => numbers.get(near) is some(other) and is_month(other))
-    if number.size == 4 and is_beside_month or is_compact_date(number) { return true }
+    if is_compact_date(number) or is_year_at(numbers, at) { return true }
   }
 
   not numbers.is_empty() and address_hints.any(hint => tail.contains(hint))
 }
+
+// An endless calendar reaches any year, but /thread/4821/3 is more likely a page number. So a
+// far-off year needs a day too, or a month with a leading zero.
+fn is_year_at(numbers: [Str], at: Size) -> Bool {
+  numbers[at].size == 4 and [-1, 1].any(direction => {
+    month = numbers.get(at + direction) else return false
+    has_day = numbers.get(at + 2 * direction) is some(day) and day.size <= 2
+    is_month(month) and (is_near_century(numbers[at]) or has_day or month.starts_with("0"))
+  })
+}
+
+fn is_near_century(number: Str) -> Bool { number[..2] is "19" | "20" | "21" }
 
 fn digit_runs(text: Str) -> List<Str> {
   var runs = List<Str>(), rest = text
@@ -45,7 +55,7 @@ fn is_month(number: Str) -> Bool { number.size <= 2 and number.to_int() is some(
 
 // Such as 203103 or 20310314.
 fn is_compact_date(number: Str) -> Bool {
-  number.size is 6 | 8 and number[..2] is "19" | "20" | "21" and is_month(number[4..6])
+  number.size is 6 | 8 and is_near_century(number) and is_month(number[4..6])
 }
 
 // The fingerprint of a passage without its numbers, or the names of its months and days.

@@ -18,6 +18,10 @@ test "other numbers aren't dates" {
   )
 }
 
+test "a thread's page number isn't a month" {
+  expect not has_date(address_at("/thread/4821/3")) and has_date(address_at("/e/4821/03"))
+}
+
 test "only the date is ignored" {
   expect undated("Nothing on Monday 3rd March 2031.") == undated("Nothing on Fri, 21st May 2040.")
   expect undated("Nothing on 3 March.") != undated("Dancing on 3 March.")
