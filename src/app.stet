@@ -4,7 +4,7 @@ import ./monitor { Monitor }
 import ./pattern { Pattern }
 import ./review { Review }
 import ./rows { Folds, Listing }
-import ./wording { amount }
+import ./wording { amount, shortened }
 
 // Learning a large crawl takes a while, so it rests this many times as long in between.
 const rest_factor = 5
@@ -115,8 +115,7 @@ pub fn App.accept(edit self) {
       return
     }
 
-    @notice =
-      "Saved {accepted.pattern.label()}, which would have lost {amount(accepted.impact.lost)}."
+    @notice = "Saved {shortened(accepted.pattern.label())}, which would have lost {amount(accepted.impact.lost)}."
     @review = none
     @reload_exclusions()
   } else {
@@ -131,14 +130,14 @@ pub fn App.withdraw(edit self) {
     return
   }
 
-  @notice = "Withdrew {withdrawn.label()}"
+  @notice = "Withdrew {shortened(withdrawn.label())}"
   @reload_exclusions()
 }
 
 pub fn App.dismiss(edit self) {
   current = @review else return
   @dismissed.add(current.pattern.outline())
-  @notice = "Dismissed {current.pattern.label()}"
+  @notice = "Dismissed {shortened(current.pattern.label())}"
   @review = none
   @refresh_rows()
 }

@@ -5,36 +5,31 @@ import ./regex
 import ./review { Review }
 import ./samples { Sample }
 import ./verdict { Policy }
-import ./wording { amount, bold, caution, counted, dim, good, per_fetch, state_of }
+import ./wording { amount, bold, caution, counted, dim, good, per_fetch, shortened, state_of }
 
 pub fn show(review: Review, policy: Policy) {
   (state, style) = state_of(review.verdict, review.tally, policy)
   impact = review.finding.impact()
   ui.separator()
   ui.styled_text([
-    Run { text: "{review.pattern.label()}  ", style: bold },
+    Run { text: "{shortened(review.pattern.label())}  ", style: bold },
     Run { text: state, style },
   ])
   ui.text(advice(review))
 
   fetches = counted(impact.members.size, "fetch", "fetches")
   addresses = counted(impact.addresses, "address", "addresses")
-  recent = review.tally.recent
   fact("Sample", "{fetches} of {addresses}")
-  fact(
-    "Lately",
-    "{per_fetch(recent)} per fetch in the last {recent.fetches.with_commas()}, against a minimum of {policy.min_yield}",
-  )
+  recent = review.tally.recent
+  lately = "{per_fetch(recent)} per fetch in the last {recent.fetches.with_commas()}"
+  fact("Lately", "{lately}, against a minimum of {policy.min_yield}")
   fact("Would have lost", "{amount(impact.lost)} of new text", bold)
   if impact.redated > 0 {
     fact("", "{impact.redated.with_commas()} of them only changing another's date")
   }
 
-  fact("Nowhere else", "{amount(impact.irreplaceable)} that no allowed page has")
-  ui.row(gap: 1, () => {
-    ui.label("Rule", style: dim, width: :fixed(15))
-    ui.label(regex.write(review.pattern), width: :fill)
-  })
+  fact("Nowhere else", "{amount(impact.irreplaceable)} on no other allowed page")
+  fact("Rule", shortened(regex.write(review.pattern)))
 
   title = "Sample page {review.shown_sample + 1} of {review.samples.size}"
   sample = review.samples[review.shown_sample]

@@ -183,3 +183,10 @@ test "any keys are safe at any size, and save only exhausted patterns" (
       is some(:exhausted(_))
   }
 }
+
+test "a long pattern leaves room for a sample, whose control characters are harmless" {
+  var screen = Screen.new(pages(20, "/{"long".repeat(200)}/#", "One\r\nTwo\x1b[2J."))
+  shown = screen.press("2\r")
+  expect shown.contains(`long/{n}`) and shown.contains("/[0-9]+(#.*)?$")
+  expect shown.contains("│One │\n│Two?[2J. │")
+}

@@ -1,7 +1,11 @@
 // The colors and wording that the screens share.
+import unicode
 import extra/tui { Style }
 import ./corpus { Amount }
 import ./verdict { Policy, Rate, Tally, Verdict }
+
+// How much of each end of a long pattern is shown.
+const kept_columns = 64
 
 pub const bold = Style { bold: true }
 pub const dim = Style { dim: true }
@@ -32,4 +36,10 @@ pub fn amount(text: Amount) -> Text {
   passages = counted(text.passages, "passage", "passages")
   characters = counted(text.characters, "character", "characters")
   "{passages} ({characters})"
+}
+
+// Leaves out the middle of a text that would crowd the rest off the screen.
+pub fn shortened(text: Str) -> Text {
+  if unicode.display_width(text) <= 2 * kept_columns { return text }
+  unicode.truncate(text, kept_columns) + unicode.truncate_start(text, kept_columns, "")
 }
