@@ -31,7 +31,11 @@ const time_to_stop = 5s
 
 fn open(options: Options, out: Path) -> App {
   log = io.open(options.log.path())
-  if log.stat().kind is not :file { fail log.error(:not_file) }
+  kind = log.stat().kind
+  if kind is not :file {
+    fail log.error(if kind is :folder { :is_folder } else { :not_file })
+  }
+
   if io.is_same_file(options.log.path(), out) { fail error.other("--out can't be the log") }
   policy = Policy { min_sample: options.min_sample, min_yield: options.min_yield }
   App.new(Monitor.new(options.log.path(), policy), Exclusions.open(out))
