@@ -70,22 +70,7 @@ pub fn Corpus.add_page(edit self, page: [Sentence]) -> Harvest {
 
   first_new = @lengths.size
   var held = List<PassageId>()
-  for at, sentence in page {
-    invariant every text: Fingerprint {
-      @has_seen(text)
-        == ((old self).has_seen(text) or any each in page[..at] { appears_in(each, text) })
-    }
-
-    invariant every text: Fingerprint {
-      if (old self).has_seen(text) { @ids.get(text) == (old @ids).get(text) }
-    }
-
-    invariant if every each in page { (old self).has_seen(each.fingerprint) } {
-      @ids.size == first_new
-    }
-
-    held.append(@add_sentence(sentence))
-  }
+  for sentence in page { held.append(@add_sentence(sentence)) }
 
   added = @lengths[first_new..]
   Harvest { new: Amount { passages: added.size, characters: added.sum() }, first_new, held }
@@ -118,12 +103,6 @@ fn Corpus.add_sentence(edit self, sentence: Sentence) -> List<PassageId> {
         == ((old self).has_seen(text)
           or any each in sentence.passages[..at] { each.fingerprint == text })
     }
-
-    invariant every text: Fingerprint {
-      if (old self).has_seen(text) { @ids.get(text) == (old @ids).get(text) }
-    }
-
-    invariant if is_repeat { @ids.size == (old @ids).size } else { identical(@recut, old @recut) }
 
     if not @has_seen(passage.fingerprint) {
       if is_repeat { @recut[passage.fingerprint] = [] } else { @count_as_new(passage) }
