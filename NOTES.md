@@ -4,6 +4,7 @@
 - **What is a passage?** The spec doesn't say. Here it's a sentence, or a heading or list item on a line of its own.
 - **What does "would have lost" count?** It may mean the text that was first found on the excluded pages, or only the text that no other page has. A review states both.
 - **What is a sample?** Here it's a number of different addresses, so that one page that's fetched again and again can't get a pattern excluded.
+- **Is a passage new if only a number has changed?** Here it is, so pages that each carry a timestamp yield a passage per fetch, and need a higher `--min-yield`. Calendars are the exception below.
 - **Which crawler?** None is named. The log is JSON Lines and the exclusions are regular expressions, since most crawlers can write the one and read the other.
 
 ## Rules that must always hold
@@ -11,6 +12,34 @@
 2. No pattern is proposed for exclusion before its minimum sample is reached.
 3. Every proposal states exactly how much previously collected new text it would have lost.
 4. A saved exclusion blocks just the addresses that its proposal counted.
-5. A branch that's still yielding text is never proposed, alone or as part of a larger one.
+5. A branch that's shown as productive is never proposed, alone or as part of a larger one.
 6. Nothing is excluded unless a curator accepts it, and saving never loses the other lines of the exclusions file.
 7. Each fetch in the log counts once, however the crawler's writes are cut up.
+
+## Other rules
+Passages
+- A passage ends at a sentence mark, even in "Dr." or "3.14". It also ends at a line break, unless the very next line begins in lower case.
+- A passage needs a letter. Punctuation at its start is ignored, but case isn't. Its characters are counted without spacing.
+- A sentence that's been seen before, together with any headings above it, adds nothing, wherever its lines are broken.
+- A page that has only a part of a passage doesn't count as another source for it, so "Nowhere else" errs on the high side.
+
+Patterns
+- Addresses are compared as they're spelled, apart from a #fragment. So http and https are different sites, and the order of a query matters.
+- An address is divided at each `/ ? & = ;`. Whatever follows its 32nd part stays in one branch.
+- Three values that differ only in their digits, or two years, become `{n}`.
+- A value with five addresses keeps its own branch, unless it looks like a hexadecimal id. If more than 30 would, only those with ten times the median do. Five or more other values become `*`.
+- Below a site, a branch isn't divided until it has the minimum sample.
+
+Verdicts
+- "Lately" covers the latest quarter of a branch's fetches, and at least the minimum sample. It leaves out fetches of an address again that found nothing new.
+- On an address with a date, a passage that differs from an earlier dated page's only in numbers, punctuation, case or English month and day names is left out of "Lately". It still counts as new, and as lost.
+- A branch with a low yield is "mixed", and isn't proposed, if a branch below it is productive, or if those that are too small to judge reach the minimum yield together.
+- The widest exhausted branches are proposed, but a whole site only if no part of it can be. Any exhausted branch can be accepted from the tree.
+- Nothing is proposed until the log has been read to its end. Accepting reads the latest fetches first, and is refused if they overturn the proposal.
+- A dismissal lasts until the program ends.
+
+Files
+- A line of the log that can't be read is skipped, and the screen counts them. That includes one with no `text` field.
+- If the log is replaced or cut short, the count starts again from the new log.
+- A sample shows at most 20,000 bytes of its page.
+- Changes that others make to the exclusions file are picked up. Rules that this program wouldn't have written are kept, but the figures don't allow for them.

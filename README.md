@@ -1,3 +1,60 @@
 # crawl-yield
 
-A terminal monitor for a crawl that collects text. It follows the crawler's log, which has a line of JSON with a `url` and a `text` for each fetch.
+Is the crawl finding text? This terminal monitor follows a crawler's log, learns the site's address patterns, and shows how much new prose each one yields. It proposes excluding the endless calendars and duplicate mazes, and saves the exclusions that you accept.
+
+    Pattern                           Fetches    New /fetch Lately State
+    ▾ https://gazette.example           2,000 13,904   6.95   7.13 productive
+    ├▾ /news/{n}…                         793 11,778  14.85  14.57 productive
+    │ ├─ (itself)                         607 11,762  19.37  18.89 productive
+    │ └─ ?print=1                         186     16   0.08   0.00 duplicate maze
+    ├─ /events/{n}/{n}/{n}                393    394   1.00   0.00 endless calendar
+    ├▸ /shop…                             380      3   0.00   0.00 duplicate maze
+    ├─ /forum;session=*                   218      1   0.00   0.00 duplicate maze
+    └─ /wiki/*                            216  1,728   8.00   8.00 productive
+
+`{n}` is a number, `*` is any value that has no branch of its own, and `…` includes everything below. **New** counts new passages, which are sentences, headings and list items. **Lately** is the yield that a branch is judged by.
+
+## Running it
+
+    stet build
+    python3 demo/crawl.py 2000 > /tmp/crawl.jsonl
+    tmp/main /tmp/crawl.jsonl --out /tmp/exclusions.txt
+
+To watch it grow, fill the log with `python3 demo/crawl.py 2000 40 > /tmp/crawl.jsonl &` instead.
+
+The log has a line of JSON for each fetch. Other fields are ignored, and `text` may be null.
+
+    {"url": "https://gazette.example/news/1", "text": "The ferry is late."}
+
+| Option | Default | |
+|-|-|-|
+| `--out FILE` | exclusions.txt | where accepted exclusions are saved |
+| `--min-sample N` | 20 | how many different addresses a pattern needs before it's judged |
+| `--min-yield N` | 0.5 | a pattern is exhausted below this many new passages per fetch |
+
+| Where | Keys |
+|-|-|
+| Lists | `1` `2` `3` or Tab switch between Tree, Proposals and Accepted. ↑ ↓ move, and `q` quits |
+| Tree | → opens a branch, ← closes it, and Enter reviews it |
+| Proposals | Enter reviews one |
+| Review | `a` accepts and saves, `d` dismisses, ← → change the sample page, ↑ ↓ scroll it, and Esc goes back |
+| Accepted | `w` withdraws an exclusion |
+
+A review states two losses, in passages and characters. **Would have lost** is the text that was new when the pattern's pages were fetched. **Nowhere else** is the text on those pages that no other allowed page has, given the exclusions that you've already accepted.
+
+The exclusions file has a regular expression on each line, which matches whole addresses. Some use `(?!…)`, so the crawler needs Perl-style expressions, as in Python or Java. Accepting the calendar above saves this:
+
+    ^https://gazette\.example/events/[0-9]+/[0-9]+/[0-9]+(#.*)?$
+
+A demo log of a million fetches (860 MB) took 18 seconds and 750 MB to load. At that size, each redrawing of the tree holds up the keys for almost a second.
+
+## What's proved, and what's tested
+
+Proved:
+- A passage that's been seen never counts as new again, and nor does any part of a repeated sentence. Any other passage does count. This is about fingerprints, which are 128 bits of SHA-256. Splitting the text, and giving it the same fingerprints whatever its spacing, are only tested.
+- A review offers a pattern for acceptance only if it matches at least the minimum sample of different addresses.
+- That review's "Would have lost" figures are exactly the sums of the new passages and characters recorded for the fetches that the pattern matches. Matching an address, counting a page's characters and drawing the figures are only tested.
+- A branch isn't judged exhausted if its tally is short of the minimum sample, if its recent yield reaches the minimum, or if a branch directly below it is productive or mixed. Building the tree and its tallies, which the lists show, is only tested.
+- Accepting a rule only adds to the end of the file's contents. Writing them safely is only tested.
+
+Only tested: learning patterns, spotting calendars, the "Nowhere else" figure (against a plain model), following a log that grows or is replaced, saving through crashes and beside another curator, and the screens. test/crawler_agrees.py checks that Python's regular expressions block just what each review counted.
