@@ -21,6 +21,36 @@ test "joining or breaking lines makes nothing new" {
   expect new_per_page(["Tides It rose.", "Tides\n\nIt rose.", "It rose."]) == [1, 0, 0]
 }
 
+test "a rewrapped sentence isn't new under another heading, whichever comes first" {
+  (plain, printed) = ("We met John there.", "Print view\n\nWe met\nJohn there.")
+  expect new_per_page([plain, printed]) == [1, 1] and new_per_page([printed, plain]) == [3, 0]
+  expect new_per_page(["Home\nWe met\nJohn Smith there.", "Print view\nWe met John\nSmith there."])
+    == [3, 1]
+}
+
+test "an ending may begin with a heading" {
+  pages = [
+    "Home\nSpring Tides\nIt rose.",
+    "Print view\nSpring\nTides\nIt rose.",
+    "Spring Tides It rose.",
+  ]
+  expect new_per_page(pages) == [3, 1, 0]
+}
+
+test "an ending may be wrapped inside Japanese, or before a number" {
+  pages = [
+    "今日は晴れです。It opened in 1999.",
+    "印刷\n今日は\n晴れです。",
+    "Share\nIt opened in\n1999.",
+  ]
+  expect new_per_page(pages) == [2, 1, 1]
+}
+
+test "a patchwork of earlier sentences is new" {
+  expect new_per_page(["We met\nAnn there.", "You saw\nJohn here.", "We met John here."])
+    == [2, 2, 1]
+}
+
 test "a page holds its passages however they're cut, and only its new ones are measured" {
   var corpus = Corpus.new()
   first = corpus.add_page(passages.split("Tides\n\nIt rose."))

@@ -1,4 +1,5 @@
 import ./helpers { Page, crawl_of, news_site, origin, pages, random_log }
+import ./pattern
 import ./tree
 
 fn below(branch: Branch) -> List<Branch> { [branch] + branch.children.flat_map(below) }
@@ -30,6 +31,20 @@ test "the second of two mirrors is irreplaceable once the first is excluded" {
   (one, two) = (branch_at(crawl, `/one/{n}`).pattern, branch_at(crawl, `/two/{n}`).pattern)
   expect assess(crawl, two, []).irreplaceable.passages == 0
   expect assess(crawl, two, [one]).irreplaceable.passages == 1
+}
+
+fn losses_of_first(first: Str, second: Str) -> (Amount, Amount) {
+  crawl = crawl_of(pages(1, "/a", first) + pages(1, "/b", second))
+  rule = Pattern { origin, steps: [pattern.Step { separator: '/', values: :one(:word("a")) }] }
+  impact = assess(crawl, rule, [])
+  (impact.lost, impact.irreplaceable)
+}
+
+test "a page that repeats an ending is another source for it" {
+  (plain, printed) = ("We met John there.", "Print view\n\nWe met\nJohn there.")
+  expect losses_of_first(plain, printed) == (Amount { passages: 1, characters: 15 }, Amount {})
+  expect losses_of_first(printed, plain)
+    == (Amount { passages: 3, characters: 24 }, Amount { passages: 1, characters: 9 })
 }
 
 // The model crawls again without the blocked pages, and compares the sentences that it gets.

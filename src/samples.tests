@@ -26,6 +26,16 @@ test "the richest page comes first, with its new text marked, and none comes twi
   ])
 }
 
+test "a repeated ending is dimmed" {
+  crawl = crawl_in_log(
+    pages(1, "/a", "We met John there.") + pages(1, "/b", "Print view\n\nWe met\nJohn there.")
+  )
+  expect choose("log", crawl, [1])[0].content == :pieces([
+    Piece { text: "Print view\n\n", is_new: true },
+    Piece { text: "We met\nJohn there.", is_new: false },
+  ])
+}
+
 test "a long page is shown from its new text" {
   filler = "Déjà vu. ".repeat(3000)
   crawl = crawl_in_log(pages(1, "/a", filler) + pages(1, "/b", "{filler}Fresh. {filler}"))

@@ -121,6 +121,17 @@ test "the proposals are listed with their losses, until they're dismissed" {
   expect screen.press("").contains("Proposals (1)")
 }
 
+test "rewrapped print copies are proposed as a maze" {
+  var screen = Screen.new(List.filled_by(20, i => i + 1).flat_map(n => [
+    Page { tail: "/news/{n}", text: "Home\n\nReport {n} reached Mayor {n} today." },
+    Page { tail: "/print/{n}", text: "Print view\n\nReport {n} reached\nMayor {n} today." },
+  ]))
+  shown = screen.press("")
+  expect shown.contains(`/news/{n} 20 21 1.05 1.05 productive`)
+  expect shown.contains(`/print/{n} 20 1 0.05 0.05 duplicate maze`)
+  expect screen.press("2\r").contains("Would have lost 1 passage (9 characters)")
+}
+
 test "a proposal appears with the last address of its minimum sample" {
   maze = pages(20, "/maze/#", "Same.")
   var screen = Screen.new(maze[..19] + maze[..19])
