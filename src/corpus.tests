@@ -1,3 +1,4 @@
+import random
 import ./passages
 
 fn new_per_page(pages: [Str]) -> List<Int> {
@@ -82,4 +83,126 @@ test "the counts match a plain set of sentences" (pages: List<List<(u8, u8)>>) {
 
     expect corpus.add_page(passages.split(text)).new.passages == expected
   }
+}
+
+// Some of these begin a passage at the start of a line, and some don't.
+const words = ["Ann", "Bo", "雨", "met", "19", "\"", "-"]
+const spacings = ["", " ", "\u{a0}", "\n", "\n", "\r\n", "\n\n"]
+
+fn draw_words(edit rng: random.Rng, count: Size) -> List<Text> {
+  List.filled_by(count, _ => "{words[rng.below(words.size)]}")
+}
+
+fn spaced(edit rng: random.Rng, prose: [Text]) -> Text {
+  prose.map(word => "{word}{spacings[rng.below(spacings.size)]}").join("")
+}
+
+// The pages keep reusing the ends of a few sentences, with other words above them.
+fn random_pages(seed: u64) -> List<Text> {
+  var rng = random.new(seed), pages = List<Text>()
+  stock = List.filled_by(3, _ => draw_words(edit rng, 5))
+  for _ in 0..30 {
+    var page = Text()
+    for _ in 0..1 + rng.below(3) {
+      above = rng.below(3)
+      prose = draw_words(edit rng, above) + stock[rng.below(stock.size)][rng.below(5)..]
+      page.add(spaced(edit rng, prose))
+      if rng.below(3) > 0 { page.add(".") }
+    }
+
+    pages.push(page)
+  }
+
+  pages
+}
+
+fn unspaced(text: Str) -> Text {
+  text.char_list().filter(char => not char.is_space()).map(char => "{char}").join("")
+}
+
+// How a text reads, without its spacing or the punctuation at its start.
+fn reading(text: Str) -> Text {
+  var rest = unspaced(text)
+  while rest.starts_with("\"") or rest.starts_with("-") { rest = "{rest[1..]}" }
+  rest
+}
+
+// The rule on plain text. It takes nothing from the real code but where the passages lie.
+type Model {
+  counted: List<Text> = [],
+  // Passages and whole sentences.
+  seen: Set<Text> = Set(),
+  // Each ending or sentence, and all the passages and endings that it has been seen to include.
+  endings: Map<Text, Set<Text>> = Map(),
+}
+
+// Returns the page's new passages, and the counted passages that it's a source for.
+fn Model.add_page(edit self, page: Str) -> (List<Text>, Set<Text>) {
+  first_new = @counted.size
+  var held = Set<Text>()
+  for sentence in page.replace(".", ".|").split('|') {
+    cut = passages.split(sentence).flat_map(each => each.passages)
+    if cut.is_empty() { continue }
+    whole = reading(sentence)
+    texts = cut.map(passage => reading(sentence[passage.start..passage.end]))
+    endings = cut.map(passage => reading(sentence[passage.start..]))
+    is_repeat = List.filled_by(cut.size, at => {
+      ([whole] + endings[..at + 1]).any(text => @endings.has(text) or @seen.has(text))
+    })
+
+    for at, text in texts {
+      if @seen.add(text) and not is_repeat[at] { @counted.push(text) }
+      @endings.get_or_insert(endings[at], Set()).extend(texts[at..] + endings[at..])
+    }
+
+    @seen.add(whole)
+    @endings.get_or_insert(whole, Set()).extend(endings)
+    held.add(whole)
+  }
+
+  loop {
+    size = held.size
+    for ending, included in @endings {
+      if held.has(ending) { held.add_all(included) }
+    }
+
+    if held.size == size { break }
+  }
+
+  (copy @counted[first_new..], held.intersection(Set.of(@counted)))
+}
+
+test "what's new, and what a page is a source for, match a plain model" (seed: u64) {
+  var corpus = Corpus.new(), model = Model {}
+  for page in random_pages(seed) {
+    (new, held) = model.add_page(page)
+    sentences = passages.split(page)
+    harvest = corpus.add_page(sentences)
+    marked = corpus.new_passages(sentences, harvest)
+    expect marked.map(passage => reading(page[passage.start..passage.end])) == new
+    expect harvest.new
+      == Amount { passages: new.size, characters: new.sum(text => text.char_count()) }
+    expect Set.of(harvest.held.map(id => model.counted[id])) == held
+
+    // Whatever the rule says, a page can't be a source for text that it doesn't have.
+    expect harvest.held.all(id => unspaced(page).contains(model.counted[id]))
+  }
+}
+
+test "a copy adds only its heading and is a source for the rest, but a changed word is new" (
+  seed: u64,
+) {
+  var rng = random.new(seed), corpus = Corpus.new()
+  size = rng.below(12)
+  var prose = ["We"] + draw_words(edit rng, size)
+  original = corpus.add_page(passages.split("Home\n{spaced(edit rng, prose)}."))
+  printed = corpus.add_page(passages.split("Print view\n{spaced(edit rng, prose)}."))
+  expect printed.new == Amount { passages: 1, characters: "Printview".size }
+  expect original.held.filter(id => not printed.held.has(id)) == [0]
+
+  prose[rng.below(prose.size)] = "Zoe"
+  changed = "Print view\n{spaced(edit rng, prose)}."
+  page = passages.split(changed)
+  harvest = corpus.add_page(page)
+  expect corpus.new_passages(page, harvest).any(new => changed[new.start..new.end].contains("Zoe"))
 }
