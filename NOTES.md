@@ -1,6 +1,7 @@
 # Notes
 
 ## Open questions
+None. The owner has settled these as they're answered here.
 - **What is a passage?** The spec doesn't say. Here it's a sentence, or a heading or list item on a line of its own.
 - **What does "would have lost" count?** It may mean the text that was first found on the excluded pages, or only the text that no other page has. A review states both.
 - **What is a sample?** Here it's a number of different addresses, so that one page that's fetched again and again can't get a pattern excluded.
@@ -8,7 +9,7 @@
 - **Which crawler?** None is named. The log is JSON Lines and the exclusions are regular expressions, since most crawlers can write the one and read the other.
 
 ## Rules that must always hold
-1. A repeated passage counts as new only on its first appearance, regardless of spacing.
+1. A repeated passage counts as new only on its first appearance, regardless of spacing, within the limit that README.md gives. A sentence that's really different still counts as new.
 2. No pattern is proposed for exclusion before its minimum sample is reached.
 3. Every proposal states exactly how much previously collected new text it would have lost.
 4. A saved exclusion blocks just the addresses that its proposal counted.
@@ -21,7 +22,9 @@ Passages
 - A passage ends at a sentence mark, even in "Dr." or "3.14". It also ends at a line break, unless the very next line begins in lower case.
 - A passage needs a letter. Punctuation at its start is ignored, but case isn't. Its characters are counted without spacing.
 - A sentence that's been seen before, together with any headings above it, adds nothing, wherever its lines are broken.
-- A page that has only a part of a passage doesn't count as another source for it, so "Nowhere else" errs on the high side.
+- An ending that reads the same as an earlier heading or list item is a repeat too. But a heading isn't a repeat just because it reads the same as an earlier ending of several lines.
+- The lines of a repeat count as seen, so none of them is new if it turns up by itself later.
+- A page that repeats an ending is another source for every passage that the ending has been cut into so far. A page that has only a part of a passage isn't a source for it, so "Nowhere else" errs on the high side.
 
 Patterns
 - Addresses are compared as they're spelled, apart from a #fragment. So http and https are different sites, and the order of a query matters.

@@ -14,6 +14,15 @@ Is the crawl finding text? This terminal monitor follows a crawler's log, learns
 
 `{n}` is a number, `*` is any value that has no branch of its own, and `…` includes everything below. **New** counts new passages, which are sentences, headings and list items. **Lately** is the yield that a branch is judged by.
 
+## What counts as a repeat
+
+A passage is new only on its first appearance, and its spacing is ignored. Line breaks can't always tell a heading from wrapped prose, so there's a second rule. An **ending** is the text from the start of any passage to the end of its sentence. If it reads the same as an earlier ending, none of it is new, wherever the lines of either were broken and whatever stood above them. So after `We met John there.`, a copy that says `Print view⏎We met⏎John there.` adds only its heading.
+
+That has a limit. A change of spacing can still make old text count as new if the text around it differs too:
+- A different heading is run into the sentence on one line, on either page, as in `Print view We met John there.` A sentence that begins in lower case directly below its heading counts as run in.
+- A heading or list item is broken or joined differently, and the text from there to the next sentence mark differs, as in `Spring Tides⏎It rose.` and `Spring⏎Tides⏎It fell.`
+- A number that begins a sentence is put on a line of its own, below a different heading.
+
 ## Running it
 
     stet build
@@ -51,10 +60,10 @@ A demo log of a million fetches (860 MB) took 18 seconds and 750 MB to load. At 
 ## What's proved, and what's tested
 
 Proved:
-- A passage that's been seen never counts as new again, and nor does any part of a repeated sentence. Any other passage does count. This is about fingerprints, which are 128 bits of SHA-256. Splitting the text, and giving it the same fingerprints whatever its spacing, are only tested.
+- A passage that's been seen never counts as new again, and nor does any part of a repeated sentence or ending. Any other passage does count. This is about fingerprints, which are 128 bits of SHA-256. Splitting the text into passages and endings, and giving them the same fingerprints whatever their spacing, are only tested.
 - A review offers a pattern for acceptance only if it matches at least the minimum sample of different addresses.
 - That review's "Would have lost" figures are exactly the sums of the new passages and characters recorded for the fetches that the pattern matches. Matching an address, counting a page's characters and drawing the figures are only tested.
 - A branch isn't judged exhausted if its tally is short of the minimum sample, if its recent yield reaches the minimum, or if a branch directly below it is productive or mixed. Building the tree and its tallies, which the lists show, is only tested.
 - Accepting a rule only adds to the end of the file's contents. Writing them safely is only tested.
 
-Only tested: learning patterns, spotting calendars, the "Nowhere else" figure (against a plain model), following a log that grows or is replaced, saving through crashes and beside another curator, and the screens. test/crawler_agrees.py checks that Python's regular expressions block just what each review counted.
+Only tested: learning patterns, spotting calendars, the "Nowhere else" figure and a sample's dimmed text (against plain models), following a log that grows or is replaced, saving through crashes and beside another curator, and the screens. test/crawler_agrees.py checks that Python's regular expressions block just what each review counted.

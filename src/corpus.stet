@@ -16,16 +16,23 @@ pub data Harvest {
   // The new passages have consecutive ids, starting from `first_new`.
   new: Amount,
   first_new: Size,
-  // All of the page's passages, new or not.
+  // The passages that the page is a source for, new or not.
   held: List<PassageId>,
 }
+
+// One way that an ending has been divided: its first passage, and the ending of the next.
+data Cut { first: Fingerprint, rest: Fingerprint? }
 
 pub type Corpus {
   // The passages that have counted as new.
   ids: Map<Fingerprint, PassageId> = Map(),
-  // Collected text that has also been seen with other line breaks, and the passages that it
-  // includes. That's none of them if it's only a part of one.
-  recut: Map<Fingerprint, List<PassageId>> = Map(),
+  // The other passages and whole sentences, which are collected text with other line breaks.
+  recut: Set<Fingerprint> = Set(),
+  // How each ending that's more than one passage was first cut. They link to each other, since
+  // listing every ending's passages would take the square of a sentence's lines.
+  endings: Map<Fingerprint, Cut> = Map(),
+  // The few that have since been cut in other ways too.
+  later_cuts: Map<Fingerprint, List<Cut>> = Map(),
   // The number of characters in each passage, by its id.
   pub readonly lengths: List<Size> = [],
 }
@@ -49,14 +56,34 @@ pub fn Corpus.new_passages(self, page: [Sentence], harvest: Harvest) -> List<Pas
 
 fn Corpus.has_seen(self, text: Fingerprint) -> Bool { @ids.has(text) or @recut.has(text) }
 
+// An ending that reads the same as an earlier passage or sentence is a repeat too.
+fn Corpus.is_repeat(self, ending: Fingerprint) -> Bool { @has_seen(ending) or @endings.has(ending) }
+
 spec fn appears_in(sentence: Sentence, text: Fingerprint) -> Bool {
   sentence.fingerprint == text or any passage in sentence.passages { passage.fingerprint == text }
+}
+
+spec fn ends_with(sentence: Sentence, text: Fingerprint) -> Bool {
+  any passage in sentence.passages { passage.ending == text }
+}
+
+// The passage at `at` is a part of a repeated sentence or ending.
+spec fn is_in_repeat(corpus: Corpus, sentence: Sentence, at: Int) -> Bool {
+  corpus.is_repeat(sentence.fingerprint)
+    or any start, passage in sentence.passages { start <= at and corpus.is_repeat(passage.ending) }
 }
 
 pub fn Corpus.add_page(edit self, page: [Sentence]) -> Harvest {
   // The corpus has seen just what's been on its pages.
   claim every text: Fingerprint {
     @has_seen(text) == ((old self).has_seen(text) or any each in page { appears_in(each, text) })
+  }
+
+  // Every ending on them is a repeat from now on, and nothing that wasn't on them is.
+  claim every text: Fingerprint {
+    @is_repeat(text)
+      == ((old self).is_repeat(text)
+        or any each in page { appears_in(each, text) or ends_with(each, text) })
   }
 
   // The count is of different passages, and none of them had been seen before.
@@ -69,15 +96,14 @@ pub fn Corpus.add_page(edit self, page: [Sentence]) -> Harvest {
   claim if every each in page { (old self).has_seen(each.fingerprint) } { result.new.passages == 0 }
 
   first_new = @lengths.size
-  var held = List<PassageId>()
-  for sentence in page { held.append(@add_sentence(sentence)) }
+  for sentence in page { @add_sentence(sentence) }
 
+  held = @held_by(page)
   added = @lengths[first_new..]
   Harvest { new: Amount { passages: added.size, characters: added.sum() }, first_new, held }
 }
 
-// Returns the passages that the sentence includes.
-fn Corpus.add_sentence(edit self, sentence: Sentence) -> List<PassageId> {
+fn Corpus.add_sentence(edit self, sentence: Sentence) {
   claim every text: Fingerprint {
     @has_seen(text) == ((old self).has_seen(text) or appears_in(sentence, text))
   }
@@ -86,17 +112,22 @@ fn Corpus.add_sentence(edit self, sentence: Sentence) -> List<PassageId> {
     if (old self).has_seen(text) { @ids.get(text) == (old @ids).get(text) }
   }
 
-  // Nothing in a repeated sentence is new. In any other, each passage that's unseen is.
-  claim if (old self).has_seen(sentence.fingerprint) {
-    @ids.size == (old @ids).size
-  } else {
-    every each in sentence.passages {
-      (old self).has_seen(each.fingerprint) or @ids.has(each.fingerprint)
+  claim every text: Fingerprint {
+    @is_repeat(text)
+      == ((old self).is_repeat(text) or appears_in(sentence, text) or ends_with(sentence, text))
+  }
+
+  // Nothing in a repeated sentence or ending is new. Above it, each passage that's unseen is.
+  claim if (old self).has_seen(sentence.fingerprint) { @ids.size == (old @ids).size }
+  claim every text: Fingerprint {
+    if not (old self).has_seen(text) {
+      @ids.has(text) == any at, passage in sentence.passages {
+        passage.fingerprint == text and not is_in_repeat(old self, sentence, at)
+      }
     }
   }
 
-  is_repeat = @has_seen(sentence.fingerprint)
-  var held = List<PassageId>()
+  repeat_start = @repeat_start(sentence)
   for at, passage in sentence.passages {
     invariant every text: Fingerprint {
       @has_seen(text)
@@ -104,20 +135,26 @@ fn Corpus.add_sentence(edit self, sentence: Sentence) -> List<PassageId> {
           or any each in sentence.passages[..at] { each.fingerprint == text })
     }
 
-    if not @has_seen(passage.fingerprint) {
-      if is_repeat { @recut[passage.fingerprint] = [] } else { @count_as_new(passage) }
+    invariant every text: Fingerprint {
+      if not (old self).has_seen(text) {
+        @ids.has(text)
+          == any above in 0..min(at, repeat_start) { sentence.passages[above].fingerprint == text }
+      }
     }
 
-    @add_ids(passage.fingerprint, edit held)
+    if @has_seen(passage.fingerprint) { continue }
+    if at < repeat_start { @count_as_new(passage) } else { @recut.add(passage.fingerprint) }
   }
 
-  if not @has_seen(sentence.fingerprint) {
-    @recut[sentence.fingerprint] = held
-  } else if sentence.passages.all(passage => passage.fingerprint != sentence.fingerprint) {
-    @add_ids(sentence.fingerprint, edit held)
-  }
+  if not @has_seen(sentence.fingerprint) { @recut.add(sentence.fingerprint) }
+  @add_endings(sentence)
+}
 
-  held
+// Returns the number of passages above the sentence's longest repeated ending, or all of them if it
+// has none.
+fn Corpus.repeat_start(self, sentence: Sentence) -> Size {
+  if @is_repeat(sentence.fingerprint) { return 0 }
+  sentence.passages.find_where(passage => @is_repeat(passage.ending)) else sentence.passages.size
 }
 
 fn Corpus.count_as_new(edit self, passage: Passage) {
@@ -127,6 +164,64 @@ fn Corpus.count_as_new(edit self, passage: Passage) {
   @lengths.push(passage.characters)
 }
 
-fn Corpus.add_ids(self, text: Fingerprint, edit held: List<PassageId>) {
-  if @ids.get(text) is some(id) { held.push(id) } else { held.extend(@recut[text]) }
+fn Corpus.add_endings(edit self, sentence: Sentence) {
+  // An ending that's just one passage needs no entry, since that passage has been seen.
+  claim every passage in sentence.passages {
+    passage.ending == passage.fingerprint or @endings.has(passage.ending)
+  }
+
+  claim every text: Fingerprint {
+    if text != sentence.fingerprint and not ends_with(sentence, text) {
+      @endings.has(text) == (old @endings).has(text)
+    }
+  }
+
+  claim every text: Fingerprint {
+    if (old @endings).has(text) { @endings.has(text) }
+  }
+
+  var rest: Fingerprint? = none
+  for at, passage in reverse sentence.passages {
+    invariant every each in sentence.passages[at..] {
+      each.ending == each.fingerprint or @endings.has(each.ending)
+    }
+
+    if passage.ending != passage.fingerprint {
+      @add_cut(passage.ending, Cut { first: passage.fingerprint, rest })
+    }
+
+    rest = passage.ending
+  }
+
+  // A sentence may begin with a line of numbers, which is in none of its passages' endings.
+  if rest is some(longest) and longest != sentence.fingerprint {
+    @add_cut(sentence.fingerprint, Cut { first: longest, rest: none })
+  }
+}
+
+fn Corpus.add_cut(edit self, ending: Fingerprint, cut: Cut) {
+  if @endings.get_or_insert(ending, cut) != cut {
+    @later_cuts.get_or_insert(ending, []).push_unique(cut)
+  }
+}
+
+// Returns the counted passages in a page that's been added, under any of the cuts seen so far.
+fn Corpus.held_by(self, page: [Sentence]) -> List<PassageId> {
+  var held = List<PassageId>(), visited = Set<Fingerprint>()
+  var waiting = page.map(sentence => sentence.fingerprint).reversed()
+  while waiting.pop() is some(text) {
+    if not visited.add(text) { continue }
+    if @ids.get(text) is some(id) { held.push(id) }
+    if @endings.get(text) is some(cut) { cut.add_parts(edit waiting) }
+    if @later_cuts.get(text) is some(cuts) {
+      for cut in cuts { cut.add_parts(edit waiting) }
+    }
+  }
+
+  held
+}
+
+fn Cut.add_parts(self, edit texts: List<Fingerprint>) {
+  if @rest is some(rest) { texts.push(rest) }
+  texts.push(@first)
 }

@@ -52,6 +52,29 @@ test "a patchwork of earlier sentences is new" {
     == [2, 2, 1]
 }
 
+test "an ending needs no sentence mark, and may repeat on its own page" {
+  expect new_per_page(["Home\nSpring Tides", "Print view\nSpring\nTides"]) == [2, 1]
+  expect new_per_page(["We met John there.\nAgain\nWe met\nJohn there."]) == [2]
+}
+
+test "a page is a source for the passages in every earlier cut of its ending" {
+  var corpus = Corpus.new()
+  for page in ["We\nMet John.", "John.", "Home\nWe Met\nJohn."] {
+    _ = corpus.add_page(passages.split(page))
+  }
+
+  expect corpus.add_page(passages.split("We Met John.")).held.sorted() == [0, 1, 2]
+}
+
+test "old text counts as new in the ways that README.md gives as the limit" {
+  for heading in ["Print view ", "Print view\n"] {
+    expect new_per_page(["we met John.", "{heading}we met John."]) == [1, 1]
+  }
+
+  expect new_per_page(["Spring Tides\nIt rose.", "Spring\nTides\nIt fell."]) == [2, 3]
+  expect new_per_page(["1999 Was dry.", "Print view\n1999\nWas dry."]) == [1, 2]
+}
+
 test "a page holds its passages however they're cut, and only its new ones are measured" {
   var corpus = Corpus.new()
   first = corpus.add_page(passages.split("Tides\n\nIt rose."))

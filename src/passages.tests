@@ -21,6 +21,12 @@ test "a bullet or the last sentence's quote isn't part of a passage" {
   expect fingerprints(`"Go." She went.`)[1] == fingerprints("* She went.")[0]
 }
 
+test "an ending keeps the punctuation and numbers of its later lines" {
+  endings = split("Home\n* She said\n\"Go\" in\n1999.")[0].passages.map(passage => passage.ending)
+  expect endings
+    == fingerprints(`Home * She said "Go" in 1999. She said "Go" in 1999. Go" in 1999.`)
+}
+
 test "letters, digits and case tell passages apart" {
   expect fingerprints("Page 1.") != fingerprints(each("Page 2.", "page 1.", "Page 1!", "2 Page 1."))
 }

@@ -1,5 +1,6 @@
 #!/usr/bin/env python3
-"""Runs the demo's crawl at length, and then a log of outsized pages, addresses and site counts."""
+"""Runs the demo's crawl at length, and then logs of outsized pages, addresses and site counts,
+and of long lists."""
 import json
 import os
 import subprocess
@@ -32,3 +33,19 @@ with open("outsized.jsonl", "w") as file:
 with Screen("outsized.jsonl") as screen:
     screen.press("", r"20,033 fetches, 500,003 new passages.*following the log", seconds=120)
     screen.press("\r", "Sentence 0")
+
+# Every line of a list with no sentence mark has an ending, which runs to the end of the page.
+lists = [[f"Item {page * 20_000 + n + 1}" for n in range(20_000)] for page in range(10)]
+with open("lists.jsonl", "w") as file:
+    for page, items in enumerate(lists):
+        fetch(f"https://a.org/list/{page}", "\n".join(items))
+
+with Screen("lists.jsonl") as screen:
+    screen.press("", r"10 fetches, 200,000 new passages.*following the log", seconds=10)
+    with open("lists.jsonl", "a") as file:
+        for page, items in enumerate(lists):
+            lines = [" ".join(items[n:n + 3]) for n in range(0, len(items), 3)]
+            fetch(f"https://a.org/print/{page}", "\n".join(["Print view"] + lines))
+            fetch(f"https://a.org/share/{page}", "\n".join(["Share"] + items))
+
+    screen.press("", r"30 fetches, 200,002 new passages.*following the log", seconds=10)
