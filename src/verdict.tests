@@ -41,6 +41,11 @@ test "a branch recovers when it yields again" {
 
 expect judged(pages(20, "/#.png", "")).verdict == :exhausted(:no_text)
 
+test "pages that have only a piece of a rewrapped sentence are a maze, and not empty" {
+  earlier = pages(1, "/a", "We met John there.") + pages(1, "/b", "Print\nWe met\nJohn there.")
+  expect judged(earlier + pages(20, "/quote/#", "John there.")).verdict == :exhausted(:maze)
+}
+
 test "a part that yields text protects the branch above it, even if it's small" {
   maze = judged(copies(100))
   expect judged(copies(100), [maze, judged(fresh(each(1, 20)))]).verdict == :mixed
