@@ -46,6 +46,19 @@ test "pages that have only a piece of a rewrapped sentence are a maze, and not e
   expect judged(earlier + pages(20, "/quote/#", "John there.")).verdict == :exhausted(:maze)
 }
 
+test "a page counts as having text just if it has a letter, whatever came before it" (
+  choices: List<List<u8>>,
+) {
+  pieces = ["We", "Met", "John.", "\n", "12", "."]
+  texts = ["We Met John.", "We\nMet\nJohn."]
+    + choices.map(page => page.map(choice => pieces[choice % pieces.size]).join(""))
+  crawl = crawl_of(List.filled_by(texts.size, i => Page { tail: "/{i}", text: texts[i] }))
+  for index, text in texts {
+    has_letter = text.bytes.any(byte => byte.is_letter())
+    expect measure(crawl.fetches, [index], Policy {}).recent_with_text == Int(has_letter)
+  }
+}
+
 test "a part that yields text protects the branch above it, even if it's small" {
   maze = judged(copies(100))
   expect judged(copies(100), [maze, judged(fresh(each(1, 20)))]).verdict == :mixed
