@@ -11,6 +11,9 @@ pub data Fetch {
   place: Place,
   // The same address was fetched earlier.
   is_revisit: Bool,
+  // The page has a passage. Its harvest may still hold none, if it has only a part of an earlier
+  // one.
+  has_text: Bool,
   harvest: Harvest,
   // The address has a date in it.
   is_dated: Bool,
@@ -50,5 +53,13 @@ pub fn Crawl.add(edit self, entry: Entry, place: Place) {
 
   is_revisit = not @visited.add(entry.address.text)
   @sites.get_or_insert(entry.address.origin(), []).push(@fetches.size)
-  @fetches.push(Fetch { address: entry.address, place, is_revisit, harvest, is_dated, redated })
+  @fetches.push(Fetch {
+    address: entry.address,
+    place,
+    is_revisit,
+    has_text: not page.is_empty(),
+    harvest,
+    is_dated,
+    redated,
+  })
 }

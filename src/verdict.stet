@@ -76,7 +76,7 @@ pub fn measure(fetches: [Fetch], members: [Size], policy: Policy) -> Tally {
     if not is_evidence(fetch) { continue }
     tally.recent.add(fetch)
     tally.recent_dated += Int(fetch.is_dated)
-    tally.recent_with_text += Int(not fetch.harvest.held.is_empty())
+    tally.recent_with_text += Int(fetch.has_text)
   }
 
   tally
