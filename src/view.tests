@@ -182,6 +182,7 @@ test "any keys are safe at any size, and save only exhausted patterns" (
   choices: List<u8>,
 ) {
   var screen = Screen.new(news_site() + helpers.random_log(seed).first_items(30))
+  _ = screen.press(each("", "2\r"))  // Random keys seldom find their own way to a proposal.
   screen.session.resize((1 + Int(seed % 100), 1 + Int(seed % 31)))
   for choice in choices.first_items(20) {
     events = screen.session.active_events()
