@@ -55,7 +55,7 @@ The exclusions file has a regular expression on each line, which matches whole a
 
     ^https://gazette\.example/events/[0-9]+/[0-9]+/[0-9]+(#.*)?$
 
-A demo log of a million fetches (860 MB) took 18 seconds and 750 MB to load. At that size, each redrawing of the tree holds up the keys for almost a second.
+A demo log of a million fetches (860 MB) took 18 seconds and 750 MB to load. At that size, each redrawing of the tree holds up the keys for almost a second. Every ending is remembered, so long lists and menus cost more for their size: two million different lines with no sentence mark took 2 seconds and 260 MB.
 
 ## What's proved, and what's tested
 
