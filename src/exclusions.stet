@@ -45,17 +45,79 @@ pub fn Exclusions.withdraw(self, withdrawn: Pattern) {
   io.update(@path, contents => without_rule(contents else [], regex.write(withdrawn)))
 }
 
+spec fn filled_lines(contents: [u8]) -> List<List<u8>> {
+  contents.parts('\n').filter(line => line.size > 0)
+}
+
 fn with_rule(contents: [u8], rule: [u8]) -> List<u8> {
   claim result.starts_with(contents)
+
+  // The rule gets a line of its own unless it has one, even if the last line had no line break.
+  claim if rule.starts_with("^") and not rule.has('\n') {
+    is_there = contents.parts('\n').any(line => line.trim() == rule)
+    filled_lines(result) == filled_lines(contents) + if is_there { [] } else { [rule] }
+  }
+
+  prove if rule.starts_with("^") {
+    every line in contents.parts('\n') { (rule_on(line) == rule) == (line.trim() == rule) }
+  }
 
   var changed = copy contents
   if contents.split('\n').any(line => rule_on(line) == rule) { return changed }
   if not contents.is_empty() and not contents.ends_with("\n") { changed.push('\n') }
+  proof adding_a_line(contents, changed, rule)
+  spec ended = changed
   changed.extend(rule)
   changed.push('\n')
+  prove changed == ended + rule + "\n"
+  prove if rule.starts_with("^") { not contents.parts('\n').any(line => line.trim() == rule) }
   changed
 }
 
 fn without_rule(contents: [u8], rule: [u8]) -> List<u8> {
-  contents.split('\n').filter(line => rule_on(line) != rule).map(line => copy line).join("\n")
+  // The rule's own lines go. All the others stay, byte for byte and in order.
+  claim if rule.starts_with("^") {
+    others = contents.parts('\n').filter(line => line.trim() != rule)
+    if others.is_empty() { result.is_empty() } else { result.parts('\n') == others }
+  }
+
+  lines = contents.split('\n').list()
+  kept = lines.filter(line => rule_on(line) != rule).map(line => copy line)
+  prove lines == contents.parts('\n')
+  prove kept == lines.filter(line => rule_on(line) != rule)
+  prove if rule.starts_with("^") {
+    kept == contents.parts('\n').filter(line => line.trim() != rule)
+  }
+
+  proof lines_have_no_breaks(contents)
+  proof joined_lines_split_again(kept)
+  kept.join("\n")
+}
+
+proof fn adding_a_line(contents: [u8], ended: [u8], line: [u8]) {
+  require ended == contents + "\n"
+    or (ended == contents and (ended.size == 0 or ended.ends_with("\n")))
+  claim if line.size > 0 and not line.has('\n') {
+    filled_lines(ended + line + "\n") == filled_lines(contents) + [line]
+  }
+
+  parts_join(line, '\n', [])
+  if ended.size > 0 {
+    parts_join(ended[..ended.size - 1], '\n', line + "\n")
+    parts_join(ended[..ended.size - 1], '\n', [])
+  }
+}
+
+proof fn lines_have_no_breaks(contents: [u8]) {
+  claim every line in contents.parts('\n') { not line.has('\n') }
+}
+
+proof fn joined_lines_split_again(lines: [[u8]]) {
+  require every line in lines { not line.has('\n') }
+  claim lines.is_empty() or lines.join("\n").parts('\n') == lines
+
+  if lines.last() is some(last) {
+    joined_lines_split_again(lines[..lines.size - 1])
+    parts_join(lines[..lines.size - 1].join("\n"), '\n', last)
+  }
 }

@@ -36,6 +36,17 @@ test "other people's lines are kept as they are" {
   expect io.read("out") == concat([theirs, "\n"])
 }
 
+test "withdrawing takes out each copy of the rule, and nothing that only looks like it" (
+  choices: List<u8>,
+) {
+  copies: List<Text> = [maze_rule, " {maze_rule}\r"]
+  stock = copies + ["", "\r", "# {maze_rule}", "{maze_rule}|x", maze_rule.replace("maze", "haze")]
+  lines = choices.map(choice => copy stock[choice % stock.size])
+  io.save("out", lines.join("\n"))
+  Exclusions.open("out").withdraw(regex.read(maze_rule) else panic("it's one of ours"))
+  expect io.read_text("out") == lines.filter(line => not copies.has(line)).join("\n")
+}
+
 test "curators who accept and withdraw at the same time lose nothing" {
   proposals = ["old", "one", "two"].map(section => proposal_for(section))
   Exclusions.open("out").accept(proposals[0])

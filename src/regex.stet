@@ -12,6 +12,8 @@ const open_end = "([/?&=;#].*)?$"
 const closed_end = "(#.*)?$"
 
 pub fn write(rule: Pattern) -> Text {
+  claim result.starts_with("^")
+
   var line = "^{escape(rule.origin)}"
   for step in rule.steps {
     line.add(escape("{Char(step.separator)}"))
