@@ -38,10 +38,14 @@ fn rule_on(line: [u8]) -> [u8]? {
 }
 
 pub fn Exclusions.accept(self, accepted: Proposal) {
+  claim never uses files except [io.update]
+
   io.update(@path, contents => with_rule(contents else [], regex.write(accepted.pattern)))
 }
 
 pub fn Exclusions.withdraw(self, withdrawn: Pattern) {
+  claim never uses files except [io.update]
+
   io.update(@path, contents => without_rule(contents else [], regex.write(withdrawn)))
 }
 

@@ -26,6 +26,17 @@ Options is cli.Cli {
   log as "LOG", out as "-o --out FILE", min_sample as "--min-sample N", min_yield as "--min-yield N"
 }
 
+// A file is only changed by accepting or withdrawing a rule, each in answer to its own key.
+claim never uses files except [files.read, Exclusions.accept, Exclusions.withdraw]
+
+claim before Exclusions.accept(_, _) inside view.show {
+  last ui.is_pressed(key, _, _) returned true and key is :char('a')
+}
+
+claim before Exclusions.withdraw(_, _) inside view.show {
+  last ui.is_pressed(key, _, _) returned true and key is :char('w')
+}
+
 // How long the program has to finish after a signal such as SIGTERM.
 const time_to_stop = 5s
 
