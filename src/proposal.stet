@@ -50,11 +50,13 @@ pub fn propose(crawl: Crawl, branch: Branch, policy: Policy, accepted: [Pattern]
   claim (result is not none)
     == (branch.verdict is :exhausted(_)
       and sample(crawl.fetches, branch.pattern) >= policy.min_sample)
+  claim if result is not none { branch.has_nothing_productive() }
   claim if result is some(proposal) {
     proposal.pattern == branch.pattern
       and is_exact(proposal.impact.lost, crawl.fetches, branch.pattern)
   }
 
+  proof tree.exhausted_all_the_way_down(branch)
   :exhausted(cause) = branch.verdict else return none
   impact = assess(crawl, branch.pattern, accepted)
   if impact.addresses < policy.min_sample { return none }

@@ -9,7 +9,36 @@ import ./verdict { Judged, Policy, Tally, Verdict, judge, measure }
 // An address can be endless, so whatever follows this many parts stays in one open branch.
 const max_steps = 32
 
-pub data Branch { pattern: Pattern, tally: Tally, verdict: Verdict, children: List<Branch> }
+pub type Branch {
+  pub readonly pattern: Pattern,
+  pub readonly tally: Tally,
+  pub readonly verdict: Verdict,
+  pub readonly children: List<Branch>,
+}
+  claim if @verdict is :exhausted(_) {
+    every child in @children {
+      child.verdict is :exhausted(_) or (child.verdict is :sampling and child.children.is_empty())
+    }
+  }
+
+// Excluding an exhausted branch takes no productive one with it, however far below.
+pub proof fn exhausted_all_the_way_down(top: Branch) {
+  claim if top.verdict is :exhausted(_) { top.has_nothing_productive() }
+
+  prove every child in top.children {
+    if child.verdict is :exhausted(_) { child.has_nothing_productive() }
+  } by {
+    exhausted_all_the_way_down(child)
+  }
+}
+
+pub spec fn Branch.has_nothing_productive(self) -> Bool {
+  @verdict is :sampling | :exhausted(_)
+    and every child in @children { child.has_nothing_productive() }
+}
+
+// A branch that's too small to judge can't be hiding a productive one.
+spec fn Branch.is_judged_or_leaf(self) -> Bool { @verdict is not :sampling or @children.is_empty() }
 
 // A fetch's position in the crawl, and the parts of its address that have no step yet.
 data Member { index: Size, tail: Str }
@@ -36,6 +65,8 @@ pub fn learn_site(crawl: Crawl, origin: Str, policy: Policy) -> Branch {
 }
 
 fn grow(fetches: [Fetch], parent: Pattern, take group: Group, policy: Policy) -> Branch {
+  claim result.is_judged_or_leaf()
+
   tally = measure(fetches, group.members.map(member => member.index), policy)
   var stem = Pattern { origin: parent.origin, steps: parent.steps + [group.step] }
   var division = divide(fetches, group.members)
@@ -60,6 +91,8 @@ fn grow_children(
   take division: Division,
   policy: Policy,
 ) -> List<Branch> {
+  claim every child in result { child.is_judged_or_leaf() }
+
   var children = List<Branch>()
   if not division.ended.is_empty() {
     tally = measure(fetches, division.ended.map(member => member.index), policy)
@@ -78,6 +111,8 @@ fn branch(
   take children: List<Branch>,
   policy: Policy,
 ) -> Branch {
+  proved require every child in children { child.is_judged_or_leaf() }
+
   parts = children.map(child => Judged { tally: child.tally, verdict: child.verdict })
   Branch { pattern, tally, verdict: judge(tally, parts, policy), children }
 }

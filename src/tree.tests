@@ -54,6 +54,13 @@ test "a path that repeats for ever is one maze below its first page" {
   expect branches.size <= max_steps
 }
 
+test "a productive branch protects all that lie above it" {
+  log = pages(20, "/a/b/c/news/#", "Story #.")
+    + ["/a/b/c/copy/#", "/a/b/copy/#", "/a/copy/#"].flat_map(tail => pages(40, tail, "Story 0."))
+  expect drawn(log).filter(line => not line.contains("copy"))
+    == ["/a… 140 mixed", "/a/b… 100 mixed", "/a/b/c… 60 mixed", `/a/b/c/news/{n} 20 productive`]
+}
+
 test "every branch counts what its pattern matches, and is judged safely" (seed: u64, size: u8) {
   crawl = crawl_of(random_log(seed))
   if crawl.fetches.is_empty() { return }
