@@ -5,6 +5,7 @@
 pub const separators = ascii_set("/?&=;")
 
 pub type Address { pub readonly text: Text, origin_size: Size }
+  claim @text.is_boundary(@origin_size)
 
 // Returns none unless this is an absolute address, such as https://example.org/a?b=c.
 pub fn Address.parse(written: Str) -> Address? {

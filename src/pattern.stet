@@ -56,14 +56,54 @@ pub fn Step.matches(self, part: Part) -> Bool {
   }
 }
 
+// Returns what follows a tail's first part, or none if this step doesn't match that part.
+pub fn Step.strip(self, tail: Str) -> Str? {
+  from tail
+
+  part = try first_part(tail)
+  if @matches(part) { tail[part.size()..] } else { none }
+}
+
+// This is `strip` for any text, even one that can't be a tail.
+pub spec fn Step.rest_of(self, tail: Str) -> Str? {
+  claim if result is some(rest) { rest.size < tail.size }
+
+  if tail.get(0) == @separator and tail.size <= Size.max_items() { @strip(tail) } else { none }
+}
+
+// What's left of an address after this origin and these steps, or none if it doesn't begin so.
+pub spec fn rest_after(origin: Str, steps: [Step], fetched: Address) -> Str? {
+  last = steps.last() else return if fetched.origin() == origin { fetched.tail() } else { none }
+  last.rest_of(try rest_after(origin, steps[..steps.size - 1], fetched))
+}
+
+pub spec fn Pattern.takes_in(self, fetched: Address) -> Bool {
+  rest_after(@origin, @steps, fetched) is some(rest) and (@is_open or rest.is_empty())
+}
+
+pub proof fn no_match_goes_on(origin: Str, steps: [Step], count: Int, fetched: Address) {
+  require 0 <= count <= steps.size
+  claim if rest_after(origin, steps[..count], fetched) is none {
+    rest_after(origin, steps, fetched) is none
+  }
+
+  if count < steps.size {
+    no_match_goes_on(origin, steps[..steps.size - 1], count, fetched)
+  }
+}
+
 pub fn Pattern.matches(self, fetched: Address) -> Bool {
+  claim result == @takes_in(fetched)
+
+  proof no_match_goes_on(@origin, @steps, 0, fetched)
   if fetched.origin() != @origin { return false }
 
   var tail = fetched.tail()
-  for step in @steps {
-    part = first_part(tail) else return false
-    if not step.matches(part) { return false }
-    tail = tail[part.size()..]
+  for at, step in @steps {
+    invariant rest_after(@origin, @steps[..at], fetched) == tail
+
+    proof no_match_goes_on(@origin, @steps, at + 1, fetched)
+    tail = step.strip(tail) else return false
   }
 
   @is_open or tail.is_empty()

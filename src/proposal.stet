@@ -64,16 +64,16 @@ pub fn propose(crawl: Crawl, branch: Branch, policy: Policy, accepted: [Pattern]
 }
 
 spec fn sample(fetches: [Fetch], rule: Pattern) -> Int {
-  fetches.count(fetch => rule.matches(fetch.address) and not fetch.is_revisit)
+  fetches.count(fetch => rule.takes_in(fetch.address) and not fetch.is_revisit)
 }
 
 spec fn is_exact(lost: Amount, fetches: [Fetch], rule: Pattern) -> Bool {
-  lost.passages == fetches.sum(fetch => if rule.matches(fetch.address) {
+  lost.passages == fetches.sum(fetch => if rule.takes_in(fetch.address) {
     fetch.harvest.new.passages
   } else {
     0
   })
-    and lost.characters == fetches.sum(fetch => if rule.matches(fetch.address) {
+    and lost.characters == fetches.sum(fetch => if rule.takes_in(fetch.address) {
       fetch.harvest.new.characters
     } else {
       0

@@ -37,6 +37,14 @@ pub data Tally {
   recent_dated: Int = 0,
 }
 
+// The tally's sample and its new text are exactly those of these fetches.
+pub spec fn Tally.counts(self, counted: [Fetch]) -> Bool {
+  @fetches == counted.size
+    and @addresses == counted.count(fetch => not fetch.is_revisit)
+    and @new.passages == counted.sum(fetch => fetch.harvest.new.passages)
+    and @new.characters == counted.sum(fetch => fetch.harvest.new.characters)
+}
+
 pub table Cause | label: Str         | explanation: Str {
   calendar      | "endless calendar" | "These addresses step through dates, and little else changes."
   maze          | "duplicate maze"   | "These addresses keep serving text that's already been collected."
@@ -58,6 +66,10 @@ fn is_evidence(fetch: Fetch) -> Bool { not fetch.is_revisit or fetch.harvest.new
 
 // `members` are the branch's positions in `fetches`, in order.
 pub fn measure(fetches: [Fetch], members: [Size], policy: Policy) -> Tally {
+  claim if every member in members { member < fetches.size } {
+    result.counts(members.map(member => fetches[member]))
+  }
+
   var tally = Tally { fetches: members.size }
   for member in members {
     fetch = fetches[member]
