@@ -29,6 +29,12 @@ pub type Crawl {
   visited: Set<Text> = Set(),
   undated_passages: Set<Fingerprint> = Set(),
 }
+  claim every fetch in @fetches { @sites.has(fetch.address.origin()) }
+  claim every origin, members in @sites {
+    (every member in members { member < @fetches.size })
+      and members.map(member => @fetches[member])
+        == @fetches.filter(fetch => fetch.address.origin() == origin)
+  }
   claim every fetch in @fetches { @visited.has(fetch.address.text) }
   // So the fetches that aren't revisits all have different addresses.
   claim every later in 0..@fetches.size {

@@ -1,8 +1,10 @@
 // Learns a site's tree of address patterns. Each branch counts exactly the fetches that its pattern
 // matches, and its children divide those among them.
+part proofs/tree
+
 import ./address { first_part }
 import ./crawl { Crawl, Fetch }
-import ./pattern { Pattern, Step }
+import ./pattern { Pattern, Step, rest_after }
 import ./variation
 import ./verdict { Judged, Policy, Tally, Verdict, judge, measure }
 
@@ -56,26 +58,56 @@ pub fn Branch.find(self, outline: Pattern) -> read Branch? {
   none
 }
 
+// This branch and all those below it count exactly the fetches that their patterns match, and are
+// judged only if those have the minimum sample.
+pub spec fn Branch.is_exact(self, fetches: [Fetch], origin: Str, policy: Policy) -> Bool {
+  @pattern.origin == origin
+    and @tally.counts(fetches.filter(fetch => @pattern.takes_in(fetch.address)))
+    and (@verdict is :sampling) == (@tally.addresses < policy.min_sample)
+    and every child in @children { child.is_exact(fetches, origin, policy) }
+}
+
 pub fn learn_site(crawl: Crawl, origin: Str, policy: Policy) -> Branch {
+  claim result.is_exact(crawl.fetches, origin, policy)
+
   fetches = crawl.fetches
   members = crawl.sites[origin].map(index => Member { index, tail: fetches[index].address.tail() })
   tally = measure(fetches, crawl.sites[origin], policy)
-  children = grow_children(fetches, Pattern { origin }, divide(fetches, members), policy)
+  division = divide(fetches, members)
+  prove fetches.filter(fetch => fetch.address.origin() == origin)
+    == matched(fetches, origin, [], true)
+  prove members.map(member => fetches[member.index])
+    == crawl.sites[origin].map(index => fetches[index])
+  proof dividing(division, members, fetches, origin, [])
+  children = grow_children(fetches, Pattern { origin }, division, policy)
   branch(Pattern { origin, is_open: true }, tally, children, policy)
 }
 
 fn grow(fetches: [Fetch], parent: Pattern, take group: Group, policy: Policy) -> Branch {
+  proved require are_members(group.members, fetches, parent.origin, parent.steps + [group.step])
+  claim result.is_exact(fetches, parent.origin, policy)
   claim result.is_judged_or_leaf()
 
+  spec members = group.members
   tally = measure(fetches, group.members.map(member => member.index), policy)
   var stem = Pattern { origin: parent.origin, steps: parent.steps + [group.step] }
   var division = divide(fetches, group.members)
+  spec counted = matched(fetches, stem.origin, stem.steps, true)
+  proof measuring(members, fetches, counted)
+  prove tally.counts(counted)
+  proof dividing(division, members, fetches, stem.origin, stem.steps)
 
   // Parts that all the members share belong to this branch's own pattern.
   while division.ended.is_empty() and division.groups.size == 1 and stem.steps.size < max_steps {
+    invariant stem.origin == parent.origin and not stem.is_open
+    invariant matched(fetches, stem.origin, stem.steps, true) == counted
+    invariant division.lies_at(fetches, stem.origin, stem.steps)
+
     only = division.groups.remove(0)
+    spec remaining = only.members
     stem.steps.push(only.step)
     division = divide(fetches, only.members)
+    proof dividing(division, remaining, fetches, stem.origin, stem.steps)
   }
 
   is_open = not division.groups.is_empty()
@@ -91,11 +123,14 @@ fn grow_children(
   take division: Division,
   policy: Policy,
 ) -> List<Branch> {
+  proved require not stem.is_open and division.lies_at(fetches, stem.origin, stem.steps)
+  claim every child in result { child.is_exact(fetches, stem.origin, policy) }
   claim every child in result { child.is_judged_or_leaf() }
 
   var children = List<Branch>()
   if not division.ended.is_empty() {
     tally = measure(fetches, division.ended.map(member => member.index), policy)
+    proof measuring(division.ended, fetches, matched(fetches, stem.origin, stem.steps, false))
     children.push(branch(stem, tally, [], policy))
   }
 
@@ -119,7 +154,20 @@ fn branch(
 
 fn divide(fetches: [Fetch], members: [Member]) -> Division {
   from members
+  claim result.divides(members)
 
+  var ended = List<Member>()
+  var groups = learn_steps(fetches, members).map(step => Group { step, members: [] })
+  for at, member in members {
+    invariant Division { ended, groups }.divides(members[..at])
+
+    if member.tail.is_empty() { ended.push(member) } else { join_group(edit groups, member) }
+  }
+
+  Division { ended, groups }
+}
+
+fn learn_steps(fetches: [Fetch], members: [Member]) -> List<Step> {
   var addresses = Map<Ascii, Map<Str, Size>>()
   for member in members {
     part = first_part(member.tail) else continue
@@ -127,23 +175,35 @@ fn divide(fetches: [Fetch], members: [Member]) -> Division {
     by_value.get_or_insert(part.value, 0) += Int(not fetches[member.index].is_revisit)
   }
 
-  var ended = List<Member>(), groups = List<Group>()
+  var steps = List<Step>()
   for separator, by_value in addresses {
-    for values in variation.learn(by_value) {
-      groups.push(Group { step: Step { separator, values }, members: [] })
+    for values in variation.learn(by_value) { steps.push(Step { separator, values }) }
+  }
+
+  steps
+}
+
+// Only one group should match. Trying them all keeps the tallies exact even if two did.
+fn join_group(edit groups: List<Group>, member: Member) {
+  from member
+
+  claim groups.size == (old groups).size
+  claim any group in groups { group.step.rest_of(member.tail) is not none }
+  claim every at, group in groups {
+    group.step == (old groups)[at].step
+      and group.members == (old groups)[at].members + advanced([member], group.step)
+  }
+
+  part = first_part(member.tail) else panic("the member hasn't ended")
+  var is_placed = false
+  for edit group in groups {
+    if group.step.matches(part) {
+      group.members.push(Member { index: member.index, tail: member.tail[part.size()..] })
+      is_placed = true
     }
   }
 
-  for member in members {
-    part = first_part(member.tail) else {
-      ended.push(member)
-      continue
-    }
-
-    edit group = groups.first_where(each => each.step.matches(part))
-      else panic("each value matches one of the steps that were learned from it")
-    group.members.push(Member { index: member.index, tail: member.tail[part.size()..] })
+  if not is_placed {
+    panic("each value matches one of the steps that were learned from it")
   }
-
-  Division { ended, groups }
 }

@@ -1,0 +1,150 @@
+// Why each branch counts just what its pattern matches: a branch's members are the fetches that its
+// steps match, and dividing them by one more step keeps that true.
+part of tree
+
+// The fetches that a pattern made of these parts matches.
+spec fn matched(fetches: [Fetch], origin: Str, steps: [Step], is_open: Bool) -> List<Fetch> {
+  fetches.filter(fetch => {
+    rest_after(origin, steps, fetch.address) is some(rest) and (is_open or rest.is_empty())
+  })
+}
+
+// The members stand for just these fetches, in order.
+spec fn stand_for(members: [Member], fetches: [Fetch], wanted: [Fetch]) -> Bool {
+  (every member in members { member.index < fetches.size })
+    and members.map(member => fetches[member.index]) == wanted
+}
+
+spec fn have_tails(members: [Member], fetches: [Fetch], origin: Str, steps: [Step]) -> Bool {
+  every member in members {
+    member.index < fetches.size
+      and rest_after(origin, steps, fetches[member.index].address) == member.tail
+  }
+}
+
+spec fn are_members(members: [Member], fetches: [Fetch], origin: Str, steps: [Step]) -> Bool {
+  have_tails(members, fetches, origin, steps)
+    and stand_for(members, fetches, matched(fetches, origin, steps, true))
+}
+
+// The members whose next part the step matches, without that part.
+spec fn advanced(members: [Member], step: Step) -> List<Member> {
+  last = members.last() else return []
+  earlier = advanced(members[..members.size - 1], step)
+  rest = step.rest_of(last.tail) else return earlier
+  earlier + [Member { index: last.index, tail: rest }]
+}
+
+spec fn Division.divides(self, members: [Member]) -> Bool {
+  @ended == members.filter(member => member.tail.is_empty())
+    and (every group in @groups { group.members == advanced(members, group.step) })
+    and every member in members {
+      member.tail.is_empty() or any group in @groups { group.step.rest_of(member.tail) is not none }
+    }
+}
+
+// This is the division of all the fetches that begin with these steps.
+spec fn Division.lies_at(self, fetches: [Fetch], origin: Str, steps: [Step]) -> Bool {
+  stand_for(@ended, fetches, matched(fetches, origin, steps, false))
+    and (every group in @groups {
+      are_members(group.members, fetches, origin, steps + [group.step])
+    })
+    // If they all go one way, that way matches them all.
+    and (not @groups.is_empty()
+      or matched(fetches, origin, steps, false) == matched(fetches, origin, steps, true))
+    and (not @ended.is_empty()
+      or @groups.size != 1
+      or matched(fetches, origin, steps + [@groups[0].step], true)
+        == matched(fetches, origin, steps, true))
+}
+
+proof fn dividing(
+  division: Division,
+  members: [Member],
+  fetches: [Fetch],
+  origin: Str,
+  steps: [Step],
+) {
+  require are_members(members, fetches, origin, steps), division.divides(members)
+  claim division.lies_at(fetches, origin, steps)
+
+  ending(members, fetches, origin, steps)
+  narrowing_to_ended(fetches, origin, steps)
+  prove every group in division.groups {
+    are_members(group.members, fetches, origin, steps + [group.step])
+  } by {
+    advancing(members, fetches, origin, steps, group.step)
+    narrowing(fetches, origin, steps, group.step)
+  }
+
+  if division.groups.is_empty() { prove division.ended == members }
+
+  if division.ended.is_empty() and division.groups.size == 1 {
+    step = division.groups[0].step
+    all_advance(members, fetches, step)
+  }
+}
+
+proof fn advancing(members: [Member], fetches: [Fetch], origin: Str, steps: [Step], step: Step) {
+  require have_tails(members, fetches, origin, steps)
+  claim have_tails(advanced(members, step), fetches, origin, steps + [step])
+  claim stand_for(
+    advanced(members, step),
+    fetches,
+    matched(members.map(member => fetches[member.index]), origin, steps + [step], true),
+  )
+
+  if members.last() is some(last) {
+    earlier = members[..members.size - 1]
+    advancing(earlier, fetches, origin, steps, step)
+    prove members == earlier + [last]
+    prove rest_after(origin, steps + [step], fetches[last.index].address) == step.rest_of(last.tail)
+  }
+}
+
+proof fn ending(members: [Member], fetches: [Fetch], origin: Str, steps: [Step]) {
+  require have_tails(members, fetches, origin, steps)
+  claim stand_for(
+    members.filter(member => member.tail.is_empty()),
+    fetches,
+    matched(members.map(member => fetches[member.index]), origin, steps, false),
+  )
+
+  if members.last() is some(last) {
+    earlier = members[..members.size - 1]
+    ending(earlier, fetches, origin, steps)
+    prove members == earlier + [last]
+  }
+}
+
+proof fn narrowing(fetches: [Fetch], origin: Str, steps: [Step], step: Step) {
+  claim matched(matched(fetches, origin, steps, true), origin, steps + [step], true)
+    == matched(fetches, origin, steps + [step], true)
+}
+
+proof fn narrowing_to_ended(fetches: [Fetch], origin: Str, steps: [Step]) {
+  claim matched(matched(fetches, origin, steps, true), origin, steps, false)
+    == matched(fetches, origin, steps, false)
+}
+
+proof fn all_advance(members: [Member], fetches: [Fetch], step: Step) {
+  require every member in members {
+    member.index < fetches.size and step.rest_of(member.tail) is not none
+  }
+
+  claim stand_for(advanced(members, step), fetches, members.map(member => fetches[member.index]))
+
+  if members.last() is some(last) {
+    all_advance(members[..members.size - 1], fetches, step)
+    prove members == members[..members.size - 1] + [last]
+  }
+}
+
+// Gives a branch's tally and its pattern the same fetches.
+proof fn measuring(members: [Member], fetches: [Fetch], wanted: [Fetch]) {
+  require stand_for(members, fetches, wanted)
+
+  indexes = members.map(member => member.index)
+  claim (every index in indexes { index < fetches.size })
+    and indexes.map(index => fetches[index]) == wanted
+}
