@@ -46,6 +46,8 @@ pub type Crawl {
 pub fn Crawl.new() -> Crawl { Crawl {} }
 
 pub fn Crawl.add(edit self, entry: Entry, place: Place) {
+  claim @fetches.size == (old @fetches).size + 1 and (old @fetches).is_prefix_of(@fetches)
+
   page = passages.split(entry.text)
   harvest = @corpus.add_page(page)
   is_dated = calendar.has_date(entry.address)

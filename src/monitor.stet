@@ -1,5 +1,5 @@
 // Follows the log, and keeps the crawl and its trees up to date.
-import ./crawl { Crawl }
+import ./crawl { Crawl, Fetch }
 import ./entry { Entry }
 import ./follower { Follower, Line }
 import ./tree { Branch }
@@ -15,6 +15,8 @@ pub type Monitor {
   pub readonly crawl: Crawl = Crawl.new(),
   // Each origin's tree, as of the last `learn`.
   pub readonly trees: Map<Text, Branch> = Map(),
+  // The fetches that had been read by then.
+  pub readonly learned: ProofOnly<List<Fetch>> = proof_only([]),
   // Whether the trees took in all that the log had at the time.
   pub readonly is_complete: Bool = false,
   // Whether the log has been read further since then.
@@ -23,6 +25,9 @@ pub type Monitor {
   // Why the log can't be read just now.
   pub readonly log_problem: Text? = none,
 }
+  claim every origin, site in @trees { site.is_exact(@learned, origin, @policy) }
+  claim @learned.is_prefix_of(@crawl.fetches)
+  claim @is_stale or @learned == @crawl.fetches
 
 pub fn Monitor.new(log: Path, policy: Policy) -> Monitor { Monitor { log, policy } }
 
@@ -39,15 +44,17 @@ pub fn Monitor.read_log(edit self) -> Bool {
   }
 
   @log_problem = none
-  for line in batch.lines { @add_line(line) }
   if not batch.lines.is_empty() or not @is_complete or not @follower.is_caught_up() {
     @is_stale = true
   }
 
+  for line in batch.lines { @add_line(line) }
   batch.is_restart
 }
 
 fn Monitor.add_line(edit self, line: Line) {
+  proved require @is_stale
+
   parsed = Entry.parse(line.bytes) catch e {
     count = (@skipped?.count else 0) + 1
     @skipped = Skipped { count, last_line: line.place.line, last_reason: e.reason }
@@ -59,12 +66,29 @@ fn Monitor.add_line(edit self, line: Line) {
 
 // Learns the tree of each site that has had new fetches.
 pub fn Monitor.learn(edit self) {
+  claim not @is_stale
+
+  // A site that has had no new fetches keeps its tree, which is still exact.
+  prove every origin, site in @trees {
+    if not @crawl.sites.has(origin) or @crawl.sites[origin].size == site.tally.fetches {
+      site.is_exact(@crawl.fetches, origin, @policy)
+    }
+  } by {
+    tree.stays_exact(site, @learned, @crawl.fetches, origin, @policy)
+  }
+
   for origin, members in @crawl.sites {
+    invariant every each, site in @trees {
+      site.is_exact(@crawl.fetches, each, @policy)
+        or (_rest.has(each) and @crawl.sites[each].size != site.tally.fetches)
+    }
+
     if @trees.get(origin)?.tally.fetches != members.size {
       @trees[origin] = tree.learn_site(@crawl, origin, @policy)
     }
   }
 
+  @learned = proof_only(@crawl.fetches)
   @is_complete = @follower.is_caught_up()
   @is_stale = false
 }

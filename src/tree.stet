@@ -4,7 +4,7 @@ part proofs/tree
 
 import ./address { first_part }
 import ./crawl { Crawl, Fetch }
-import ./pattern { Pattern, Step, rest_after }
+import ./pattern { Pattern, Step, no_match_goes_on, rest_after }
 import ./variation
 import ./verdict { Judged, Policy, Tally, Verdict, judge, measure }
 

@@ -148,3 +148,52 @@ proof fn measuring(members: [Member], fetches: [Fetch], wanted: [Fetch]) {
   claim (every index in indexes { index < fetches.size })
     and indexes.map(index => fetches[index]) == wanted
 }
+
+// A tree stays exact as the crawl goes on, for as long as its site has no more fetches than it
+// counts.
+pub proof fn stays_exact(
+  site: Branch,
+  earlier: [Fetch],
+  fetches: [Fetch],
+  origin: Str,
+  policy: Policy,
+) {
+  require earlier.is_prefix_of(fetches), site.is_exact(earlier, origin, policy)
+  claim if fetches.filter(fetch => fetch.address.origin() == origin).size <= site.tally.fetches {
+    site.is_exact(fetches, origin, policy)
+  }
+
+  later = fetches[earlier.size..]
+  prove fetches == earlier + later
+  prove every fetch in earlier {
+    if site.pattern.takes_in(fetch.address) { fetch.address.origin() == origin }
+  } by {
+    no_match_goes_on(origin, site.pattern.steps, 0, fetch.address)
+  }
+
+  prove site.tally.fetches <= earlier.count(fetch => fetch.address.origin() == origin)
+  if fetches.filter(fetch => fetch.address.origin() == origin).size <= site.tally.fetches {
+    prove later.count(fetch => fetch.address.origin() == origin) == 0
+    ignores_other_sites(site, earlier, later, origin, policy)
+  }
+}
+
+proof fn ignores_other_sites(
+  top: Branch,
+  earlier: [Fetch],
+  later: [Fetch],
+  origin: Str,
+  policy: Policy,
+) {
+  require top.is_exact(earlier, origin, policy)
+  require every fetch in later { fetch.address.origin() != origin }
+  claim top.is_exact(earlier + later, origin, policy)
+
+  prove every fetch in later { not top.pattern.takes_in(fetch.address) } by {
+    no_match_goes_on(origin, top.pattern.steps, 0, fetch.address)
+  }
+
+  prove every child in top.children { child.is_exact(earlier + later, origin, policy) } by {
+    ignores_other_sites(child, earlier, later, origin, policy)
+  }
+}
