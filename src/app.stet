@@ -3,7 +3,7 @@ import ./exclusions { Exclusions }
 import ./monitor { Monitor }
 import ./pattern { Pattern }
 import ./review { Review }
-import ./rows { Folds, Listing }
+import ./rows { Folds, Listing, Row }
 import ./wording { amount, shortened }
 
 // Learning a large crawl takes a while, so it rests this many times as long in between.
@@ -21,7 +21,7 @@ pub type App {
   pub readonly exclusions_problem: Text? = none,
   pub tab: Tab = :tree,
   pub tree: Listing = Listing {},
-  pub proposals: Listing = Listing {},
+  pub readonly proposals: Listing = Listing {},
   pub selected_exclusion: Size = 0,
   pub readonly review: Review? = none,
   pub notice: Text? = none,
@@ -30,6 +30,11 @@ pub type App {
   dismissed: Set<Pattern> = Set(),
   next_learning: MonotonicTime? = none,
 }
+  // Whatever has happened, the Proposals list is right for the fetches that the trees took in.
+  claim every row in @proposals.rows {
+    row.is_fair_proposal(@monitor.trees, @monitor.learned, @monitor.policy)
+  }
+  claim @monitor.is_complete or @proposals.rows.is_empty()
 
 pub fn App.new(take monitor: Monitor, take exclusions: Exclusions) -> App {
   App { monitor, exclusions }
@@ -50,7 +55,8 @@ pub fn App.tick(edit self) {
   start = Clock.monotonic()
   if not @monitor.is_stale or (@next_learning is some(due) and start < due) { return }
   @monitor.learn()
-  @refresh_rows()
+  @proposals.redraw(undecided(@monitor, @exclusions.patterns, @dismissed))
+  @refresh_tree()
   @refresh_review()
   end = Clock.monotonic()
   @next_learning = end + (end - start) * rest_factor
@@ -64,25 +70,26 @@ fn App.reload_exclusions(edit self) {
 
   @exclusions_problem = none
   if has_changed {
-    @refresh_rows()
+    @refresh_proposals()
     @refresh_review()
   }
 }
 
-fn App.refresh_rows(edit self) {
-  @tree.redraw(rows.tree_rows(@monitor.trees, @folds))
+fn App.refresh_tree(edit self) { @tree.redraw(rows.tree_rows(@monitor.trees, @folds)) }
 
-  // Until the whole log has been read, a proposal couldn't say what it would lose.
-  @proposals.redraw(
-    if @monitor.is_complete {
-      rows.proposal_rows(@monitor.trees, proposed => {
-        proposed.is_covered_by(@exclusions.patterns) or @dismissed.has(proposed.outline())
-      })
-    } else {
-      []
-    }
-  )
+fn App.refresh_proposals(edit self) {
+  @proposals.redraw(undecided(@monitor, @exclusions.patterns, @dismissed))
 }
+
+fn undecided(watcher: Monitor, accepted: [Pattern], dismissed: Set<Pattern>) -> List<Row> {
+  // Until the whole log has been read, a proposal couldn't say what it would lose.
+  if not watcher.is_complete { return [] }
+  rows.proposal_rows(watcher, proposed => {
+    proposed.is_covered_by(accepted) or dismissed.has(proposed.outline())
+  })
+}
+
+pub fn App.select_proposal(edit self, index: Size) { @proposals.selected = index }
 
 fn App.refresh_review(edit self) {
   current = @review else return
@@ -139,13 +146,13 @@ pub fn App.dismiss(edit self) {
   @dismissed.add(current.pattern.outline())
   @notice = "Dismissed {shortened(current.pattern.label())}"
   @review = none
-  @refresh_rows()
+  @refresh_proposals()
 }
 
 pub fn App.unfold(edit self) {
   row = @tree.selected_row() else return
   @folds[row.pattern.outline()] = true
-  @refresh_rows()
+  @refresh_tree()
 }
 
 // Closes the selected branch, or else moves to its parent.
@@ -153,7 +160,7 @@ pub fn App.fold(edit self) {
   row = @tree.selected_row() else return
   if row.fold is :open {
     @folds[row.pattern.outline()] = false
-    @refresh_rows()
+    @refresh_tree()
   } else if @tree.rows[..@tree.selected].find_last_where(above => above.depth < row.depth)
       is some(parent) {
     @tree.selected = parent

@@ -26,24 +26,39 @@ pub type Proposal {
   pub readonly impact: Impact,
 }
 
-// Visits a site's widest exhausted branches. The whole site is a last resort, since it may have
+// Returns a site's widest exhausted branches. The whole site is a last resort, since it may have
 // sections that the crawler hasn't found yet.
-pub fn each_candidate(site: Branch, visit: fn(Branch)) {
-  if site.verdict is :exhausted(_) and site.children.all(child => child.verdict is :sampling) {
-    return visit(site)
+pub fn candidates(site: Branch) -> List<read Branch> {
+  from site
+  claim every each in result {
+    site.has_exhausted(each.pattern, each.tally) and each.verdict is :exhausted(_)
   }
 
-  each_exhausted(site.children, visit)
+  if site.verdict is :exhausted(_) and site.children.all(child => child.verdict is :sampling) {
+    proof tree.exhausted_all_the_way_down(site)
+    return [site]
+  }
+
+  exhausted_below(site)
 }
 
-fn each_exhausted(branches: [Branch], visit: fn(Branch)) {
-  for branch in branches {
-    if branch.verdict is :exhausted(_) {
-      visit(branch)
+fn exhausted_below(parent: Branch) -> List<read Branch> {
+  from parent
+  claim every each in result {
+    parent.has_exhausted(each.pattern, each.tally) and each.verdict is :exhausted(_)
+  }
+
+  var found = List<read Branch>()
+  for child in parent.children {
+    proof tree.exhausted_all_the_way_down(child)
+    if child.verdict is :exhausted(_) {
+      found.push(child)
     } else {
-      each_exhausted(branch.children, visit)
+      found.append(exhausted_below(child))
     }
   }
+
+  found
 }
 
 pub fn propose(crawl: Crawl, branch: Branch, policy: Policy, accepted: [Pattern]) -> Proposal? {

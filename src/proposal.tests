@@ -86,15 +86,13 @@ test "both losses match a plain model's" (seed: u64, first: u8, second: u8) {
   expect impact.lost == amount_of(first_found) and impact.irreplaceable == amount_of(missing.keys())
 }
 
-fn candidates(log: [Page]) -> List<Text> {
-  var labels = List<Text>()
+fn proposed(log: [Page]) -> List<Text> {
   site = tree.learn_site(crawl_of(log), origin, Policy {})
-  each_candidate(site, branch => labels.push(branch.pattern.label_from(0)))
-  labels
+  candidates(site).map(branch => branch.pattern.label_from(0))
 }
 
 test "the widest exhausted branch is proposed, but a whole site only if no part of it can be" {
-  expect candidates(pages(20, "/shop?a=#", "") + pages(20, "/shop?b=#", "")) == ["/shop…"]
-  expect candidates(pages(10, "/a/#", "") + pages(10, "/b/#", "")) == ["…"]
-  expect candidates(pages(10, "/a/#", "") + pages(9, "/b/#", "")) == []
+  expect proposed(pages(20, "/shop?a=#", "") + pages(20, "/shop?b=#", "")) == ["/shop…"]
+  expect proposed(pages(10, "/a/#", "") + pages(10, "/b/#", "")) == ["…"]
+  expect proposed(pages(10, "/a/#", "") + pages(9, "/b/#", "")) == []
 }

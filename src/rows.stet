@@ -1,8 +1,10 @@
 // Lays the trees out as rows.
+import ./crawl { Fetch }
+import ./monitor { Monitor }
 import ./pattern { Pattern }
 import ./proposal
 import ./tree { Branch }
-import ./verdict { Tally, Verdict }
+import ./verdict { Policy, Tally, Verdict }
 
 pub type Fold = leaf | open | closed
 
@@ -44,11 +46,32 @@ pub fn tree_rows(trees: Map<Text, Branch>, folds: Folds) -> List<Row> {
   rows
 }
 
+// The row has exactly the sample and the loss of the fetches that its pattern matches. That sample
+// is at least the minimum, and nothing in its branch is productive.
+pub spec fn Row.is_fair_proposal(
+  self,
+  trees: Map<Text, Branch>,
+  fetches: [Fetch],
+  policy: Policy,
+) -> Bool {
+  @tally.counts(fetches.filter(fetch => @pattern.takes_in(fetch.address)))
+    and @tally.addresses >= policy.min_sample
+    and any _, site in trees { site.has_exhausted(@pattern, @tally) }
+}
+
 // Returns the proposals that `is_decided` leaves, the most wasteful first.
-pub fn proposal_rows(trees: Map<Text, Branch>, is_decided: fn(Pattern) -> Bool) -> List<Row> {
+pub fn proposal_rows(watcher: Monitor, is_decided: fn(Pattern) -> Bool) -> List<Row> {
+  claim every row in result {
+    row.is_fair_proposal(watcher.trees, watcher.learned, watcher.policy)
+  }
+
   var rows = List<Row>()
-  for _, site in trees {
-    proposal.each_candidate(site, branch => if not is_decided(branch.pattern) {
+  for origin, site in watcher.trees {
+    for branch in proposal.candidates(site) {
+      if is_decided(branch.pattern) { continue }
+      proof tree.exhausted_is_exact(
+        site, watcher.learned, origin, watcher.policy, branch.pattern, branch.tally,
+      )
       Branch { pattern, tally, verdict, .. } = branch
       rows.push(Row {
         pattern,
@@ -59,7 +82,7 @@ pub fn proposal_rows(trees: Map<Text, Branch>, is_decided: fn(Pattern) -> Bool) 
         depth: 0,
         fold: :leaf,
       })
-    })
+    }
   }
 
   rows.sort_by(row => -row.tally.fetches)

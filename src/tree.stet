@@ -67,6 +67,15 @@ pub spec fn Branch.is_exact(self, fetches: [Fetch], origin: Str, policy: Policy)
     and every child in @children { child.is_exact(fetches, origin, policy) }
 }
 
+// This branch, or one below it, has this pattern and this tally, and is exhausted throughout.
+pub spec fn Branch.has_exhausted(self, pattern: Pattern, tally: Tally) -> Bool {
+  (@pattern == pattern
+      and @tally == tally
+      and @verdict is :exhausted(_)
+      and @has_nothing_productive())
+    or any child in @children { child.has_exhausted(pattern, tally) }
+}
+
 pub fn learn_site(crawl: Crawl, origin: Str, policy: Policy) -> Branch {
   claim result.is_exact(crawl.fetches, origin, policy)
 

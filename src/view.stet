@@ -130,7 +130,7 @@ fn proposals_tab(edit app: App) {
     )
   }
 
-  app.proposals.selected = ui.table_list(
+  selected = ui.table_list(
     "proposals",
     proposal_columns,
     rows.size,
@@ -138,6 +138,7 @@ fn proposals_tab(edit app: App) {
     (row, column) => { proposal_cell(rows[row], column, policy) },
   )
 
+  app.select_proposal(selected)
   if ui.is_pressed(:enter, help: "review") { app.open_review() }
 }
 

@@ -1,8 +1,10 @@
 // A Session runs the view with no terminal.
 import io
+import random
 import system { FakeDisk }
 import ./exclusions { Exclusions }
-import ./helpers { Page, log_text, news_site, pages }
+import ./helpers { Page, address_at, log_text, news_site, pages }
+import ./pattern { Pattern }
 
 with Fs, Disk, FileInfo, FileControl = FakeDisk.new()
 
@@ -13,10 +15,10 @@ const left = "\x1b[D"
 
 type Screen { app: App, session: ui.Session }
 
-fn Screen.new(log: [Page]) -> Screen {
+fn Screen.new(log: [Page], policy: Policy = Policy {}) -> Screen {
   io.save("log", log_text(log))
   var screen = Screen {
-    app: App.new(Monitor.new("log", Policy {}), Exclusions.open("out")),
+    app: App.new(Monitor.new("log", policy), Exclusions.open("out")),
     session: ui.Session.new((80, 24)),
   }
 
@@ -119,6 +121,53 @@ test "the proposals are listed with their losses, until they're dismissed" {
   expect screen.press("\rd").contains("Proposals (1)") and screen.selection().contains("/events/")
   screen.append(pages(1, "/news/77?print=1", ""))
   expect screen.press("").contains("Proposals (1)")
+}
+
+// The fetches, different addresses and first-found sentences on the pages that a pattern matches.
+fn plain_figures(log: [Page], rule: Pattern) -> (Int, Int, Int) {
+  var seen = Set<Text>(), addresses = Set<Text>(), fetches = 0, lost = 0
+  for page in log {
+    known = seen.size
+    for sentence in page.text.replace(" ", "").split('.') {
+      if not sentence.is_empty() { seen.add(sentence) }
+    }
+
+    if not rule.matches(address_at(page.tail)) { continue }
+    fetches += 1
+    addresses.add(page.tail)
+    lost += seen.size - known
+  }
+
+  (fetches, addresses.size, lost)
+}
+
+test "the list draws a plain model's figures, as two sites' fetches arrive in pieces" (seed: u64) {
+  var rng = random.new(seed)
+  policy = Policy { min_sample: 1 + rng.below(6) }
+  log = helpers.random_log(seed)
+    .map(page => Page { ..page, tail: "{[".uk", ""][rng.below(2)]}{page.tail}" })
+  whole = log_text(log).into_bytes()
+  var screen = Screen.new([], policy), written = 0
+  _ = screen.press("2")
+  while written < whole.size {
+    written = min(written + 1 + rng.below(2000), whole.size)
+    Fs.files["log"] = copy whole[..written]
+    screen.wait()
+    fetched = log[..whole[..written].count(byte => byte == '}')]
+    shown = screen.press("").lines().map(line => "{line}")
+    expect shown[0].starts_with("{fetched.size} fetch")
+    for at, row in screen.app.proposals.rows.first_items(15) {
+      (fetches, addresses, lost) = plain_figures(fetched, row.pattern)
+      expect shown[3 + at].contains(" {fetches} {lost} ") and addresses >= policy.min_sample
+    }
+
+    // The list leaves nothing out, apart from a whole site.
+    for row in screen.app.tree.rows {
+      if row.depth > 0 and row.verdict is :exhausted(_) {
+        expect screen.app.proposals.rows.any(listed => listed.pattern.covers(row.pattern))
+      }
+    }
+  }
 }
 
 test "rewrapped print copies are proposed as a maze" {

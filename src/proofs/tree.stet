@@ -197,3 +197,22 @@ proof fn ignores_other_sites(
     ignores_other_sites(child, earlier, later, origin, policy)
   }
 }
+
+pub proof fn exhausted_is_exact(
+  top: Branch,
+  fetches: [Fetch],
+  origin: Str,
+  policy: Policy,
+  pattern: Pattern,
+  tally: Tally,
+) {
+  require top.is_exact(fetches, origin, policy)
+  claim if top.has_exhausted(pattern, tally) {
+    tally.counts(fetches.filter(fetch => pattern.takes_in(fetch.address)))
+      and tally.addresses >= policy.min_sample
+  }
+
+  if top.children.first_where(child => child.has_exhausted(pattern, tally)) is some(child) {
+    exhausted_is_exact(child, fetches, origin, policy, pattern, tally)
+  }
+}
