@@ -59,6 +59,8 @@ pub fn Step.matches(self, part: Part) -> Bool {
 // Returns what follows a tail's first part, or none if this step doesn't match that part.
 pub fn Step.strip(self, tail: Str) -> Str? {
   from tail
+  require tail.is_empty() or tail[0] < 128
+  claim never panics
 
   part = try first_part(tail)
   if @matches(part) { tail[part.size()..] } else { none }

@@ -78,11 +78,11 @@ pub fn propose(crawl: Crawl, branch: Branch, policy: Policy, accepted: [Pattern]
   Proposal { pattern: branch.pattern, cause, impact }
 }
 
-spec fn sample(fetches: [Fetch], rule: Pattern) -> Int {
+pub spec fn sample(fetches: [Fetch], rule: Pattern) -> Int {
   fetches.count(fetch => rule.takes_in(fetch.address) and not fetch.is_revisit)
 }
 
-spec fn is_exact(lost: Amount, fetches: [Fetch], rule: Pattern) -> Bool {
+pub spec fn is_exact(lost: Amount, fetches: [Fetch], rule: Pattern) -> Bool {
   lost.passages == fetches.sum(fetch => if rule.takes_in(fetch.address) {
     fetch.harvest.new.passages
   } else {
@@ -96,6 +96,7 @@ spec fn is_exact(lost: Amount, fetches: [Fetch], rule: Pattern) -> Bool {
 }
 
 pub fn assess(crawl: Crawl, rule: Pattern, accepted: [Pattern]) -> Impact {
+  claim result.members.size == crawl.fetches.count(fetch => rule.takes_in(fetch.address))
   claim result.addresses == sample(crawl.fetches, rule)
   claim is_exact(result.lost, crawl.fetches, rule)
 

@@ -28,8 +28,21 @@ pub type Review {
   pub readonly shown_sample: Size = 0,
 }
 
+// The review's loss is that of its own pattern, over all the fetches that have been read. It offers
+// that pattern only if it has the minimum sample, and the log has been read to its end.
+pub spec fn Review.is_fair(self, watcher: Monitor) -> Bool {
+  fetches = watcher.crawl.fetches
+  if not proposal.is_exact(@finding.impact().lost, fetches, @pattern) { return false }
+  :proposed(offer) = @finding else return true
+  offer.pattern == @pattern
+    and proposal.sample(fetches, @pattern) >= watcher.policy.min_sample
+    and watcher.follower.is_caught_up()
+}
+
 // Returns none if the tree has no such branch.
 pub fn Review.open(watcher: Monitor, wanted: Pattern, accepted: [Pattern]) -> Review? {
+  claim if result is some(review) { review.is_fair(watcher) }
+
   review = try without_samples(watcher, wanted, accepted)
   pages = samples.choose(watcher.log, watcher.crawl, review.finding.impact().members)
   Review { ..review, samples: pages }
@@ -37,6 +50,8 @@ pub fn Review.open(watcher: Monitor, wanted: Pattern, accepted: [Pattern]) -> Re
 
 // Brings the figures up to date, but leaves the samples, since the curator may be reading one.
 pub fn Review.refreshed(self, watcher: Monitor, accepted: [Pattern]) -> Review? {
+  claim if result is some(review) { review.is_fair(watcher) }
+
   review = try without_samples(watcher, @pattern, accepted)
   Review { ..review, samples: @samples, shown_sample: @shown_sample }
 }
