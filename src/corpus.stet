@@ -1,4 +1,5 @@
 // Remembers every passage that the crawl has collected, and decides which are new.
+import ./novelty { appears_in, ends_with, new_among, new_on_page, repeats, was_seen }
 import ./passages { Fingerprint, Passage, Sentence }
 
 // Passages are numbered from 0 in the order that they first appeared.
@@ -9,6 +10,10 @@ pub data Amount { passages: Int = 0, characters: Int = 0 }
 pub fn Amount.add(edit self, other: Amount) {
   @passages += other.passages
   @characters += other.characters
+}
+
+pub spec fn Amount.measures(self, text: [Passage]) -> Bool {
+  @passages == text.size and @characters == text.sum(passage => passage.characters)
 }
 
 // What one page adds to the corpus.
@@ -35,6 +40,8 @@ pub type Corpus {
   later_cuts: Map<Fingerprint, List<Cut>> = Map(),
   // The number of characters in each passage, by its id.
   pub readonly lengths: List<Size> = [],
+  // Every sentence that's been added, in order.
+  pub readonly history: ProofOnly<List<Sentence>> = proof_only([]),
 }
   claim @lengths.size == @ids.size
 
@@ -59,12 +66,11 @@ fn Corpus.has_seen(self, text: Fingerprint) -> Bool { @ids.has(text) or @recut.h
 // An ending that reads the same as an earlier passage or sentence is a repeat too.
 fn Corpus.is_repeat(self, ending: Fingerprint) -> Bool { @has_seen(ending) or @endings.has(ending) }
 
-spec fn appears_in(sentence: Sentence, text: Fingerprint) -> Bool {
-  sentence.fingerprint == text or any passage in sentence.passages { passage.fingerprint == text }
-}
-
-spec fn ends_with(sentence: Sentence, text: Fingerprint) -> Bool {
-  any passage in sentence.passages { passage.ending == text }
+// The corpus has seen just what's in its history.
+pub spec fn Corpus.is_faithful(self) -> Bool {
+  every text: Fingerprint {
+    @has_seen(text) == was_seen(@history, text) and @is_repeat(text) == repeats(@history, text)
+  }
 }
 
 // The passage at `at` is a part of a repeated sentence or ending.
@@ -74,6 +80,12 @@ spec fn is_in_repeat(corpus: Corpus, sentence: Sentence, at: Int) -> Bool {
 }
 
 pub fn Corpus.add_page(edit self, page: [Sentence]) -> Harvest {
+  proved require @is_faithful()
+  claim @is_faithful() and @history == old @history + page
+
+  // The figures are exactly those of the page's new passages, neither more nor fewer.
+  claim result.new.measures(new_on_page(old @history, page))
+
   // The corpus has seen just what's been on its pages.
   claim every text: Fingerprint {
     @has_seen(text) == ((old self).has_seen(text) or any each in page { appears_in(each, text) })
@@ -96,7 +108,13 @@ pub fn Corpus.add_page(edit self, page: [Sentence]) -> Harvest {
   claim if every each in page { (old self).has_seen(each.fingerprint) } { result.new.passages == 0 }
 
   first_new = @lengths.size
-  for sentence in page { @add_sentence(sentence) }
+  for at, sentence in page {
+    invariant @is_faithful() and @history == old @history + page[..at]
+    invariant @lengths
+      == old @lengths + new_on_page(old @history, page[..at]).map(passage => passage.characters)
+
+    @add_sentence(sentence)
+  }
 
   held = @held_by(page)
   added = @lengths[first_new..]
@@ -104,6 +122,12 @@ pub fn Corpus.add_page(edit self, page: [Sentence]) -> Harvest {
 }
 
 fn Corpus.add_sentence(edit self, sentence: Sentence) {
+  proved require @is_faithful()
+  claim @is_faithful() and @history == old @history + [sentence]
+  claim @lengths
+    == old @lengths
+      + new_among(old @history, sentence, sentence.passages.size).map(passage => passage.characters)
+
   claim every text: Fingerprint {
     @has_seen(text) == ((old self).has_seen(text) or appears_in(sentence, text))
   }
@@ -142,12 +166,18 @@ fn Corpus.add_sentence(edit self, sentence: Sentence) {
       }
     }
 
+    invariant @lengths
+      == old @lengths + new_among(old @history, sentence, at).map(each => each.characters)
+
+    prove novelty.is_new(old @history, sentence, at)
+      == (at < repeat_start and not @has_seen(passage.fingerprint))
     if @has_seen(passage.fingerprint) { continue }
     if at < repeat_start { @count_as_new(passage) } else { @recut.add(passage.fingerprint) }
   }
 
   if not @has_seen(sentence.fingerprint) { @recut.add(sentence.fingerprint) }
   @add_endings(sentence)
+  @history = proof_only(@history + [sentence])
 }
 
 // Returns the number of passages above the sentence's longest repeated ending, or all of them if it

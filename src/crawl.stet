@@ -29,6 +29,7 @@ pub type Crawl {
   visited: Set<Text> = Set(),
   undated_passages: Set<Fingerprint> = Set(),
 }
+  claim @corpus.is_faithful()
   claim every fetch in @fetches { @sites.has(fetch.address.origin()) }
   claim every origin, members in @sites {
     (every member in members { member < @fetches.size })
