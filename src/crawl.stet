@@ -4,7 +4,8 @@ import ./calendar
 import ./corpus { Corpus, Harvest }
 import ./entry { Entry }
 import ./follower { Place }
-import ./passages { Fingerprint }
+import ./novelty { new_on_page }
+import ./passages { Fingerprint, Sentence }
 
 pub data Fetch {
   address: Address,
@@ -28,8 +29,17 @@ pub type Crawl {
   pub readonly sites: Map<Text, List<Size>> = Map(),
   visited: Set<Text> = Set(),
   undated_passages: Set<Fingerprint> = Set(),
+  // Each fetch's page.
+  pages: ProofOnly<List<List<Sentence>>> = proof_only([]),
 }
-  claim @corpus.is_faithful()
+  // Each fetch's figures are those of the text that's new on its page, after all the pages before
+  // it.
+  claim @pages.size == @fetches.size and every at, fetch in @fetches {
+    fetch.harvest.new.measures(new_on_page(@pages[..at].flat_map(page => page), @pages[at]))
+  }
+  claim @corpus.is_faithful() and @corpus.history == @pages.flat_map(page => page)
+  // They add up to the total that's shown.
+  claim @corpus.lengths.size == @fetches.sum(fetch => fetch.harvest.new.passages)
   claim every fetch in @fetches { @sites.has(fetch.address.origin()) }
   claim every origin, members in @sites {
     (every member in members { member < @fetches.size })
@@ -37,6 +47,9 @@ pub type Crawl {
         == @fetches.filter(fetch => fetch.address.origin() == origin)
   }
   claim every fetch in @fetches { @visited.has(fetch.address.text) }
+  claim every text in @visited {
+    any fetch in @fetches { fetch.address.text == text }
+  }
   // So the fetches that aren't revisits all have different addresses.
   claim every later in 0..@fetches.size {
     every earlier in 0..later {
@@ -48,6 +61,12 @@ pub fn Crawl.new() -> Crawl { Crawl {} }
 
 pub fn Crawl.add(edit self, entry: Entry, place: Place) {
   claim @fetches.size == (old @fetches).size + 1 and (old @fetches).is_prefix_of(@fetches)
+  claim @fetches.last() is some(added)
+    and added.address == entry.address
+    and added.place == place
+    and added.is_revisit
+      == any earlier in old @fetches { earlier.address.text == entry.address.text }
+  claim @pages == old @pages + [passages.split(entry.text)]
 
   page = passages.split(entry.text)
   harvest = @corpus.add_page(page)
@@ -61,6 +80,7 @@ pub fn Crawl.add(edit self, entry: Entry, place: Place) {
   }
 
   is_revisit = not @visited.add(entry.address.text)
+  @pages = proof_only(@pages + [page])
   @sites.get_or_insert(entry.address.origin(), []).push(@fetches.size)
   @fetches.push(Fetch {
     address: entry.address,
