@@ -6,8 +6,11 @@
 //
 // A line break can't always tell a heading from wrapped prose, so each passage also has an ending:
 // the text from its start to the end of its sentence.
+part proofs/passages
+
 import sha256 { Sha256 }
 import unicode
+import ./reading { encoded, fingerprint_of, from_first_word, without_spacing }
 
 // 128 bits of a SHA-256 hash, so that a crawl's text needn't be kept in memory. A page's text is
 // hashed backward, so that one pass over a sentence gives the fingerprints of all its endings.
@@ -24,6 +27,15 @@ pub data Passage {
 
 // The text from one sentence mark to the next, which includes any headings before the sentence.
 pub data Sentence { fingerprint: Fingerprint, passages: List<Passage> }
+
+// The passage's fingerprints and length come from how it reads, so its spacing can't change them.
+pub spec fn Passage.reads_as_in(self, text: Str, sentence_end: Int) -> Bool {
+  if not @start <= @end <= sentence_end <= text.size { return false }
+  own = without_spacing(text.bytes[@start..@end])
+  @fingerprint[..] == fingerprint_of(own)
+    and @ending[..] == fingerprint_of(without_spacing(text.bytes[@start..sentence_end]))
+    and @characters == from_first_word(own).size
+}
 
 pub fn fingerprint(bytes: [u8]) -> Fingerprint { first_half(sha256.sha256(bytes)) }
 
@@ -48,15 +60,44 @@ pub fn split(text: Str) -> List<Sentence> {
 
 // Returns none if there's no letter here, since a row of numbers isn't prose.
 fn sentence_in(text: Str, start: Size, end: Size) -> Sentence? {
+  proved require start <= end <= text.size
+  spec points = without_spacing(text.bytes[start..end])
+  claim (result is not none) == points.any(reading.is_letter)
+  claim if result is some(sentence) {
+    sentence.fingerprint[..] == fingerprint_of(points)
+      and every passage in sentence.passages { passage.reads_as_in(text, end) }
+  }
+
   var passages = List<Passage>(), below = Sha256.new(), whole: Fingerprint? = none, to = end
-  for from in reverse [start] + line_cuts(text, start, end) {
+  starts = [start] + line_cuts(text, start, end)
+  for at, from in reverse starts {
+    invariant to == (starts.get(at) else end) and start <= to <= end
+
+    spec done = without_spacing(text.bytes[to..end])
+
+    invariant to == start or below.has_input(encoded(done).reversed())
+    invariant if whole is some(known) { known[..] == fingerprint_of(done) }
+    invariant passages.is_empty() == not done.any(reading.is_letter)
+    invariant every passage in passages { passage.reads_as_in(text, end) }
+
     line = unspaced(text[from..to])
+    spec own_points = without_spacing(text.bytes[from..to])
+    proof neighbors(text, from, to, end)
+    proof words_join(own_points, done)
+    proof backward_join(own_points, done)
+    proof backward_join(from_first_word(own_points), done)
+    proof encoded_size(done)
+    proof points_size(text.bytes[to..end])
     words = line.backward[..line.backward.size - line.leading_bytes]
     if not words.is_empty() {
+      prove to > start
+      proof below.digest_after_matches_spec(encoded(done).reversed(), words)
       ending = first_half(below.digest_with(words))
+      prove ending[..] == fingerprint_of(own_points + done)
       whole = ending
       if line.has_letter {
         own = if to == end { ending } else { fingerprint(words) }
+        prove own[..] == fingerprint_of(own_points)
         passages.push(Passage {
           start: from,
           end: to,
@@ -68,7 +109,12 @@ fn sentence_in(text: Str, start: Size, end: Size) -> Sentence? {
     }
 
     // This line's leading punctuation is in the middle of the endings above it.
-    if from > start { below.add(line.backward) }
+    if from > start {
+      spec before = below
+      below.add(line.backward)
+      proof below.add_appends_input(before, encoded(done).reversed(), line.backward)
+    }
+
     to = from
   }
 
@@ -80,6 +126,8 @@ fn sentence_in(text: Str, start: Size, end: Size) -> Sentence? {
 // Returns where the lines that begin another passage start. A line that begins in lower case
 // continues the line directly above it, as wrapped prose does.
 fn line_cuts(text: Str, start: Size, end: Size) -> List<Size> {
+  claim every cut in result { cut >= start }
+
   var cuts = List<Size>(), at = start, has_text = false, follows_blank = false
   for line in text[start..end].split('\n') {
     first = unicode.trim(line).decode_char(0)
@@ -101,9 +149,27 @@ fn line_cuts(text: Str, start: Size, end: Size) -> List<Size> {
 data Unspaced { backward: List<u8>, leading_bytes: Size, characters: Size, has_letter: Bool }
 
 fn unspaced(text: Str) -> Unspaced {
+  spec points = without_spacing(text)
+  claim result.backward == encoded(points).reversed()
+  claim result.leading_bytes <= result.backward.size
+    and result.backward[..result.backward.size - result.leading_bytes]
+      == encoded(from_first_word(points)).reversed()
+  claim result.characters == from_first_word(points).size
+  claim result.has_letter == points.any(reading.is_letter)
+  claim if result.has_letter { result.characters > 0 }
+
   var kept = Text(), leading_bytes = 0, characters = 0, has_letter = false
+  spec var done = List<Int>()
   for char in text.chars {
+    invariant points == done + without_spacing(_rest)
+    invariant kept.bytes == encoded(done)
+    invariant 0 <= leading_bytes <= kept.size
+      and kept.bytes[leading_bytes..] == encoded(from_first_word(done))
+    invariant characters == from_first_word(done).size
+    invariant has_letter == done.any(reading.is_letter) and (characters > 0 or not has_letter)
+
     if is_spacing(char) { continue }
+    spec done = done + [Int(char)]
     kept.push_char(char)
     has_letter = has_letter or unicode.is_letter(char)
     if has_letter or characters > 0 or unicode.is_digit(char) {
@@ -120,6 +186,8 @@ fn unspaced(text: Str) -> Unspaced {
 
 // Whitespace, and the spaces that have no width.
 fn is_spacing(char: Char) -> Bool {
+  claim result == reading.is_space(Int(char))
+
   char.is_space() or char is '\u{200b}' | '\u{2060}' | '\u{feff}'
 }
 

@@ -1,0 +1,41 @@
+// How a text reads, as a list of code points with no spacing. Only claims use this. It's slow and
+// plain, and must stay apart from the code in passages, which is proved against it.
+import sha256 { sha256_of }
+import unicode
+
+spec fn char_of(point: Int) -> Char? { Char.of(try u32.of(point)) }
+
+pub spec fn is_space(point: Int) -> Bool {
+  point is 0x200b | 0x2060 | 0xfeff or (char_of(point) is some(char) and char.is_space())
+}
+
+pub spec fn is_letter(point: Int) -> Bool {
+  char_of(point) is some(char) and unicode.is_letter(char)
+}
+
+pub spec fn begins_word(point: Int) -> Bool {
+  is_letter(point) or (char_of(point) is some(char) and unicode.is_digit(char))
+}
+
+pub spec fn without_spacing(text: [u8]) -> List<Int> {
+  utf8_chars(text).filter(point => not is_space(point))
+}
+
+// Leaves out the punctuation at the start.
+pub spec fn from_first_word(points: [Int]) -> List<Int> {
+  last = points.last() else return []
+  before = from_first_word(points[..points.size - 1])
+  if before.is_empty() and not begins_word(last) { [] } else { before + [last] }
+}
+
+pub spec fn encoded(points: [Int]) -> List<u8> {
+  claim result.is_empty() == points.is_empty()
+
+  last = points.last() else return []
+  encoded(points[..points.size - 1]) + utf8_of(last.clamp(0, 0x10_ffff))
+}
+
+// The fingerprint of any text that's these code points once its spacing is left out.
+pub spec fn fingerprint_of(points: [Int]) -> List<u8> {
+  sha256_of(encoded(from_first_word(points)).reversed())[..16]
+}
