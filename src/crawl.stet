@@ -4,8 +4,9 @@ import ./calendar
 import ./corpus { Corpus, Harvest }
 import ./entry { Entry }
 import ./follower { Place }
-import ./novelty { new_on_page }
-import ./passages { Fingerprint, Sentence }
+import ./novelty { new_on_page, was_seen }
+import ./passages { Fingerprint, Sentence, fingerprints_in }
+import ./reading { sentence_fingerprints, without_spacing }
 
 pub data Fetch {
   address: Address,
@@ -29,7 +30,8 @@ pub type Crawl {
   pub readonly sites: Map<Text, List<Size>> = Map(),
   visited: Set<Text> = Set(),
   undated_passages: Set<Fingerprint> = Set(),
-  // Each fetch's page.
+  // Each fetch's text, and the sentences that it was split into.
+  texts: ProofOnly<List<Text>> = proof_only([]),
   pages: ProofOnly<List<List<Sentence>>> = proof_only([]),
 }
   // Each fetch's figures are those of the text that's new on its page, after all the pages before
@@ -38,7 +40,10 @@ pub type Crawl {
     fetch.harvest.new.measures(new_on_page(@pages[..at].flat_map(page => page), @pages[at]))
   }
   claim @corpus.is_faithful() and @corpus.history == @pages.flat_map(page => page)
-  // They add up to the total that's shown.
+  claim @texts.size == @pages.size and every at, text in @texts {
+    fingerprints_in(@pages[at]) == sentence_fingerprints(without_spacing(text))
+  }
+  // The figures add up to the total that's shown.
   claim @corpus.lengths.size == @fetches.sum(fetch => fetch.harvest.new.passages)
   claim every fetch in @fetches { @sites.has(fetch.address.origin()) }
   claim every origin, members in @sites {
@@ -66,9 +71,24 @@ pub fn Crawl.add(edit self, entry: Entry, place: Place) {
     and added.place == place
     and added.is_revisit
       == any earlier in old @fetches { earlier.address.text == entry.address.text }
-  claim @pages == old @pages + [passages.split(entry.text)]
+  claim @pages == old @pages + [passages.split(entry.text)] and @texts == old @texts + [entry.text]
+
+  // A copy of an earlier page adds nothing, however it's spaced and wherever its lines are broken.
+  claim if any earlier in old @texts { without_spacing(earlier) == without_spacing(entry.text) } {
+    @fetches.last() is some(added)
+      and added.harvest.new.passages == 0
+      and added.harvest.new.characters == 0
+  }
 
   page = passages.split(entry.text)
+  prove every at, earlier in @texts {
+    if without_spacing(earlier) == without_spacing(entry.text) {
+      every sentence in page { was_seen(@corpus.history, sentence.fingerprint) }
+    }
+  } by {
+    novelty.copy_was_seen(@pages, at, page)
+  }
+
   harvest = @corpus.add_page(page)
   is_dated = calendar.has_date(entry.address)
   var redated = 0
@@ -80,6 +100,7 @@ pub fn Crawl.add(edit self, entry: Entry, place: Place) {
   }
 
   is_revisit = not @visited.add(entry.address.text)
+  @texts = proof_only(@texts + [entry.text])
   @pages = proof_only(@pages + [page])
   @sites.get_or_insert(entry.address.origin(), []).push(@fetches.size)
   @fetches.push(Fetch {

@@ -1,6 +1,6 @@
 // Which of a page's passages are new, given all the sentences that came before it. Only claims use
 // this. It's slow and plain, and must stay apart from the corpus, which is proved against it.
-import ./passages { Fingerprint, Passage, Sentence }
+import ./passages { Fingerprint, Passage, Sentence, fingerprints_in }
 
 pub spec fn appears_in(sentence: Sentence, text: Fingerprint) -> Bool {
   sentence.fingerprint == text or any passage in sentence.passages { passage.fingerprint == text }
@@ -43,4 +43,14 @@ pub spec fn new_on_page(earlier: [Sentence], page: [Sentence]) -> List<Passage> 
   last = page.last() else return []
   above = page[..page.size - 1]
   new_on_page(earlier, above) + new_among(earlier + above, last, last.passages.size)
+}
+
+pub proof fn copy_was_seen(pages: [List<Sentence>], at: Int, page: [Sentence]) {
+  require 0 <= at < pages.size, fingerprints_in(pages[at]) == fingerprints_in(page)
+  claim every sentence in page { was_seen(pages.flat_map(each => each), sentence.fingerprint) }
+
+  prove pages[at].size == page.size
+  prove every index, sentence in page { pages[at][index].fingerprint == sentence.fingerprint } by {
+    prove fingerprints_in(pages[at])[index] == fingerprints_in(page)[index]
+  }
 }

@@ -46,9 +46,42 @@ fn first_half(hash: [u8; 32]) -> Fingerprint {
 }
 
 pub fn split(text: Str) -> List<Sentence> {
+  // No change of spacing can change a page's sentences.
+  claim fingerprints_in(result) == reading.sentence_fingerprints(without_spacing(text))
+  claim every sentence in result {
+    any end in 0..text.size + 1 {
+      every passage in sentence.passages { passage.reads_as_in(text, end) }
+    }
+  }
+
   var sentences = List<Sentence>(), start = 0, end = 0
   for char in text.chars {
+    invariant 0 <= start <= end <= text.size
+      and _rest == text.bytes[end..]
+      and text.is_boundary(start)
+      and text.is_boundary(end)
+
+    spec done = without_spacing(text.bytes[..end])
+
+    invariant if end == text.size {
+      fingerprints_in(sentences) == reading.sentence_fingerprints(done)
+    } else {
+      fingerprints_in(sentences) == reading.finished(done)
+        and without_spacing(text.bytes[start..end]) == reading.unfinished(done)
+    }
+
+    invariant every sentence in sentences {
+      any sentence_end in 0..text.size + 1 {
+        every passage in sentence.passages { passage.reads_as_in(text, sentence_end) }
+      }
+    }
+
+    spec at = end
     end += char.utf8_size()
+    prove utf8_chars(text.bytes[at..end]) == [Int(char)]
+    proof neighbors(text, 0, at, end)
+    proof neighbors(text, start, at, end)
+    prove if is_sentence_mark(char) { not reading.is_space(Int(char)) }
     if is_sentence_mark(char) or end == text.size {
       if sentence_in(text, start, end) is some(sentence) { sentences.push(sentence) }
       start = end
@@ -56,6 +89,10 @@ pub fn split(text: Str) -> List<Sentence> {
   }
 
   sentences
+}
+
+pub spec fn fingerprints_in(page: [Sentence]) -> List<List<u8>> {
+  page.map(sentence => sentence.fingerprint[..])
 }
 
 // Returns none if there's no letter here, since a row of numbers isn't prose.
@@ -191,7 +228,7 @@ fn is_spacing(char: Char) -> Bool {
   char.is_space() or char is '\u{200b}' | '\u{2060}' | '\u{feff}'
 }
 
-table is_sentence_mark(char: Char) -> Bool {
+pub table is_sentence_mark(char: Char) -> Bool {
   '.' or '!' or '?'               => true
   '。' or '！' or '？' or '｡'     => true  // Chinese and Japanese
   '।' or '॥'                      => true  // Indic scripts

@@ -2,6 +2,7 @@
 // plain, and must stay apart from the code in passages, which is proved against it.
 import sha256 { sha256_of }
 import unicode
+import ./passages { is_sentence_mark }
 
 spec fn char_of(point: Int) -> Char? { Char.of(try u32.of(point)) }
 
@@ -38,4 +39,29 @@ pub spec fn encoded(points: [Int]) -> List<u8> {
 // The fingerprint of any text that's these code points once its spacing is left out.
 pub spec fn fingerprint_of(points: [Int]) -> List<u8> {
   sha256_of(encoded(from_first_word(points)).reversed())[..16]
+}
+
+spec fn is_mark(point: Int) -> Bool { char_of(point) is some(char) and is_sentence_mark(char) }
+
+// What follows the last sentence mark.
+pub spec fn unfinished(points: [Int]) -> List<Int> {
+  last = points.last() else return []
+  if is_mark(last) { [] } else { unfinished(points[..points.size - 1]) + [last] }
+}
+
+// A sentence's fingerprint, or nothing if it has no letter.
+pub spec fn if_prose(sentence: [Int]) -> List<List<u8>> {
+  if sentence.any(is_letter) { [fingerprint_of(sentence)] } else { [] }
+}
+
+// The fingerprints of the sentences that end in a mark.
+pub spec fn finished(points: [Int]) -> List<List<u8>> {
+  last = points.last() else return []
+  before = points[..points.size - 1]
+  finished(before) + if is_mark(last) { if_prose(unfinished(before) + [last]) } else { [] }
+}
+
+// The fingerprints of all of a page's sentences. They depend on nothing but how it reads.
+pub spec fn sentence_fingerprints(points: [Int]) -> List<List<u8>> {
+  finished(points) + if_prose(unfinished(points))
 }
