@@ -81,6 +81,9 @@ fn Follower.end_line(edit self, edit lines: List<Line>) {
 
 fn is_whole_object(bytes: [u8]) -> Bool {
   if not bytes.trim().ends_with("}") { return false }
-  _ = json.parse(bytes) catch _ { return false }
+
+  // An entry's other fields are ignored, even if they repeat a name or are deeply nested.
+  lenient = json.Options { allow_duplicates: true, keep_deeper_raw: true }
+  _ = json.parse_with(bytes, lenient) catch _ { return false }
   true
 }

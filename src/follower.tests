@@ -1,4 +1,5 @@
 import system { FakeDisk }
+import ./entry { Entry }
 
 with Fs, Disk, FileInfo, FileControl = FakeDisk.new()
 
@@ -54,4 +55,17 @@ test "a log that's missing for a while is picked up where it was" {
   io.rename("away", "log")
   write("one\ntwo\n")
   expect texts(follower.poll("log")) == ["two"]
+}
+
+test "a last line that can be read doesn't wait for its line break" {
+  line = each(
+    "\u{feff}" + `{"url":"https://a/","text":""}`,
+    `{"url":"https://a/","text":"","headers":{"Link":"a","Link":"b"}}`,
+    `{"url":"https://a/","text":"","size":1e999,"title":"\ud800"}`,
+    `{"url":"https://a/","text":"","a":` + "[".repeat(200) + "]".repeat(200) + "}",
+  )
+  expect Entry.parse(line) succeeds
+  var follower = Follower.new()
+  write(line)
+  expect texts(follower.poll("log")) == [line]
 }
