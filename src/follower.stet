@@ -25,6 +25,7 @@ pub type Follower {
   pending: List<u8> = [],
   line_number: Size = 1,
 }
+  claim not @pending.has('\n')
 
 pub fn Follower.new() -> Follower { Follower {} }
 
@@ -52,13 +53,46 @@ fn Follower.continues_in(self, file: io.File, stat: io.Stat) -> Bool {
   file.read_exact(@bytes_read - @anchor.size, @anchor.size) == @anchor
 }
 
+// The lines that have had their line break, apart from blank ones.
+spec fn ended_lines(bytes: [u8]) -> List<List<u8>> {
+  lines = bytes.parts('\n')
+  lines[..lines.size - 1].filter(line => not line.trim().is_empty())
+}
+
+spec fn unended_line(bytes: [u8]) -> List<u8> {
+  lines = bytes.parts('\n')
+  lines[lines.size - 1]
+}
+
 fn Follower.split(edit self, chunk: [u8]) -> List<Line> {
+  claim @bytes_read == old @bytes_read + chunk.size
+
+  // Wherever a read ends, each line is either returned once or kept for the next read. Only the
+  // log's very last line can be returned without its line break.
+  spec unread = old @pending + chunk
+  claim (result.map(line => line.bytes) == ended_lines(unread) and @pending == unended_line(unread))
+    or (result.map(line => line.bytes) == ended_lines(unread + "\n")
+      and @pending.is_empty()
+      and @is_caught_up())
+
   var lines = List<Line>(), rest = chunk
   while not rest.is_empty() {
+    invariant @bytes_read + rest.size == old @bytes_read + chunk.size
+    invariant (lines.map(line => line.bytes) + ended_lines(@pending + rest) == ended_lines(unread)
+        and unended_line(@pending + rest) == unended_line(unread)
+        and lines.map(line => line.bytes) + ended_lines(@pending + rest + "\n")
+          == ended_lines(unread + "\n"))
+      or (rest.is_empty()
+        and lines.map(line => line.bytes) == ended_lines(unread + "\n")
+        and @pending.is_empty()
+        and @is_caught_up())
+
     (piece, after) = rest.cut('\n')
     @pending.extend(piece)
     @bytes_read += piece.size
     rest = after else []
+    proof first_line(@pending, rest)
+    proof first_line(@pending, rest + "\n")
     if after is not none {
       @end_line(edit lines)
       @bytes_read += 1
@@ -69,8 +103,21 @@ fn Follower.split(edit self, chunk: [u8]) -> List<Line> {
     }
   }
 
+  proof first_line(@pending, [])
   @anchor = copy (@anchor + chunk.last_items(anchor_bytes)).last_items(anchor_bytes)
   lines
+}
+
+proof fn first_line(line: [u8], rest: [u8]) {
+  require not line.has('\n')
+  claim ended_lines(line + "\n" + rest)
+    == (if line.trim().is_empty() { [] } else { [line] }) + ended_lines(rest)
+  claim unended_line(line + "\n" + rest) == unended_line(rest)
+  claim ended_lines(line).is_empty() and unended_line(line) == line
+
+  parts_join(line, '\n', rest)
+  others = rest.parts('\n')
+  prove ([line] + others)[..others.size] == [line] + others[..others.size - 1]
 }
 
 fn Follower.end_line(edit self, edit lines: List<Line>) {

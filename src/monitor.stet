@@ -55,6 +55,10 @@ pub fn Monitor.read_log(edit self) -> Bool {
 fn Monitor.add_line(edit self, line: Line) {
   proved require @is_stale
 
+  // A line is counted once, either as a fetch or as unreadable.
+  claim @crawl.fetches.size + (@skipped?.count else 0)
+    == (old @crawl).fetches.size + ((old @skipped)?.count else 0) + 1
+
   parsed = Entry.parse(line.bytes) catch e {
     count = (@skipped?.count else 0) + 1
     @skipped = Skipped { count, last_line: line.place.line, last_reason: e.reason }
