@@ -83,8 +83,7 @@ pub fn learn_site(crawl: Crawl, origin: Str, policy: Policy) -> Branch {
   members = crawl.sites[origin].map(index => Member { index, tail: fetches[index].address.tail() })
   tally = measure(fetches, crawl.sites[origin], policy)
   division = divide(fetches, members)
-  prove fetches.filter(fetch => fetch.address.origin() == origin)
-    == matched(fetches, origin, [], true)
+  proof whole_site(fetches, origin)
   prove members.map(member => fetches[member.index])
     == crawl.sites[origin].map(index => fetches[index])
   proof dividing(division, members, fetches, origin, [])

@@ -58,6 +58,17 @@ spec fn Division.lies_at(self, fetches: [Fetch], origin: Str, steps: [Step]) -> 
         == matched(fetches, origin, steps, true))
 }
 
+proof fn whole_site(fetches: [Fetch], origin: Str) {
+  claim fetches.filter(fetch => fetch.address.origin() == origin)
+    == matched(fetches, origin, [], true)
+
+  filter_same(
+    fetches,
+    fetch => fetch.address.origin() == origin,
+    fetch => rest_after(origin, [], fetch.address) is not none,
+  )
+}
+
 proof fn dividing(
   division: Division,
   members: [Member],
