@@ -93,8 +93,6 @@ fn without_rule(contents: [u8], rule: [u8]) -> List<u8> {
     kept == contents.parts('\n').filter(line => line.trim() != rule)
   }
 
-  proof lines_have_no_breaks(contents)
-  proof joined_lines_split_again(kept)
   kept.join("\n")
 }
 
@@ -109,19 +107,5 @@ proof fn adding_a_line(contents: [u8], ended: [u8], line: [u8]) {
   if ended.size > 0 {
     parts_join(ended[..ended.size - 1], '\n', line + "\n")
     parts_join(ended[..ended.size - 1], '\n', [])
-  }
-}
-
-proof fn lines_have_no_breaks(contents: [u8]) {
-  claim every line in contents.parts('\n') { not line.has('\n') }
-}
-
-proof fn joined_lines_split_again(lines: [[u8]]) {
-  require every line in lines { not line.has('\n') }
-  claim lines.is_empty() or lines.join("\n").parts('\n') == lines
-
-  if lines.last() is some(last) {
-    joined_lines_split_again(lines[..lines.size - 1])
-    parts_join(lines[..lines.size - 1].join("\n"), '\n', last)
   }
 }

@@ -103,7 +103,6 @@ fn Follower.split(edit self, chunk: [u8]) -> List<Line> {
     }
   }
 
-  proof first_line(@pending, [])
   @anchor = copy (@anchor + chunk.last_items(anchor_bytes)).last_items(anchor_bytes)
   lines
 }
@@ -115,7 +114,6 @@ proof fn first_line(line: [u8], rest: [u8]) {
   claim unended_line(line + "\n" + rest) == unended_line(rest)
   claim ended_lines(line).is_empty() and unended_line(line) == line
 
-  parts_join(line, '\n', rest)
   others = rest.parts('\n')
   prove ([line] + others)[..others.size] == [line] + others[..others.size - 1]
 }

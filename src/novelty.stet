@@ -48,9 +48,4 @@ pub spec fn new_on_page(earlier: [Sentence], page: [Sentence]) -> List<Passage> 
 pub proof fn copy_was_seen(pages: [List<Sentence>], at: Int, page: [Sentence]) {
   require 0 <= at < pages.size, fingerprints_in(pages[at]) == fingerprints_in(page)
   claim every sentence in page { was_seen(pages.flat_map(each => each), sentence.fingerprint) }
-
-  prove pages[at].size == page.size
-  prove every index, sentence in page { pages[at][index].fingerprint == sentence.fingerprint } by {
-    prove fingerprints_in(pages[at])[index] == fingerprints_in(page)[index]
-  }
 }

@@ -35,7 +35,6 @@ pub fn candidates(site: Branch) -> List<read Branch> {
   }
 
   if site.verdict is :exhausted(_) and site.children.all(child => child.verdict is :sampling) {
-    proof tree.exhausted_all_the_way_down(site)
     return [site]
   }
 
@@ -102,9 +101,6 @@ pub fn assess(crawl: Crawl, rule: Pattern, accepted: [Pattern]) -> Impact {
 
   var members = List<Size>(), addresses = 0, lost = Amount {}
   for index, fetch in crawl.fetches {
-    invariant addresses == sample(crawl.fetches[..index], rule)
-    invariant is_exact(lost, crawl.fetches[..index], rule)
-
     if rule.matches(fetch.address) {
       members.push(index)
       addresses += Int(not fetch.is_revisit)

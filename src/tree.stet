@@ -84,8 +84,6 @@ pub fn learn_site(crawl: Crawl, origin: Str, policy: Policy) -> Branch {
   tally = measure(fetches, crawl.sites[origin], policy)
   division = divide(fetches, members)
   proof whole_site(fetches, origin)
-  prove members.map(member => fetches[member.index])
-    == crawl.sites[origin].map(index => fetches[index])
   proof dividing(division, members, fetches, origin, [])
   children = grow_children(fetches, Pattern { origin }, division, policy)
   branch(Pattern { origin, is_open: true }, tally, children, policy)
@@ -102,12 +100,10 @@ fn grow(fetches: [Fetch], parent: Pattern, take group: Group, policy: Policy) ->
   var division = divide(fetches, group.members)
   spec counted = matched(fetches, stem.origin, stem.steps, true)
   proof measuring(members, fetches, counted)
-  prove tally.counts(counted)
   proof dividing(division, members, fetches, stem.origin, stem.steps)
 
   // Parts that all the members share belong to this branch's own pattern.
   while division.ended.is_empty() and division.groups.size == 1 and stem.steps.size < max_steps {
-    invariant stem.origin == parent.origin and not stem.is_open
     invariant matched(fetches, stem.origin, stem.steps, true) == counted
     invariant division.lies_at(fetches, stem.origin, stem.steps)
 
@@ -115,6 +111,8 @@ fn grow(fetches: [Fetch], parent: Pattern, take group: Group, policy: Policy) ->
     spec remaining = only.members
     stem.steps.push(only.step)
     division = divide(fetches, only.members)
+
+    // The longer stem still matches the fetches that were measured.
     proof dividing(division, remaining, fetches, stem.origin, stem.steps)
   }
 

@@ -7,9 +7,7 @@ proof fn neighbors(text: Str, from: Int, middle: Int, to: Int) {
   claim without_spacing(text.bytes[from..to])
     == without_spacing(text.bytes[from..middle]) + without_spacing(text.bytes[middle..to])
 
-  utf8_part(text, from, middle)
   utf8_chars_join(text.bytes[from..middle], text.bytes[middle..to])
-  prove text.bytes[from..to] == text.bytes[from..middle] + text.bytes[middle..to]
 }
 
 proof fn words_join(first: [Int], second: [Int]) {
@@ -27,7 +25,6 @@ proof fn backward_join(first: [Int], second: [Int]) {
   claim encoded(first + second).reversed() == encoded(second).reversed() + encoded(first).reversed()
 
   encoded_join(first, second)
-  reversed_join(encoded(first), encoded(second))
 }
 
 proof fn encoded_join(first: [Int], second: [Int]) {

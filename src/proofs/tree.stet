@@ -61,12 +61,6 @@ spec fn Division.lies_at(self, fetches: [Fetch], origin: Str, steps: [Step]) -> 
 proof fn whole_site(fetches: [Fetch], origin: Str) {
   claim fetches.filter(fetch => fetch.address.origin() == origin)
     == matched(fetches, origin, [], true)
-
-  filter_same(
-    fetches,
-    fetch => fetch.address.origin() == origin,
-    fetch => rest_after(origin, [], fetch.address) is not none,
-  )
 }
 
 proof fn dividing(
@@ -88,8 +82,6 @@ proof fn dividing(
     narrowing(fetches, origin, steps, group.step)
   }
 
-  if division.groups.is_empty() { prove division.ended == members }
-
   if division.ended.is_empty() and division.groups.size == 1 {
     step = division.groups[0].step
     all_advance(members, fetches, step)
@@ -108,7 +100,6 @@ proof fn advancing(members: [Member], fetches: [Fetch], origin: Str, steps: [Ste
   if members.last() is some(last) {
     earlier = members[..members.size - 1]
     advancing(earlier, fetches, origin, steps, step)
-    prove members == earlier + [last]
     prove rest_after(origin, steps + [step], fetches[last.index].address) == step.rest_of(last.tail)
   }
 }
@@ -124,7 +115,6 @@ proof fn ending(members: [Member], fetches: [Fetch], origin: Str, steps: [Step])
   if members.last() is some(last) {
     earlier = members[..members.size - 1]
     ending(earlier, fetches, origin, steps)
-    prove members == earlier + [last]
   }
 }
 
@@ -145,10 +135,7 @@ proof fn all_advance(members: [Member], fetches: [Fetch], step: Step) {
 
   claim stand_for(advanced(members, step), fetches, members.map(member => fetches[member.index]))
 
-  if members.last() is some(last) {
-    all_advance(members[..members.size - 1], fetches, step)
-    prove members == members[..members.size - 1] + [last]
-  }
+  if members.last() is some(last) { all_advance(members[..members.size - 1], fetches, step) }
 }
 
 // Gives a branch's tally and its pattern the same fetches.
@@ -175,7 +162,6 @@ pub proof fn stays_exact(
   }
 
   later = fetches[earlier.size..]
-  prove fetches == earlier + later
   prove every fetch in earlier {
     if site.pattern.takes_in(fetch.address) { fetch.address.origin() == origin }
   } by {
@@ -184,7 +170,6 @@ pub proof fn stays_exact(
 
   prove site.tally.fetches <= earlier.count(fetch => fetch.address.origin() == origin)
   if fetches.filter(fetch => fetch.address.origin() == origin).size <= site.tally.fetches {
-    prove later.count(fetch => fetch.address.origin() == origin) == 0
     ignores_other_sites(site, earlier, later, origin, policy)
   }
 }
