@@ -10,7 +10,7 @@ part proofs/passages
 
 import sha256 { Sha256 }
 import unicode
-import ./reading { encoded, fingerprint_of, from_first_word, without_spacing }
+import ./reading { encoded, fingerprint_of, from_first_word, letters_between, without_spacing }
 
 // 128 bits of a SHA-256 hash, so that a crawl's text needn't be kept in memory. A page's text is
 // hashed backward, so that one pass over a sentence gives the fingerprints of all its endings.
@@ -37,6 +37,20 @@ pub spec fn Passage.reads_as_in(self, text: Str, sentence_end: Int) -> Bool {
     and @characters == from_first_word(own).size
 }
 
+spec fn letters_in(passages: [Passage], text: Str) -> Int {
+  passages.sum(passage => letters_between(text, passage.start, passage.end))
+}
+
+spec fn letters_on(page: [Sentence], text: Str) -> Int {
+  page.sum(sentence => letters_in(sentence.passages, text))
+}
+
+spec fn Sentence.reads_as_in(self, text: Str) -> Bool {
+  any end in 0..text.size + 1 {
+    every passage in @passages { passage.reads_as_in(text, end) }
+  }
+}
+
 pub fn fingerprint(bytes: [u8]) -> Fingerprint { first_half(sha256.sha256(bytes)) }
 
 fn first_half(hash: [u8; 32]) -> Fingerprint {
@@ -48,46 +62,31 @@ fn first_half(hash: [u8; 32]) -> Fingerprint {
 pub fn split(text: Str) -> List<Sentence> {
   // No change of spacing can change a page's sentences.
   claim fingerprints_in(result) == reading.sentence_fingerprints(without_spacing(text))
-  claim every sentence in result {
-    any end in 0..text.size + 1 {
-      every passage in sentence.passages { passage.reads_as_in(text, end) }
-    }
-  }
+  claim every sentence in result { sentence.reads_as_in(text) }
+
+  // The passages have as many letters as the page, so no prose is dropped.
+  claim letters_on(result, text) == letters_between(text, 0, text.size)
 
   var sentences = List<Sentence>(), start = 0, end = 0
+  proof nothing_read(text)
   for char in text.chars {
-    invariant 0 <= start <= end <= text.size
-      and _rest == text.bytes[end..]
-      and text.is_boundary(start)
-      and text.is_boundary(end)
-
-    spec done = without_spacing(text.bytes[..end])
-
-    invariant if end == text.size {
-      fingerprints_in(sentences) == reading.sentence_fingerprints(done)
-    } else {
-      fingerprints_in(sentences) == reading.finished(done)
-        and without_spacing(text.bytes[start..end]) == reading.unfinished(done)
-    }
-
-    invariant every sentence in sentences {
-      any sentence_end in 0..text.size + 1 {
-        every passage in sentence.passages { passage.reads_as_in(text, sentence_end) }
-      }
-    }
+    invariant 0 <= start <= end <= text.size and _rest == text.bytes[end..]
+    invariant is_split(sentences, text, start, end)
 
     spec at = end
     end += char.utf8_size()
-    prove utf8_chars(text.bytes[at..end]) == [Int(char)]
-    proof neighbors(text, 0, at, end)
-    proof neighbors(text, start, at, end)
-    prove if is_sentence_mark(char) { not reading.is_space(Int(char)) }
+    prove utf8_chars(text.bytes[at..end]) == [Int(char)] and text.is_boundary(end)
     if is_sentence_mark(char) or end == text.size {
-      if sentence_in(text, start, end) is some(sentence) { sentences.push(sentence) }
+      found = sentence_in(text, start, end)
+      proof ending_a_sentence(sentences, text, start, at, end, char, found)
+      if found is some(sentence) { sentences.push(sentence) }
       start = end
+    } else {
+      proof reading_on(sentences, text, start, at, end, char)
     }
   }
 
+  proof all_read(sentences, text, start)
   sentences
 }
 
@@ -98,12 +97,7 @@ pub spec fn fingerprints_in(page: [Sentence]) -> List<List<u8>> {
 // Returns none if there's no letter here, since a row of numbers isn't prose.
 fn sentence_in(text: Str, start: Size, end: Size) -> Sentence? {
   proved require start <= end <= text.size
-  spec points = without_spacing(text.bytes[start..end])
-  claim (result is not none) == points.any(reading.is_letter)
-  claim if result is some(sentence) {
-    sentence.fingerprint[..] == fingerprint_of(points)
-      and every passage in sentence.passages { passage.reads_as_in(text, end) }
-  }
+  claim is_sentence_in(result, text, start, end)
 
   var passages = List<Passage>(), below = Sha256.new(), whole: Fingerprint? = none, to = end
   starts = [start] + line_cuts(text, start, end)
@@ -115,6 +109,7 @@ fn sentence_in(text: Str, start: Size, end: Size) -> Sentence? {
     invariant to == start or below.has_input(encoded(done).reversed())
     invariant if whole is some(known) { known[..] == fingerprint_of(done) }
     invariant passages.is_empty() == not done.any(reading.is_letter)
+    invariant letters_in(passages, text) == done.count(reading.is_letter)
     invariant every passage in passages { passage.reads_as_in(text, end) }
 
     line = unspaced(text[from..to])

@@ -22,6 +22,14 @@ pub spec fn without_spacing(text: [u8]) -> List<Int> {
   utf8_chars(text).filter(point => not is_space(point))
 }
 
+pub spec fn letters_between(text: [u8], start: Int, end: Int) -> Int {
+  if 0 <= start <= end <= text.size {
+    without_spacing(text[start..end]).count(is_letter)
+  } else {
+    0
+  }
+}
+
 // Leaves out the punctuation at the start.
 pub spec fn from_first_word(points: [Int]) -> List<Int> {
   last = points.last() else return []
