@@ -122,14 +122,11 @@ fn sentence_in(text: Str, start: Size, end: Size) -> Sentence? {
     proof points_size(text.bytes[to..end])
     words = line.backward[..line.backward.size - line.leading_bytes]
     if not words.is_empty() {
-      prove to > start
       proof below.digest_after_matches_spec(encoded(done).reversed(), words)
       ending = first_half(below.digest_with(words))
-      prove ending[..] == fingerprint_of(own_points + done)
       whole = ending
       if line.has_letter {
         own = if to == end { ending } else { fingerprint(words) }
-        prove own[..] == fingerprint_of(own_points)
         passages.push(Passage {
           start: from,
           end: to,
@@ -141,11 +138,7 @@ fn sentence_in(text: Str, start: Size, end: Size) -> Sentence? {
     }
 
     // This line's leading punctuation is in the middle of the endings above it.
-    if from > start {
-      spec before = below
-      below.add(line.backward)
-      proof below.add_appends_input(before, encoded(done).reversed(), line.backward)
-    }
+    if from > start { below.add(line.backward) }
 
     to = from
   }

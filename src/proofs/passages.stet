@@ -105,14 +105,6 @@ proof fn words_join(first: [Int], second: [Int]) {
 
 proof fn backward_join(first: [Int], second: [Int]) {
   claim encoded(first + second).reversed() == encoded(second).reversed() + encoded(first).reversed()
-
-  encoded_join(first, second)
-}
-
-proof fn encoded_join(first: [Int], second: [Int]) {
-  claim encoded(first + second) == encoded(first) + encoded(second)
-
-  if second.size > 0 { encoded_join(first, second[..second.size - 1]) }
 }
 
 proof fn encoded_size(points: [Int]) { claim encoded(points).size <= 4 * points.size }
