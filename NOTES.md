@@ -39,10 +39,12 @@ Verdicts
 - A branch with a low yield is "mixed", and isn't proposed, if a branch below it is productive, or if those that are too small to judge reach the minimum yield together.
 - The widest exhausted branches are proposed, but a whole site only if no part of it can be. Any exhausted branch can be accepted from the tree.
 - Nothing is proposed until the log has been read to its end. Accepting reads the latest fetches first, and is refused if they overturn the proposal.
+- The lists and an open review show the figures as of the last redrawing, which on a large crawl can be some seconds behind the totals at the top.
 - A dismissal lasts until the program ends.
 
 Files
 - A line of the log that can't be read is skipped, and the screen counts them. That includes one with no `text` field.
+- The log's last line counts as soon as it's a whole object, even with no line break. Anything that's added to that line later is read as if it were another line.
 - If the log is replaced or cut short, the count starts again from the new log.
 - A sample shows at most 20,000 bytes of its page.
 - Changes that others make to the exclusions file are picked up. Rules that this program wouldn't have written are kept, but the figures don't allow for them.

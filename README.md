@@ -59,11 +59,28 @@ A demo log of a million fetches (860 MB) took 18 seconds and 750 MB to load. At 
 
 ## What's proved, and what's tested
 
-Proved:
-- A passage that's been seen never counts as new again, and nor does any part of a repeated sentence or ending. Any other passage does count. This is about fingerprints, which are 128 bits of SHA-256. Splitting the text into passages and endings, and giving them the same fingerprints whatever their spacing, are only tested.
-- A review offers a pattern for acceptance only if it matches at least the minimum sample of different addresses.
-- That review's "Would have lost" figures are exactly the sums of the new passages and characters recorded for the fetches that the pattern matches. Matching an address, counting a page's characters and drawing the figures are only tested.
-- A branch isn't judged exhausted if its tally is short of the minimum sample, if its recent yield reaches the minimum, or if a branch directly below it is productive or mixed. Building the tree and its tallies, which the lists show, is only tested.
-- Accepting a rule only adds to the end of the file's contents. Writing them safely is only tested.
+Each of these is proved for every input, and is followed by where its proof stops.
 
-Only tested: learning patterns, spotting calendars, the "Nowhere else" figure and a sample's dimmed text (against plain models), following a log that grows or is replaced, saving through crashes and beside another curator, and the screens. test/crawler_agrees.py checks that Python's regular expressions block just what each review counted.
+**New text**
+- The passages and characters recorded for a fetch are exactly those of its page's new passages. A passage is new just if it hasn't appeared before, and isn't part of a repeated sentence or ending. The fetches add up to the total of new passages.
+- Spacing can't change the fingerprint of a passage, an ending or a sentence, or a passage's length, or which sentences a page has. So a copy of an earlier page adds nothing, however it's spaced. A page's passages have as many letters as the page does.
+- Texts are compared by fingerprint, which is 128 bits of SHA-256, so different texts are assumed to get different ones. Which characters end a sentence, and which line breaks begin a passage, are only tested.
+
+**Proposals**
+- Each branch of the tree counts exactly the fetches, different addresses, new passages and characters of the fetches that its pattern matches.
+- So does each row of the Proposals list, and it has at least the minimum sample. The tree and the list are exact for the fetches that had been read when they were last redrawn.
+- A review's "Would have lost" figures are exact for all the fetches that had been read when it was opened or last redrawn. It offers its pattern only if that has the minimum sample, and the log has been read to its end.
+- Only an exhausted branch is proposed, and no branch at any depth below it is productive or mixed. A branch isn't exhausted if its recent yield reaches the minimum.
+- Matching one part of an address, working out the recent yield and drawing the figures are only tested. So is that branches side by side share no address, and that the list leaves out no proposal. That each address has a branch to go to is checked whenever a branch is divided.
+
+**Saving**
+- No file is changed except by accepting just after `a` is pressed, or withdrawing just after `w` is.
+- Accepting only adds to the end of the file's contents. It gives the rule a line of its own, unless it has one already. Withdrawing removes the rule's lines, and keeps all the others, byte for byte and in order.
+- That the rule is the one on the screen, and that the contents are read and written safely, through crashes and beside another curator, are only tested.
+- That a rule blocks just what its proposal counted is only tested, by Python's regular expressions. test/drawn_sites.stet runs the rules for 200 drawn sites, on their fetched addresses and on others. test/crawler_agrees.py runs those that the built program saves for one site, against the figures on its screen.
+
+**The log**
+- Wherever a read of the log ends, each line that isn't blank is either passed on once or kept for the next read. A line that's passed on counts once, as a fetch or as unreadable.
+- Reading the file, noticing that it's been replaced, deciding that a last line with no line break is whole, and reading a line's JSON are only tested.
+
+Also only tested: learning patterns, spotting calendars, the "Nowhere else" figure and a sample's dimmed text (against plain models), and the screens.
