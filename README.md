@@ -76,7 +76,7 @@ Each of these is proved for every input, and is followed by where its proof stop
 **Saving**
 - No file is changed except by accepting just after `a` is pressed, or withdrawing just after `w` is.
 - Accepting only adds to the end of the file's contents. It gives the rule a line of its own, unless it has one already. Withdrawing removes the rule's lines, and keeps all the others, byte for byte and in order.
-- That the rule is the one on the screen, and that the contents are read and written safely, through crashes and beside another curator, are only tested.
+- That the rule is the one on the screen and has no line break, and that the contents are read and written safely, through crashes and beside another curator, are only tested.
 - That a rule blocks just what its proposal counted is only tested, by Python's regular expressions. test/drawn_sites.stet runs the rules for 200 drawn sites, on their fetched addresses and on others. test/crawler_agrees.py runs those that the built program saves for one site, against the figures on its screen.
 
 **The log**

@@ -1,4 +1,6 @@
 // Every fetch in the log so far, and what it yielded.
+part proofs/crawl
+
 import ./address { Address }
 import ./calendar
 import ./corpus { Corpus, Harvest }
@@ -34,11 +36,7 @@ pub type Crawl {
   texts: ProofOnly<List<Text>> = proof_only([]),
   pages: ProofOnly<List<List<Sentence>>> = proof_only([]),
 }
-  // Each fetch's figures are those of the text that's new on its page, after all the pages before
-  // it.
-  claim @pages.size == @fetches.size and every at, fetch in @fetches {
-    fetch.harvest.new.measures(new_on_page(@pages[..at].flat_map(page => page), @pages[at]))
-  }
+  claim @pages.size == @fetches.size and have_their_yields(@fetches, @pages)
   claim @corpus.is_faithful() and @corpus.history == @pages.flat_map(page => page)
   claim @texts.size == @pages.size and every at, text in @texts {
     fingerprints_in(@pages[at]) == sentence_fingerprints(without_spacing(text))
@@ -46,11 +44,7 @@ pub type Crawl {
   // The figures add up to the total that's shown.
   claim @corpus.lengths.size == @fetches.sum(fetch => fetch.harvest.new.passages)
   claim every fetch in @fetches { @sites.has(fetch.address.origin()) }
-  claim every origin, members in @sites {
-    (every member in members { member < @fetches.size })
-      and members.map(member => @fetches[member])
-        == @fetches.filter(fetch => fetch.address.origin() == origin)
-  }
+  claim every origin, members in @sites { lists_site(members, @fetches, origin) }
   claim every fetch in @fetches { @visited.has(fetch.address.text) }
   claim every text in @visited {
     any fetch in @fetches { fetch.address.text == text }
@@ -61,6 +55,22 @@ pub type Crawl {
       @fetches[later].is_revisit or @fetches[later].address.text != @fetches[earlier].address.text
     }
   }
+
+// Each fetch's figures are those of the text that's new on its page, after all the pages before it.
+spec fn have_their_yields(fetches: [Fetch], pages: [List<Sentence>]) -> Bool {
+  opaque
+
+  pages.size == fetches.size and every at, fetch in fetches {
+    fetch.harvest.new.measures(new_on_page(pages[..at].flat_map(page => page), pages[at]))
+  }
+}
+
+// These are the positions of just the fetches that have this origin, in order.
+spec fn lists_site(members: [Size], fetches: [Fetch], origin: Str) -> Bool {
+  (every member in members { member < fetches.size })
+    and members.map(member => fetches[member])
+      == fetches.filter(fetch => fetch.address.origin() == origin)
+}
 
 pub fn Crawl.new() -> Crawl { Crawl {} }
 
@@ -112,4 +122,18 @@ pub fn Crawl.add(edit self, entry: Entry, place: Place) {
     is_dated,
     redated,
   })
+
+  // The earlier fetches keep their figures, since the pages before them are the same.
+  proof one_more_page(old @fetches, old @pages, @fetches[@fetches.size - 1], page)
+
+  // Only the fetch's own site has another member.
+  prove every origin, members in @sites { lists_site(members, @fetches, origin) } by {
+    one_more_fetch(
+      (old @sites).get(origin) else [],
+      members,
+      old @fetches,
+      @fetches[@fetches.size - 1],
+      origin,
+    )
+  }
 }
