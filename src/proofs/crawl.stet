@@ -18,9 +18,6 @@ proof fn one_more_fetch(
   }
 
   claim lists_site(after, fetches + [added], origin)
-
-  prove before.map(member => (fetches + [added])[member]) == before.map(member => fetches[member])
-  prove after == before + after[before.size..]
 }
 
 proof fn one_more_page(
