@@ -251,3 +251,12 @@ test "a long pattern leaves room for a sample, whose control characters are harm
   expect shown.contains(`long/{n}`) and shown.contains("/[0-9]+(#.*)?$")
   expect shown.contains("│One │\n│Two?[2J. │")
 }
+
+test "two fetches with no line break between them both count" {
+  var screen = Screen.new([])
+  io.save("log", log_text(pages(2, "/#", "Story #.")).replace("\n", "") + each("", "\n"))
+  screen.wait()
+  screen.wait()
+  shown = screen.press("")
+  expect shown.contains("2 fetches, 2 new passages") and not shown.contains("Skipped")
+}
