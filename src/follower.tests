@@ -69,3 +69,42 @@ test "a last line that can be read doesn't wait for its line break" {
   write(line)
   expect texts(follower.poll("log")) == [line]
 }
+
+// Writes the log up to each of these sizes in turn, and reads it to its end each time.
+fn lines_read(log: [u8], sizes: [Int], batch_bytes: Size) -> List<Line> {
+  var follower = Follower.new(), lines = List<Line>()
+  for size in sizes {
+    write(log[..size])
+    lines.append(follower.poll("log", batch_bytes).lines)
+    while not follower.is_caught_up() { lines.append(follower.poll("log", batch_bytes).lines) }
+  }
+
+  lines
+}
+
+const scraps = [
+  `{"a":{"b":"é}\""}}`,
+  `{}`,
+  "\n",
+  "\n",
+  "\r",
+  " ",
+  "\u{feff}",
+  `{`,
+  `}`,
+  `"`,
+  `\`,
+  "x",
+]
+
+test "a monitor that watched any log grow reads the same as one that's started later" (
+  choices: List<u8>,
+  cuts: List<u8>,
+  batch: u8,
+) {
+  log = choices.map(choice => scraps[choice % scraps.size]).join("").into_bytes()
+  sizes = cuts.map(cut => Int(cut) % (log.size + 1)).sorted() + [log.size]
+  at_once = lines_read(log, [log.size], log.size)
+  expect lines_read(log, sizes, Int(batch) + 1) == at_once
+  expect lines_read(log, List.filled_by(log.size, at => at + 1), 1) == at_once
+}
