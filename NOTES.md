@@ -44,7 +44,7 @@ Verdicts
 
 Files
 - A line of the log that can't be read is skipped, and the screen counts them. That includes one with no `text` field.
-- The log's last line counts as soon as it's a whole object, even with no line break. Anything that's added to that line later is read as if it were another line.
+- A fetch counts as soon as its object is whole, even with no line break. Anything that follows it on that line is read as if it were another line.
 - If the log is replaced or cut short, the count starts again from the new log.
 - A sample shows at most 20,000 bytes of its page.
 - Changes that others make to the exclusions file are picked up. Rules that this program wouldn't have written are kept, but the figures don't allow for them.

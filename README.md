@@ -80,7 +80,7 @@ Each of these is proved for every input, and is followed by where its proof stop
 - That a rule blocks just what its proposal counted is only tested, by Python's regular expressions. test/drawn_sites.stet runs the rules for 200 drawn sites, on their fetched addresses and on others. test/crawler_agrees.py runs those that the built program saves for one site, against the figures on its screen.
 
 **The log**
-- Wherever a read of the log ends, each line that isn't blank is either passed on once or kept for the next read. A line that's passed on counts once, as a fetch or as unreadable.
-- Reading the file, noticing that it's been replaced, deciding that a last line with no line break is whole, and reading a line's JSON are only tested.
+- The log's lines depend only on its bytes, wherever the reads of it end. Each one that has ended and isn't blank is passed on once. A line that's passed on counts once, as a fetch or as unreadable.
+- Reading the file, noticing that it's been replaced, finding where a line's object ends, and reading a line's JSON are only tested.
 
 Also only tested: learning patterns, spotting calendars, the "Nowhere else" figure and a sample's dimmed text (against plain models), and the screens.

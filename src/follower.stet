@@ -1,6 +1,9 @@
 // Reads the lines of a log that's still being written.
+//
+// A line ends at a line break, or sooner if its JSON object does. A crawler that's stopped may
+// never write the break, and may add its next fetch right there.
 import io
-import json
+import ./nesting { Nesting }
 
 // One poll reads at most this much, so that keys are answered while a long log is loading.
 const default_batch_bytes = 1 << 20
@@ -23,9 +26,15 @@ pub type Follower {
   anchor: List<u8> = [],
   // The start of a line whose end hasn't been written yet.
   pending: List<u8> = [],
+  nesting: Nesting = :blank,
   line_number: Size = 1,
+  // All that's been read, and the lines that have been returned for it.
+  taken: ProofOnly<List<u8>> = proof_only([]),
+  pub readonly returned: ProofOnly<List<List<u8>>> = proof_only([]),
 }
-  claim not @pending.has('\n')
+  // The lines depend only on the log's bytes, and not on where the reads of it ended.
+  claim @returned == ended_lines(@taken) and @pending == unended_line(@taken)
+  claim @nesting == nesting_of(@pending) and @bytes_read == @taken.size
 
 pub fn Follower.new() -> Follower { Follower {} }
 
@@ -33,6 +42,12 @@ pub fn Follower.is_caught_up(self) -> Bool { @file is not none and @bytes_read =
 
 // Returns the lines that have been completed since the last poll, apart from blank ones.
 pub fn Follower.poll(edit self, path: Path, batch_bytes: Size = default_batch_bytes) -> Batch {
+  claim if fails { @returned == old @returned }
+  claim if succeeds {
+    @returned
+      == (if result.is_restart { [] } else { old @returned }) + result.lines.map(line => line.bytes)
+  }
+
   file = io.open(path)
   stat = file.stat()
   is_restart = not @continues_in(file, stat)
@@ -53,82 +68,56 @@ fn Follower.continues_in(self, file: io.File, stat: io.Stat) -> Bool {
   file.read_exact(@bytes_read - @anchor.size, @anchor.size) == @anchor
 }
 
-// The lines that have had their line break, apart from blank ones.
-spec fn ended_lines(bytes: [u8]) -> List<List<u8>> {
-  lines = bytes.parts('\n')
-  lines[..lines.size - 1].filter(line => not line.trim().is_empty())
+spec fn nesting_of(line: [u8]) -> Nesting {
+  last = line.last() else return :blank
+  nesting_of(line[..line.size - 1]).after(last)
 }
 
-spec fn unended_line(bytes: [u8]) -> List<u8> {
-  lines = bytes.parts('\n')
-  lines[lines.size - 1]
+// What follows the end of the last line.
+spec fn unended_line(log: [u8]) -> List<u8> {
+  last = log.last() else return []
+  line = unended_line(log[..log.size - 1]) + [last]
+  if last == '\n' or nesting_of(line) is :closed { [] } else { line }
+}
+
+// The lines that have ended, apart from blank ones.
+spec fn ended_lines(log: [u8]) -> List<List<u8>> {
+  last = log.last() else return []
+  before = log[..log.size - 1]
+  line = unended_line(before) + if last == '\n' { [] } else { [last] }
+  has_ended = last == '\n' or nesting_of(line) is :closed
+  ended_lines(before) + if has_ended and not line.trim().is_empty() { [line] } else { [] }
 }
 
 fn Follower.split(edit self, chunk: [u8]) -> List<Line> {
-  claim @bytes_read == old @bytes_read + chunk.size
+  claim @taken == old @taken + chunk
+  claim @returned == old @returned + result.map(line => line.bytes)
 
-  // Wherever a read ends, each line is either returned once or kept for the next read. Only the
-  // log's very last line can be returned without its line break.
-  spec unread = old @pending + chunk
-  claim (result.map(line => line.bytes) == ended_lines(unread) and @pending == unended_line(unread))
-    or (result.map(line => line.bytes) == ended_lines(unread + "\n")
-      and @pending.is_empty()
-      and @is_caught_up())
+  var lines = List<Line>(), start = 0, nesting = @nesting
+  for at, byte in chunk {
+    spec done = @taken + chunk[..at]
 
-  var lines = List<Line>(), rest = chunk
-  while not rest.is_empty() {
-    invariant @bytes_read + rest.size == old @bytes_read + chunk.size
-    invariant (lines.map(line => line.bytes) + ended_lines(@pending + rest) == ended_lines(unread)
-        and unended_line(@pending + rest) == unended_line(unread)
-        and lines.map(line => line.bytes) + ended_lines(@pending + rest + "\n")
-          == ended_lines(unread + "\n"))
-      or (rest.is_empty()
-        and lines.map(line => line.bytes) == ended_lines(unread + "\n")
-        and @pending.is_empty()
-        and @is_caught_up())
+    invariant 0 <= start <= at and @pending + chunk[start..at] == unended_line(done)
+    invariant nesting == nesting_of(unended_line(done))
+    invariant @returned + lines.map(line => line.bytes) == ended_lines(done)
 
-    (piece, after) = rest.cut('\n')
-    @pending.extend(piece)
-    @bytes_read += piece.size
-    rest = after else []
-    proof first_line(@pending, rest)
-    proof first_line(@pending, rest + "\n")
-    if after is not none {
-      @end_line(edit lines)
-      @bytes_read += 1
-      @line_number += 1
-    } else if @is_caught_up() and is_whole_object(@pending) {
-      // The last line of a log may never get its line break.
-      @end_line(edit lines)
-    }
+    nesting = nesting.after(byte)
+    if byte != '\n' and nesting is not :closed { continue }
+
+    end = if byte == '\n' { at } else { at + 1 }
+    @pending.extend(chunk[start..end])
+    bytes = replace(edit @pending, [])
+    place = Place { line: @line_number, offset: @bytes_read + end - bytes.size, size: bytes.size }
+    if not bytes.trim().is_empty() { lines.push(Line { place, bytes }) }
+    if byte == '\n' { @line_number += 1 }
+    (start, nesting) = (at + 1, :blank)
   }
 
+  @pending.extend(chunk[start..])
+  @nesting = nesting
+  @bytes_read += chunk.size
   @anchor = copy (@anchor + chunk.last_items(anchor_bytes)).last_items(anchor_bytes)
+  @taken = proof_only(@taken + chunk)
+  @returned = proof_only(@returned + lines.map(line => line.bytes))
   lines
-}
-
-proof fn first_line(line: [u8], rest: [u8]) {
-  require not line.has('\n')
-  claim ended_lines(line + "\n" + rest)
-    == (if line.trim().is_empty() { [] } else { [line] }) + ended_lines(rest)
-  claim unended_line(line + "\n" + rest) == unended_line(rest)
-  claim ended_lines(line).is_empty() and unended_line(line) == line
-
-  others = rest.parts('\n')
-  prove ([line] + others)[..others.size] == [line] + others[..others.size - 1]
-}
-
-fn Follower.end_line(edit self, edit lines: List<Line>) {
-  bytes = replace(edit @pending, [])
-  place = Place { line: @line_number, offset: @bytes_read - bytes.size, size: bytes.size }
-  if not bytes.trim().is_empty() { lines.push(Line { place, bytes }) }
-}
-
-fn is_whole_object(bytes: [u8]) -> Bool {
-  if not bytes.trim().ends_with("}") { return false }
-
-  // An entry's other fields are ignored, even if they repeat a name or are deeply nested.
-  lenient = json.Options { allow_duplicates: true, keep_deeper_raw: true }
-  _ = json.parse_with(bytes, lenient) catch _ { return false }
-  true
 }

@@ -61,7 +61,7 @@ fn sample_page(sample: Sample) {
   ui.label(sample.address, style: Style { underline: true })
   new = counted(sample.new_passages, "new passage", "new passages")
   ui.label("Line {sample.line} of the log, with {new}. Repeated text is dimmed.", style: dim)
-  ui.scroll("sample {sample.line}", () => match sample.content {
+  ui.scroll("sample {sample.member}", () => match sample.content {
     :pieces([]) => ui.text("(This page has no text.)", style: dim)
     :pieces(pieces) => ui.styled_text(pieces.map(piece => {
       Run { text: piece.text, style: if piece.is_new { good } else { dim } }

@@ -17,7 +17,16 @@ pub table Pick | description: Str {
 
 pub data Piece { text: Text, is_new: Bool }
 pub type Content = pieces(List<Piece>) | unavailable(reason: Text)
-pub data Sample { pick: Pick, address: Text, line: Size, new_passages: Int, content: Content }
+
+pub data Sample {
+  pick: Pick,
+  // The fetch's position in the crawl.
+  member: Size,
+  address: Text,
+  line: Size,
+  new_passages: Int,
+  content: Content,
+}
 
 // `members` are positions in the crawl. The richest page comes first, because it's the best
 // argument against an exclusion.
@@ -26,20 +35,20 @@ pub fn choose(log: Path, crawl: Crawl, members: [Size]) -> List<Sample> {
     members.find_max_by(member => crawl.fetches[member].harvest.new.characters) else return []
   var samples = List<Sample>()
   for pick in Pick.all {
-    fetch = crawl.fetches[
-      members[
-        match pick {
-          :richest => richest
-          :latest => members.size - 1
-          :late => members.size * 3 / 4
-          :middle => members.size / 2
-          :first => 0
-        }
-      ]
+    member = members[
+      match pick {
+        :richest => richest
+        :latest => members.size - 1
+        :late => members.size * 3 / 4
+        :middle => members.size / 2
+        :first => 0
+      }
     ]
-    if samples.any(sample => sample.line == fetch.place.line) { continue }
+    if samples.any(sample => sample.member == member) { continue }
+    fetch = crawl.fetches[member]
     samples.push(Sample {
       pick,
+      member,
       address: fetch.address.text,
       line: fetch.place.line,
       new_passages: fetch.harvest.new.passages,
