@@ -260,3 +260,18 @@ test "two fetches with no line break between them both count" {
   shown = screen.press("")
   expect shown.contains("2 fetches, 2 new passages") and not shown.contains("Skipped")
 }
+
+test "a proposal is saved though more than a batch of the log has just been written" {
+  var screen = Screen.new(news_site())
+  _ = screen.press("2\r")
+  io.append_lines("log", log_text(pages(1, "/long", " ".repeat(1 << 20))))
+  expect screen.press("a").contains("Accepted (1)")
+}
+
+test "a proposal isn't saved while the latest fetches can't be read" {
+  var screen = Screen.new(news_site())
+  _ = screen.press("2\r")
+  io.append_lines("log", log_text(pages(20, "/news/9#9?print=1", "Scoop #.")))
+  io.rename("log", "away")
+  expect screen.press("a").contains("Not saved") and not io.exists("out")
+}
