@@ -5,6 +5,7 @@ import system { FakeDisk }
 import ./exclusions { Exclusions }
 import ./helpers { Page, address_at, log_text, news_site, pages }
 import ./pattern { Pattern }
+import ./review { Review }
 
 with Fs, Disk, FileInfo, FileControl = FakeDisk.new()
 
@@ -274,4 +275,27 @@ test "a proposal isn't saved while the latest fetches can't be read" {
   io.append_lines("log", log_text(pages(20, "/news/9#9?print=1", "Scoop #.")))
   io.rename("log", "away")
   expect screen.press("a").contains("Not saved") and not io.exists("out")
+}
+
+test "accepting saves a rule just if a monitor that's started then would offer it" (seed: u64) {
+  var rng = random.new(seed), screen = Screen.new(news_site())
+  _ = screen.press("2\r")
+  shown = copy screen.app.review?.pattern else panic("a review is open")
+
+  // These may overturn the proposal, regroup its branch or just take a while to read.
+  late = [
+    pages(1 + rng.below(15), "/news/9#9?print=1", "Scoop #."),
+    pages(6, "/news/#?print=#", ""),
+    pages(1, "/long", " ".repeat(rng.below(3 << 19))),
+  ]
+  for _ in 0..rng.below(4) { io.append_lines("log", log_text(late[rng.below(late.size)])) }
+  if rng.below(5) == 0 { io.remove("log") }
+
+  var later = Monitor.new("log", Policy {})
+  while not later.follower.is_caught_up() and later.log_problem is none { _ = later.read_log() }
+  later.learn()
+  is_offered = Review.open(later, shown, [])?.finding is some(:proposed(_))
+
+  expect screen.press("a").contains(if is_offered { "Saved" } else { "Not saved" })
+  expect Exclusions.open("out").patterns == if is_offered { [shown] } else { [] }
 }
