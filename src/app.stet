@@ -109,14 +109,29 @@ pub fn App.turn_sample(edit self, step: Int) {
   if edit @review is some(current) { current.turn_sample(step) }
 }
 
+// Reads the rest of the log for the review's sake, unless it can't be read or the crawler outruns
+// it.
+fn App.catch_up(edit self) {
+  var unread = Int.max_value()
+  while @review is not none {
+    @next_learning = none
+    @tick()
+    still_unread = @monitor.follower.log_size - @monitor.follower.bytes_read
+    if not 0 < still_unread < unread { break }
+    unread = still_unread
+  }
+
+  @refresh_review()
+}
+
 // Saves the proposal under review, unless the latest fetches have overturned it.
 pub fn App.accept(edit self) {
   shown = copy @review?.pattern
-  @next_learning = none
-  @tick()
-  @refresh_review()
-  current = @review else return
-  if current.finding is :proposed(accepted) and shown == accepted.pattern {
+  @catch_up()
+  finding = @review?.finding
+  if @monitor.log_problem is not none or finding is some(:still_reading(_)) {
+    @notice = "Not saved: the latest fetches couldn't be read."
+  } else if finding is some(:proposed(accepted)) and shown == accepted.pattern {
     @exclusions.accept(accepted) catch e {
       @notice = "Not saved: {e}"
       return
@@ -126,7 +141,8 @@ pub fn App.accept(edit self) {
     @review = none
     @reload_exclusions()
   } else {
-    @notice = "Not saved: this proposal has just changed."
+    // If catching up has closed the review, its notice says why.
+    @notice = "Not saved. {@notice else "This proposal has just changed."}"
   }
 }
 
