@@ -229,3 +229,8 @@ test "a copy adds only its heading and is a source for the rest, but a changed w
   harvest = corpus.add_page(page)
   expect corpus.new_passages(page, harvest).any(new => changed[new.start..new.end].contains("Zoe"))
 }
+
+test "a sentence isn't new under another heading, whatever the line break" {
+  newline = each("\r", "\u{c}", "\u{85}", "\u{2028}")
+  expect new_per_page(["Home{newline}It rose.", "Print view{newline}It rose."]) == [2, 1]
+}
