@@ -59,3 +59,24 @@ test "every letter of any page is in exactly one passage" (page: Text) {
   letters = page.char_list().filter(char => unicode.is_letter(char))
   expect texts(page).join("").char_list().filter(char => unicode.is_letter(char)) == letters
 }
+
+// Unicode's mandatory line breaks, and some spacing that isn't one.
+const line_breaks = ["\n", "\r\n", "\r", "\u{b}", "\u{c}", "\u{85}", "\u{2028}", "\u{2029}"]
+const indents = ["", " ", "\t", "\u{a0}", "\u{3000}", "\u{200b}", "\u{2060}", "\u{feff}"]
+
+fn cut_fingerprints(page: Str) -> List<Fingerprint> {
+  split(page).flat_map(sentence => sentence.passages).map(passage => passage.fingerprint)
+}
+
+test "a page has the same passages however its lines are ended and indented" (
+  lines: List<(Token?, u8)>,
+) {
+  line_break = line_breaks[each(0..line_breaks.size)]
+  var plain = Text(), other = Text()
+  for (token, indent) in lines {
+    plain.add("{token?.written else ""}\n")
+    other.add("{indents[indent % indents.size]}{token?.written else ""}{line_break}")
+  }
+
+  expect cut_fingerprints(other) == cut_fingerprints(plain)
+}
