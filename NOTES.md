@@ -19,7 +19,7 @@ None. The owner has settled these as they're answered here.
 
 ## Other rules
 Passages
-- A passage ends at a sentence mark, even in "Dr." or "3.14". It also ends at a line break, unless the very next line begins in lower case.
+- A passage ends at a sentence mark, even in "Dr." or "3.14". It also ends at a line break, unless the very next line begins in lower case. Any of Unicode's line breaks counts, such as a bare CR or a form feed.
 - A passage needs a letter. Punctuation at its start is ignored, but case isn't. Its characters are counted without spacing.
 - A sentence that's been seen before, together with any headings above it, adds nothing, wherever its lines are broken.
 - An ending that reads the same as an earlier heading or list item is a repeat too. But a heading isn't a repeat just because it reads the same as an earlier ending of several lines.

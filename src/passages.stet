@@ -153,20 +153,30 @@ fn sentence_in(text: Str, start: Size, end: Size) -> Sentence? {
 fn line_cuts(text: Str, start: Size, end: Size) -> List<Size> {
   claim every cut in result { cut >= start }
 
-  var cuts = List<Size>(), at = start, has_text = false, follows_blank = false
-  for line in text[start..end].split('\n') {
-    first = unicode.trim(line).decode_char(0)
-    if first is some((char, _)) {
-      if has_text and (follows_blank or not unicode.is_lower(char)) { cuts.push(at) }
-      has_text = true
+  bytes = text.bytes[..end]
+  var cuts = List<Size>(), at = start, line_start = start, has_text = false, breaks = 0
+  while bytes.decode_char(at) is some((char, size)) {
+    at += size
+    if is_line_break(char) {
+      if char == '\r' and bytes.get(at) == '\n' { at += 1 }
+      breaks += 1
+      line_start = at
+    } else if not is_spacing(char) {
+      is_cut = breaks > 1 or (breaks == 1 and not unicode.is_lower(char))
+      if has_text and is_cut { cuts.push(line_start) }
+      (has_text, breaks) = (true, 0)
+      at = bytes.skip(at, inside_line)
     }
-
-    follows_blank = first is none
-    at += line.size + 1
   }
 
   cuts
 }
+
+// Runs of these are skipped at once, for speed.
+const inside_line = ascii_set_where(byte => byte >= ' ')
+
+// Unicode's mandatory breaks, which begin with LF, VT, FF and CR.
+fn is_line_break(char: Char) -> Bool { char is '\n'..='\r' | '\u{85}' | '\u{2028}' | '\u{2029}' }
 
 // A text's bytes without its spacing, in reverse order. Punctuation at its start isn't part of a
 // passage, because it may be a bullet or the last sentence's closing quote. That takes up
