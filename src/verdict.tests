@@ -75,3 +75,15 @@ test "dated pages with their own words are productive" {
   diary = List.filled_by(20, i => Page { tail: "/2031/01/{i}", text: "I saw {"x".repeat(i)}." })
   expect judged(diary).verdict == :productive
 }
+
+test "a candidate isn't a date, so election results stay productive" {
+  expect judged(pages(20, "/results?candidate=#", "Candidate # won # votes.")).verdict
+    == :productive
+}
+
+test "dated pages whose words differ in their vowel signs are productive" {
+  signs = ["", "\u{93e}", "\u{93f}", "\u{940}", "\u{941}"]
+  diary =
+    List.filled_by(20, i => Page { tail: "/2031/01/{i}", text: "क{signs[i / 5]}म{signs[i % 5]}।" })
+  expect judged(diary).verdict == :productive
+}
