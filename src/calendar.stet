@@ -5,8 +5,9 @@ import ./address { Address }
 import ./passages { Fingerprint, fingerprint }
 import ./pattern { digits }
 
-// An address that has one of these and a number has a date.
-const address_hints = ["calend", "kalend", "year=", "month=", "week=", "day=", "date="]
+// An address that has a number, and one of these or a name that ends in a unit, has a date.
+const calendar_hints = ["calend", "kalend"]
+const date_units = ["year", "month", "week", "day", "date"]
 
 // In other languages, the names all get seen within a year or so of pages.
 const date_names = Set.of(
@@ -25,7 +26,20 @@ pub fn has_date(page: Address) -> Bool {
     if is_compact_date(number) or is_year_at(numbers, at) { return true }
   }
 
-  not numbers.is_empty() and address_hints.any(hint => tail.contains(hint))
+  if numbers.is_empty() { return false }
+  names = page.tail().split('=').list()
+  calendar_hints.any(hint => tail.contains(hint)) or names[..names.size - 1].any(ends_in_date_unit)
+}
+
+// Such as date, eventDate or startdate, but not candidate.
+fn ends_in_date_unit(name: Str) -> Bool {
+  lowered = name.lower_ascii()
+  date_units.any(unit => {
+    before = lowered.strip_suffix(unit) else return false
+    if before.bytes.last() is not some('a'..='z') { return true }
+    is_camel_case = name[before.size - 1] is 'a'..='z' and name[before.size] is 'A'..='Z'
+    is_camel_case or before.ends_with("start") or before.ends_with("end")
+  })
 }
 
 // An endless calendar reaches any year, but /thread/4821/3 is more likely a page number. So a
@@ -62,8 +76,8 @@ fn is_compact_date(number: Str) -> Bool {
 pub fn undated(passage: Str) -> Fingerprint {
   var kept = Text(), word = Text()
   for char in "{passage} ".chars {
-    if unicode.is_letter(char) {
-      word.push_char(char.lower_ascii())
+    if unicode.is_letter(char) or is_mark(char) {
+      word.push_char(unicode.lower_char(char))
     } else {
       if not date_names.has(word) { kept.add(word) }
       word.clear()
@@ -71,4 +85,9 @@ pub fn undated(passage: Str) -> Fingerprint {
   }
 
   fingerprint(kept)
+}
+
+// An accent, or a vowel sign such as Hindi's.
+fn is_mark(char: Char) -> Bool {
+  unicode.category(char) is :nonspacing_mark | :spacing_mark | :enclosing_mark
 }
