@@ -299,3 +299,20 @@ test "accepting saves a rule just if a monitor that's started then would offer i
   expect screen.press("a").contains(if is_offered { "Saved" } else { "Not saved" })
   expect Exclusions.open("out").patterns == if is_offered { [shown] } else { [] }
 }
+
+test "a page that the rule no longer blocks stops being a sample" {
+  titles = List.filled_by(30, i => Page { tail: "/wiki/{"x".repeat(i + 1)}", text: "Same." })
+  var screen = Screen.new(pages(1, "/wiki/search", "Same.") + titles)
+  expect screen.press("2\r").contains("│https://a.org/wiki/search ")
+  screen.append(pages(5, "/wiki/search?q=#", "Result #."))
+  shown = screen.press("")
+  expect shown.contains("(?!(search)") and not shown.contains("│https://a.org/wiki/search ")
+}
+
+test "the sample with the most new text keeps up with the log" {
+  var screen = Screen.new(news_site())
+  _ = screen.press("2\r")
+  screen.append(pages(1, "/news/77?print=1", "A much longer story."))
+  shown = screen.press("")
+  expect shown.contains("the most new text") and shown.contains("A much longer story.")
+}
