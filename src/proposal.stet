@@ -96,6 +96,10 @@ pub spec fn is_exact(lost: Amount, fetches: [Fetch], rule: Pattern) -> Bool {
 
 pub fn assess(crawl: Crawl, rule: Pattern, accepted: [Pattern]) -> Impact {
   claim result.members.size == crawl.fetches.count(fetch => rule.takes_in(fetch.address))
+  claim every member in result.members {
+    member < crawl.fetches.size and rule.takes_in(crawl.fetches[member].address)
+  }
+
   claim result.addresses == sample(crawl.fetches, rule)
   claim is_exact(result.lost, crawl.fetches, rule)
 

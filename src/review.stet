@@ -1,4 +1,5 @@
 // A close look at one branch: what excluding it would cost, and some of its pages.
+import ./crawl { Fetch }
 import ./monitor { Monitor }
 import ./pattern { Pattern }
 import ./proposal { Impact, Proposal }
@@ -28,15 +29,23 @@ pub type Review {
   pub readonly shown_sample: Size = 0,
 }
 
-// The review's loss is that of its own pattern, over all the fetches that have been read. It offers
-// that pattern only if it has the minimum sample, and the log has been read to its end.
+// The review's loss and samples are those of its own pattern, over all the fetches that have been
+// read. It offers that pattern only if it has the minimum sample, and the log has been read to its
+// end.
 pub spec fn Review.is_fair(self, watcher: Monitor) -> Bool {
   fetches = watcher.crawl.fetches
   if not proposal.is_exact(@finding.impact().lost, fetches, @pattern) { return false }
+  if not @has_own_samples(fetches) { return false }
   :proposed(offer) = @finding else return true
   offer.pattern == @pattern
     and proposal.sample(fetches, @pattern) >= watcher.policy.min_sample
     and watcher.follower.is_caught_up()
+}
+
+spec fn Review.has_own_samples(self, fetches: [Fetch]) -> Bool {
+  every page in @samples {
+    page.member < fetches.size and @pattern.takes_in(fetches[page.member].address)
+  }
 }
 
 // Returns none if the tree has no such branch.

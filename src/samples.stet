@@ -31,6 +31,8 @@ pub data Sample {
 // `members` are positions in the crawl. The richest page comes first, because it's the best
 // argument against an exclusion.
 pub fn choose(log: Path, crawl: Crawl, members: [Size]) -> List<Sample> {
+  claim every sample in result { members.has(sample.member) }
+
   richest =
     members.find_max_by(member => crawl.fetches[member].harvest.new.characters) else return []
   var samples = List<Sample>()

@@ -316,3 +316,24 @@ test "the sample with the most new text keeps up with the log" {
   shown = screen.press("")
   expect shown.contains("the most new text") and shown.contains("A much longer story.")
 }
+
+test "as the log grows, a review's samples are its own pages, and begin with its richest" (
+  seed: u64,
+) {
+  var rng = random.new(seed)
+  log = helpers.random_log(seed)
+  start = min(log.size, 15)
+  var screen = Screen.new(log[..start], Policy { min_sample: 2 })
+  _ = screen.press("{down.repeat(rng.below(6))}\r")
+  for more in log[start..].chunks(10) {
+    screen.append(more)
+    review = screen.app.review else return
+    matched =
+      screen.app.monitor.crawl.fetches.filter(fetch => review.pattern.matches(fetch.address))
+    lines = matched.map(fetch => fetch.place.line)
+    expect review.samples.all(sample => lines.has(sample.line))
+    expect review.samples[0].line
+      == matched.max_by(fetch => fetch.harvest.new.characters)?.place.line
+    _ = screen.press(right.repeat(rng.below(3)))
+  }
+}
