@@ -47,5 +47,6 @@ Files
 - A line of the log that can't be read is skipped, and the screen counts them. That includes one with no `text` field.
 - A fetch counts as soon as its object is whole, even with no line break. Anything that follows it on that line is read as if it were another line.
 - If the log is replaced or cut short, the count starts again from the new log.
+- A review's samples are picked when it's opened. They're picked again if its rule stops blocking one, if a richer page arrives, or if it was opened while the log was being read.
 - A sample shows at most 20,000 bytes of its page.
 - Changes that others make to the exclusions file are picked up. Rules that this program wouldn't have written are kept, but the figures don't allow for them.

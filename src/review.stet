@@ -57,12 +57,21 @@ pub fn Review.open(watcher: Monitor, wanted: Pattern, accepted: [Pattern]) -> Re
   Review { ..review, samples: pages }
 }
 
-// Brings the figures up to date, but leaves the samples, since the curator may be reading one.
+// Brings the figures up to date. The curator may be reading a sample, so those are only picked
+// again if they'd mislead.
 pub fn Review.refreshed(self, watcher: Monitor, accepted: [Pattern]) -> Review? {
   claim if result is some(review) { review.is_fair(watcher) }
 
   review = try without_samples(watcher, @pattern, accepted)
-  Review { ..review, samples: @samples, shown_sample: @shown_sample }
+  members = review.finding.impact().members
+  has_finished_reading = @finding is :still_reading(_) and review.finding is not :still_reading(_)
+  if not has_finished_reading and samples.still_represent(@samples, watcher.crawl, members) {
+    return Review { ..review, samples: @samples, shown_sample: @shown_sample }
+  }
+
+  pages = samples.choose(watcher.log, watcher.crawl, members)
+  shown_sample = pages.find_where(page => page.member == @samples[@shown_sample].member) else 0
+  Review { ..review, samples: pages, shown_sample }
 }
 
 fn without_samples(watcher: Monitor, wanted: Pattern, accepted: [Pattern]) -> Review? {

@@ -33,8 +33,7 @@ pub data Sample {
 pub fn choose(log: Path, crawl: Crawl, members: [Size]) -> List<Sample> {
   claim every sample in result { members.has(sample.member) }
 
-  richest =
-    members.find_max_by(member => crawl.fetches[member].harvest.new.characters) else return []
+  richest = find_richest(crawl, members) else return []
   var samples = List<Sample>()
   for pick in Pick.all {
     member = members[
@@ -59,6 +58,16 @@ pub fn choose(log: Path, crawl: Crawl, members: [Size]) -> List<Sample> {
   }
 
   samples
+}
+
+// Whether samples that were chosen earlier are all among these members, and begin with the richest.
+pub fn still_represent(chosen: [Sample], crawl: Crawl, members: [Size]) -> Bool {
+  richest = find_richest(crawl, members) else return false
+  chosen.first()?.member == members[richest] and chosen.all(sample => members.has(sample.member))
+}
+
+fn find_richest(crawl: Crawl, members: [Size]) -> Size? {
+  members.find_max_by(member => crawl.fetches[member].harvest.new.characters)
 }
 
 fn load(log: Path, crawl: Crawl, fetch: Fetch) -> Content {

@@ -337,3 +337,18 @@ test "as the log grows, a review's samples are its own pages, and begin with its
     _ = screen.press(right.repeat(rng.below(3)))
   }
 }
+
+test "the sample that's being read stays, if it can, as the log grows" {
+  var screen = Screen.new(news_site())
+  expect screen.press("2\r{left}").contains("Story 0.")
+  screen.append(pages(1, "/news/77?print=1", each("", "A much longer story.")))
+  expect screen.press("").contains("Story 0.")
+}
+
+test "a review that's opened while the log is loading gets samples from all of it" {
+  maze = pages(40, "/maze/#", "Same.")
+  var screen = Screen.new(maze[..20] + pages(1, "/long", " ".repeat(1 << 20)) + maze[20..])
+  _ = screen.press("{down}\r")
+  screen.wait()
+  expect screen.press(right).contains("/maze/39")
+}
