@@ -352,3 +352,17 @@ test "a review that's opened while the log is loading gets samples from all of i
   screen.wait()
   expect screen.press(right).contains("/maze/39")
 }
+
+fn rules_for(names: [Text]) -> Text {
+  names.map(name => `^https://a\.org/` + "{name}(#.*)?$\n").join("")
+}
+
+test "the selected rule is withdrawn, though someone else has just removed one above it" {
+  io.save("out", rules_for(["a", "b", "c"]))
+  var screen = Screen.new([])
+  _ = screen.press("3{down}")
+  io.save("out", rules_for(["b", "c"]))
+  screen.wait()
+  _ = screen.press("w")
+  expect io.read_text("out") == rules_for(["c"])
+}
