@@ -366,3 +366,23 @@ test "the selected rule is withdrawn, though someone else has just removed one a
   _ = screen.press("w")
   expect io.read_text("out") == rules_for(["c"])
 }
+
+test "whatever others do to the rest of the file, w withdraws the rule that was selected" (
+  seed: u64,
+) {
+  var rng = random.new(seed), names = List.filled_by(8, i => "r{i}")
+  io.save("out", rules_for(names[..5]))
+  var screen = Screen.new([])
+  row = rng.below(5)
+  chosen = copy names[row]
+  _ = screen.press("3{down.repeat(row)}")
+  for _ in 0..3 {
+    rng.shuffle(edit names)
+    names.retain(name => name == chosen or rng.below(5) > 0)
+    io.save("out", rules_for(names))
+    screen.wait()
+  }
+
+  _ = screen.press("w")
+  expect io.read_text("out") == rules_for(names.filter(name => name != chosen))
+}
