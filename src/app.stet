@@ -63,6 +63,7 @@ pub fn App.tick(edit self) {
 }
 
 fn App.reload_exclusions(edit self) {
+  selected = copy @exclusions.patterns.get(@selected_exclusion)
   has_changed = @exclusions.reload() catch e {
     @exclusions_problem = "Can't read the exclusions: {e}"
     return
@@ -70,6 +71,11 @@ fn App.reload_exclusions(edit self) {
 
   @exclusions_problem = none
   if has_changed {
+    // The selection follows its rule, wherever that has moved.
+    if @exclusions.patterns.find_where(rule => rule == selected) is some(row) {
+      @selected_exclusion = row
+    }
+
     @refresh_proposals()
     @refresh_review()
   }
