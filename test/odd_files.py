@@ -4,7 +4,18 @@ import os
 
 from screen import Screen
 
-open("log", "w").close()
+for name in ["log", "out"]:
+    open(name, "w").close()
 os.mkfifo("pipe")
-with Screen("log", "--out", "pipe") as screen:
-    assert screen.process.wait(10) == 1
+os.mkdir("folder")
+os.symlink("pipe", "link")
+
+for odd in ["pipe", "folder", "link", "/dev/stdout"]:
+    for log, out in [(odd, "out"), ("log", odd)]:
+        with Screen(log, "--out", out) as screen:
+            assert screen.process.wait(10) == 1, (log, out)
+
+with Screen("log", "--out", "out") as screen:
+    screen.press("", "following the log")
+    os.replace("pipe", "out")
+    screen.press("", "Can't read the exclusions", seconds=10)
