@@ -46,6 +46,7 @@ Verdicts
 Files
 - A line of the log that can't be read is skipped, and the screen counts them. That includes one with no `text` field.
 - A fetch counts as soon as its object is whole, even with no line break. Anything that follows it on that line is read as if it were another line.
+- The log and `--out` have to be files, and not pipes or devices.
 - If the log is replaced or cut short, the count starts again from the new log.
 - A review's samples are picked when it's opened. They're picked again if its rule stops blocking one, if a richer page arrives, or if it was opened while the log was being read.
 - A sample shows at most 20,000 bytes of its page.

@@ -21,6 +21,11 @@ pub fn Exclusions.open(path: Path) -> Exclusions {
 
 // Returns true if the file has changed.
 pub fn Exclusions.reload(edit self) -> Bool {
+  // Reading a pipe or a terminal would wait for ever.
+  if io.stat(@path)?.kind is some(kind) and kind is not :file | :folder {
+    fail io.error(@path, :not_file)
+  }
+
   contents = io.read(@path) catch io.Error { reason: :missing, .. } { [] }
   if contents == @contents { return false }
 
