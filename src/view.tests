@@ -386,3 +386,13 @@ test "whatever others do to the rest of the file, w withdraws the rule that was 
   _ = screen.press("w")
   expect io.read_text("out") == rules_for(names.filter(name => name != chosen))
 }
+
+test "a loss that's behind the totals says how far it goes" {
+  var screen = Screen.new(news_site())
+  _ = screen.press(each("2", "2\r"))
+  screen.append(pages(1, "/news/77?print=1", "More.") + pages(1, "/long", " ".repeat(1 << 20)))
+  shown = screen.press("")
+  expect shown.starts_with("87 fetches") and shown.contains("as of fetch 86")
+  screen.wait()
+  expect not screen.press("").contains("as of")
+}
