@@ -396,3 +396,21 @@ test "a loss that's behind the totals says how far it goes" {
   screen.wait()
   expect not screen.press("").contains("as of")
 }
+
+test "a stated loss is always exact for as many fetches as the screen says" (seed: u64) {
+  var rng = random.new(seed), log = pages(20, "/maze/#", "Same.")
+  var screen = Screen.new(log)
+  is_review = each(false, true)
+  _ = screen.press(if is_review { "2\r" } else { "2" })
+  rule = copy screen.app.proposals.rows[0].pattern
+  for round in 0..4 {
+    more = pages(1, "/maze/{20 + round}", "Fresh {round}.")
+      + pages(1, "/long", " ".repeat(rng.below(2) << 20))
+    log.append(more)
+    screen.append(more)
+    shown = screen.press("")
+    stated = (shown.cut_text("as of fetch ").1 else shown).words().first()?.to_int()
+    (fetches, _, lost) = plain_figures(log[..stated else panic("it's a number")], rule)
+    expect shown.contains(if is_review { "lost {lost} passage" } else { " {fetches} {lost} dup" })
+  }
+}
