@@ -40,7 +40,7 @@ Verdicts
 - A branch with a low yield is "mixed", and isn't proposed, if a branch below it is productive, or if those that are too small to judge reach the minimum yield together.
 - The widest exhausted branches are proposed, but a whole site only if no part of it can be. Any exhausted branch can be accepted from the tree.
 - Nothing is proposed until the log has been read to its end. Accepting reads the latest fetches first, and is refused if they overturn the proposal or can't be read.
-- The lists and an open review show the figures as of the last redrawing, which on a large crawl can be some seconds behind the totals at the top.
+- The lists and an open review show the figures as of the last redrawing, which on a large crawl can be some seconds behind the totals at the top. They then say "as of fetch N".
 - A dismissal lasts until the program ends.
 
 Files

@@ -17,6 +17,7 @@ pub type Monitor {
   pub readonly trees: Map<Text, Branch> = Map(),
   // The fetches that had been read by then.
   pub readonly learned: ProofOnly<List<Fetch>> = proof_only([]),
+  pub readonly learned_count: Size = 0,
   // Whether the trees took in all that the log had at the time.
   pub readonly is_complete: Bool = false,
   // Whether the log has been read further since then.
@@ -26,7 +27,7 @@ pub type Monitor {
   pub readonly log_problem: Text? = none,
 }
   claim every origin, site in @trees { site.is_exact(@learned, origin, @policy) }
-  claim @learned.is_prefix_of(@crawl.fetches)
+  claim @learned.is_prefix_of(@crawl.fetches) and @learned_count == @learned.size
   claim @is_stale or @learned == @crawl.fetches
 
 pub fn Monitor.new(log: Path, policy: Policy) -> Monitor { Monitor { log, policy } }
@@ -93,6 +94,7 @@ pub fn Monitor.learn(edit self) {
   }
 
   @learned = proof_only(@crawl.fetches)
+  @learned_count = @crawl.fetches.size
   @is_complete = @follower.is_caught_up()
   @is_stale = false
 }

@@ -25,6 +25,8 @@ pub type Review {
   pub readonly tally: Tally,
   pub readonly verdict: Verdict,
   pub readonly finding: Finding,
+  // How many fetches had been read when the finding was made.
+  pub readonly fetches_read: Size,
   pub readonly samples: List<Sample> = [],
   pub readonly shown_sample: Size = 0,
 }
@@ -34,6 +36,7 @@ pub type Review {
 // end.
 pub spec fn Review.is_fair(self, watcher: Monitor) -> Bool {
   fetches = watcher.crawl.fetches
+  if @fetches_read != fetches.size { return false }
   if not proposal.is_exact(@finding.impact().lost, fetches, @pattern) { return false }
   if not @has_own_samples(fetches) { return false }
   :proposed(offer) = @finding else return true
@@ -87,7 +90,13 @@ fn without_samples(watcher: Monitor, wanted: Pattern, accepted: [Pattern]) -> Re
     :not_proposed(proposal.assess(crawl, branch.pattern, accepted))
   }
 
-  Review { pattern: branch.pattern, tally: branch.tally, verdict: branch.verdict, finding }
+  Review {
+    pattern: branch.pattern,
+    tally: branch.tally,
+    verdict: branch.verdict,
+    finding,
+    fetches_read: crawl.fetches.size,
+  }
 }
 
 pub fn Review.turn_sample(edit self, step: Int) {

@@ -5,9 +5,11 @@ import ./regex
 import ./review { Review }
 import ./samples { Sample }
 import ./verdict { Policy }
-import ./wording { amount, bold, caution, counted, dim, good, per_fetch, shortened, state_of }
+import ./wording {
+  amount, as_of, bold, caution, counted, dim, good, per_fetch, shortened, state_of,
+}
 
-pub fn show(review: Review, policy: Policy) {
+pub fn show(review: Review, policy: Policy, fetches_read: Size) {
   (state, style) = state_of(review.verdict, review.tally, policy)
   impact = review.finding.impact()
   ui.separator()
@@ -19,7 +21,7 @@ pub fn show(review: Review, policy: Policy) {
 
   fetches = counted(impact.members.size, "fetch", "fetches")
   addresses = counted(impact.addresses, "address", "addresses")
-  fact("Sample", "{fetches} of {addresses}")
+  fact("Sample", "{fetches} of {addresses} {as_of(review.fetches_read, fetches_read)}")
   recent = review.tally.recent
   lately = "{per_fetch(recent)} per fetch in the last {recent.fetches.with_commas()}"
   fact("Lately", "{lately}, against a minimum of {policy.min_yield}")

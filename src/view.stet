@@ -7,7 +7,7 @@ import ./regex
 import ./review_view
 import ./rows { Row }
 import ./verdict { Policy, Rate }
-import ./wording { bad, bold, caution, counted, dim, per_fetch, state_of }
+import ./wording { as_of, bad, bold, caution, counted, dim, per_fetch, state_of }
 
 const poll_interval = 250ms
 
@@ -40,7 +40,7 @@ pub fn show(edit app: App) {
 
   totals(app.monitor)
   if app.review is some(review) {
-    review_view.show(review, app.monitor.policy)
+    review_view.show(review, app.monitor.policy, app.monitor.crawl.fetches.size)
     review_keys(edit app)
   } else {
     tab_bar(edit app)
@@ -84,9 +84,8 @@ fn totals(monitor: Monitor) {
 }
 
 fn tab_bar(edit app: App) {
-  ui.row(
-    gap: 1,
-    () => for index, tab in Tab.all {
+  ui.row(gap: 1, () => {
+    for index, tab in Tab.all {
       count = match tab {
         :tree => ""
         :proposals => " ({app.proposals.rows.size})"
@@ -96,8 +95,11 @@ fn tab_bar(edit app: App) {
       style = if tab == app.tab { Style { color: :cyan, bold: true, underline: true } } else { dim }
       ui.label("[{index + 1}] {tab.title}{count}", style: style)
       if ui.is_pressed(:char(Char(u8('1' + index)))) { app.tab = tab }
-    },
-  )
+    }
+
+    ui.spacer()
+    ui.label(as_of(app.monitor.learned_count, app.monitor.crawl.fetches.size), style: caution)
+  })
 }
 
 fn tree_tab(edit app: App) {

@@ -43,3 +43,8 @@ pub fn shortened(text: Str) -> Text {
   if unicode.display_width(text) <= 2 * kept_columns { return text }
   unicode.truncate(text, kept_columns) + unicode.truncate_start(text, kept_columns, "")
 }
+
+// Says how far some figures go, if more fetches have been read since they were worked out.
+pub fn as_of(counted_fetches: Size, fetches_read: Size) -> Text {
+  if counted_fetches < fetches_read { "as of fetch {counted_fetches.with_commas()}" } else { "" }
+}
