@@ -68,19 +68,19 @@ Each of these is proved for every input, and is followed by where its proof stop
 
 **Proposals**
 - Each branch of the tree counts exactly the fetches, different addresses, new passages and characters of the fetches that its pattern matches.
-- So does each row of the Proposals list, and it has at least the minimum sample. The tree and the list are exact for the fetches that had been read when they were last redrawn.
-- A review's "Would have lost" figures are exact for all the fetches that had been read when it was opened or last redrawn. It offers its pattern only if that has the minimum sample, and the log has been read to its end.
+- So does each row of the Proposals list, and it has at least the minimum sample. The tree and the list are exact for the fetches that had been read when they were last redrawn, and "as of fetch N" gives their number.
+- A review's "Would have lost" figures are exact for all the fetches that had been read when it was opened or last redrawn. Its samples are among those fetches, and match its pattern. It offers its pattern only if that has the minimum sample, and the log has been read to its end.
 - Only an exhausted branch is proposed, and no branch at any depth below it is productive or mixed. A branch isn't exhausted if its recent yield reaches the minimum.
 - Matching one part of an address, working out the recent yield and drawing the figures are only tested. So is that branches side by side share no address, and that the list leaves out no proposal. That each address has a branch to go to is checked whenever a branch is divided.
 
 **Saving**
 - No file is changed except by accepting just after `a` is pressed, or withdrawing just after `w` is.
-- Accepting only adds to the end of the file's contents. It gives the rule a line of its own, unless it has one already. Withdrawing removes the rule's lines, and keeps all the others, byte for byte and in order.
-- That the rule is the one on the screen and has no line break, and that the contents are read and written safely, through crashes and beside another curator, are only tested.
+- Given the file's contents, accepting only adds to their end. It gives the rule a line of its own, unless it has one already. Withdrawing removes the rule's lines, and keeps all the others, byte for byte and in order.
+- That the rule is the one on the screen and has no line break, and that those contents are the file's and are written back safely, through crashes and beside another curator, are only tested.
 - That a rule blocks just what its proposal counted is only tested, by Python's regular expressions. test/drawn_sites.stet runs the rules for 200 drawn sites, on their fetched addresses and on others. test/crawler_agrees.py runs those that the built program saves for one site, against the figures on its screen.
 
 **The log**
-- The log's lines depend only on its bytes, wherever the reads of it end. Each one that has ended and isn't blank is passed on once. A line that's passed on counts once, as a fetch or as unreadable.
+- The log's lines depend only on its bytes, wherever the reads of it end. Each one that has ended and isn't blank counts once, as a fetch or as unreadable.
 - Reading the file, noticing that it's been replaced, finding where a line's object ends, and reading a line's JSON are only tested.
 
-Also only tested: learning patterns, spotting calendars, the "Nowhere else" figure and a sample's dimmed text (against plain models), and the screens.
+Also only tested: learning patterns, spotting calendars, the "Nowhere else" figure and a sample's dimmed text (against plain models), which pages are picked as samples, that accepting reads the latest fetches first, and the screens.

@@ -30,11 +30,21 @@ pub type Monitor {
   claim @learned.is_prefix_of(@crawl.fetches) and @learned_count == @learned.size
   claim @is_stale or @learned == @crawl.fetches
 
-pub fn Monitor.new(log: Path, policy: Policy) -> Monitor { Monitor { log, policy } }
+spec fn Monitor.lines_counted(self) -> Int { @crawl.fetches.size + (@skipped?.count else 0) }
+spec fn Monitor.has_counted_every_line(self) -> Bool { @lines_counted() == @follower.returned.size }
+
+pub fn Monitor.new(log: Path, policy: Policy) -> Monitor {
+  claim result.has_counted_every_line()
+
+  Monitor { log, policy }
+}
 
 // Reads what the crawler has added to the log, or the next batch of it. Returns true if the log had
 // been replaced, in which case the count has started again.
 pub fn Monitor.read_log(edit self) -> Bool {
+  // Each line that the follower returns is counted once, either as a fetch or as unreadable.
+  claim if (old self).has_counted_every_line() { @has_counted_every_line() }
+
   batch = @follower.poll(@log) catch e {
     @log_problem = "Can't read the log: {e}"
     return false
@@ -49,16 +59,20 @@ pub fn Monitor.read_log(edit self) -> Bool {
     @is_stale = true
   }
 
-  for line in batch.lines { @add_line(line) }
+  spec counted = @lines_counted()
+  for at, line in batch.lines {
+    invariant @lines_counted() == counted + at
+
+    @add_line(line)
+  }
+
   batch.is_restart
 }
 
 fn Monitor.add_line(edit self, line: Line) {
   proved require @is_stale
 
-  // A line is counted once, either as a fetch or as unreadable.
-  claim @crawl.fetches.size + (@skipped?.count else 0)
-    == (old @crawl).fetches.size + ((old @skipped)?.count else 0) + 1
+  claim @lines_counted() == (old self).lines_counted() + 1
 
   parsed = Entry.parse(line.bytes) catch e {
     count = (@skipped?.count else 0) + 1

@@ -59,11 +59,13 @@ pub fn Branch.find(self, outline: Pattern) -> read Branch? {
 }
 
 // This branch and all those below it count exactly the fetches that their patterns match, and are
-// judged only if those have the minimum sample.
+// judged only if those have the minimum sample. None is exhausted if it reaches the minimum yield.
 pub spec fn Branch.is_exact(self, fetches: [Fetch], origin: Str, policy: Policy) -> Bool {
   @pattern.origin == origin
     and @tally.counts(fetches.filter(fetch => @pattern.takes_in(fetch.address)))
     and (@verdict is :sampling) == (@tally.addresses < policy.min_sample)
+    and (@verdict is not :exhausted(_)
+      or @tally.recent.passages * 100 < policy.min_yield.units * @tally.recent.fetches)
     and every child in @children { child.is_exact(fetches, origin, policy) }
 }
 
