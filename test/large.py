@@ -49,3 +49,17 @@ with Screen("lists.jsonl") as screen:
             fetch(f"https://a.org/share/{page}", "\n".join(["Share"] + items))
 
     screen.press("", r"30 fetches, 200,002 new passages.*following the log", seconds=10)
+
+# A review allows for the accepted exclusions, which pile up over a long crawl of many sites.
+with open("sites.jsonl", "w") as file:
+    for n in range(300_000):
+        fetch(f"https://site00000.org/maze/{n}", "Same.")
+
+with open("many.txt", "w") as file:
+    for n in range(1, 50_000):
+        print(rf"^https://site{n:05}\.org/maze/[0-9]+(#.*)?$", file=file)
+
+with Screen("sites.jsonl", "--out", "many.txt") as screen:
+    screen.press("2", r"300,000 fetches.*following the log.*Passages lost", seconds=120)
+    screen.press("\r", "Would have lost", seconds=10)
+    screen.press("a", r"Accepted \(50000\)", seconds=10)
