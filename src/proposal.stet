@@ -121,8 +121,10 @@ pub fn assess(crawl: Crawl, rule: Pattern, accepted: [Pattern]) -> Impact {
 fn irreplaceable(crawl: Crawl, rule: Pattern, accepted: [Pattern]) -> Amount {
   lengths = crawl.corpus.lengths
   var is_inside = List.filled(lengths.size, false), is_outside = List.filled(lengths.size, false)
+  by_origin = accepted.group_by(each => each.origin[..])
   for fetch in crawl.fetches {
-    if accepted.any(each => each.matches(fetch.address)) { continue }
+    rules = by_origin.get(fetch.address.origin())
+    if rules is some(own) and own.any(each => each.matches(fetch.address)) { continue }
     edit is_held = if rule.matches(fetch.address) { is_inside } else { is_outside }
     for id in fetch.harvest.held { is_held[id] = true }
   }
