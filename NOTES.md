@@ -1,7 +1,11 @@
 # Notes
 
 ## Open questions
-None. The owner has settled these as they're answered here.
+- **Is a number that's wrapped onto a line of its own a part of its sentence?** Here it isn't in any passage, so after `It opened in⏎1999.`, `It opened in⏎2005.` adds nothing, against the second half of rule 1. Joining it to the line above would mend that, but `Intro⏎2. Tides` looks the same, so a numbered list would be new in every order, and could hide a maze.
+- **Should accepting be refused if the loss has grown since it was shown?** Here it's saved if the pattern is still proposed, and the notice gives the larger loss. Refusing would be safer, but a calendar that's being crawled loses more with every fetch, and might never be accepted.
+- **Is a maze below dated addresses a calendar?** Here an exhausted branch is called one if most of its latest addresses have a date, so `/2024/03/14/post?replytocom={n}` is an "endless calendar". Only the name is affected. Asking that the dates differ would mend one post, but not a whole blog.
+
+The owner has settled these as they're answered here.
 - **What is a passage?** The spec doesn't say. Here it's a sentence, or a heading or list item on a line of its own.
 - **What does "would have lost" count?** It may mean the text that was first found on the excluded pages, or only the text that no other page has. A review states both.
 - **What is a sample?** Here it's a number of different addresses, so that one page that's fetched again and again can't get a pattern excluded.

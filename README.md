@@ -23,6 +23,8 @@ That has a limit. A change of spacing can still make old text count as new if th
 - A heading or list item is broken or joined differently, and the text from there to the next sentence mark differs, as in `Spring Tides⏎It rose.` and `Spring⏎Tides⏎It fell.`
 - A number that begins a sentence is put on a line of its own, below a different heading.
 
+A line with no letter is in no passage, so `It opened in⏎2005.` adds nothing after `It opened in⏎1999.`
+
 ## Running it
 
     stet build
@@ -55,7 +57,7 @@ The exclusions file has a regular expression on each line, which matches whole a
 
     ^https://gazette\.example/events/[0-9]+/[0-9]+/[0-9]+(#.*)?$
 
-A demo log of a million fetches (860 MB) took 18 seconds and 750 MB to load. At that size, each redrawing of the tree holds up the keys for almost a second. Every ending is remembered, so long lists and menus cost more for their size: two million different lines with no sentence mark took 2 seconds and 260 MB.
+A demo log of a million fetches (860 MB) took 18 seconds and 750 MB to load. At that size, each redrawing of the tree holds up the keys for almost a second. Every ending is remembered, so long lists and menus cost more for their size: two million different lines with no sentence mark took 2 seconds and 260 MB. A long text with no sentence mark is slower still if it's wrapped differently on every page: 10,000 such pages of 1,000 words took 25 seconds.
 
 ## What's proved, and what's tested
 

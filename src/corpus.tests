@@ -75,6 +75,11 @@ test "old text counts as new in the ways that README.md gives as the limit" {
   expect new_per_page(["1999 Was dry.", "Print view\n1999\nWas dry."]) == [1, 2]
 }
 
+test "a number on a line of its own doesn't make its sentence new, as README.md says" {
+  expect new_per_page(["It opened in\n1999.", "It opened in\n2005."]) == [1, 0]
+  expect new_per_page(["1. Intro\n2. Tides\n3. Maps", "1. Tides\n2. Intro\n3. Maps"]) == [3, 0]
+}
+
 test "a page holds its passages however they're cut, and only its new ones are measured" {
   var corpus = Corpus.new()
   first = corpus.add_page(passages.split("Tides\n\nIt rose."))
