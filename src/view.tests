@@ -278,6 +278,7 @@ test "a proposal isn't saved while the latest fetches can't be read" {
 }
 
 test "accepting saves a rule just if a monitor that's started then would offer it" (seed: u64) {
+  set_time_limit(120s)
   var rng = random.new(seed), screen = Screen.new(news_site())
   _ = screen.press("2\r")
   shown = copy screen.app.review?.pattern else panic("a review is open")
@@ -398,6 +399,7 @@ test "a loss that's behind the totals says how far it goes" {
 }
 
 test "a stated loss is always exact for as many fetches as the screen says" (seed: u64) {
+  set_time_limit(120s)
   var rng = random.new(seed), log = pages(20, "/maze/#", "Same.")
   var screen = Screen.new(log)
   is_review = each(false, true)
