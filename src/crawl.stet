@@ -127,6 +127,11 @@ pub fn Crawl.add(edit self, entry: Entry, place: Place) {
   proof one_more_page(old @fetches, old @pages, @fetches[@fetches.size - 1], page)
 
   // Only the fetch's own site has another member.
+  prove @fetches == old @fetches + [@fetches[@fetches.size - 1]]
+  prove every origin, _ in @sites {
+    lists_site((old @sites).get(origin) else [], old @fetches, origin)
+  }
+
   prove every origin, members in @sites { lists_site(members, @fetches, origin) } by {
     one_more_fetch(
       (old @sites).get(origin) else [],
