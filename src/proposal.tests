@@ -96,3 +96,38 @@ test "the widest exhausted branch is proposed, but a whole site only if no part 
   expect proposed(pages(10, "/a/#", "") + pages(10, "/b/#", "")) == ["…"]
   expect proposed(pages(10, "/a/#", "") + pages(9, "/b/#", "")) == []
 }
+
+// Describes each proposal as its review would.
+fn reviewed(log: [Page]) -> List<Text> {
+  crawl = crawl_of(log)
+  candidates(tree.learn_site(crawl, origin, Policy {})).map(branch => {
+    proposal = propose(crawl, branch, Policy {}, []) else panic("a candidate is proposed")
+    figures = "{proposal.impact.members.size} fetches, {proposal.impact.lost.passages} lost"
+    "{proposal.pattern.label_from(0)} {proposal.cause.label}, {figures}"
+  })
+}
+
+const months =
+  ("January February March April May June July August September October November December").words()
+    .map(name => "{name}")
+
+// A hundred months from January 2024 on. Each # in the tail is replaced by the page's number.
+fn empty_months(tail: Str) -> List<Page> {
+  List.filled_by(100, i => {
+    (year, month) = (2024 + i / 12, i % 12)
+    Page { tail: tail.replace("#", "{i + 1}"), text: "{months[month]} {year}\nNo events." }
+  })
+}
+
+test "a calendar whose date has a run-together name is proposed" {
+  name = each("calmonth", "eventdate", "fromdate", "todate")
+  expect reviewed(empty_months("/e?{name}=#"))
+    == ["/e?{name}=\{n} endless calendar, 100 fetches, 101 lost"]
+}
+
+test "a word that only happens to end like a date doesn't make a calendar" {
+  name = each("candidate", "update", "holiday")
+  log = empty_months("/e?{name}=#")
+  expect branch_at(crawl_of(log), "/e?{name}=\{n}").verdict == :productive
+  expect reviewed(log) == []
+}
