@@ -35,9 +35,11 @@ test "a name has a date only if one of its words is about dates" (letters: List<
     expect has_date(address_at("/e?{name}={number}"))
   }
 
-  for name in ["{word}{unit}", "{word}{unit}".upper_ascii(), "{unit}{word}"] {
-    expect not has_date(address_at("/e?{name}={number}"))
+  for name in ["{word}{unit}", "{word}{unit}".upper_ascii()] {
+    expect has_date(address_at("/e?{name}={number}")) == word.ends_with("to")
   }
+
+  expect not has_date(address_at("/e?{unit}{word}={number}"))
 }
 
 test "in any script, letters and marks tell dated passages apart, and case doesn't" {

@@ -87,3 +87,28 @@ test "dated pages whose words differ in their vowel signs are productive" {
     List.filled_by(20, i => Page { tail: "/2031/01/{i}", text: "क{signs[i / 5]}म{signs[i % 5]}।" })
   expect judged(diary).verdict == :productive
 }
+
+test "empty days are a calendar under any run-together name for a date, but not a near miss" (
+  letters: List<u8>,
+  is_upper: Bool,
+  is_alone: Bool,
+) {
+  lead = each("start", "end", "cal", "event", "from", "to")
+  unit = each("year", "month", "week", "day", "date")
+  front = letters.map(choice => u8('a' + choice % 26)).utf8_lossy()
+  calendar = Verdict.exhausted(:calendar)
+  names = [
+    ("{front}{lead}{unit}", calendar),
+    ("{front}{lead}x{unit}", :productive),
+    ("{front}{lead}{unit}x", :productive),
+    ("{front}x{lead[1..]}{unit}", :productive),
+  ]
+
+  for (name, verdict) in names {
+    written = if is_upper { name.upper_ascii() } else { name }
+    tail = if is_alone { "/e?{written}=#" } else { "/e?view=list&{written}=#&lang=en" }
+    is_hinted = ["calend", "kalend"].any(hint => name.contains(hint))
+    expect judged(pages(20, tail, "No events on # January.")).verdict
+      == if is_hinted { calendar } else { verdict }
+  }
+}
