@@ -39,7 +39,7 @@ Patterns
 
 Verdicts
 - "Lately" covers the latest quarter of a branch's fetches, and at least the minimum sample. It leaves out fetches of an address again that found nothing new.
-- An address has a date if its numbers read as one, or if it has a number and either "calend", "kalend" or a name whose last word is year, month, week, day or date.
+- An address has a date if its numbers read as one, or if it has a number and either "calend", "kalend" or a name whose last word is year, month, week, day or date. README.md says when a run-together name counts.
 - On an address with a date, a passage that differs from an earlier one on a dated page, even the same page, only in numbers, punctuation, case or English month and day names is left out of "Lately". It still counts as new, and as lost.
 - A branch with a low yield is "mixed", and isn't proposed, if a branch below it is productive, or if those that are too small to judge reach the minimum yield together.
 - The widest exhausted branches are proposed, but a whole site only if no part of it can be. Any exhausted branch can be accepted from the tree.

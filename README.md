@@ -25,6 +25,12 @@ That has a limit. A change of spacing can still make old text count as new if th
 
 A line with no letter is in no passage, so `It opened in⏎2005.` adds nothing after `It opened in⏎1999.`
 
+## What counts as a calendar
+
+A calendar's pages each name their own date. So on an address with a date, text that only changes an earlier page's numbers, or its months and days, is left out of **Lately**. An address has a date if its numbers read as one, or if it has a number and a date's name, such as `month` or `eventDate`. A run-together name counts if what stands directly before its `year`, `month`, `week`, `day` or `date` ends in `start`, `end`, `cal`, `event`, `from` or `to`. So `calmonth` is a date's name, and `candidate` isn't.
+
+That goes by spelling alone. A calendar at `?showmonth=3` is missed, and stays productive. And `photodate` or `fiscalyear` counts whatever it means, so pages there that differ only in their figures are proposed as a calendar.
+
 ## Running it
 
     stet build

@@ -9,6 +9,9 @@ import ./pattern { digits }
 const calendar_hints = ["calend", "kalend"]
 const date_units = ["year", "month", "week", "day", "date"]
 
+// A unit may be run together with a word that ends in one of these.
+const unit_prefixes = ["start", "end", "cal", "event", "from", "to"]
+
 // In other languages, the names all get seen within a year or so of pages.
 const date_names = Set.of(
   (
@@ -38,7 +41,7 @@ fn ends_in_date_unit(name: Str) -> Bool {
     before = lowered.strip_suffix(unit) else return false
     if before.bytes.last() is not some('a'..='z') { return true }
     is_camel_case = name[before.size - 1] is 'a'..='z' and name[before.size] is 'A'..='Z'
-    is_camel_case or before.ends_with("start") or before.ends_with("end")
+    is_camel_case or unit_prefixes.any(prefix => before.ends_with(prefix))
   })
 }
 
