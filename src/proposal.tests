@@ -111,11 +111,16 @@ const months =
   ("January February March April May June July August September October November December").words()
     .map(name => "{name}")
 
-// A hundred months from January 2024 on. Each # in the tail is replaced by the page's number.
+// A hundred months from January 2024 on. In the tail, # stands for the page's number, and DATE for
+// its year and month.
 fn empty_months(tail: Str) -> List<Page> {
   List.filled_by(100, i => {
     (year, month) = (2024 + i / 12, i % 12)
-    Page { tail: tail.replace("#", "{i + 1}"), text: "{months[month]} {year}\nNo events." }
+    date = "{year}/{(month + 1).zero_pad(2)}"
+    Page {
+      tail: tail.replace("#", "{i + 1}").replace("DATE", date),
+      text: "{months[month]} {year}\nNo events.",
+    }
   })
 }
 
@@ -130,4 +135,38 @@ test "a word that only happens to end like a date doesn't make a calendar" {
   log = empty_months("/e?{name}=#")
   expect branch_at(crawl_of(log), "/e?{name}=\{n}").verdict == :productive
   expect reviewed(log) == []
+}
+
+test "a calendar is still one if a word follows its date, or if it has nothing new" {
+  expect reviewed(empty_months("/events/DATE/list"))
+    == [`/events/{n}/{n}/list endless calendar, 100 fetches, 101 lost`]
+
+  headless = empty_months("/events/DATE?view=list").map(page => Page { ..page, text: "No events." })
+  expect reviewed(headless) == [`/events/{n}/{n}?view=list endless calendar, 100 fetches, 1 lost`]
+}
+
+// Sixty posts of 2024, each followed by three copies whose address has this name in its query.
+fn blog(tail: Str, name: Str) -> List<Page> {
+  var log = List<Page>()
+  for post in 0..60 {
+    word = "{Char(u8('g' + post / 10))}{Char(u8('g' + post % 10))}"
+    own = tail
+      .replace("MONTH", (1 + post / 5).zero_pad(2))
+      .replace("DAY", (1 + post % 28).zero_pad(2))
+      .replace("TITLE", "post-{word}")
+    text = "We saw {word}. Then {word} left. Nobody missed {word}."
+    log.push(Page { tail: own, text })
+    for reply in 0..3 {
+      log.push(Page { tail: "{own}?{name}={post * 3 + reply}", text })
+    }
+  }
+
+  log
+}
+
+test "copies of dated posts are a duplicate maze" {
+  expect reviewed(blog("/2024/MONTH/DAY/TITLE/", "replytocom"))
+    == [`/2024/{n}/{n}/*/?replytocom={n} duplicate maze, 180 fetches, 0 lost`]
+  expect reviewed(blog("/2024/MONTH/TITLE.html", "showComment"))
+    == [`/2024/{n}/*?showComment={n} duplicate maze, 180 fetches, 0 lost`]
 }
