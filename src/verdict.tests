@@ -112,3 +112,53 @@ test "empty days are a calendar under any run-together name for a date, but not 
       == if is_hinted { calendar } else { verdict }
   }
 }
+
+const dates = ["2024/03/14", "2024/03", "14.03.2024", "20240314", "9999/3/14", "on-2024-03.html"]
+
+table LaterPart | written: Str   | has_letter: Bool {
+  empty         | ""             | false
+  number        | "7"            | false
+  dash          | "-"            | false
+  word          | "post"         | true
+  ideograph     | "雨"           | true
+  numbered      | "10-tips.html" | true
+  dated         | "v2031-05"     | true
+}
+
+// Of 20 pages, the first `fruitful` each name another day, and the rest are copies.
+test "copies make a calendar only if no word follows their path's date, and yield the same" (
+  later: List<LaterPart>,
+  has_section: Bool,
+  choice: u8,
+) {
+  date = dates[each(0..dates.size)]
+  query = each("", "view=list&", "next=/2031/01/list&")
+  section = if has_section { "/blog" } else { "" }
+  tail = "{section}/{date}{later.map(part => "/{part.written}").join("")}?{query}"
+  fruitful = 1 + choice % 20
+  found = judged(
+    pages(fruitful, "{tail}day=#", "No events on # January.")
+      + pages(20 - fruitful, "{tail}copy=#", "No events on 0 January.")
+  )
+
+  is_calendar = fruitful > 10 or not later.any(part => part.has_letter)
+  name: Cause = if is_calendar { :calendar } else if fruitful > 5 { :dried_up } else { :maze }
+  expect found.verdict == :exhausted(name)
+  expect found.tally.new.passages == fruitful
+  expect found.tally.recent == Rate { passages: 1, fetches: 20 }
+}
+
+test "copies still make a calendar if the date isn't all in the path, or isn't in numbers" {
+  tail = each(
+    "/e/list?d=/2024/03/list&n=#",
+    "?d=/2024/03/list&n=#",
+    "/2024/list?m=03&n=#",
+    "/calendar/#/list",
+    "/2024/03;session=a#",
+  )
+  expect judged(pages(20, tail, "No events.")).verdict == :exhausted(:calendar)
+}
+
+test "empty pages below a date have no text" {
+  expect judged(pages(20, "/2024/03/photo-#.png", "")).verdict == :exhausted(:no_text)
+}
