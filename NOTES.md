@@ -3,7 +3,6 @@
 ## Open questions
 - **Is a number that's wrapped onto a line of its own a part of its sentence?** Here it isn't in any passage, so after `It opened in⏎1999.`, `It opened in⏎2005.` adds nothing, against the second half of rule 1. Joining it to the line above would mend that, but `Intro⏎2. Tides` looks the same, so a numbered list would be new in every order, and could hide a maze.
 - **Should accepting be refused if the loss has grown since it was shown?** Here it's saved if the pattern is still proposed, and the notice gives the larger loss. Refusing would be safer, but a calendar that's being crawled loses more with every fetch, and might never be accepted.
-- **Is a maze below dated addresses a calendar?** Here an exhausted branch is called one if most of its latest addresses have a date, so `/2024/03/14/post?replytocom={n}` is an "endless calendar". Only the name is affected. Asking that the dates differ would mend one post, but not a whole blog.
 
 The owner has settled these as they're answered here.
 - **What is a passage?** The spec doesn't say. Here it's a sentence, or a heading or list item on a line of its own.
@@ -20,6 +19,7 @@ The owner has settled these as they're answered here.
 5. A branch that's shown as productive is never proposed, alone or as part of a larger one.
 6. Nothing is excluded unless a curator accepts it, and saving never loses the other lines of the exclusions file.
 7. Each fetch in the log counts once, however the crawler's writes are cut up.
+8. The name that a branch is given never changes whether it's proposed.
 
 ## Other rules
 Passages
@@ -40,6 +40,7 @@ Patterns
 Verdicts
 - "Lately" covers the latest quarter of a branch's fetches, and at least the minimum sample. It leaves out fetches of an address again that found nothing new.
 - An address has a date if its numbers read as one, or if it has a number and either "calend", "kalend" or a name whose last word is year, month, week, day or date. README.md says when a run-together name counts.
+- A part of a path is later than a date if the parts before it read as one by themselves. So in `/2024/03/10-tips.html` the last part is later, and in `/2024/03-list` it isn't. A letter may be of any script.
 - On an address with a date, a passage that differs from an earlier one on a dated page, even the same page, only in numbers, punctuation, case or English month and day names is left out of "Lately". It still counts as new, and as lost.
 - A branch with a low yield is "mixed", and isn't proposed, if a branch below it is productive, or if those that are too small to judge reach the minimum yield together.
 - The widest exhausted branches are proposed, but a whole site only if no part of it can be. Any exhausted branch can be accepted from the tree.

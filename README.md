@@ -31,6 +31,10 @@ A calendar's pages each name their own date. So on an address with a date, text 
 
 That goes by spelling alone. A calendar at `?showmonth=3` is missed, and stays productive. And `photodate` or `fiscalyear` counts whatever it means, so pages there that differ only in their figures are proposed as a calendar.
 
+An exhausted branch is named an "endless calendar" if more than half of its latest fetches count toward that name. A fetch counts if its address has a date, unless it found no new passage, its path has numbers that read as a date, and a later part of the path has a letter. The path's parts are divided by `/`, and the query isn't in it. So copies at `/2024/03/14/some-post/?replytocom=7` are a duplicate maze.
+
+That can be wrong both ways, though only in the name. A calendar at `/events/2024/01/list` or `/events/2024/01/15.html` is called a maze if its pages don't even name their dates. Copies of a post at `/2024/03/14/123` or `/2024-03-14-some-post` are still called a calendar.
+
 ## Running it
 
     stet build

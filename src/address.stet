@@ -31,6 +31,9 @@ pub fn Address.origin(self) -> Str { @text[..@origin_size] }
 // The path and the query.
 pub fn Address.tail(self) -> Str { @text[@origin_size..] }
 
+// The tail without its query.
+pub fn Address.path(self) -> Str { @tail().cut('?').0 }
+
 // A path segment, a query's name or a query's value, with the separator that comes before it.
 pub data Part { separator: Ascii, value: Str }
 

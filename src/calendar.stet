@@ -25,13 +25,29 @@ const date_names = Set.of(
 pub fn has_date(page: Address) -> Bool {
   tail = page.tail().lower_ascii()
   numbers = digit_runs(tail)
+  if read_as_date(numbers) { return true }
+  if numbers.is_empty() { return false }
+  names = page.tail().split('=').list()
+  calendar_hints.any(hint => tail.contains(hint)) or names[..names.size - 1].any(ends_in_date_unit)
+}
+
+// The path has a date's numbers, and then a part with a letter, as in /2024/03/14/some-post/.
+pub fn is_below_date(page: Address) -> Bool {
+  var path = page.path()
+  while path.cut_last('/') is (above, some(last)) {
+    if last.chars.any(unicode.is_letter) { return read_as_date(digit_runs(above)) }
+    path = above
+  }
+
+  false
+}
+
+fn read_as_date(numbers: [Str]) -> Bool {
   for at, number in numbers {
     if is_compact_date(number) or is_year_at(numbers, at) { return true }
   }
 
-  if numbers.is_empty() { return false }
-  names = page.tail().split('=').list()
-  calendar_hints.any(hint => tail.contains(hint)) or names[..names.size - 1].any(ends_in_date_unit)
+  false
 }
 
 // Such as date, eventDate or startdate, but not candidate.

@@ -19,9 +19,11 @@ pub data Fetch {
   // one.
   has_text: Bool,
   harvest: Harvest,
-  // The address has a date in it.
-  is_dated: Bool,
-  // If so, this many of the new passages are an earlier dated page's with another date.
+  // The address has a date, and the page doesn't look like a copy of a dated post. This only goes
+  // toward a branch's name.
+  is_like_calendar: Bool,
+  // If the address has a date, this many new passages are an earlier dated page's with another
+  // date.
   redated: Size,
 }
 
@@ -109,6 +111,7 @@ pub fn Crawl.add(edit self, entry: Entry, place: Place) {
     }
   }
 
+  is_post_copy = is_dated and harvest.new.passages == 0 and calendar.is_below_date(entry.address)
   is_revisit = not @visited.add(entry.address.text)
   @texts = proof_only(@texts + [entry.text])
   @pages = proof_only(@pages + [page])
@@ -119,7 +122,7 @@ pub fn Crawl.add(edit self, entry: Entry, place: Place) {
     is_revisit,
     has_text: not page.is_empty(),
     harvest,
-    is_dated,
+    is_like_calendar: is_dated and not is_post_copy,
     redated,
   })
 

@@ -34,7 +34,7 @@ pub data Tally {
   overall: Rate = Rate {},
   recent: Rate = Rate {},
   recent_with_text: Int = 0,
-  recent_dated: Int = 0,
+  recent_like_calendar: Int = 0,
 }
 
 // The tally's sample and its new text are exactly those of these fetches.
@@ -87,7 +87,7 @@ pub fn measure(fetches: [Fetch], members: [Size], policy: Policy) -> Tally {
     fetch = fetches[member]
     if not is_evidence(fetch) { continue }
     tally.recent.add(fetch)
-    tally.recent_dated += Int(fetch.is_dated)
+    tally.recent_like_calendar += Int(fetch.is_like_calendar)
     tally.recent_with_text += Int(fetch.has_text)
   }
 
@@ -130,7 +130,7 @@ fn small_parts_yield_text(parts: [Judged], policy: Policy) -> Bool {
 }
 
 fn cause(tally: Tally) -> Cause {
-  if tally.recent_dated * 2 > tally.recent.fetches { return :calendar }
+  if tally.recent_like_calendar * 2 > tally.recent.fetches { return :calendar }
   if tally.recent_with_text == 0 { return :no_text }
   if tally.fruitful * 4 > tally.addresses { :dried_up } else { :maze }
 }
