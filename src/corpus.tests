@@ -1,14 +1,18 @@
 import random
 import ./passages
 
-fn new_per_page(pages: [Str]) -> List<Int> {
-  var corpus = Corpus.new(), counts = List<Int>()
+// Returns each page's new passages and characters.
+fn amounts_per_page(pages: [Str]) -> List<(Int, Int)> {
+  var corpus = Corpus.new(), amounts = List<(Int, Int)>()
   for page in pages {
-    counts.push(corpus.add_page(passages.split(page)).new.passages)
+    new = corpus.add_page(passages.split(page)).new
+    amounts.push((new.passages, new.characters))
   }
 
-  counts
+  amounts
 }
+
+fn new_per_page(pages: [Str]) -> List<Int> { amounts_per_page(pages).map(amount => amount.0) }
 
 expect new_per_page(["One. Two. One.", "Two. Three.", "Three.  One."]) == [2, 1, 0]
 
@@ -75,9 +79,17 @@ test "old text counts as new in the ways that README.md gives as the limit" {
   expect new_per_page(["1999 Was dry.", "Print view\n1999\nWas dry."]) == [1, 2]
 }
 
-test "a number on a line of its own doesn't make its sentence new, as README.md says" {
-  expect new_per_page(["It opened in\n1999.", "It opened in\n2005."]) == [1, 0]
+test "a wrapped year or amount is a part of its sentence" {
+  years = ["It opened in\n1999.", "It opened in\n2005. It rained.", "It opened in 2005."]
+  expect amounts_per_page(years) == [(1, 15), (2, 24), (0, 0)]
+  prices = ["It cost\n1,500!", "It cost\n2,500!", "Print view\nIt cost 1,500!"]
+  expect amounts_per_page(prices) == [(1, 12), (1, 12), (1, 9)]
+}
+
+test "any other number on a line of its own makes nothing new" {
   expect new_per_page(["1. Intro\n2. Tides\n3. Maps", "1. Tides\n2. Intro\n3. Maps"]) == [3, 0]
+  expect new_per_page(["1. Tides\n2. Rain\n300. Wind", "1. Wind\n2. Tides\n300. Rain"]) == [3, 0]
+  expect new_per_page(["Views\n1234\nHome\n\n1999.", "Views\n5678\nHome\n\n2005."]) == [2, 0]
 }
 
 test "a page holds its passages however they're cut, and only its new ones are measured" {
