@@ -126,7 +126,7 @@ test "the counts match a plain set of sentences" (pages: List<List<(u8, u8)>>) {
 }
 
 // Some of these begin a passage at the start of a line, and some don't.
-const words = ["Ann", "Bo", "雨", "met", "19", "\"", "-"]
+const words = ["Ann", "Bo", "雨", "met", "19", "2005", "\"", "-"]
 const spacings = ["", " ", "\u{a0}", "\n", "\n", "\r\n", "\n\n"]
 
 fn draw_words(edit rng: random.Rng, count: Size) -> List<Text> {
@@ -250,4 +250,20 @@ test "a copy adds only its heading and is a source for the rest, but a changed w
 test "a sentence isn't new under another heading, whatever the line break" {
   newline = each("\r", "\u{c}", "\u{85}", "\u{2028}")
   expect new_per_page(["Home{newline}It rose.", "Print view{newline}It rose."]) == [2, 1]
+}
+
+test "sentences that end in different long numbers each count in full, and once, if wrapped" (
+  lines: List<(u16, Bool)>,
+) {
+  (unit, mark) = each(("", "."), ("$", "!"), ("(", ")?"), ("", "。"))
+  wrap = each("\n", "\r\n", " \n\t", "\u{2028}")
+  var pages = List<Text>(), expected = List<(Int, Int)>(), seen = Set<Text>()
+  for (choice, is_wrapped) in lines {
+    number = ["1999", "2005", "1,500", "12 345", "١٩٩٩"][choice % 5]
+    page = "It came to{if is_wrapped { wrap } else { " " }}{unit}{number}{mark}"
+    pages.push(page)
+    expected.push(if seen.add(number) { (1, unspaced(page).char_count()) } else { (0, 0) })
+  }
+
+  expect amounts_per_page(pages.map(page => page[..])) == expected
 }

@@ -1,7 +1,9 @@
+import random
+
 fn texts(page: Str) -> List<Text> {
   split(page)
     .flat_map(sentence => sentence.passages)
-    .map(passage => "{page[passage.start..passage.end].trim()}")
+    .map(passage => "{unicode.trim(page[passage.start..passage.end])}")
 }
 
 fn fingerprints(page: Str) -> List<Fingerprint> {
@@ -79,4 +81,44 @@ test "a page has the same passages however its lines are ended and indented" (
   }
 
   expect cut_fingerprints(other) == cut_fingerprints(plain)
+}
+
+// Where a sentence's passages lie, worked out from its whole lines.
+fn plain_texts(sentence: Str, has_mark: Bool) -> List<Text> {
+  lines = sentence.split('\n').list()
+  var joined = List<Text>()
+  for at, line in lines {
+    if line.is_blank() { continue }
+    chars = line.trim().char_list()
+    is_number = not chars.any(unicode.is_letter) and chars.count(unicode.is_digit) >= 4
+    goes_on = unicode.is_lower(chars[0]) or (is_number and has_mark and at == lines.size - 1)
+    if goes_on and at > 0 and not lines[at - 1].is_blank() {
+      joined[joined.size - 1].add("\n{line}")
+    } else {
+      joined.push(line)
+    }
+  }
+
+  joined.filter(text => text.chars.any(unicode.is_letter)).map(text => "{text.trim()}")
+}
+
+const pieces = [
+  "Name", "word", "雨", "7", "19", "300", "2005", "٢٠", "½", ",", " ", "\n", "\n", "\n",
+]
+
+const marks = [".", "!", "。"]
+
+test "which line breaks begin a passage matches a plain model" (seed: u64) {
+  var rng = random.new(seed), page = Text(), expected = List<Text>()
+  for at in 0..20 {
+    var sentence = List.filled_by(rng.below(10), _ => pieces[rng.below(pieces.size)]).join("")
+    has_mark = at < 19
+    if has_mark { sentence.add(marks[rng.below(marks.size)]) }
+    page.add(sentence)
+    expected.append(plain_texts(sentence, has_mark))
+  }
+
+  line_break = line_breaks[each(0..line_breaks.size)]
+  expect texts(page.replace("\n", line_break))
+    == expected.map(text => text.replace("\n", line_break))
 }
