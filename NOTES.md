@@ -1,7 +1,6 @@
 # Notes
 
 ## Open questions
-- **Is a number that's wrapped onto a line of its own a part of its sentence?** Here it isn't in any passage, so after `It opened in⏎1999.`, `It opened in⏎2005.` adds nothing, against the second half of rule 1. Joining it to the line above would mend that, but `Intro⏎2. Tides` looks the same, so a numbered list would be new in every order, and could hide a maze.
 - **Should accepting be refused if the loss has grown since it was shown?** Here it's saved if the pattern is still proposed, and the notice gives the larger loss. Refusing would be safer, but a calendar that's being crawled loses more with every fetch, and might never be accepted.
 
 The owner has settled these as they're answered here.
@@ -23,7 +22,8 @@ The owner has settled these as they're answered here.
 
 ## Other rules
 Passages
-- A passage ends at a sentence mark, even in "Dr." or "3.14". It also ends at a line break, unless the very next line begins in lower case. Any of Unicode's line breaks counts, such as a bare CR or a form feed.
+- A passage ends at a sentence mark, even in "Dr." or "3.14". It also ends at a line break, unless the very next line begins in lower case, or is a wrapped number as README.md describes. Any of Unicode's line breaks counts, such as a bare CR or a form feed.
+- A wrapped number's four digits may be of any script.
 - A passage needs a letter. Punctuation at its start is ignored, but case isn't. Its characters are counted without spacing.
 - A sentence that's been seen before, together with any headings above it, adds nothing, wherever its lines are broken.
 - An ending that reads the same as an earlier heading or list item is a repeat too. But a heading isn't a repeat just because it reads the same as an earlier ending of several lines.

@@ -77,6 +77,7 @@ test "old text counts as new in the ways that README.md gives as the limit" {
 
   expect new_per_page(["Spring Tides\nIt rose.", "Spring\nTides\nIt fell."]) == [2, 3]
   expect new_per_page(["1999 Was dry.", "Print view\n1999\nWas dry."]) == [1, 2]
+  expect new_per_page(["1000. Tides\n1001. Rain", "1001. Rain\n1000. Tides"]) == [2, 2]
 }
 
 test "a wrapped year or amount is a part of its sentence" {
@@ -90,6 +91,8 @@ test "any other number on a line of its own makes nothing new" {
   expect new_per_page(["1. Intro\n2. Tides\n3. Maps", "1. Tides\n2. Intro\n3. Maps"]) == [3, 0]
   expect new_per_page(["1. Tides\n2. Rain\n300. Wind", "1. Wind\n2. Tides\n300. Rain"]) == [3, 0]
   expect new_per_page(["Views\n1234\nHome\n\n1999.", "Views\n5678\nHome\n\n2005."]) == [2, 0]
+  expect new_per_page(["It rose by\n12.", "It rose by\n15."]) == [1, 0]
+  expect new_per_page(["Views\n1234", "Views\n5678"]) == [1, 0]
 }
 
 test "a page holds its passages however they're cut, and only its new ones are measured" {

@@ -148,8 +148,8 @@ fn sentence_in(text: Str, start: Size, end: Size) -> Sentence? {
   Sentence { fingerprint: whole else panic("a passage has words"), passages }
 }
 
-// Returns where the lines that begin another passage start. A line that begins in lower case
-// continues the line directly above it, as wrapped prose does.
+// Returns where the lines that begin another passage start. A line that begins in lower case,
+// or is a wrapped number, continues the line directly above it, as wrapped prose does.
 fn line_cuts(text: Str, start: Size, end: Size) -> List<Size> {
   claim every cut in result { cut >= start }
 
@@ -162,7 +162,8 @@ fn line_cuts(text: Str, start: Size, end: Size) -> List<Size> {
       breaks += 1
       line_start = at
     } else if not is_spacing(char) {
-      is_cut = breaks > 1 or (breaks == 1 and not unicode.is_lower(char))
+      is_cut = breaks > 1
+        or (breaks == 1 and not unicode.is_lower(char) and not is_wrapped_number(bytes, line_start))
       if has_text and is_cut { cuts.push(line_start) }
       (has_text, breaks) = (true, 0)
       at = bytes.skip(at, inside_line)
@@ -170,6 +171,22 @@ fn line_cuts(text: Str, start: Size, end: Size) -> List<Size> {
   }
 
   cuts
+}
+
+// Fewer digits than this are taken for a list's number.
+const min_wrapped_digits = 4
+
+// The line ends its sentence with just a long number, such as a year, and a sentence mark.
+fn is_wrapped_number(bytes: [u8], line_start: Size) -> Bool {
+  var at = line_start, digits = 0
+  while bytes.decode_char(at) is some((char, size)) {
+    if unicode.is_letter(char) or is_line_break(char) { return false }
+    if is_sentence_mark(char) { return digits >= min_wrapped_digits }
+    digits += Int(unicode.is_digit(char))
+    at += size
+  }
+
+  false
 }
 
 // Runs of these are skipped at once, for speed.
