@@ -84,6 +84,7 @@ Each of these is proved for every input, and is followed by where its proof stop
 - So does each row of the Proposals list, and it has at least the minimum sample. The tree and the list are exact for the fetches that had been read when they were last redrawn, and "as of fetch N" gives their number.
 - A review's "Would have lost" figures are exact for all the fetches that had been read when it was opened or last redrawn. Its samples are among those fetches, and match its pattern. It offers its pattern only if that has the minimum sample, and the log has been read to its end.
 - Only an exhausted branch is proposed, and no branch at any depth below it is productive or mixed. A branch isn't exhausted if its recent yield reaches the minimum.
+- Given the samples and yields of a branch and its parts, the names that they're given can't change whether it's exhausted. An exhausted branch with the minimum sample can be proposed under any name.
 - Matching one part of an address, working out the recent yield and drawing the figures are only tested. So is that branches side by side share no address, and that the list leaves out no proposal. That each address has a branch to go to is checked whenever a branch is divided.
 
 **Saving**
@@ -96,4 +97,4 @@ Each of these is proved for every input, and is followed by where its proof stop
 - The log's lines depend only on its bytes, wherever the reads of it end. Each one that has ended and isn't blank counts once, as a fetch or as unreadable.
 - Reading the file, noticing that it's been replaced, finding where a line's object ends, and reading a line's JSON are only tested.
 
-Also only tested: learning patterns, spotting calendars, the "Nowhere else" figure and a sample's dimmed text (against plain models), which pages are picked as samples, that accepting reads the latest fetches first, and the screens.
+Also only tested: learning patterns, spotting calendars, choosing a branch's name, the "Nowhere else" figure and a sample's dimmed text (against plain models), which pages are picked as samples, that accepting reads the latest fetches first, and the screens.

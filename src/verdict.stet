@@ -1,4 +1,6 @@
 // Measures a branch's yield, and judges whether it's exhausted.
+part proofs/verdict
+
 import ./corpus { Amount }
 import ./crawl { Fetch }
 
@@ -116,6 +118,30 @@ pub fn judge(tally: Tally, parts: [Judged], policy: Policy) -> Verdict {
   if parts.any(part => part.verdict is :productive | :mixed) { return :mixed }
   if small_parts_yield_text(parts, policy) { return :mixed }
   :exhausted(cause(tally))
+}
+
+// Only the sample and the yields decide whether a branch is exhausted. So neither its own name nor
+// its parts' names can, and nor can the figures that are kept to choose a name.
+pub proof fn names_decide_nothing(
+  tally: Tally,
+  parts: [Judged],
+  other: Tally,
+  other_parts: [Judged],
+  policy: Policy,
+) {
+  require tally.addresses == other.addresses and tally.recent == other.recent
+  require parts.size == other_parts.size and every at, part in parts {
+    part.tally.overall == other_parts[at].tally.overall
+      and differ_only_in_name(part.verdict, other_parts[at].verdict)
+  }
+
+  claim differ_only_in_name(judge(tally, parts, policy), judge(other, other_parts, policy))
+
+  same_small_parts(parts, other_parts)
+}
+
+spec fn differ_only_in_name(one: Verdict, other: Verdict) -> Bool {
+  one == other or (one is :exhausted(_) and other is :exhausted(_))
 }
 
 // Parts that are too small to judge one by one are judged together.
