@@ -1,13 +1,16 @@
 # Notes
 
 ## Open questions
-- **Should accepting be refused if the loss has grown since it was shown?** Here it's saved if the pattern is still proposed, and the notice gives the larger loss. Refusing would be safer, but a calendar that's being crawled loses more with every fetch, and might never be accepted.
+- **Is a part later than a date if it begins with the day?** Here a part is later if the parts before it read as a date by themselves. So copies of the post `/2024/03/10-tips.html` are a maze, but so is a calendar at `/events/2024/01/15.html` whose pages are all the same. Only the name is affected.
 
 The owner has settled these as they're answered here.
 - **What is a passage?** The spec doesn't say. Here it's a sentence, or a heading or list item on a line of its own.
 - **What does "would have lost" count?** It may mean the text that was first found on the excluded pages, or only the text that no other page has. A review states both.
 - **What is a sample?** Here it's a number of different addresses, so that one page that's fetched again and again can't get a pattern excluded.
 - **Is a passage new if only a number has changed?** Here it is, so pages that each carry a timestamp yield a passage per fetch, and need a higher `--min-yield`. Calendars are the exception below.
+- **Should accepting be refused if the loss has grown since it was shown?** Here it's saved if the pattern is still proposed, and the notice gives the larger loss.
+- **Is a heading a repeat of an earlier ending of several lines?** Here it isn't.
+- **Which passages is a page that repeats an ending a source for?** Here it's those of every earlier cut of that ending.
 - **Which crawler?** None is named. The log is JSON Lines and the exclusions are regular expressions, since most crawlers can write the one and read the other.
 
 ## Rules that must always hold
@@ -26,9 +29,9 @@ Passages
 - A wrapped number's four digits may be of any script.
 - A passage needs a letter. Punctuation at its start is ignored, but case isn't. Its characters are counted without spacing.
 - A sentence that's been seen before, together with any headings above it, adds nothing, wherever its lines are broken.
-- An ending that reads the same as an earlier heading or list item is a repeat too. But a heading isn't a repeat just because it reads the same as an earlier ending of several lines.
+- An ending that reads the same as an earlier heading or list item is a repeat too.
 - The lines of a repeat count as seen, so none of them is new if it turns up by itself later.
-- A page that repeats an ending is another source for every passage that the ending has been cut into so far. A page that has only a part of a passage isn't a source for it, so "Nowhere else" errs on the high side.
+- A page that has only a part of a passage isn't a source for it, so "Nowhere else" errs on the high side.
 
 Patterns
 - Addresses are compared as they're spelled, apart from a #fragment. So http and https are different sites, and the order of a query matters.
@@ -40,7 +43,7 @@ Patterns
 Verdicts
 - "Lately" covers the latest quarter of a branch's fetches, and at least the minimum sample. It leaves out fetches of an address again that found nothing new.
 - An address has a date if its numbers read as one, or if it has a number and either "calend", "kalend" or a name whose last word is year, month, week, day or date. README.md says when a run-together name counts.
-- A part of a path is later than a date if the parts before it read as one by themselves. So in `/2024/03/10-tips.html` the last part is later, and in `/2024/03-list` it isn't. A letter may be of any script.
+- The letter that follows a path's date may be of any script, and is taken as it's spelled, so `%C3%A9` has one.
 - On an address with a date, a passage that differs from an earlier one on a dated page, even the same page, only in numbers, punctuation, case or English month and day names is left out of "Lately". It still counts as new, and as lost.
 - A branch with a low yield is "mixed", and isn't proposed, if a branch below it is productive, or if those that are too small to judge reach the minimum yield together.
 - The widest exhausted branches are proposed, but a whole site only if no part of it can be. Any exhausted branch can be accepted from the tree.
