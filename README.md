@@ -22,7 +22,7 @@ That has a limit. A change of spacing can still make old text count as new if th
 - A different heading is run into the sentence on one line, on either page, as in `Print view We met John there.` A sentence that begins in lower case directly below its heading counts as run in.
 - A heading or list item is broken or joined differently, and the text from there to the next sentence mark differs, as in `Spring Tides⏎It rose.` and `Spring⏎Tides⏎It fell.`
 - A number that begins a sentence is put on a line of its own, below a different heading.
-- A heading or list item is directly above a number that's taken for a wrapped one, as described next, and the two are counted as one passage. So a list that's numbered from `1000.` on is new in every order.
+- A heading or list item is directly above a number that's taken for a wrapped one, as described next, and the two are counted as one passage. So a list that's numbered from `1000.` on counts as new again when it's reordered.
 
 A sentence's last line continues the line directly above it if, up to and including its sentence mark, it has no letter and at least four digits. So `It opened in⏎2005.` is new after `It opened in⏎1999.` A line with no letter is still in no passage if it isn't joined to one with a letter, and a sentence that differs only there is missed. That happens if the number has fewer digits, which are taken for a list's number, or is below a blank line, or has no sentence mark on its line. So `It rose by⏎15.` adds nothing after `It rose by⏎12.`
 
