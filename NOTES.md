@@ -1,13 +1,15 @@
 # Notes
 
 ## Open questions
-- **Is a part later than a date if it begins with the day?** Here a part is later if the parts before it read as a date by themselves. So copies of the post `/2024/03/10-tips.html` are a maze, but so is a calendar at `/events/2024/01/15.html` whose pages are all the same. Only the name is affected.
+- **While filler is counted, does a fetch that found only filler count toward "dried up"?** Here it does, since it counts toward the yield that dried up. Only the name is affected.
+- **Are `Straße` and `STRASSE` the same word?** Here they aren't, since that would make `Maße` and `Masse` the same too. Nor is an accented letter the same as a letter and a separate accent. Both err toward less filler.
 
 The owner has settled these as they're answered here.
+- **Is a part later than a date if it begins with the day?** Here a part is later if the parts before it read as a date by themselves. So copies of the post `/2024/03/10-tips.html` are a maze, but so is a calendar at `/events/2024/01/15.html` whose pages are all the same. Only the name is affected.
 - **What is a passage?** The spec doesn't say. Here it's a sentence, or a heading or list item on a line of its own.
 - **What does "would have lost" count?** It may mean the text that was first found on the excluded pages, or only the text that no other page has. A review states both.
 - **What is a sample?** Here it's a number of different addresses, so that one page that's fetched again and again can't get a pattern excluded.
-- **Is a passage new if only a number has changed?** Here it is, so pages that each carry a timestamp yield a passage per fetch, and need a higher `--min-yield`. Calendars are the exception below.
+- **Is a passage new if only a number has changed?** Here it is. But it's filler, or only changes another's date, so by default it's left out of the judging.
 - **Should accepting be refused if the loss has grown since it was shown?** Here it's saved if the pattern is still proposed, and the notice gives the larger loss.
 - **Is a heading a repeat of an earlier ending of several lines?** Here it isn't.
 - **Which passages is a page that repeats an ending a source for?** Here it's those of every earlier cut of that ending.
@@ -16,12 +18,14 @@ The owner has settled these as they're answered here.
 ## Rules that must always hold
 1. A repeated passage counts as new only on its first appearance, regardless of spacing, within the limit that README.md gives. A sentence that's really different still counts as new.
 2. No pattern is proposed for exclusion before its minimum sample is reached.
-3. Every proposal states exactly how much previously collected new text it would have lost.
+3. Every proposal states exactly how much previously collected new text it would have lost, and exactly how much of that is filler.
 4. A saved exclusion blocks just the addresses that its proposal counted.
 5. A branch that's shown as productive is never proposed, alone or as part of a larger one.
 6. Nothing is excluded unless a curator accepts it, and saving never loses the other lines of the exclusions file.
 7. Each fetch in the log counts once, however the crawler's writes are cut up.
 8. The name that a branch is given never changes whether it's proposed.
+9. A passage is filler only if an earlier one had the very same words, apart from those with a digit and those in each one's own address.
+10. After any switching, every branch is judged as if the program had started with that setting.
 
 ## Other rules
 Passages
@@ -33,6 +37,14 @@ Passages
 - The lines of a repeat count as seen, so none of them is new if it turns up by itself later.
 - A page that has only a part of a passage isn't a source for it, so "Nowhere else" errs on the high side.
 
+Filler
+- A new passage is filler if an earlier new passage, on any page or site, had the same frame, as README.md describes. It still counts as new, as lost, and in "Nowhere else".
+- A passage that only changes another's date isn't filler, but its frame counts as seen.
+- An accent or a vowel sign that follows no letter or digit is in no word. In an address, a `%` that begins no escape, and escaped bytes that aren't UTF-8, end a word.
+- A review of a branch with no filler doesn't mention any, apart from saying when it's counted.
+- A frame's count, and its earliest filler passage, are those of the branch under review. The quotation is read from the log, as samples are.
+- Switching changes no exclusion or dismissal, and the setting outlasts a log that's replaced. Switching redraws the tree for all the fetches that have been read, so during a burst of them nothing is proposed until the rest have been.
+
 Patterns
 - Addresses are compared as they're spelled, apart from a #fragment. So http and https are different sites, and the order of a query matters.
 - An address is divided at each `/ ? & = ;`. Whatever follows its 32nd part stays in one branch.
@@ -41,7 +53,8 @@ Patterns
 - Below a site, a branch isn't divided until it has the minimum sample.
 
 Verdicts
-- "Lately" covers the latest quarter of a branch's fetches, and at least the minimum sample. It leaves out fetches of an address again that found nothing new.
+- "Lately" covers the latest quarter of a branch's fetches, and at least the minimum sample. It leaves out filler, unless that's being counted, and so does the joint yield of branches that are too small to judge. In either setting, both leave out a fetch of an address again that found nothing that they count.
+- An exhausted branch is a "template maze" if it isn't an endless calendar, and the fetches that "Lately" covers would reach the minimum yield with their filler. While filler is left out, a fetch that found only filler doesn't count toward "dried up".
 - An address has a date if its numbers read as one, or if it has a number and either "calend", "kalend" or a name whose last word is year, month, week, day or date. README.md says when a run-together name counts.
 - The letter that follows a path's date may be of any script, and is taken as it's spelled, so `%C3%A9` has one.
 - On an address with a date, a passage that differs from an earlier one on a dated page, even the same page, only in numbers, punctuation, case or English month and day names is left out of "Lately". It still counts as new, and as lost.
@@ -56,6 +69,6 @@ Files
 - A fetch counts as soon as its object is whole, even with no line break. Anything that follows it on that line is read as if it were another line.
 - The log and `--out` have to be files, and not pipes or devices.
 - If the log is replaced or cut short, the count starts again from the new log.
-- A review's samples are picked when it's opened. They're picked again if its rule stops blocking one, if a richer page arrives, or if it was opened while the log was being read.
+- A review's samples are picked when it's opened. They're picked again if its rule stops blocking one, if a page arrives with more new characters that aren't filler, or if it was opened while the log was being read.
 - A sample shows at most 20,000 bytes of its page.
 - Changes that others make to the exclusions file are picked up. Rules that this program wouldn't have written are kept, but the figures don't allow for them.
