@@ -2,6 +2,7 @@
 // though it's of no more use than a copy.
 import unicode
 import ./address { Address }
+import ./frame { is_mark }
 import ./passages { Fingerprint, fingerprint }
 import ./pattern { digits }
 
@@ -104,9 +105,4 @@ pub fn undated(passage: Str) -> Fingerprint {
   }
 
   fingerprint(kept)
-}
-
-// An accent, or a vowel sign such as Hindi's.
-fn is_mark(char: Char) -> Bool {
-  unicode.category(char) is :nonspacing_mark | :spacing_mark | :enclosing_mark
 }
