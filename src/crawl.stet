@@ -5,9 +5,11 @@ import ./address { Address }
 import ./calendar
 import ./corpus { Corpus, Harvest }
 import ./entry { Entry }
+import ./filler { Filler, Framed, Frames }
 import ./follower { Place }
+import ./frame { AddressWords, frame_of }
 import ./novelty { new_on_page, was_seen }
-import ./passages { Fingerprint, Sentence, fingerprints_in }
+import ./passages { Fingerprint, Passage, Sentence, fingerprints_in }
 import ./reading { sentence_fingerprints, without_spacing }
 
 pub data Fetch {
@@ -25,6 +27,7 @@ pub data Fetch {
   // If the address has a date, this many new passages are an earlier dated page's with another
   // date.
   redated: Size,
+  filler: Filler,
 }
 
 pub type Crawl {
@@ -34,6 +37,7 @@ pub type Crawl {
   pub readonly sites: Map<Text, List<Size>> = Map(),
   visited: Set<Text> = Set(),
   undated_passages: Set<Fingerprint> = Set(),
+  frames: Frames = Frames.new(),
   // Each fetch's text, and the sentences that it was split into.
   texts: ProofOnly<List<Text>> = proof_only([]),
   pages: ProofOnly<List<List<Sentence>>> = proof_only([]),
@@ -103,13 +107,8 @@ pub fn Crawl.add(edit self, entry: Entry, place: Place) {
 
   harvest = @corpus.add_page(page)
   is_dated = calendar.has_date(entry.address)
-  var redated = 0
-  if is_dated {
-    for passage in @corpus.new_passages(page, harvest) {
-      text = entry.text[passage.start..passage.end]
-      if not @undated_passages.add(calendar.undated(text)) { redated += 1 }
-    }
-  }
+  new = framed(entry, @corpus.new_passages(page, harvest), is_dated, edit @undated_passages)
+  filler = @frames.add_page(new)
 
   is_post_copy = is_dated and harvest.new.passages == 0 and calendar.is_below_date(entry.address)
   is_revisit = not @visited.add(entry.address.text)
@@ -123,7 +122,8 @@ pub fn Crawl.add(edit self, entry: Entry, place: Place) {
     has_text: not page.is_empty(),
     harvest,
     is_like_calendar: is_dated and not is_post_copy,
-    redated,
+    redated: new.count(passage => passage.is_redated),
+    filler,
   })
 
   // The earlier fetches keep their figures, since the pages before them are the same.
@@ -144,4 +144,20 @@ pub fn Crawl.add(edit self, entry: Entry, place: Place) {
       origin,
     )
   }
+}
+
+// Gives each of a page's new passages its frame, and notes whether it only changes another's date.
+fn framed(
+  entry: Entry,
+  new: [Passage],
+  is_dated: Bool,
+  edit undated_passages: Set<Fingerprint>,
+) -> List<Framed> {
+  if new.is_empty() { return [] }
+  own = AddressWords(entry.address)
+  new.map(passage => {
+    text = entry.text[passage.start..passage.end]
+    is_redated = is_dated and not undated_passages.add(calendar.undated(text))
+    Framed { frame: frame_of(text, own), is_redated, characters: passage.characters }
+  })
 }
