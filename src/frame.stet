@@ -31,9 +31,17 @@ pub fn frame_of(passage: Str, own: AddressWords) -> Fingerprint? {
 
 // Passes on each word that has no digit, without its case.
 fn each_plain_word(text: Str, handle: fn(Str)) {
-  var word = Text(), has_digit = false
-  for char in "{text} ".chars {
-    if unicode.is_letter(char) or (not word.is_empty() and is_mark(char)) {
+  lowered = text.lower_ascii()
+  var word = Text(), has_digit = false, at = 0
+  while at <= lowered.size {
+    // The end of the text ends a word, as a space does.
+    (char, size) = lowered.bytes.decode_char(at) else (' ', 1)
+    var end = at + size
+    if char is 'a'..='z' {
+      end = lowered.skip(end, plain_letters)
+      word.add(lowered[at..end])
+    } else if Int(char) >= 128
+        and (unicode.is_letter(char) or (not word.is_empty() and is_mark(char))) {
       word.push_char(without_case(char))
     } else if unicode.is_digit(char) {
       word.push_char(char)
@@ -43,8 +51,13 @@ fn each_plain_word(text: Str, handle: fn(Str)) {
       word.clear()
       has_digit = false
     }
+
+    at = end
   }
 }
+
+// Runs of these are taken at once, for speed.
+const plain_letters = ascii_set_where(byte => byte is 'a'..='z')
 
 // Folding joins forms that lowering doesn't, such as σ and ς, but it leaves out Turkish's İ.
 fn without_case(char: Char) -> Char {
