@@ -15,11 +15,18 @@ pub fn address_at(tail: Str) -> Address {
   Address.parse("{origin}{tail}") else panic("a test's address is valid")
 }
 
-// Makes `count` pages, with each # in the tail and the text replaced by the page's number.
+// A number as a word, with a letter from g to p for each digit. Sentences that differ in such a
+// word aren't filler, as they would be if they differed only in a number.
+pub fn spelled(number: Int) -> Text {
+  "{number}".bytes.map(digit => u8(digit - '0' + 'g')).utf8_lossy()
+}
+
+// Makes `count` pages. In the tail and the text, each # is replaced by the page's number, and each
+// $ by that number as a word.
 pub fn pages(count: Size, tail: Str, text: Str) -> List<Page> {
   List.filled_by(count, i => Page {
-    tail: tail.replace("#", "{i}"),
-    text: text.replace("#", "{i}"),
+    tail: tail.replace("#", "{i}").replace("$", spelled(i)),
+    text: text.replace("#", "{i}").replace("$", spelled(i)),
   })
 }
 
@@ -38,7 +45,8 @@ const separators = ["/", "/", "/", "/", "?", "=", "&", ";"]
 const values = ["", "a", "news", "shop", "x.y", "*", "é", "1", "22", "333", "p1", "p2", "p3"]
 
 // Generated lists are too short to fill a sample, so this draws a long crawl from a seed. Some
-// sections of its site yield fresh text, and the rest share a few sentences.
+// sections of its site yield fresh text, and the rest share a few sentences, up to half of
+// which are filler.
 pub fn random_log(seed: u64) -> List<Page> {
   var rng = random.new(seed), log = List<Page>()
   for number in 0..rng.below(150) {
@@ -47,8 +55,12 @@ pub fn random_log(seed: u64) -> List<Page> {
       tail.add("{separators[rng.below(separators.size)]}{values[rng.below(values.size)]}")
     }
 
-    for _ in 0..rng.below(3) { text.add("Sentence {rng.below(30)}. ") }
-    if tail.contains("news") { text.add("Story {number}.") }
+    for _ in 0..rng.below(3) {
+      shared = rng.below(30)
+      text.add("Sentence {spelled(shared / 2)} {shared % 2}. ")
+    }
+
+    if tail.contains("news") { text.add("Story {spelled(number)}.") }
     log.push(Page { tail, text })
   }
 
@@ -66,7 +78,7 @@ pub fn log_text(log: [Page]) -> Text {
 // Articles, their printable copies and a calendar. The last printable copy is of a story whose own
 // page hasn't been fetched.
 pub fn news_site() -> List<Page> {
-  pages(30, "/news/#", "Story #.")
-    + pages(31, "/news/#?print=1", "Story  #.")
+  pages(30, "/news/#", "Story $.")
+    + pages(31, "/news/#?print=1", "Story  $.")
     + pages(25, "/events/2031/01/#", "No events on # January.")
 }

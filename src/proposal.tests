@@ -15,13 +15,13 @@ test "a proposal counts the text that was first found on its pages" {
   copies =
     propose(crawl, branch_at(crawl, `/news/{n}?print=1`), Policy {}, []) else panic("it's a maze")
   expect copies.impact.members.size == 31
-  expect copies.impact.lost == Amount { passages: 1, characters: "Story30.".size }
+  expect copies.impact.lost == Amount { passages: 1, characters: "Storyjg.".size }
   expect copies.impact.irreplaceable == copies.impact.lost
   expect propose(crawl, branch_at(crawl, `/news/{n}`), Policy {}, []) is none
 }
 
 test "text that turns up elsewhere later is still lost, but isn't irreplaceable" {
-  crawl = crawl_of(news_site() + pages(1, "/news/30", "Story 30."))
+  crawl = crawl_of(news_site() + pages(1, "/news/30", "Story jg."))
   impact = assess(crawl, branch_at(crawl, `/news/{n}?print=1`).pattern, [])
   expect impact.lost.passages == 1 and impact.irreplaceable.passages == 0
 }

@@ -19,8 +19,8 @@ fn with_titles(log: [Page]) -> List<Page> {
 }
 
 test "articles and their printable copies get their own branches" {
-  log = pages(30, "/news/#", "Story #.")
-    + pages(25, "/news/#?print=1", "Story  #.")
+  log = pages(30, "/news/#", "Story $.")
+    + pages(25, "/news/#?print=1", "Story  $.")
     + pages(1, "/about", "About us.")
   expect drawn(log) == [
     `/news/{n}… 55 mixed`,
@@ -31,7 +31,7 @@ test "articles and their printable copies get their own branches" {
 }
 
 test "titles become a wildcard, beside a section that keeps its name" {
-  log = with_titles(pages(30, "/wiki/TITLE", "Entry #."))
+  log = with_titles(pages(30, "/wiki/TITLE", "Entry $."))
     + pages(20, "/wiki/search?q=#", "No results.")
   expect drawn(log)[1..] == ["/wiki/* 30 productive", `/wiki/search?q={n} 20 exhausted(maze)`]
 }
@@ -55,8 +55,8 @@ test "a path that repeats for ever is one maze below its first page" {
 }
 
 test "a productive branch protects all that lie above it" {
-  log = pages(20, "/a/b/c/news/#", "Story #.")
-    + ["/a/b/c/copy/#", "/a/b/copy/#", "/a/copy/#"].flat_map(tail => pages(40, tail, "Story 0."))
+  log = pages(20, "/a/b/c/news/#", "Story $.")
+    + ["/a/b/c/copy/#", "/a/b/copy/#", "/a/copy/#"].flat_map(tail => pages(40, tail, "Story g."))
   expect drawn(log).filter(line => not line.contains("copy"))
     == ["/a… 140 mixed", "/a/b… 100 mixed", "/a/b/c… 60 mixed", `/a/b/c/news/{n} 20 productive`]
 }

@@ -5,8 +5,8 @@ fn judged(log: [Page], parts: [Judged] = []) -> Judged {
   Judged { tally, verdict: judge(tally, parts, Policy {}) }
 }
 
-fn fresh(count: Size) -> List<Page> { pages(count, "/fresh/#", "Story #.") }
-fn copies(count: Size) -> List<Page> { pages(count, "/copy/#", "Story 0.") }
+fn fresh(count: Size) -> List<Page> { pages(count, "/fresh/#", "Story $.") }
+fn copies(count: Size) -> List<Page> { pages(count, "/copy/#", "Story g.") }
 
 test "a branch is judged once it has its minimum sample" {
   expect judged(copies(19)).verdict == :sampling and judged(fresh(19)).verdict == :sampling
@@ -22,7 +22,7 @@ test "fetching the same addresses again neither fills the sample nor exhausts a 
 }
 
 test "a revisit that finds new text counts" {
-  expect judged(copies(20) + pages(10, "/copy/0", "Update #.")).verdict == :productive
+  expect judged(copies(20) + pages(10, "/copy/0", "Update $.")).verdict == :productive
 }
 
 test "a yield that's exactly the minimum is productive" {

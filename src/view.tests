@@ -3,7 +3,7 @@ import io
 import random
 import system { FakeDisk }
 import ./exclusions { Exclusions }
-import ./helpers { Page, address_at, log_text, news_site, pages }
+import ./helpers { Page, address_at, log_text, news_site, pages, spelled }
 import ./pattern { Pattern }
 import ./review { Review }
 
@@ -74,13 +74,13 @@ test "Left closes a branch or goes to its parent, and Right opens it" {
 test "the selection follows its branch as the tree is redrawn" {
   var screen = Screen.new(news_site())
   _ = screen.press(down)
-  screen.append(pages(100, "/forum/#", "Post #."))
+  screen.append(pages(100, "/forum/#", "Post $."))
   expect screen.press("").lines()[4].contains("/forum/") and screen.selection().contains("/news/")
 }
 
 test "a log that's replaced is counted from its start" {
   var screen = Screen.new(news_site())
-  io.save("log", log_text(pages(1, "/news/#", "Story #.")))
+  io.save("log", log_text(pages(1, "/news/#", "Story $.")))
   screen.wait()
   shown = screen.press("")
   expect shown.contains("1 fetch, 1 new passage") and shown.contains("The log was replaced")
@@ -93,8 +93,8 @@ test "a review states the loss, and shows sample pages" {
   expect shown.contains(`https://a.org/news/{n}?print=1 duplicate maze`)
   expect shown.contains("Sample 31 fetches of 31 addresses")
   expect shown.contains("Would have lost 1 passage (8 characters) of new text")
-  expect shown.contains("the most new text") and shown.contains("Story 30.")
-  expect screen.press(left).contains("Story 0.")
+  expect shown.contains("the most new text") and shown.contains("Story jg.")
+  expect screen.press(left).contains("Story g.")
   expect screen.press(escape).contains("(itself)")
 }
 
@@ -173,8 +173,11 @@ test "the list draws a plain model's figures, as two sites' fetches arrive in pi
 
 test "rewrapped print copies are proposed as a maze" {
   var screen = Screen.new(List.filled_by(20, i => i + 1).flat_map(n => [
-    Page { tail: "/news/{n}", text: "Home\n\nReport {n} reached Mayor {n} today." },
-    Page { tail: "/print/{n}", text: "Print view\n\nReport {n} reached\nMayor {n} today." },
+    Page { tail: "/news/{n}", text: "Home\n\nReport {spelled(n)} reached Mayor {n} today." },
+    Page {
+      tail: "/print/{n}",
+      text: "Print view\n\nReport {spelled(n)} reached\nMayor {n} today.",
+    },
   ]))
   shown = screen.press("")
   expect shown.contains(`/news/{n} 20 21 1.05 1.05 productive`)
@@ -215,7 +218,7 @@ test "a branch that isn't proposed can't be accepted" {
 test "a proposal that the latest fetches overturn isn't saved" {
   var screen = Screen.new(news_site())
   _ = screen.press("2\r")
-  io.append_lines("log", log_text(pages(20, "/news/9#9?print=1", "Scoop #.")))
+  io.append_lines("log", log_text(pages(20, "/news/9#9?print=1", "Scoop $.")))
   expect screen.press("a").contains("Not saved") and not io.exists("out")
 }
 
@@ -255,7 +258,7 @@ test "a long pattern leaves room for a sample, whose control characters are harm
 
 test "two fetches with no line break between them both count" {
   var screen = Screen.new([])
-  io.save("log", log_text(pages(2, "/#", "Story #.")).replace("\n", "") + each("", "\n"))
+  io.save("log", log_text(pages(2, "/#", "Story $.")).replace("\n", "") + each("", "\n"))
   screen.wait()
   screen.wait()
   shown = screen.press("")
@@ -272,7 +275,7 @@ test "a proposal is saved though more than a batch of the log has just been writ
 test "a proposal isn't saved while the latest fetches can't be read" {
   var screen = Screen.new(news_site())
   _ = screen.press("2\r")
-  io.append_lines("log", log_text(pages(20, "/news/9#9?print=1", "Scoop #.")))
+  io.append_lines("log", log_text(pages(20, "/news/9#9?print=1", "Scoop $.")))
   io.rename("log", "away")
   expect screen.press("a").contains("Not saved") and not io.exists("out")
 }
@@ -285,7 +288,7 @@ test "accepting saves a rule just if a monitor that's started then would offer i
 
   // These may overturn the proposal, regroup its branch or just take a while to read.
   late = [
-    pages(1 + rng.below(15), "/news/9#9?print=1", "Scoop #."),
+    pages(1 + rng.below(15), "/news/9#9?print=1", "Scoop $."),
     pages(6, "/news/#?print=#", ""),
     pages(1, "/long", " ".repeat(rng.below(3 << 19))),
   ]
@@ -305,7 +308,7 @@ test "a page that the rule no longer blocks stops being a sample" {
   titles = List.filled_by(30, i => Page { tail: "/wiki/{"x".repeat(i + 1)}", text: "Same." })
   var screen = Screen.new(pages(1, "/wiki/search", "Same.") + titles)
   expect screen.press("2\r").contains("│https://a.org/wiki/search ")
-  screen.append(pages(5, "/wiki/search?q=#", "Result #."))
+  screen.append(pages(5, "/wiki/search?q=#", "Result $."))
   shown = screen.press("")
   expect shown.contains("(?!(search)") and not shown.contains("│https://a.org/wiki/search ")
 }
@@ -341,9 +344,9 @@ test "as the log grows, a review's samples are its own pages, and begin with its
 
 test "the sample that's being read stays, if it can, as the log grows" {
   var screen = Screen.new(news_site())
-  expect screen.press("2\r{left}").contains("Story 0.")
+  expect screen.press("2\r{left}").contains("Story g.")
   screen.append(pages(1, "/news/77?print=1", each("", "A much longer story.")))
-  expect screen.press("").contains("Story 0.")
+  expect screen.press("").contains("Story g.")
 }
 
 test "a review that's opened while the log is loading gets samples from all of it" {
