@@ -30,6 +30,19 @@ pub fn pages(count: Size, tail: Str, text: Str) -> List<Page> {
   })
 }
 
+// Ends each page with a line that has another time of day.
+pub fn stamped(log: [Page]) -> List<Page> {
+  List.filled_by(log.size, i => {
+    time = "08:{((i + 1) / 60).zero_pad(2)}:{((i + 1) % 60).zero_pad(2)}"
+    Page { ..log[i], text: "{log[i].text}\nPage made at {time}" }
+  })
+}
+
+// A hundred pages, numbered from 1, that each have three sentences of their own.
+pub fn stories(tail: Str) -> List<Page> {
+  pages(101, tail, "We saw $. Then $ left. Nobody missed $.")[1..]
+}
+
 pub fn crawl_of(log: [Page]) -> Crawl {
   var crawl = Crawl.new()
   for index, page in log {

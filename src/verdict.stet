@@ -32,7 +32,7 @@ pub data Tally {
   // The number of fetches that had anything new.
   fruitful: Int = 0,
   // The yield over the whole crawl and over its latest part, leaving out redated passages and
-  // empty-handed revisits.
+  // revisits that found nothing else.
   overall: Rate = Rate {},
   recent: Rate = Rate {},
   recent_with_text: Int = 0,
@@ -63,8 +63,11 @@ pub type Verdict =
 
 pub data Judged { tally: Tally, verdict: Verdict }
 
-// Fetching an unchanged page again says nothing about the addresses that haven't been tried.
-fn is_evidence(fetch: Fetch) -> Bool { not fetch.is_revisit or fetch.harvest.new.passages > 0 }
+// The number of a fetch's new passages that count toward a yield.
+fn yield_of(fetch: Fetch) -> Int { fetch.harvest.new.passages - fetch.redated }
+
+// Fetching a page again for nothing says nothing about the addresses that haven't been tried.
+fn is_evidence(fetch: Fetch) -> Bool { not fetch.is_revisit or yield_of(fetch) > 0 }
 
 // `members` are the branch's positions in `fetches`, in order.
 pub fn measure(fetches: [Fetch], members: [Size], policy: Policy) -> Tally {
@@ -98,7 +101,7 @@ pub fn measure(fetches: [Fetch], members: [Size], policy: Policy) -> Tally {
 
 fn Rate.add(edit self, fetch: Fetch) {
   @fetches += 1
-  @passages += fetch.harvest.new.passages - fetch.redated
+  @passages += yield_of(fetch)
 }
 
 // `parts` are the branches directly below this one.

@@ -1,4 +1,4 @@
-import ./helpers { Page, crawl_of, pages }
+import ./helpers { Page, crawl_of, pages, stamped, stories }
 
 fn judged(log: [Page], parts: [Judged] = []) -> Judged {
   tally = measure(crawl_of(log).fetches, List.filled_by(log.size, i => Size(i)), Policy {})
@@ -19,6 +19,14 @@ test "fetching the same addresses again neither fills the sample nor exhausts a 
   recrawled = judged(fresh(20) + fresh(20) + fresh(20))
   expect recrawled.verdict == :productive
   expect recrawled.tally.fetches == 60 and recrawled.tally.addresses == 20
+}
+
+test "dated posts that are fetched again with only a fresh timestamp stay productive" {
+  posts = stories("/2024/03/14/#")
+  recrawled = judged(stamped(posts + posts))
+  expect recrawled.verdict == :productive and recrawled.tally.new.passages == 500
+  expect recrawled.tally.recent == Rate { passages: 75, fetches: 25 }
+  expect recrawled.tally.overall == Rate { passages: 301, fetches: 100 }
 }
 
 test "a revisit that finds new text counts" {
