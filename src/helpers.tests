@@ -43,6 +43,11 @@ pub fn stories(tail: Str) -> List<Page> {
   pages(101, tail, "We saw $. Then $ left. Nobody missed $.")[1..]
 }
 
+// A hundred searches that find nothing, each for its own word of five letters.
+pub fn empty_searches() -> List<Page> {
+  pages(200, "/search?q=za$", "Results for za$\nNothing was found.")[100..]
+}
+
 pub fn crawl_of(log: [Page]) -> Crawl {
   var crawl = Crawl.new()
   for index, page in log {

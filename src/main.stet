@@ -20,6 +20,7 @@ data Options {
   out: cli.File?,  // save accepted exclusions in FILE (default: exclusions.txt)
   min_sample: MinSample = default_min_sample,  // judge a pattern after N different addresses
   min_yield: MinYield = default_min_yield,  // a pattern is exhausted below N new passages per fetch
+  count_filler: Bool,  // start with filler counted, and not left out of the judging
 }
 
 Options is cli.Cli {
@@ -48,7 +49,12 @@ fn open(options: Options, out: Path) -> App {
   }
 
   if io.is_same_file(options.log.path(), out) { fail error.other("--out can't be the log") }
-  policy = Policy { min_sample: options.min_sample, min_yield: options.min_yield }
+  policy = Policy {
+    min_sample: options.min_sample,
+    min_yield: options.min_yield,
+    counts_filler: options.count_filler,
+  }
+
   App.new(Monitor.new(options.log.path(), policy), Exclusions.open(out))
 }
 

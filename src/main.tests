@@ -3,7 +3,7 @@ import extra/tui
 import server/scenarios {
   HostProcess, becomes_true, read_file, run_command, start_command, write_file,
 }
-import ./helpers { log_text, news_site }
+import ./helpers { empty_searches, log_text, news_site }
 
 const one_fetch = `{"url":"https://a.org/","text":"Hello."}` + "\n"
 
@@ -82,5 +82,19 @@ test "the options set the sample and the yield, and bad ones are refused" with s
     expect run_command("log --min-sample 0").exit_code == 2
     expect run_command("log --min-yield 0").exit_code == 2
     expect run_command("log --out log").stderr.contains("--out can't be the log")
+  })
+}
+
+test "filler is left out of the judging, unless an option says to count it" with scenarios {
+  scenarios.run(main, autostart: false, files: [("log", log_text(empty_searches()))], () => {
+    usual = start_command("log", has_terminal: true)
+    press(usual, "", "0.00 template maze")
+    press(usual, "", "Proposals (1)")
+    usual.signal(:kill)
+
+    counting = start_command("log --count-filler", has_terminal: true)
+    press(counting, "", "1.00 productive")
+    press(counting, "", "Proposals (0)")
+    counting.signal(:kill)
   })
 }

@@ -4,8 +4,10 @@ import ./tree
 
 fn below(branch: Branch) -> List<Branch> { [branch] + branch.children.flat_map(below) }
 
-fn branch_at(crawl: Crawl, label: Str) -> Branch {
-  below(tree.learn_site(crawl, origin, Policy {}))
+const counting = Policy { counts_filler: true }
+
+fn branch_at(crawl: Crawl, label: Str, policy: Policy = Policy {}) -> Branch {
+  below(tree.learn_site(crawl, origin, policy))
       .first_where(each => each.pattern.label_from(0) == label)
     else panic("no branch is {label}")
 }
@@ -98,10 +100,10 @@ test "the widest exhausted branch is proposed, but a whole site only if no part 
 }
 
 // Describes each proposal as its review would.
-fn reviewed(log: [Page]) -> List<Text> {
+fn reviewed(log: [Page], policy: Policy = Policy {}) -> List<Text> {
   crawl = crawl_of(log)
-  candidates(tree.learn_site(crawl, origin, Policy {})).map(branch => {
-    proposal = propose(crawl, branch, Policy {}, []) else panic("a candidate is proposed")
+  candidates(tree.learn_site(crawl, origin, policy)).map(branch => {
+    proposal = propose(crawl, branch, policy, []) else panic("a candidate is proposed")
     figures = "{proposal.impact.members.size} fetches, {proposal.impact.lost.passages} lost"
     "{proposal.pattern.label_from(0)} {proposal.cause.label}, {figures}"
   })
@@ -133,12 +135,13 @@ test "a calendar whose date has a run-together name is proposed" {
 test "a word that only happens to end like a date doesn't make a calendar" {
   name = each("candidate", "update", "holiday")
   log = empty_months("/e?{name}=#")
-  expect branch_at(crawl_of(log), "/e?{name}=\{n}").verdict == :productive
-  expect reviewed(log) == []
+  expect branch_at(crawl_of(log), "/e?{name}=\{n}", counting).verdict == :productive
+  expect reviewed(log, counting) == []
+  expect reviewed(log) == ["/e?{name}=\{n} template maze, 100 fetches, 101 lost"]
 }
 
 test "a calendar is still one if a word follows its date, or if it has nothing new" {
-  expect reviewed(empty_months("/events/DATE/list"))
+  expect reviewed(empty_months("/events/DATE/list"), each(Policy {}, counting))
     == [`/events/{n}/{n}/list endless calendar, 100 fetches, 101 lost`]
 
   headless = empty_months("/events/DATE?view=list").map(page => Page { ..page, text: "No events." })
@@ -153,7 +156,7 @@ fn blog(tail: Str, name: Str) -> List<Page> {
     own = tail
       .replace("MONTH", (1 + post / 5).zero_pad(2))
       .replace("DAY", (1 + post % 28).zero_pad(2))
-      .replace("TITLE", "post-{word}")
+      .replace("TITLE", "post-about{word}")
     text = "We saw {word}. Then {word} left. Nobody missed {word}."
     log.push(Page { tail: own, text })
     for reply in 0..3 {

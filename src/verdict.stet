@@ -15,6 +15,8 @@ pub data Policy {
   min_sample: MinSample = default_min_sample,
   // A branch that yields fewer new passages than this per fetch is exhausted.
   min_yield: MinYield = default_min_yield,
+  // Whether filler counts toward a yield, as other new text does.
+  counts_filler: Bool = false,
 }
 
 pub data Rate { passages: Int = 0, fetches: Int = 0 }
@@ -29,12 +31,14 @@ pub data Tally {
   new: Amount = Amount {},
   // The number of new passages that only change an earlier one's date.
   redated: Int = 0,
-  // The number of fetches that had anything new.
+  // The number of fetches that had anything new, apart from filler that's left out.
   fruitful: Int = 0,
-  // The yield over the whole crawl and over its latest part, leaving out redated passages and
-  // revisits that found nothing else.
+  // The yield over the whole crawl and over its latest part, leaving out redated passages, filler
+  // unless it's counted, and revisits that found nothing else.
   overall: Rate = Rate {},
   recent: Rate = Rate {},
+  // The filler passages that were left out of `recent`.
+  recent_filler: Int = 0,
   recent_with_text: Int = 0,
   recent_like_calendar: Int = 0,
 }
@@ -49,6 +53,7 @@ pub spec fn Tally.counts(self, counted: [Fetch]) -> Bool {
 
 pub table Cause | label: Str         | explanation: Str {
   calendar      | "endless calendar" | "These addresses step through dates, and little else changes."
+  template      | "template maze"    | "These pages fill in a template, and little else changes."
   maze          | "duplicate maze"   | "These addresses keep serving text that's already been collected."
   dried_up      | "dried up"         | "These addresses used to yield new text, but have stopped."
   no_text       | "no text"          | "The latest of these pages have no text at all."
@@ -63,11 +68,19 @@ pub type Verdict =
 
 pub data Judged { tally: Tally, verdict: Verdict }
 
+fn filler_left_out(fetch: Fetch, policy: Policy) -> Int {
+  if policy.counts_filler { 0 } else { fetch.filler.amount.passages }
+}
+
 // The number of a fetch's new passages that count toward a yield.
-fn yield_of(fetch: Fetch) -> Int { fetch.harvest.new.passages - fetch.redated }
+fn yield_of(fetch: Fetch, policy: Policy) -> Int {
+  fetch.harvest.new.passages - fetch.redated - filler_left_out(fetch, policy)
+}
 
 // Fetching a page again for nothing says nothing about the addresses that haven't been tried.
-fn is_evidence(fetch: Fetch) -> Bool { not fetch.is_revisit or yield_of(fetch) > 0 }
+fn is_evidence(fetch: Fetch, policy: Policy) -> Bool {
+  not fetch.is_revisit or yield_of(fetch, policy) > 0
+}
 
 // `members` are the branch's positions in `fetches`, in order.
 pub fn measure(fetches: [Fetch], members: [Size], policy: Policy) -> Tally {
@@ -81,8 +94,8 @@ pub fn measure(fetches: [Fetch], members: [Size], policy: Policy) -> Tally {
     tally.addresses += Int(not fetch.is_revisit)
     tally.new.add(fetch.harvest.new)
     tally.redated += fetch.redated
-    tally.fruitful += Int(fetch.harvest.new.passages > 0)
-    if is_evidence(fetch) { tally.overall.add(fetch) }
+    tally.fruitful += Int(fetch.harvest.new.passages > filler_left_out(fetch, policy))
+    if is_evidence(fetch, policy) { tally.overall.add(fetch, policy) }
   }
 
   // The window grows with the branch, so that a short dry spell doesn't condemn a large one.
@@ -90,8 +103,9 @@ pub fn measure(fetches: [Fetch], members: [Size], policy: Policy) -> Tally {
   for member in reverse members {
     if tally.recent.fetches == window { break }
     fetch = fetches[member]
-    if not is_evidence(fetch) { continue }
-    tally.recent.add(fetch)
+    if not is_evidence(fetch, policy) { continue }
+    tally.recent.add(fetch, policy)
+    tally.recent_filler += filler_left_out(fetch, policy)
     tally.recent_like_calendar += Int(fetch.is_like_calendar)
     tally.recent_with_text += Int(fetch.has_text)
   }
@@ -99,9 +113,9 @@ pub fn measure(fetches: [Fetch], members: [Size], policy: Policy) -> Tally {
   tally
 }
 
-fn Rate.add(edit self, fetch: Fetch) {
+fn Rate.add(edit self, fetch: Fetch, policy: Policy) {
   @fetches += 1
-  @passages += yield_of(fetch)
+  @passages += yield_of(fetch, policy)
 }
 
 // `parts` are the branches directly below this one.
@@ -120,7 +134,7 @@ pub fn judge(tally: Tally, parts: [Judged], policy: Policy) -> Verdict {
   if not tally.recent.is_below(policy.min_yield) { return :productive }
   if parts.any(part => part.verdict is :productive | :mixed) { return :mixed }
   if small_parts_yield_text(parts, policy) { return :mixed }
-  :exhausted(cause(tally))
+  :exhausted(cause(tally, policy))
 }
 
 // Only the sample and the yields decide whether a branch is exhausted. So neither its own name nor
@@ -158,8 +172,10 @@ fn small_parts_yield_text(parts: [Judged], policy: Policy) -> Bool {
   not small.is_empty() and not pooled.is_below(policy.min_yield)
 }
 
-fn cause(tally: Tally) -> Cause {
+fn cause(tally: Tally, policy: Policy) -> Cause {
   if tally.recent_like_calendar * 2 > tally.recent.fetches { return :calendar }
+  with_filler = Rate { ..tally.recent, passages: tally.recent.passages + tally.recent_filler }
+  if not with_filler.is_below(policy.min_yield) { return :template }
   if tally.recent_with_text == 0 { return :no_text }
   if tally.fruitful * 4 > tally.addresses { :dried_up } else { :maze }
 }

@@ -1,8 +1,10 @@
 import ./helpers { Page, crawl_of, pages, stamped, stories }
 
-fn judged(log: [Page], parts: [Judged] = []) -> Judged {
-  tally = measure(crawl_of(log).fetches, List.filled_by(log.size, i => Size(i)), Policy {})
-  Judged { tally, verdict: judge(tally, parts, Policy {}) }
+const counting = Policy { counts_filler: true }
+
+fn judged(log: [Page], parts: [Judged] = [], policy: Policy = Policy {}) -> Judged {
+  tally = measure(crawl_of(log).fetches, List.filled_by(log.size, i => Size(i)), policy)
+  Judged { tally, verdict: judge(tally, parts, policy) }
 }
 
 fn fresh(count: Size) -> List<Page> { pages(count, "/fresh/#", "Story $.") }
@@ -23,7 +25,7 @@ test "fetching the same addresses again neither fills the sample nor exhausts a 
 
 test "dated posts that are fetched again with only a fresh timestamp stay productive" {
   posts = stories("/2024/03/14/#")
-  recrawled = judged(stamped(posts + posts))
+  recrawled = judged(stamped(posts + posts), policy: each(Policy {}, counting))
   expect recrawled.verdict == :productive and recrawled.tally.new.passages == 500
   expect recrawled.tally.recent == Rate { passages: 75, fetches: 25 }
   expect recrawled.tally.overall == Rate { passages: 301, fetches: 100 }
@@ -84,9 +86,10 @@ test "dated pages with their own words are productive" {
   expect judged(diary).verdict == :productive
 }
 
-test "a candidate isn't a date, so election results stay productive" {
-  expect judged(pages(20, "/results?candidate=#", "Candidate # won # votes.")).verdict
-    == :productive
+test "a candidate isn't a date, so election results are productive if filler is counted" {
+  results = pages(20, "/results?candidate=#", "Candidate # won # votes.")
+  expect judged(results, policy: counting).verdict == :productive
+  expect judged(results).verdict == :exhausted(:template)
 }
 
 test "dated pages whose words differ in their vowel signs are productive" {
@@ -116,8 +119,10 @@ test "empty days are a calendar under any run-together name for a date, but not 
     written = if is_upper { name.upper_ascii() } else { name }
     tail = if is_alone { "/e?{written}=#" } else { "/e?view=list&{written}=#&lang=en" }
     is_hinted = ["calend", "kalend"].any(hint => name.contains(hint))
-    expect judged(pages(20, tail, "No events on # January.")).verdict
-      == if is_hinted { calendar } else { verdict }
+    log = pages(20, tail, "No events on # January.")
+    expect judged(log, policy: counting).verdict == if is_hinted { calendar } else { verdict }
+    expect judged(log).verdict
+      == if is_hinted or verdict == calendar { calendar } else { :exhausted(:template) }
   }
 }
 
@@ -169,4 +174,34 @@ test "copies still make a calendar if the date isn't all in the path, or isn't i
 
 test "empty pages below a date have no text" {
   expect judged(pages(20, "/2024/03/photo-#.png", "")).verdict == :exhausted(:no_text)
+}
+
+fn figures(count: Size) -> List<Page> { pages(count, "/figures/#", "It rose by #.") }
+
+test "a template maze's latest fetches reach the minimum yield with their filler" {
+  expect judged(copies(20) + figures(10)).verdict == :exhausted(:template)
+  expect judged(copies(20) + figures(9)).verdict == :exhausted(:maze)
+  expect judged(copies(20) + fresh(6) + figures(5)).verdict == :exhausted(:template)
+
+  // Filler that's counted isn't counted again for the name.
+  expect judged(copies(40) + figures(9), policy: counting).verdict == :exhausted(:maze)
+}
+
+test "a fetch that found only filler hasn't dried up, unless filler is counted" {
+  expect judged(figures(20) + copies(20)).verdict == :exhausted(:maze)
+  expect judged(figures(20) + copies(20), policy: counting).verdict == :exhausted(:dried_up)
+  expect judged(stamped(fresh(20)) + copies(20)).verdict == :exhausted(:dried_up)
+}
+
+test "small parts that yield only filler protect the branch above them only if it's counted" {
+  for (policy, verdict) in [(Policy {}, Verdict.exhausted(:maze)), (counting, Verdict.mixed)] {
+    expect judged(copies(100), [judged(figures(5), policy: policy)], policy).verdict == verdict
+  }
+}
+
+test "stories that are fetched again with only a fresh timestamp stay productive" {
+  log = stamped(stories("/news/#") + stories("/news/#"))
+  expect judged(log).verdict == :productive
+  expect judged(log).tally.recent == Rate { passages: 75, fetches: 25 }
+  expect judged(log, policy: counting).tally.recent == Rate { passages: 50, fetches: 50 }
 }
