@@ -100,3 +100,23 @@ pub fn news_site() -> List<Page> {
     + pages(31, "/news/#?print=1", "Story  $.")
     + pages(25, "/events/2031/01/#", "No events on # January.")
 }
+
+const months =
+  ("January February March April May June July August September October November December").words()
+    .map(name => "{name}")
+
+// A hundred months from January 2024 on. In the tail, # stands for the page's number, DATE for
+// its year and month, and NAME for its year and its month's name.
+pub fn empty_months(tail: Str) -> List<Page> {
+  List.filled_by(100, i => {
+    (year, month) = (2024 + i / 12, i % 12)
+    date = "{year}/{(month + 1).zero_pad(2)}"
+    Page {
+      tail: tail
+        .replace("#", "{i + 1}")
+        .replace("DATE", date)
+        .replace("NAME", "{year}/{months[month].lower_ascii()}"),
+      text: "{months[month]} {year}\nNo events.",
+    }
+  })
+}

@@ -16,6 +16,8 @@ pub data Impact {
   lost: Amount,
   // How many of those passages only change an earlier one's date.
   redated: Int,
+  // The part of the lost text that's filler.
+  filler: Amount,
   // The text that the corpus would lack altogether, beyond what the accepted exclusions lose.
   irreplaceable: Amount,
 }
@@ -103,17 +105,25 @@ pub fn assess(crawl: Crawl, rule: Pattern, accepted: [Pattern]) -> Impact {
   claim result.addresses == sample(crawl.fetches, rule)
   claim is_exact(result.lost, crawl.fetches, rule)
 
-  var members = List<Size>(), addresses = 0, lost = Amount {}
+  var members = List<Size>(), addresses = 0, lost = Amount {}, filler = Amount {}
   for index, fetch in crawl.fetches {
     if rule.matches(fetch.address) {
       members.push(index)
       addresses += Int(not fetch.is_revisit)
       lost.add(fetch.harvest.new)
+      filler.add(fetch.filler.amount)
     }
   }
 
   redated = members.sum(member => crawl.fetches[member].redated)
-  Impact { members, addresses, lost, redated, irreplaceable: irreplaceable(crawl, rule, accepted) }
+  Impact {
+    members,
+    addresses,
+    lost,
+    redated,
+    filler,
+    irreplaceable: irreplaceable(crawl, rule, accepted),
+  }
 }
 
 // Two mirrors can each be excluded for nothing, but not both, so a page only counts as a source if

@@ -1,4 +1,4 @@
-import ./helpers { Page, crawl_of, news_site, origin, pages, random_log }
+import ./helpers { Page, crawl_of, empty_months, news_site, origin, pages, random_log }
 import ./pattern
 import ./tree
 
@@ -66,7 +66,11 @@ fn amount_of(sentences: [Text]) -> Amount {
   Amount { passages: sentences.size, characters: sentences.sum(each => each.size) }
 }
 
-test "both losses match a plain model's" (seed: u64, first: u8, second: u8) {
+test "both losses, and the filler that's lost, match a plain model's" (
+  seed: u64,
+  first: u8,
+  second: u8,
+) {
   log = random_log(seed)
   if log.is_empty() { return }
   crawl = crawl_of(log)
@@ -74,18 +78,21 @@ test "both losses match a plain model's" (seed: u64, first: u8, second: u8) {
   (rule, accepted) =
     (branches[first % branches.size].pattern, branches[second % branches.size].pattern)
 
-  var seen = Set<Text>(), first_found = List<Text>()
+  var seen = Set<Text>(), first_found = List<Text>(), frames = Set<Text>(), filler = List<Text>()
   for page in log {
     for sentence in sentences_in(page) {
-      if seen.add(sentence) and rule.matches(helpers.address_at(page.tail)) {
-        first_found.push(sentence)
-      }
+      if not seen.add(sentence) { continue }
+      is_filler = not frames.add(pattern.skeleton(sentence))
+      if not rule.matches(helpers.address_at(page.tail)) { continue }
+      first_found.push(sentence)
+      if is_filler { filler.push(sentence) }
     }
   }
 
   missing = collected_without(log, [accepted]).difference(collected_without(log, [accepted, rule]))
   impact = assess(crawl, rule, [accepted])
   expect impact.lost == amount_of(first_found) and impact.irreplaceable == amount_of(missing.keys())
+  expect impact.filler == amount_of(filler)
 }
 
 fn proposed(log: [Page]) -> List<Text> {
@@ -106,23 +113,6 @@ fn reviewed(log: [Page], policy: Policy = Policy {}) -> List<Text> {
     proposal = propose(crawl, branch, policy, []) else panic("a candidate is proposed")
     figures = "{proposal.impact.members.size} fetches, {proposal.impact.lost.passages} lost"
     "{proposal.pattern.label_from(0)} {proposal.cause.label}, {figures}"
-  })
-}
-
-const months =
-  ("January February March April May June July August September October November December").words()
-    .map(name => "{name}")
-
-// A hundred months from January 2024 on. In the tail, # stands for the page's number, and DATE for
-// its year and month.
-fn empty_months(tail: Str) -> List<Page> {
-  List.filled_by(100, i => {
-    (year, month) = (2024 + i / 12, i % 12)
-    date = "{year}/{(month + 1).zero_pad(2)}"
-    Page {
-      tail: tail.replace("#", "{i + 1}").replace("DATE", date),
-      text: "{months[month]} {year}\nNo events.",
-    }
   })
 }
 

@@ -30,6 +30,7 @@ pub fn show(review: Review, policy: Policy, fetches_read: Size) {
     fact("", "{impact.redated.with_commas()} of them only changing another's date")
   }
 
+  if impact.filler.passages > 0 { fact("Filler", "{amount(impact.filler)} of that") }
   fact("Nowhere else", "{amount(impact.irreplaceable)} on no other allowed page")
   fact("Rule", shortened(regex.write(review.pattern)))
 

@@ -3,7 +3,10 @@ import io
 import random
 import system { FakeDisk }
 import ./exclusions { Exclusions }
-import ./helpers { Page, address_at, log_text, news_site, pages, spelled }
+import ./helpers {
+  Page, address_at, empty_months, empty_searches, log_text, news_site, pages, spelled, stamped,
+  stories,
+}
 import ./pattern { Pattern }
 import ./review { Review }
 
@@ -418,4 +421,84 @@ test "a stated loss is always exact for as many fetches as the screen says" (see
     (fetches, _, lost) = plain_figures(log[..stated else panic("it's a number")], rule)
     expect shown.contains(if is_review { "lost {lost} passage" } else { " {fetches} {lost} dup" })
   }
+}
+
+// Opens the review of the one proposal, and returns the screen.
+fn Screen.review_only_proposal(edit self) -> Text {
+  expect @press("2").contains("Proposals (1)")
+  @press("\r")
+}
+
+fn losses(lost: Str, filler: Str) -> Text {
+  "Would have lost {lost} of new text\nFiller {filler} of that\n"
+}
+
+test "a session maze that stamps its pages is a template maze, once it has its minimum sample" {
+  log = stamped(pages(101, "/forum;sid=#", "Please sign in.")[1..])
+  var screen = Screen.new(log[..19])
+  expect screen.press("").contains("Proposals (0)")
+  screen.append(log[19..20])
+  expect screen.press("").contains(`/forum;sid={n} 20 21 1.05 0.10 template maze`)
+  expect screen.press("").contains("Proposals (1)")
+  screen.append(log[20..])
+  expect screen.press("").contains(`/forum;sid={n} 100 101 1.01 0.00 template maze`)
+
+  shown = screen.review_only_proposal()
+  expect shown.contains("These pages fill in a template, and little else changes.")
+  expect shown.contains(losses("101 passages (1,813 characters)", "99 passages (1,782 characters)"))
+  expect shown.contains("Nowhere else 101 passages (1,813 characters)")
+}
+
+fn russian_searches() -> List<Page> {
+  letters = "абвгдежзик".char_list()
+  List.filled_by(100, i => {
+    word = "щёл{letters[i / 10]}{letters[i % 10]}"
+    Page {
+      tail: "/search?q={word.percent_encode()}",
+      text: "Results for {word}\nNothing was found.",
+    }
+  })
+}
+
+test "searches that echo their address are a template maze, in any script" {
+  // Escapes have digits, so they fall into numbered branches below the one that's proposed.
+  (log, label) = each((empty_searches(), "/search?q=*"), (russian_searches(), "/search?q…"))
+  var screen = Screen.new(log)
+  shown = screen.review_only_proposal()
+  expect shown.contains("https://a.org{label} template maze")
+  expect shown.contains(losses("101 passages (1,516 characters)", "99 passages (1,485 characters)"))
+}
+
+test "stamped stories stay productive, and their stamped copies are a template maze" {
+  var screen = Screen.new(stamped(stories("/news/#")
+    .flat_map(story => { [story, Page { ..story, tail: "{story.tail}?print=1" }] })))
+  expect screen.press("").contains("(itself) 100 400 4.00 3.00 productive")
+
+  shown = screen.review_only_proposal()
+  expect shown.contains(`https://a.org/news/{n}?print=1 template maze`)
+  all_of_it = "100 passages (1,800 characters)"
+  expect shown.contains(losses(all_of_it, all_of_it))
+}
+
+test "stories that are fetched again with fresh stamps aren't proposed" {
+  (tail, counts_filler) =
+    each(("/news/#", false), ("/2024/03/14/#", false), ("/2024/03/14/#", true))
+  var screen = Screen.new(stamped(stories(tail) + stories(tail)), Policy { counts_filler })
+  shown = screen.press("")
+  expect shown.contains(`/{n} 200 500 2.50 3.00 productive`) and shown.contains("Proposals (0)")
+}
+
+test "a calendar has no filler, in either setting" {
+  policy = Policy { counts_filler: each(false, true) }
+  var screen = Screen.new(empty_months("/events/DATE/list"), policy)
+  shown = screen.review_only_proposal()
+  expect shown.contains("endless calendar") and shown.contains("Would have lost 101 passages")
+  expect screen.app.review?.finding.impact().filler.passages == 0 and not shown.contains("\nFiller")
+}
+
+test "a calendar whose addresses name their months is a template maze" {
+  var screen = Screen.new(empty_months("/e/NAME"))
+  shown = screen.review_only_proposal()
+  expect shown.contains("template maze")
+  expect shown.contains(losses("101 passages (1,026 characters)", "99 passages (1,006 characters)"))
 }
