@@ -3,15 +3,19 @@ import extra/term_ui as ui
 import extra/tui { Run, Style }
 import ./regex
 import ./review { Review }
-import ./samples { Sample }
+import ./samples { Kind, Sample }
 import ./verdict { Policy }
 import ./wording {
   amount, as_of, bold, caution, counted, dim, good, per_fetch, shortened, state_of,
 }
 
+// Italics set filler apart on a terminal that has no colors too.
+const filler_style = Style { color: :yellow, italic: true }
+
 pub fn show(review: Review, policy: Policy, fetches_read: Size) {
   (state, style) = state_of(review.verdict, review.tally, policy)
   impact = review.finding.impact()
+  has_filler = impact.filler.passages > 0
   ui.separator()
   ui.styled_text([
     Run { text: "{shortened(review.pattern.label())}  ", style: bold },
@@ -30,13 +34,18 @@ pub fn show(review: Review, policy: Policy, fetches_read: Size) {
     fact("", "{impact.redated.with_commas()} of them only changing another's date")
   }
 
-  if impact.filler.passages > 0 { fact("Filler", "{amount(impact.filler)} of that") }
+  if has_filler { fact("Filler", "{amount(impact.filler)} of that") }
   fact("Nowhere else", "{amount(impact.irreplaceable)} on no other allowed page")
   fact("Rule", shortened(regex.write(review.pattern)))
 
   title = "Sample page {review.shown_sample + 1} of {review.samples.size}"
   sample = review.samples[review.shown_sample]
-  ui.panel("{title}: {sample.pick.description}", height: :fill, () => sample_page(sample))
+  aside = if has_filler and sample.pick is :richest { " that isn't filler" } else { "" }
+  ui.panel(
+    "{title}: {sample.pick.description}{aside}",
+    height: :fill,
+    () => sample_page(sample, has_filler),
+  )
 }
 
 fn advice(review: Review) -> Text {
@@ -60,15 +69,30 @@ fn fact(name: Str, value: Str, style: Style = Style {}) {
   })
 }
 
-fn sample_page(sample: Sample) {
+fn sample_page(sample: Sample, branch_has_filler: Bool) {
   ui.label(sample.address, style: Style { underline: true })
   new = counted(sample.new_passages, "new passage", "new passages")
-  ui.label("Line {sample.line} of the log, with {new}. Repeated text is dimmed.", style: dim)
+  source = "Line {sample.line} of the log, with {new}"
+  if branch_has_filler {
+    ui.label("{source}, {sample.filler_passages.with_commas()} of them filler.", style: dim)
+    ui.styled_text([
+      Run { text: "Repeated text is dimmed. ", style: dim },
+      Run { text: "Filler is in yellow italics.", style: filler_style },
+    ])
+  } else {
+    ui.label("{source}. Repeated text is dimmed.", style: dim)
+  }
+
   ui.scroll("sample {sample.member}", () => match sample.content {
     :pieces([]) => ui.text("(This page has no text.)", style: dim)
-    :pieces(pieces) => ui.styled_text(pieces.map(piece => {
-      Run { text: piece.text, style: if piece.is_new { good } else { dim } }
-    }))
+    :pieces(pieces) =>
+      ui.styled_text(pieces.map(piece => { Run { text: piece.text, style: style_of(piece.kind) } }))
     :unavailable(reason) => ui.text(reason, style: caution)
   })
+}
+
+table style_of(kind: Kind) -> Style {
+  :repeated => dim
+  :new      => good
+  :filler   => filler_style
 }

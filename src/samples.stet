@@ -15,7 +15,8 @@ pub table Pick | description: Str {
   first        | "the first"
 }
 
-pub data Piece { text: Text, is_new: Bool }
+pub type Kind = repeated | new | filler
+pub data Piece { text: Text, kind: Kind }
 pub type Content = pieces(List<Piece>) | unavailable(reason: Text)
 
 pub data Sample {
@@ -25,6 +26,8 @@ pub data Sample {
   address: Text,
   line: Size,
   new_passages: Int,
+  // How many of those are filler.
+  filler_passages: Int,
   content: Content,
 }
 
@@ -53,6 +56,7 @@ pub fn choose(log: Path, crawl: Crawl, members: [Size]) -> List<Sample> {
       address: fetch.address.text,
       line: fetch.place.line,
       new_passages: fetch.harvest.new.passages,
+      filler_passages: fetch.filler.amount.passages,
       content: load(log, crawl, fetch),
     })
   }
@@ -66,8 +70,12 @@ pub fn still_represent(chosen: [Sample], crawl: Crawl, members: [Size]) -> Bool 
   chosen.first()?.member == members[richest] and chosen.all(sample => members.has(sample.member))
 }
 
+// The richest page has the most new characters that aren't filler.
 fn find_richest(crawl: Crawl, members: [Size]) -> Size? {
-  members.find_max_by(member => crawl.fetches[member].harvest.new.characters)
+  members.find_max_by(member => {
+    fetch = crawl.fetches[member]
+    fetch.harvest.new.characters - fetch.filler.amount.characters
+  })
 }
 
 fn load(log: Path, crawl: Crawl, fetch: Fetch) -> Content {
@@ -78,12 +86,16 @@ fn load(log: Path, crawl: Crawl, fetch: Fetch) -> Content {
 
   page = Entry.parse(line else return gone) catch _ { return gone }
   if page.address != fetch.address { return gone }
-  :pieces(excerpt(page.text, crawl.corpus.new_passages(passages.split(page.text), fetch.harvest)))
+  new = crawl.corpus.new_passages(passages.split(page.text), fetch.harvest)
+  :pieces(excerpt(page.text, new, Set.of(fetch.filler.passages.map(each => Int(each.position)))))
 }
 
-// A long page's excerpt is moved along, if that's needed to show some of its new text.
-fn excerpt(text: Str, new: [Passage]) -> List<Piece> {
-  start = if new.first() is some(first)
+// A long page's excerpt is moved along, if that's needed to show some of its new text, and for
+// choice some that isn't filler. `filler` has positions in `new`.
+fn excerpt(text: Str, new: [Passage], filler: Set<Int>) -> List<Piece> {
+  var best = 0
+  while filler.has(best) { best += 1 }
+  start = if (new.get(best) else new.first()) is some(first)
       and first.start > excerpt_bytes / 2
       and text.size > excerpt_bytes {
     first.start
@@ -93,15 +105,19 @@ fn excerpt(text: Str, new: [Passage]) -> List<Piece> {
 
   end = start + text[start..].first_bytes(excerpt_bytes).size
   var pieces = List<Piece>(), at = start
-  if start > 0 { pieces.push(Piece { text: "[…] ", is_new: false }) }
-  for passage in new {
+  if start > 0 { pieces.push(Piece { text: "[…] ", kind: :repeated }) }
+  for position, passage in new {
+    if passage.start < start { continue }
     if passage.start >= end { break }
-    pieces.push(Piece { text: text[at..passage.start], is_new: false })
+    pieces.push(Piece { text: text[at..passage.start], kind: :repeated })
     at = min(passage.end, end)
-    pieces.push(Piece { text: text[passage.start..at], is_new: true })
+    pieces.push(Piece {
+      text: text[passage.start..at],
+      kind: if filler.has(position) { :filler } else { :new },
+    })
   }
 
-  pieces.push(Piece { text: text[at..end], is_new: false })
-  if end < text.size { pieces.push(Piece { text: " […]", is_new: false }) }
+  pieces.push(Piece { text: text[at..end], kind: :repeated })
+  if end < text.size { pieces.push(Piece { text: " […]", kind: :repeated }) }
   pieces.filter(piece => not piece.text.is_empty())
 }

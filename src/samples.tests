@@ -20,9 +20,9 @@ test "the richest page comes first, with its new text marked, and none comes twi
   expect samples.map(sample => (sample.pick, sample.line))
     == [(:richest, 2), (:latest, 3), (:first, 1)]
   expect samples[0].content == :pieces([
-    Piece { text: "Old.", is_new: false },
-    Piece { text: " Fresh words.", is_new: true },
-    Piece { text: " Old.", is_new: false },
+    Piece { text: "Old.", kind: :repeated },
+    Piece { text: " Fresh words.", kind: :new },
+    Piece { text: " Old.", kind: :repeated },
   ])
 }
 
@@ -31,8 +31,8 @@ test "a repeated ending is dimmed" {
     pages(1, "/a", "We met John there.") + pages(1, "/b", "Print view\n\nWe met\nJohn there.")
   )
   expect choose("log", crawl, [1])[0].content == :pieces([
-    Piece { text: "Print view\n\n", is_new: true },
-    Piece { text: "We met\nJohn there.", is_new: false },
+    Piece { text: "Print view\n\n", kind: :new },
+    Piece { text: "We met\nJohn there.", kind: :repeated },
   ])
 }
 
@@ -40,7 +40,7 @@ test "a long page is shown from its new text" {
   filler = "Déjà vu. ".repeat(3000)
   crawl = crawl_in_log(pages(1, "/a", filler) + pages(1, "/b", "{filler}Fresh. {filler}"))
   :pieces(pieces) = choose("log", crawl, [1])[0].content else panic("it's in the log")
-  expect pieces.size == 4 and pieces[1] == Piece { text: " Fresh.", is_new: true }
+  expect pieces.size == 4 and pieces[1] == Piece { text: " Fresh.", kind: :new }
   expect pieces[0].text == "[…] " and pieces[3].text == " […]"
 }
 
@@ -48,4 +48,34 @@ test "another page is never shown in a sample's place" {
   crawl = crawl_in_log(pages(1, "/a", "One."))
   io.save("log", each("", log_text(pages(1, "/b", "Two."))))
   expect choose("log", crawl, [0])[0].content == :unavailable("This page is no longer in the log.")
+}
+
+test "filler is marked apart, and doesn't make a page the richest" {
+  crawl = crawl_in_log(
+    pages(1, "/a", "Made at 1.")
+      + pages(1, "/b", "Made at 2. Made at 3. Made at 4.")
+      + pages(1, "/c", "Made at 1. Made at 5. Fresh words.")
+  )
+  samples = choose("log", crawl, [0, 1, 2])
+  expect samples.map(sample => (sample.line, sample.new_passages, sample.filler_passages))
+    == [(3, 2, 1), (2, 3, 3), (1, 1, 0)]
+  expect samples[0].content == :pieces([
+    Piece { text: "Made at 1.", kind: :repeated },
+    Piece { text: " Made at 5.", kind: :filler },
+    Piece { text: " Fresh words.", kind: :new },
+  ])
+}
+
+test "a long page is shown from its first new text that isn't filler, or else from its filler" {
+  padding = "Déjà vu. ".repeat(3000)
+  (ending, first) = each(
+    ("Fresh.", Piece { text: " Fresh.", kind: :new }),
+    ("", Piece { text: " Made at 2.", kind: :filler }),
+  )
+
+  crawl = crawl_in_log(
+    pages(1, "/a", "{padding}Made at 1.") + pages(1, "/b", "{padding}Made at 2. {padding}{ending}")
+  )
+  :pieces(pieces) = choose("log", crawl, [1])[0].content else panic("it's in the log")
+  expect pieces[..2] == [Piece { text: "[…] ", kind: :repeated }, first]
 }

@@ -340,7 +340,9 @@ test "as the log grows, a review's samples are its own pages, and begin with its
     lines = matched.map(fetch => fetch.place.line)
     expect review.samples.all(sample => lines.has(sample.line))
     expect review.samples[0].line
-      == matched.max_by(fetch => fetch.harvest.new.characters)?.place.line
+      == matched.max_by(
+        fetch => fetch.harvest.new.characters - fetch.filler.amount.characters
+      )?.place.line
     _ = screen.press(right.repeat(rng.below(3)))
   }
 }
@@ -501,4 +503,34 @@ test "a calendar whose addresses name their months is a template maze" {
   shown = screen.review_only_proposal()
   expect shown.contains("template maze")
   expect shown.contains(losses("101 passages (1,026 characters)", "99 passages (1,006 characters)"))
+}
+
+// The 10th page has a sentence of its own, and the 20th has more filler than that.
+fn uneven_searches() -> List<Page> {
+  var log = empty_searches()
+  log[9].text.add("\nMaps of the old harbor are kept upstairs.")
+  log[19].text.add("\nResults for 1001\nResults for 1002\nResults for 1003")
+  log
+}
+
+// The style of the last text on the screen that has these words.
+fn Screen.style_of(edit self, words: Str) -> Style? {
+  @render().runs().flat_map(row => row).last_where(run => run.text.contains(words))?.style
+}
+
+test "a review begins with the most new text that isn't filler, and shows filler apart" {
+  var screen = Screen.new(uneven_searches())
+  shown = screen.review_only_proposal()
+  expect shown.contains("template maze")
+  expect shown.contains(
+    losses("105 passages (1,592 characters)", "102 passages (1,527 characters)")
+  )
+  expect shown.contains("Sample page 1 of 5: the most new text that isn't filler")
+  expect shown.contains("Line 10 of the log, with 2 new passages, 1 of them filler.")
+
+  explained = screen.style_of("Filler is in yellow italics.")
+  expect explained == Style { color: :yellow, italic: true }
+  expect screen.style_of("Results for zahgp") == explained
+  expect screen.style_of("Nothing was found.") == dim
+  expect screen.style_of("Maps of the old harbor") == Style { color: :green }
 }
