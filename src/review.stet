@@ -3,7 +3,7 @@ import ./crawl { Fetch }
 import ./monitor { Monitor }
 import ./pattern { Pattern }
 import ./proposal { Impact, Proposal }
-import ./samples { Sample }
+import ./samples { Quote, Sample }
 import ./verdict { Tally, Verdict }
 
 pub type Finding =
@@ -29,6 +29,8 @@ pub type Review {
   pub readonly fetches_read: Size,
   pub readonly samples: List<Sample> = [],
   pub readonly shown_sample: Size = 0,
+  // This is none if the branch has no filler.
+  pub readonly quote: Quote? = none,
 }
 
 // The review's loss and samples are those of its own pattern, over all the fetches that have been
@@ -56,8 +58,10 @@ pub fn Review.open(watcher: Monitor, wanted: Pattern, accepted: [Pattern]) -> Re
   claim if result is some(review) { review.is_fair(watcher) }
 
   review = try without_samples(watcher, wanted, accepted)
-  pages = samples.choose(watcher.log, watcher.crawl, review.finding.impact().members)
-  Review { ..review, samples: pages }
+  members = review.finding.impact().members
+  pages = samples.choose(watcher.log, watcher.crawl, members)
+  quote = samples.quote(watcher.log, watcher.crawl, members)
+  Review { ..review, samples: pages, quote }
 }
 
 // Brings the figures up to date. The curator may be reading a sample, so those are only picked
@@ -67,14 +71,15 @@ pub fn Review.refreshed(self, watcher: Monitor, accepted: [Pattern]) -> Review? 
 
   review = try without_samples(watcher, @pattern, accepted)
   members = review.finding.impact().members
+  quote = samples.quote(watcher.log, watcher.crawl, members, @quote)
   has_finished_reading = @finding is :still_reading(_) and review.finding is not :still_reading(_)
   if not has_finished_reading and samples.still_represent(@samples, watcher.crawl, members) {
-    return Review { ..review, samples: @samples, shown_sample: @shown_sample }
+    return Review { ..review, samples: @samples, shown_sample: @shown_sample, quote }
   }
 
   pages = samples.choose(watcher.log, watcher.crawl, members)
   shown_sample = pages.find_where(page => page.member == @samples[@shown_sample].member) else 0
-  Review { ..review, samples: pages, shown_sample }
+  Review { ..review, samples: pages, shown_sample, quote }
 }
 
 fn without_samples(watcher: Monitor, wanted: Pattern, accepted: [Pattern]) -> Review? {

@@ -3,7 +3,7 @@ import extra/term_ui as ui
 import extra/tui { Run, Style }
 import ./regex
 import ./review { Review }
-import ./samples { Kind, Sample }
+import ./samples { Kind, Quote, Sample }
 import ./verdict { Policy }
 import ./wording {
   amount, as_of, bold, caution, counted, dim, good, per_fetch, shortened, state_of,
@@ -35,6 +35,7 @@ pub fn show(review: Review, policy: Policy, fetches_read: Size) {
   }
 
   if has_filler { fact("Filler", "{amount(impact.filler)} of that") }
+  if review.quote is some(quote) { commonest_filler(quote) }
   fact("Nowhere else", "{amount(impact.irreplaceable)} on no other allowed page")
   fact("Rule", shortened(regex.write(review.pattern)))
 
@@ -63,10 +64,25 @@ fn advice(review: Review) -> Text {
 }
 
 fn fact(name: Str, value: Str, style: Style = Style {}) {
+  named(name, () => ui.text(value, style: style, width: :fill))
+}
+
+fn named(name: Str, value: fn()) {
   ui.row(gap: 1, () => {
     ui.label(name, style: dim, width: :fixed(15))
-    ui.text(value, style: style, width: :fill)
+    value()
   })
+}
+
+// The count comes first, since a long quotation is cut off at the edge of the screen.
+fn commonest_filler(quote: Quote) {
+  example = match quote.line {
+    :text(text) => "“{text}”"
+    :unavailable(reason) => "one that can't be shown. {reason}"
+  }
+
+  count = quote.frame.filler_passages.with_commas()
+  named("Commonest", () => ui.label("{count} like {example}", width: :fill))
 }
 
 fn sample_page(sample: Sample, branch_has_filler: Bool) {

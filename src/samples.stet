@@ -1,8 +1,9 @@
 // Picks some of a pattern's pages for a curator to read, and fetches their text from the log.
 import io
+import unicode
 import ./crawl { Crawl, Fetch }
 import ./entry { Entry }
-import ./passages { Passage }
+import ./passages { Fingerprint, Passage }
 
 // No more of a page than this is shown, since it's laid out again for every frame.
 const excerpt_bytes = 20_000
@@ -30,6 +31,14 @@ pub data Sample {
   filler_passages: Int,
   content: Content,
 }
+
+// How much filler a frame has among some fetches. The earliest is given by its fetch's position in
+// the crawl, and its own among that page's new passages.
+pub data FrameCount { earliest: (Size, u32), filler_passages: Int }
+
+// The earliest filler passage of the frame that has the most.
+pub data Quote { frame: FrameCount, line: QuotedLine }
+pub type QuotedLine = text(Text) | unavailable(reason: Text)
 
 // `members` are positions in the crawl. The richest page comes first, because it's the best
 // argument against an exclusion.
@@ -78,16 +87,62 @@ fn find_richest(crawl: Crawl, members: [Size]) -> Size? {
   })
 }
 
-fn load(log: Path, crawl: Crawl, fetch: Fetch) -> Content {
-  gone = Content.unavailable("This page is no longer in the log.")
-  line = io.open(log).read_exact(fetch.place.offset, fetch.place.size) catch e {
-    return :unavailable("Can't read the log: {e}")
+// Returns none if the members have no filler. The log isn't read if `earlier` has the same passage.
+pub fn quote(log: Path, crawl: Crawl, members: [Size], earlier: Quote? = none) -> Quote? {
+  frame = try commonest_frame(crawl, members)
+  if earlier is some(known) and known.frame.earliest == frame.earliest {
+    return Quote { ..known, frame }
   }
 
-  page = Entry.parse(line else return gone) catch _ { return gone }
-  if page.address != fetch.address { return gone }
+  (member, position) = frame.earliest
+  text = reread(log, crawl, crawl.fetches[member]).one_line(position) catch e {
+    return Quote { frame, line: :unavailable(e.reason) }
+  }
+
+  Quote { frame, line: :text(text) }
+}
+
+// The frames stay in the order of their earliest filler, so that one wins a tie.
+fn commonest_frame(crawl: Crawl, members: [Size]) -> FrameCount? {
+  var frames = Map<Fingerprint, FrameCount>()
+  for member in members {
+    for passage in crawl.fetches[member].filler.passages {
+      first = FrameCount { earliest: (member, passage.position), filler_passages: 0 }
+      frames.get_or_insert(passage.frame, first).filler_passages += 1
+    }
+  }
+
+  frames.values().max_by(frame => frame.filler_passages)
+}
+
+fn load(log: Path, crawl: Crawl, fetch: Fetch) -> Content {
+  page = reread(log, crawl, fetch) catch e { return :unavailable(e.reason) }
+  filler = Set.of(fetch.filler.passages.map(each => Int(each.position)))
+  :pieces(excerpt(page.text, page.new, filler))
+}
+
+// A page's text, and the passages that were new when it was fetched.
+data Reread { text: Text, new: List<Passage> }
+data Unavailable { reason: Text }
+
+const gone = Unavailable { reason: "This page is no longer in the log." }
+
+fn reread(log: Path, crawl: Crawl, fetch: Fetch) -> Reread {
+  line = io.open(log).read_exact(fetch.place.offset, fetch.place.size) catch e {
+    fail Unavailable { reason: "Can't read the log: {e}" }
+  }
+
+  page = Entry.parse(line else fail gone) catch _ { fail gone }
+  if page.address != fetch.address { fail gone }
   new = crawl.corpus.new_passages(passages.split(page.text), fetch.harvest)
-  :pieces(excerpt(page.text, new, Set.of(fetch.filler.passages.map(each => Int(each.position)))))
+  Reread { text: page.text, new }
+}
+
+// One of the new passages, with a single space for each run of spaces and line breaks.
+fn Reread.one_line(self, position: Size) -> Text {
+  passage = @new.get(position) else fail gone
+  unicode.words(unicode.trim(@text[passage.start..passage.end]).first_bytes(excerpt_bytes))
+    .join(" ")
 }
 
 // A long page's excerpt is moved along, if that's needed to show some of its new text, and for

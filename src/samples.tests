@@ -79,3 +79,30 @@ test "a long page is shown from its first new text that isn't filler, or else fr
   :pieces(pieces) = choose("log", crawl, [1])[0].content else panic("it's in the log")
   expect pieces[..2] == [Piece { text: "[…] ", kind: :repeated }, first]
 }
+
+fn quoted(crawl: Crawl, members: [Size], earlier: Quote? = none) -> (Int, QuotedLine)? {
+  found = try quote("log", crawl, members, earlier)
+  (found.frame.filler_passages, found.line)
+}
+
+test "the branch's commonest frame is quoted by its earliest filler, and the earlier wins a tie" {
+  texts = ["Ash 0. Elm 0.", "Fresh. Elm 1. Ash 1.", "Ash 2. Elm 2.", "Ash 3."]
+  crawl = crawl_in_log(texts.flat_map(text => pages(1, "/", text)))
+  expect quoted(crawl, [0]) is none
+  expect quoted(crawl, [0, 1, 2]) == (2, :text("Elm 1."))
+  expect quoted(crawl, [0, 1, 2, 3]) == (3, :text("Ash 1."))
+  expect quoted(crawl, [2, 3]) == (2, :text("Ash 2."))
+}
+
+test "a wrapped passage is quoted on one line" {
+  crawl = crawl_in_log(pages(2, "/#", "Old.\n  Made\r\nat\t#\u{2028}by  hand\n"))
+  expect quoted(crawl, [0, 1]) == (1, :text("Made at 1 by hand"))
+}
+
+test "other text is never quoted in a passage's place, and one that's been read is kept" {
+  crawl = crawl_in_log(pages(3, "/#", "Elm #."))
+  earlier = quote("log", crawl, [0, 1])
+  io.save("log", each("", log_text(pages(3, "/#", "Ash #."))))
+  expect quoted(crawl, [0, 1, 2]) == (2, :unavailable("This page is no longer in the log."))
+  expect quoted(crawl, [0, 1, 2], earlier) == (2, :text("Elm 1."))
+}

@@ -534,3 +534,12 @@ test "a review begins with the most new text that isn't filler, and shows filler
   expect screen.style_of("Nothing was found.") == dim
   expect screen.style_of("Maps of the old harbor") == Style { color: :green }
 }
+
+test "a review quotes its commonest filler, and keeps up with the log" {
+  var screen = Screen.new(uneven_searches())
+  expect screen.review_only_proposal().contains("\nCommonest 102 like “Results for zahgh”\n")
+  screen.append(pages(1, "/search?q=oak", "Results for oak"))
+  expect screen.press("").contains("\nCommonest 103 like “Results for zahgh”\n")
+  screen.append(pages(105, "/search?q=elm$", "Busy since #."))
+  expect screen.press("").contains("\nCommonest 104 like “Busy since 1.”\n")
+}
