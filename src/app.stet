@@ -62,6 +62,13 @@ pub fn App.tick(edit self) {
   @next_learning = end + (end - start) * rest_factor
 }
 
+// This is for the lists, so there's no review to refresh.
+pub fn App.switch_filler(edit self) {
+  @monitor.switch_filler()
+  @proposals.redraw(undecided(@monitor, @exclusions.patterns, @dismissed))
+  @refresh_tree()
+}
+
 fn App.reload_exclusions(edit self) {
   selected = copy @exclusions.patterns.get(@selected_exclusion)
   has_changed = @exclusions.reload() catch e {

@@ -112,3 +112,10 @@ pub fn Monitor.learn(edit self) {
   @is_complete = @follower.is_caught_up()
   @is_stale = false
 }
+
+// Switches between leaving filler out and counting it, and learns every site's tree afresh.
+pub fn Monitor.switch_filler(edit self) {
+  @policy.counts_filler = not @policy.counts_filler
+  @trees.clear()
+  @learn()
+}

@@ -49,6 +49,9 @@ pub fn show(edit app: App) {
       :proposals => proposals_tab(edit app)
       :accepted => accepted_tab(edit app)
     }
+
+    help = if app.monitor.policy.counts_filler { "leave filler out" } else { "count filler" }
+    if ui.is_pressed(:char('f'), help: help) { app.switch_filler() }
   }
 
   if ui.is_pressed(:char('q'), help: "quit") { ui.quit() }
@@ -76,9 +79,10 @@ fn totals(monitor: Monitor) {
 
   fetches = counted(monitor.crawl.fetches.size, "fetch", "fetches")
   passages = counted(monitor.crawl.corpus.lengths.size, "new passage", "new passages")
-  ui.row(gap: 2, () => {
+  ui.row(gap: 1, () => {
     ui.label("{fetches}, {passages}", style: bold)
     ui.spacer()
+    if monitor.policy.counts_filler { ui.label("filler counted,", style: caution) }
     ui.label(progress, style: if is_following { dim } else { caution })
   })
 }

@@ -543,3 +543,100 @@ test "a review quotes its commonest filler, and keeps up with the log" {
   screen.append(pages(105, "/search?q=elm$", "Busy since #."))
   expect screen.press("").contains("\nCommonest 104 like “Busy since 1.”\n")
 }
+
+test "f switches between leaving filler out and counting it, at once and in any list" {
+  var screen = Screen.new(empty_searches())
+  io.remove("log")  // So it can't be read again.
+  tab = each("1", "2", "3")
+  expect screen.press(tab).contains("f count filler")
+
+  counted = screen.press("f")
+  expect counted.contains("Proposals (0)") and counted.contains("filler counted")
+  expect screen.press("1").contains("/search?q=* 100 101 1.01 1.00 productive")
+
+  left_out = screen.press("{tab}f")
+  expect left_out.contains("Proposals (1)") and not left_out.contains("filler counted")
+  expect screen.press("1").contains("/search?q=* 100 101 1.01 0.00 template maze")
+}
+
+test "a review says when filler is counted, shows it either way, and doesn't switch" {
+  var screen = Screen.new(uneven_searches())
+  shown = screen.press("f{down}\rf")
+  expect shown.contains("filler counted") and shown.contains("/search?q=* productive")
+  expect shown.contains("Filler 102 passages") and shown.contains("102 like “Results for zahgh”")
+  expect shown.contains("Line 10 of the log, with 2 new passages, 1 of them filler.")
+}
+
+test "switching changes no exclusion" {
+  var screen = Screen.new(empty_searches())
+  expect screen.press("2ff\ra").contains("Accepted (1)")
+  saved = io.read_text("out")
+  shown = screen.press("1f")
+  expect shown.contains("/search?q=* 100 101 1.01 1.00 excluded") and shown.contains("Accepted (1)")
+  expect io.read_text("out") == saved
+}
+
+test "switching changes no dismissal" {
+  var screen = Screen.new(empty_searches())
+  expect screen.press("2\rd").contains("Dismissed")
+  expect screen.press("ff").contains("Proposals (0)")
+}
+
+test "filler is still counted after the log is replaced" {
+  var screen = Screen.new(news_site())
+  _ = screen.press("f")
+  io.save("log", log_text(empty_searches()))
+  screen.wait()
+  expect screen.press("").contains("/search?q=* 100 101 1.01 1.00 productive")
+}
+
+test "switching during a burst of fetches proposes nothing until they've all been read" {
+  var screen = Screen.new(empty_searches(), Policy { counts_filler: true })
+  screen.append(pages(1, "/long", " ".repeat(1 << 20)))
+  shown = screen.press("f")
+  expect shown.contains("0.00 template maze") and shown.contains("Proposals (0)")
+  screen.wait()
+  expect screen.press("").contains("Proposals (1)")
+}
+
+test "after any switching, the lists are those of a program that started so" (seed: u64) {
+  var rng = random.new(seed)
+  var policy = Policy { min_sample: 1 + rng.below(6), counts_filler: rng.below(2) == 0 }
+  log = stamped(helpers.random_log(seed))
+    .map(page => Page { ..page, tail: "{[".uk", ""][rng.below(2)]}{page.tail}" })
+  var screen = Screen.new([], policy)
+  for more in log.chunks(20) {
+    screen.append(more)
+    for _ in 0..rng.below(3) {
+      _ = screen.press("{1 + rng.below(3)}f")
+      policy.counts_filler = not policy.counts_filler
+    }
+  }
+
+  fresh = Screen.new(log, policy).app
+  expect screen.app.monitor.trees == fresh.monitor.trees
+  expect screen.app.tree.rows == fresh.tree.rows
+  expect screen.app.proposals.rows == fresh.proposals.rows
+}
+
+test "the fullest review still has room for its sample at 80 by 24" {
+  folder = "/{"long".repeat(200)}/2024/03"
+  text = "Closed on day #.\nResults for {"more ".repeat(30)}za$\n\nThe end."
+  var screen =
+    Screen.new(pages(30, "{folder}/za$", text), Policy { counts_filler: true, min_yield: 5 })
+  io.append_lines("log", "oops\n")
+  screen.wait()
+  lines = screen.press("2\r").lines().map(line => "{line}")
+  expect lines.count(line => line.contains("more more")) == 2
+  for wanted in [
+    "another's date",
+    "29 like “Results for more",
+    "Rule",
+    "│Closed on day 0.",
+    "filler counted",
+    "Skipped",
+    "a accept",
+  ] {
+    expect lines.any(line => line.contains(wanted))
+  }
+}
