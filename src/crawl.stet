@@ -41,9 +41,13 @@ pub type Crawl {
   // Each fetch's text, and the sentences that it was split into.
   texts: ProofOnly<List<Text>> = proof_only([]),
   pages: ProofOnly<List<List<Sentence>>> = proof_only([]),
+  // Each fetch's new passages, with their frames.
+  framed_pages: ProofOnly<List<List<Framed>>> = proof_only([]),
 }
   claim @pages.size == @fetches.size and have_their_yields(@fetches, @pages)
   claim @corpus.is_faithful() and @corpus.history == @pages.flat_map(page => page)
+  claim have_their_filler(@fetches, @framed_pages)
+  claim @frames.history == @framed_pages.flat_map(page => page)
   claim @texts.size == @pages.size and every at, text in @texts {
     fingerprints_in(@pages[at]) == sentence_fingerprints(without_spacing(text))
   }
@@ -68,6 +72,15 @@ spec fn have_their_yields(fetches: [Fetch], pages: [List<Sentence>]) -> Bool {
 
   pages.size == fetches.size and every at, fetch in fetches {
     fetch.harvest.new.measures(new_on_page(pages[..at].flat_map(page => page), pages[at]))
+  }
+}
+
+// Each fetch's filler is that of its new passages, after those of all the pages before it.
+spec fn have_their_filler(fetches: [Fetch], pages: [List<Framed>]) -> Bool {
+  opaque
+
+  pages.size == fetches.size and every at, fetch in fetches {
+    fetch.filler.is_exact(pages[..at].flat_map(page => page), pages[at])
   }
 }
 
@@ -114,6 +127,7 @@ pub fn Crawl.add(edit self, entry: Entry, place: Place) {
   is_revisit = not @visited.add(entry.address.text)
   @texts = proof_only(@texts + [entry.text])
   @pages = proof_only(@pages + [page])
+  @framed_pages = proof_only(@framed_pages + [new])
   @sites.get_or_insert(entry.address.origin(), []).push(@fetches.size)
   @fetches.push(Fetch {
     address: entry.address,
@@ -128,6 +142,7 @@ pub fn Crawl.add(edit self, entry: Entry, place: Place) {
 
   // The earlier fetches keep their figures, since the pages before them are the same.
   proof one_more_page(old @fetches, old @pages, @fetches[@fetches.size - 1], page)
+  proof one_more_filler(old @fetches, old @framed_pages, @fetches[@fetches.size - 1], new)
 
   // Only the fetch's own site has another member.
   prove @fetches == old @fetches + [@fetches[@fetches.size - 1]]

@@ -70,6 +70,7 @@ pub fn propose(crawl: Crawl, branch: Branch, policy: Policy, accepted: [Pattern]
   claim if result is some(proposal) {
     proposal.pattern == branch.pattern
       and is_exact(proposal.impact.lost, crawl.fetches, branch.pattern)
+      and is_exact_filler(proposal.impact.filler, crawl.fetches, branch.pattern)
   }
 
   proof tree.exhausted_all_the_way_down(branch)
@@ -96,6 +97,12 @@ pub spec fn is_exact(lost: Amount, fetches: [Fetch], rule: Pattern) -> Bool {
     })
 }
 
+pub spec fn is_exact_filler(filler: Amount, fetches: [Fetch], rule: Pattern) -> Bool {
+  matched = fetches.filter(fetch => rule.takes_in(fetch.address))
+  filler.passages == matched.sum(fetch => fetch.filler.amount.passages)
+    and filler.characters == matched.sum(fetch => fetch.filler.amount.characters)
+}
+
 pub fn assess(crawl: Crawl, rule: Pattern, accepted: [Pattern]) -> Impact {
   claim result.members.size == crawl.fetches.count(fetch => rule.takes_in(fetch.address))
   claim every member in result.members {
@@ -104,6 +111,7 @@ pub fn assess(crawl: Crawl, rule: Pattern, accepted: [Pattern]) -> Impact {
 
   claim result.addresses == sample(crawl.fetches, rule)
   claim is_exact(result.lost, crawl.fetches, rule)
+  claim is_exact_filler(result.filler, crawl.fetches, rule)
 
   var members = List<Size>(), addresses = 0, lost = Amount {}, filler = Amount {}
   for index, fetch in crawl.fetches {

@@ -32,3 +32,16 @@ proof fn one_more_page(
 
   prove every at in 0..pages.size + 1 { (pages + [page])[..at] == pages[..at] }
 }
+
+proof fn one_more_filler(
+  fetches: [Fetch],
+  pages: [List<Framed>],
+  added: Fetch,
+  page: List<Framed>,
+) {
+  require have_their_filler(fetches, pages)
+  require added.filler.is_exact(pages.flat_map(each => each), page)
+  claim have_their_filler(fetches + [added], pages + [page])
+
+  prove every at in 0..pages.size + 1 { (pages + [page])[..at] == pages[..at] }
+}
