@@ -115,6 +115,13 @@ pub fn Monitor.learn(edit self) {
 
 // Switches between leaving filler out and counting it, and learns every site's tree afresh.
 pub fn Monitor.switch_filler(edit self) {
+  claim @policy == Policy { ..old @policy, counts_filler: not (old @policy).counts_filler }
+
+  // The trees are those of a monitor that had started with this setting.
+  claim every origin, _ in @crawl.sites {
+    @trees.get(origin) == tree.learn_site(@crawl, origin, @policy)
+  }
+
   @policy.counts_filler = not @policy.counts_filler
   @trees.clear()
   @learn()

@@ -59,10 +59,12 @@ pub fn Branch.find(self, outline: Pattern) -> read Branch? {
 }
 
 // This branch and all those below it count exactly the fetches that their patterns match, and are
-// judged only if those have the minimum sample. None is exhausted if it reaches the minimum yield.
+// judged only if those have the minimum sample. Their yields are those of this policy, and none is
+// exhausted if it reaches the minimum.
 pub spec fn Branch.is_exact(self, fetches: [Fetch], origin: Str, policy: Policy) -> Bool {
   @pattern.origin == origin
     and @tally.counts(fetches.filter(fetch => @pattern.takes_in(fetch.address)))
+    and @tally.has_yields(fetches.filter(fetch => @pattern.takes_in(fetch.address)), policy)
     and (@verdict is :sampling) == (@tally.addresses < policy.min_sample)
     and (@verdict is not :exhausted(_)
       or @tally.recent.passages * 100 < policy.min_yield.units * @tally.recent.fetches)

@@ -51,6 +51,30 @@ pub spec fn Tally.counts(self, counted: [Fetch]) -> Bool {
     and @new.characters == counted.sum(fetch => fetch.harvest.new.characters)
 }
 
+// The tally's yields are those of these fetches, under the policy's setting for filler.
+pub spec fn Tally.has_yields(self, counted: [Fetch], policy: Policy) -> Bool {
+  opaque
+
+  evidence = evidence_in(counted, policy)
+  window = min(evidence.size, max(policy.min_sample, evidence.size / 4))
+  @overall.is_yield_of(evidence, policy)
+    and @recent.is_yield_of(evidence[evidence.size - window..], policy)
+}
+
+spec fn evidence_in(fetches: [Fetch], policy: Policy) -> List<Fetch> {
+  fetches.filter(fetch => not fetch.is_revisit or worth(fetch, policy) > 0)
+}
+
+spec fn Rate.is_yield_of(self, fetches: [Fetch], policy: Policy) -> Bool {
+  @fetches == fetches.size and @passages == fetches.sum(fetch => worth(fetch, policy))
+}
+
+// What a fetch adds to a yield. This must stay apart from `yield_of`, which is proved against it.
+spec fn worth(fetch: Fetch, policy: Policy) -> Int {
+  with_filler = fetch.harvest.new.passages - fetch.redated
+  if policy.counts_filler { with_filler } else { with_filler - fetch.filler.amount.passages }
+}
+
 pub table Cause | label: Str         | explanation: Str {
   calendar      | "endless calendar" | "These addresses step through dates, and little else changes."
   template      | "template maze"    | "These pages fill in a template, and little else changes."
@@ -86,10 +110,18 @@ fn is_evidence(fetch: Fetch, policy: Policy) -> Bool {
 pub fn measure(fetches: [Fetch], members: [Size], policy: Policy) -> Tally {
   claim if every member in members { member < fetches.size } {
     result.counts(members.map(member => fetches[member]))
+      and result.has_yields(members.map(member => fetches[member]), policy)
   }
 
   var tally = Tally { fetches: members.size }
-  for member in members {
+  for at, member in members {
+    invariant every each in members[..at] { each < fetches.size }
+
+    spec done = members[..at].map(each => fetches[each])
+
+    invariant Tally { ..tally, fetches: at }.counts(done)
+    invariant tally.overall.is_yield_of(evidence_in(done, policy), policy)
+
     fetch = fetches[member]
     tally.addresses += Int(not fetch.is_revisit)
     tally.new.add(fetch.harvest.new)
@@ -100,8 +132,16 @@ pub fn measure(fetches: [Fetch], members: [Size], policy: Policy) -> Tally {
 
   // The window grows with the branch, so that a short dry spell doesn't condemn a large one.
   window = max(policy.min_sample, tally.overall.fetches / 4)
-  for member in reverse members {
-    if tally.recent.fetches == window { break }
+  spec counted = members.map(member => fetches[member])
+  for at, member in reverse members {
+    invariant tally.recent.fetches <= window
+    invariant tally.recent.is_yield_of(evidence_in(counted[at..], policy), policy)
+
+    if tally.recent.fetches == window {
+      proof latest_evidence(counted, at + 1, policy)
+      break
+    }
+
     fetch = fetches[member]
     if not is_evidence(fetch, policy) { continue }
     tally.recent.add(fetch, policy)

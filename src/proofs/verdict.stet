@@ -1,4 +1,5 @@
-// Why the parts that are too small to judge have the same yield, whatever the others are named.
+// Why the parts that are too small to judge have the same yield, whatever the others are named, and
+// why the recent yield is that of the latest fetches.
 part of verdict
 
 proof fn same_small_parts(parts: [Judged], others: [Judged]) {
@@ -18,4 +19,16 @@ proof fn same_small_parts(parts: [Judged], others: [Judged]) {
   if parts.size > 0 {
     same_small_parts(parts[..parts.size - 1], others[..parts.size - 1])
   }
+}
+
+// The evidence among the latest fetches is the latest of the evidence.
+proof fn latest_evidence(fetches: [Fetch], start: Int, policy: Policy) {
+  require 0 <= start <= fetches.size
+
+  spec all = evidence_in(fetches, policy)
+  spec latest = evidence_in(fetches[start..], policy)
+  claim latest.size <= all.size and all[all.size - latest.size..] == latest
+
+  prove fetches == fetches[..start] + fetches[start..]
+  prove all == evidence_in(fetches[..start], policy) + latest
 }
