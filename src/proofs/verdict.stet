@@ -28,7 +28,4 @@ proof fn latest_evidence(fetches: [Fetch], start: Int, policy: Policy) {
   spec all = evidence_in(fetches, policy)
   spec latest = evidence_in(fetches[start..], policy)
   claim latest.size <= all.size and all[all.size - latest.size..] == latest
-
-  prove fetches == fetches[..start] + fetches[start..]
-  prove all == evidence_in(fetches[..start], policy) + latest
 }
