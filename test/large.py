@@ -1,6 +1,6 @@
 #!/usr/bin/env python3
 """Runs the demo's crawl at length, and then logs of outsized pages, addresses and site counts,
-and of long lists."""
+of long lists, and of a template maze."""
 import json
 import os
 import subprocess
@@ -32,7 +32,8 @@ with open("outsized.jsonl", "w") as file:
 
 with Screen("outsized.jsonl") as screen:
     screen.press("", r"20,033 fetches, 500,003 new passages.*following the log", seconds=120)
-    screen.press("\r", "Sentence 0")
+    screen.press("\r", "499,999 like “Sentence 1.”.*/unbroken")
+    screen.press("\x1b[D", "Sentence 0")
 
 # Every line of a list with no sentence mark has an ending, which runs to the end of the page.
 lists = [[f"Item {page * 20_000 + n + 1}" for n in range(20_000)] for page in range(10)]
@@ -63,3 +64,22 @@ with Screen("sites.jsonl", "--out", "many.txt") as screen:
     screen.press("2", r"300,000 fetches.*following the log.*Passages lost", seconds=120)
     screen.press("\r", "Would have lost", seconds=10)
     screen.press("a", r"Accepted \(50000\)", seconds=10)
+
+# Each search echoes its address and has a stamp. One has a huge address, and echoes all of it.
+def spelled(number):
+    return "z" + "".join(chr(ord("g") + int(digit)) for digit in str(number))
+
+
+with open("template.jsonl", "w") as file:
+    words = [spelled(n) for n in range(300_000)]
+    for n, word in enumerate(words[:200_000]):
+        fetch(f"https://a.org/search?q={word}", f"Results for {word}\nPage made at {n}")
+        if n == 0:
+            fetch("https://a.org/search?q=" + "+".join(words[200_000:]),
+                  "\n".join(f"Results for {each}" for each in words[200_000:]))
+
+with Screen("template.jsonl") as screen:
+    screen.press("2", r"200,001 fetches, 500,000 new.*following the log.*template maze", seconds=60)
+    screen.press("f", r"filler counted.*Proposals \(0\)", seconds=10)
+    screen.press("f", r"Proposals \(1\)", seconds=10)
+    screen.press("\r", r"Filler +499,998 passages.*299,999 like “Results for ziggggg”", seconds=10)
