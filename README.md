@@ -1,6 +1,6 @@
 # crawl-yield
 
-Is the crawl finding text? This terminal monitor follows a crawler's log, learns the site's address patterns, and shows how much new prose each one yields. It proposes excluding the endless calendars and duplicate mazes, and saves the exclusions that you accept.
+Is the crawl finding text? This terminal monitor follows a crawler's log, learns the site's address patterns, and shows how much new prose each one yields. It proposes excluding the endless calendars, duplicate mazes and template mazes, and saves the exclusions that you accept.
 
     Pattern                           Fetches    New /fetch Lately State
     ▾ https://gazette.example           2,000 13,904   6.95   7.13 productive
@@ -12,7 +12,7 @@ Is the crawl finding text? This terminal monitor follows a crawler's log, learns
     ├─ /forum;session=*                   218      1   0.00   0.00 duplicate maze
     └─ /wiki/*                            216  1,728   8.00   8.00 productive
 
-`{n}` is a number, `*` is any value that has no branch of its own, and `…` includes everything below. **New** counts new passages, which are sentences, headings and list items. **Lately** is the yield that a branch is judged by.
+`{n}` is a number, `*` is any value that has no branch of its own, and `…` includes everything below. **New** counts new passages, which are sentences, headings and list items. **Lately** is the yield that a branch is judged by, which leaves out filler unless you ask for that to be counted.
 
 ## What counts as a repeat
 
@@ -30,11 +30,26 @@ A sentence's last line continues the line directly above it if, up to and includ
 
 A calendar's pages each name their own date. So on an address with a date, text that only changes an earlier page's numbers, or its months and days, is left out of **Lately**. An address has a date if its numbers read as one, or if it has a number and a date's name, such as `month` or `eventDate`. A run-together name counts if what stands directly before its `year`, `month`, `week`, `day` or `date` ends in `start`, `end`, `cal`, `event`, `from` or `to`. So `calmonth` is a date's name, and `candidate` isn't.
 
-That goes by spelling alone. A calendar at `?showmonth=3` is missed, and stays productive. And `photodate` or `fiscalyear` counts whatever it means, so pages there that differ only in their figures are proposed as a calendar.
+That goes by spelling alone. A calendar at `?showmonth=3` is missed, though it may be proposed as a template maze. And `photodate` or `fiscalyear` counts whatever it means, so pages there that differ only in their figures are proposed as a calendar.
 
 An exhausted branch is named an "endless calendar" if more than half of its latest fetches count toward that name. A fetch counts if its address has a date, unless it found no new passage, its path has numbers that read as a date, and a later part of the path has a letter. The path's parts are divided by `/`, and the query isn't in it. So copies at `/2024/03/14/some-post/?replytocom=7` are a duplicate maze.
 
 That can be wrong both ways, though only in the name. A calendar at `/events/2024/01/list` or `/events/2024/01/15.html` is called a maze if its pages don't even name their dates. Copies of a post at `/2024/03/14/123` or `/2024-03-14-some-post` are still called a calendar.
+
+## What counts as filler
+
+A maze's pages are seldom exact copies. They stamp the time in a footer, or echo their address, as in `Results for maple`. Such text is new, but it only fills in a template.
+
+A **word** is a run of letters and digits of any script, with their accents and vowel signs, and its case is ignored. An address's words are those of its path and query, with %-escapes read as UTF-8. A passage's **frame** is its words in order, without those that have a digit, and then without those of its own address. A frame may be empty. If that second step leaves out more than four words, counting repeats, the passage is taken for a title, and has no frame.
+
+A new passage is **filler** if an earlier new passage, on any page or site, had the same frame. One that only changes another's date stays that, and isn't also filler. Filler still counts as new, as lost, and in "Nowhere else", but it's left out of **Lately**. So is a fetch of an address again that found nothing that **Lately** counts.
+
+An exhausted branch is a **template maze** if it isn't an endless calendar, and its latest fetches would reach the minimum yield with their filler. That's a guess, so a review of any branch with filler helps you to check it. It states how much of the loss is filler, and quotes the earliest filler of the commonest frame, with that frame's count. It begins with the page that has the most new characters that aren't filler, and shows filler in yellow italics.
+
+The guess has limits:
+- Real pages that differ only in their figures, such as prices, scores or weather reports, are filler too. So are short entries that differ only in words of their address. If you want those, press `f` or start with `--count-filler`. The top line then says "filler counted", and no exclusion or dismissal changes.
+- In scripts without spaces, such as Chinese, Japanese or Thai, a whole clause is one word. So an echo inside a clause is missed. And a clause with a digit is left out whole, so quite different sentences that have a number in each clause share the empty frame, and are taken for filler.
+- A template is missed if it's filled with words that aren't in the address, such as a month's name or a random tip, or if it echoes more than four words, or spells them differently. Accents count, as does the way that they're encoded, and `ß` isn't `SS`, nor is Turkish `ı` the same as `I`.
 
 ## Running it
 
@@ -53,10 +68,11 @@ The log has a line of JSON for each fetch. Other fields are ignored, and `text` 
 | `--out FILE` | exclusions.txt | where accepted exclusions are saved |
 | `--min-sample N` | 20 | how many different addresses a pattern needs before it's judged |
 | `--min-yield N` | 0.5 | a pattern is exhausted below this many new passages per fetch |
+| `--count-filler` | | start with filler counted, and not left out of the judging |
 
 | Where | Keys |
 |-|-|
-| Lists | `1` `2` `3` or Tab switch between Tree, Proposals and Accepted. ↑ ↓ move, and `q` quits |
+| Lists | `1` `2` `3` or Tab switch between Tree, Proposals and Accepted. ↑ ↓ move, `f` switches between leaving filler out and counting it, and `q` quits |
 | Tree | → opens a branch, ← closes it, and Enter reviews it |
 | Proposals | Enter reviews one |
 | Review | `a` accepts and saves, `d` dismisses, ← → change the sample page, ↑ ↓ scroll it, and Esc goes back |
@@ -68,7 +84,7 @@ The exclusions file has a regular expression on each line, which matches whole a
 
     ^https://gazette\.example/events/[0-9]+/[0-9]+/[0-9]+(#.*)?$
 
-A demo log of a million fetches (860 MB) took 18 seconds and 750 MB to load. At that size, each redrawing of the tree holds up the keys for almost a second. Every ending is remembered, so long lists and menus cost more for their size: two million different lines with no sentence mark took 2 seconds and 260 MB. A long text with no sentence mark is slower still if it's wrapped differently on every page: 10,000 such pages of 1,000 words took 25 seconds.
+A demo log of a million fetches (860 MB) took 17 seconds and 980 MB to load. At that size, each redrawing of the tree, or press of `f`, holds up the keys for almost a second. Every ending is remembered, so long lists and menus cost more for their size: two million different lines with no sentence mark took 2.5 seconds and 310 MB. A long text with no sentence mark is slower still if it's wrapped differently on every page: 10,000 such pages of 1,000 words took 25 seconds. Finding filler adds 15% to 75% to the time, and up to 60% to the memory. It can more than double the time if every address has hundreds of different words, and every page only a few.
 
 ## What's proved, and what's tested
 
@@ -79,13 +95,19 @@ Each of these is proved for every input, and is followed by where its proof stop
 - Spacing can't change the fingerprint of a passage, an ending or a sentence, or a passage's length, or which sentences a page has. So a copy of an earlier page adds nothing, however it's spaced. A page's passages have as many letters as the page does.
 - Texts are compared by fingerprint, which is 128 bits of SHA-256, so different texts are assumed to get different ones. Which characters end a sentence, and which line breaks begin a passage, are only tested.
 
+**Filler**
+- Given the frames of each page's new passages, and which of them only change a date, the filler recorded for a fetch is exactly the passages and characters of the others whose frame an earlier one had.
+- A review's filler figures are exactly the sum of those, for the same fetches as its "Would have lost".
+- Picking out a page's new passages for this, and working out their words and frames, are only tested, against plain models. Frames are compared by fingerprint too.
+
 **Proposals**
 - Each branch of the tree counts exactly the fetches, different addresses, new passages and characters of the fetches that its pattern matches.
 - So does each row of the Proposals list, and it has at least the minimum sample. The tree and the list are exact for the fetches that had been read when they were last redrawn, and "as of fetch N" gives their number.
 - A review's "Would have lost" figures are exact for all the fetches that had been read when it was opened or last redrawn. Its samples are among those fetches, and match its pattern. It offers its pattern only if that has the minimum sample, and the log has been read to its end.
 - Only an exhausted branch is proposed, and no branch at any depth below it is productive or mixed. A branch isn't exhausted if its recent yield reaches the minimum.
+- Given each fetch's figures, every branch's "Lately" and overall yield are exactly those of its fetches under the current setting for filler. A switch leaves each site's tree just as it would be learned afresh with the new setting.
 - Given the samples and yields of a branch and its parts, the names that they're given can't change whether it's exhausted. An exhausted branch with the minimum sample can be proposed under any name.
-- Matching one part of an address, working out the recent yield and drawing the figures are only tested. So is that branches side by side share no address, and that the list leaves out no proposal. That each address has a branch to go to is checked whenever a branch is divided.
+- Matching one part of an address, redrawing the lists after a switch and drawing the figures are only tested. So is that branches side by side share no address, and that the list leaves out no proposal. That each address has a branch to go to is checked whenever a branch is divided.
 
 **Saving**
 - No file is changed except by accepting just after `a` is pressed, or withdrawing just after `w` is.
@@ -97,4 +119,4 @@ Each of these is proved for every input, and is followed by where its proof stop
 - The log's lines depend only on its bytes, wherever the reads of it end. Each one that has ended and isn't blank counts once, as a fetch or as unreadable.
 - Reading the file, noticing that it's been replaced, finding where a line's object ends, and reading a line's JSON are only tested.
 
-Also only tested: learning patterns, spotting calendars, choosing a branch's name, the "Nowhere else" figure and a sample's dimmed text (against plain models), which pages are picked as samples, that accepting reads the latest fetches first, and the screens.
+Also only tested: learning patterns, spotting calendars, choosing a branch's name, the "Nowhere else" figure and a sample's dimmed text (against plain models), which pages are picked as samples, which filler is quoted, that accepting reads the latest fetches first, and the screens.
