@@ -42,7 +42,7 @@ A maze's pages are seldom exact copies. They stamp the time in a footer, or echo
 
 A **word** is a run of letters and digits of any script, with their accents and vowel signs, and its case is ignored. An address's words are those of its path and query, with %-escapes read as UTF-8. A passage's **frame** is its words in order, without those that have a digit, and then without those of its own address. A frame may be empty. If that second step leaves out more than four words, counting repeats, the passage is taken for a title, and has no frame.
 
-A new passage is **filler** if an earlier new passage, on any page or site, had the same frame. One that only changes another's date stays that, and isn't also filler. Filler still counts as new, as lost, and in "Nowhere else", but it's left out of **Lately**. So is a fetch of an address again that found nothing that **Lately** counts.
+A new passage is **filler** if an earlier new passage, on any page or site, had the same frame. One that only changes another's date stays that, and isn't also filler. Filler still counts as new, as lost, and in "Nowhere else", but it's left out of **Lately**. So, in either setting, is a fetch of an address again that found nothing that **Lately** counts.
 
 An exhausted branch is a **template maze** if it isn't an endless calendar, and its latest fetches would reach the minimum yield with their filler. That's a guess, so a review of any branch with filler helps you to check it. It states how much of the loss is filler, and quotes the earliest filler of the commonest frame, with that frame's count. It begins with the page that has the most new characters that aren't filler, and shows filler in yellow italics.
 
