@@ -1,10 +1,13 @@
 # Notes
 
 ## Open questions
-- **While filler is counted, does a fetch that found only filler count toward "dried up"?** Here it does, since it counts toward the yield that dried up. Only the name is affected.
-- **Are `Straße` and `STRASSE` the same word?** Here they aren't, since that would make `Maße` and `Masse` the same too. Nor is an accented letter the same as a letter and a separate accent. Both err toward less filler.
+- **Does an address that has only failed count toward the minimum sample?** Here it doesn't, or one empty page and 19 failures could get a pattern excluded. So a maze that only ever fails is never proposed by itself.
+- **May a section that has only failed be proposed as part of a larger branch?** Not here, if it's too small to judge and the addresses that have only failed would fill a minimum sample. The branch above is "mixed" until the crawler has retried them, and its exhausted parts are still proposed. A section with fewer protects nothing.
+- **Do failed fetches help to learn the patterns?** Here they do, since each needs a branch to be counted in. So they can regroup a site's branches, though they never change the "Lately" of a given pattern.
 
 The owner has settled these as they're answered here.
+- **While filler is counted, does a fetch that found only filler count toward "dried up"?** Here it does, since it counts toward the yield that dried up. Only the name is affected.
+- **Are `Straße` and `STRASSE` the same word?** Here they aren't, since that would make `Maße` and `Masse` the same too. Nor is an accented letter the same as a letter and a separate accent. Both err toward less filler.
 - **Is a part later than a date if it begins with the day?** Here a part is later if the parts before it read as a date by themselves. So copies of the post `/2024/03/10-tips.html` are a maze, but so is a calendar at `/events/2024/01/15.html` whose pages are all the same. Only the name is affected.
 - **What is a passage?** The spec doesn't say. Here it's a sentence, or a heading or list item on a line of its own.
 - **What does "would have lost" count?** It may mean the text that was first found on the excluded pages, or only the text that no other page has. A review states both.
@@ -26,6 +29,8 @@ The owner has settled these as they're answered here.
 8. The name that a branch is given never changes whether it's proposed.
 9. A passage is filler only if an earlier one had the very same words, apart from those with a digit and those in each one's own address.
 10. After any switching, every branch is judged as if the program had started with that setting.
+11. A failed fetch never changes a branch's "Lately", or which text is new.
+12. A log with no failed fetch gives the same answers as it would with no statuses.
 
 ## Other rules
 Passages
@@ -45,6 +50,13 @@ Filler
 - A frame's count, and its earliest filler passage, are those of the branch under review. The quotation is read from the log, as samples are.
 - Switching changes no exclusion or dismissal, and the setting outlasts a log that's replaced. Switching redraws the tree for all the fetches that have been read, so during a burst of them nothing is proposed until the rest have been.
 
+Failed fetches
+- A fetch has failed if its `status` is a whole number, either 429 or from 500 to 599. That goes by value, so `503.0` is one. If a line has several statuses, the last counts.
+- A failed fetch counts as a fetch, and its address as an address, in the totals, the lists and the reviews. It has no text, so it's no source for "Nowhere else".
+- It's left out of "Lately", the joint yield of small branches and the choice of a name. An address's first fetch that doesn't fail is judged as its first.
+- A branch whose fetches have all failed is "sampling", and has a dash for "Lately".
+- A review says how many of its fetches failed, if any did. Failed fetches are picked as samples like any others, and show their status in place of their text.
+
 Patterns
 - Addresses are compared as they're spelled, apart from a #fragment. So http and https are different sites, and the order of a query matters.
 - An address is divided at each `/ ? & = ;`. Whatever follows its 32nd part stays in one branch.
@@ -58,7 +70,7 @@ Verdicts
 - An address has a date if its numbers read as one, or if it has a number and either "calend", "kalend" or a name whose last word is year, month, week, day or date. README.md says when a run-together name counts.
 - The letter that follows a path's date may be of any script, and is taken as it's spelled, so `%C3%A9` has one.
 - On an address with a date, a passage that differs from an earlier one on a dated page, even the same page, only in numbers, punctuation, case or English month and day names is left out of "Lately". It still counts as new, and as lost.
-- A branch with a low yield is "mixed", and isn't proposed, if a branch below it is productive, or if those that are too small to judge reach the minimum yield together.
+- A branch with a low yield is "mixed", and isn't proposed, if a branch below it is productive, or if those that are too small to judge reach the minimum yield together. It's also mixed if one of those has as many addresses that have only failed as the minimum sample.
 - The widest exhausted branches are proposed, but a whole site only if no part of it can be. Any exhausted branch can be accepted from the tree.
 - Nothing is proposed until the log has been read to its end. Accepting reads the latest fetches first, and is refused if they overturn the proposal or can't be read.
 - The lists and an open review show the figures as of the last redrawing, which on a large crawl can be some seconds behind the totals at the top. They then say "as of fetch N".
