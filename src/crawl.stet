@@ -4,7 +4,7 @@ part proofs/crawl
 import ./address { Address }
 import ./calendar
 import ./corpus { Corpus, Harvest }
-import ./entry { Entry }
+import ./entry { Entry, FailedStatus }
 import ./filler { Filler, Framed, Frames }
 import ./follower { Place }
 import ./frame { AddressWords, frame_of }
@@ -15,8 +15,11 @@ import ./reading { sentence_fingerprints, without_spacing }
 pub data Fetch {
   address: Address,
   place: Place,
+  failure: FailedStatus?,
   // The same address was fetched earlier.
   is_revisit: Bool,
+  // This is the address's first fetch that didn't fail.
+  is_first_answer: Bool,
   // The page has a passage. Its harvest may still hold none, if it has only a part of an earlier
   // one.
   has_text: Bool,
@@ -35,7 +38,9 @@ pub type Crawl {
   pub readonly fetches: List<Fetch> = [],
   // The positions in `fetches` for each origin.
   pub readonly sites: Map<Text, List<Size>> = Map(),
-  visited: Set<Text> = Set(),
+  // The addresses that have had a fetch that didn't fail, and those that have had one that did.
+  answered: Set<Text> = Set(),
+  failed: Set<Text> = Set(),
   undated_passages: Set<Fingerprint> = Set(),
   frames: Frames = Frames.new(),
   // Each fetch's text, and the sentences that it was split into.
@@ -55,8 +60,17 @@ pub type Crawl {
   claim @corpus.lengths.size == @fetches.sum(fetch => fetch.harvest.new.passages)
   claim every fetch in @fetches { @sites.has(fetch.address.origin()) }
   claim every origin, members in @sites { lists_site(members, @fetches, origin) }
-  claim every fetch in @fetches { @visited.has(fetch.address.text) }
-  claim every text in @visited {
+  claim every fetch in @fetches {
+    if fetch.failure is none {
+      @answered.has(fetch.address.text)
+    } else {
+      @failed.has(fetch.address.text)
+    }
+  }
+  claim every text in @answered {
+    any fetch in @fetches { fetch.address.text == text and fetch.failure is none }
+  }
+  claim every text in @failed {
     any fetch in @fetches { fetch.address.text == text }
   }
   // So the fetches that aren't revisits all have different addresses.
@@ -124,7 +138,10 @@ pub fn Crawl.add(edit self, entry: Entry, place: Place) {
   filler = @frames.add_page(new)
 
   is_post_copy = is_dated and harvest.new.passages == 0 and calendar.is_below_date(entry.address)
-  is_revisit = not @visited.add(entry.address.text)
+  is_first_answer = entry.failure is none and @answered.add(entry.address.text)
+  is_revisit =
+    @failed.has(entry.address.text) or (not is_first_answer and @answered.has(entry.address.text))
+  if entry.failure is not none { @failed.add(entry.address.text) }
   @texts = proof_only(@texts + [entry.text])
   @pages = proof_only(@pages + [page])
   @framed_pages = proof_only(@framed_pages + [new])
@@ -132,7 +149,9 @@ pub fn Crawl.add(edit self, entry: Entry, place: Place) {
   @fetches.push(Fetch {
     address: entry.address,
     place,
+    failure: entry.failure,
     is_revisit,
+    is_first_answer,
     has_text: not page.is_empty(),
     harvest,
     is_like_calendar: is_dated and not is_post_copy,

@@ -8,8 +8,8 @@ import ./follower { Place }
 
 pub const origin = "https://a.org"
 
-// `tail` is the part of the address after `origin`.
-pub data Page { tail: Text, text: Text }
+// `tail` is the part of the address after `origin`, and `status` is any JSON.
+pub data Page { tail: Text, text: Text, status: Text? = none }
 
 pub fn address_at(tail: Str) -> Address {
   Address.parse("{origin}{tail}") else panic("a test's address is valid")
@@ -38,21 +38,30 @@ pub fn stamped(log: [Page]) -> List<Page> {
   })
 }
 
+pub const story_text = "We saw $. Then $ left. Nobody missed $."
+
 // A hundred pages, numbered from 1, that each have three sentences of their own.
-pub fn stories(tail: Str) -> List<Page> {
-  pages(101, tail, "We saw $. Then $ left. Nobody missed $.")[1..]
-}
+pub fn stories(tail: Str) -> List<Page> { numbered(1, 100, tail, story_text) }
 
 // A hundred searches that find nothing, each for its own word of five letters.
 pub fn empty_searches() -> List<Page> {
   pages(200, "/search?q=za$", "Results for za$\nNothing was found.")[100..]
 }
 
+pub fn with_status(log: [Page], status: Str? = "503") -> List<Page> {
+  log.map(page => Page { ..page, status })
+}
+
+// The pages that are numbered from `first` to `last`, as `pages` makes them.
+pub fn numbered(first: Size, last: Size, tail: Str, text: Str) -> List<Page> {
+  pages(last + 1, tail, text)[first..]
+}
+
 pub fn crawl_of(log: [Page]) -> Crawl {
   var crawl = Crawl.new()
   for index, page in log {
     place = Place { line: index + 1, offset: 0, size: 0 }
-    crawl.add(Entry { address: address_at(page.tail), text: page.text }, place)
+    crawl.add(Entry.parse(log_line(page)) catch e { panic("{e.reason}") }, place)
   }
 
   crawl
@@ -85,13 +94,12 @@ pub fn random_log(seed: u64) -> List<Page> {
   log
 }
 
-pub fn log_text(log: [Page]) -> Text {
-  log
-    .map(
-      page => json.object().put("url", origin + page.tail).put("text", page.text).finish() + "\n"
-    )
-    .join("")
+fn log_line(page: Page) -> Text {
+  fields = `"url":` + json.quote(origin + page.tail) + `,"text":` + json.quote(page.text)
+  if page.status is some(status) { "\{{fields},\"status\":{status}}\n" } else { "\{{fields}}\n" }
 }
+
+pub fn log_text(log: [Page]) -> Text { log.map(log_line).join("") }
 
 // Articles, their printable copies and a calendar. The last printable copy is of a story whose own
 // page hasn't been fetched.

@@ -12,6 +12,8 @@ pub data Impact {
   // The positions in the crawl of the fetches that the pattern matches.
   members: List<Size>,
   addresses: Int,
+  // How many of those addresses have had a fetch that didn't fail.
+  sample: Int,
   // The text that was new when those fetches collected it.
   lost: Amount,
   // How many of those passages only change an earlier one's date.
@@ -76,12 +78,12 @@ pub fn propose(crawl: Crawl, branch: Branch, policy: Policy, accepted: [Pattern]
   proof tree.exhausted_all_the_way_down(branch)
   :exhausted(cause) = branch.verdict else return none
   impact = assess(crawl, branch.pattern, accepted)
-  if impact.addresses < policy.min_sample { return none }
+  if impact.sample < policy.min_sample { return none }
   Proposal { pattern: branch.pattern, cause, impact }
 }
 
 pub spec fn sample(fetches: [Fetch], rule: Pattern) -> Int {
-  fetches.count(fetch => rule.takes_in(fetch.address) and not fetch.is_revisit)
+  fetches.count(fetch => rule.takes_in(fetch.address) and fetch.is_first_answer)
 }
 
 pub spec fn is_exact(lost: Amount, fetches: [Fetch], rule: Pattern) -> Bool {
@@ -109,15 +111,18 @@ pub fn assess(crawl: Crawl, rule: Pattern, accepted: [Pattern]) -> Impact {
     member < crawl.fetches.size and rule.takes_in(crawl.fetches[member].address)
   }
 
-  claim result.addresses == sample(crawl.fetches, rule)
+  claim result.addresses
+    == crawl.fetches.count(fetch => rule.takes_in(fetch.address) and not fetch.is_revisit)
+  claim result.sample == sample(crawl.fetches, rule)
   claim is_exact(result.lost, crawl.fetches, rule)
   claim is_exact_filler(result.filler, crawl.fetches, rule)
 
-  var members = List<Size>(), addresses = 0, lost = Amount {}, filler = Amount {}
+  var members = List<Size>(), addresses = 0, answered = 0, lost = Amount {}, filler = Amount {}
   for index, fetch in crawl.fetches {
     if rule.matches(fetch.address) {
       members.push(index)
       addresses += Int(not fetch.is_revisit)
+      answered += Int(fetch.is_first_answer)
       lost.add(fetch.harvest.new)
       filler.add(fetch.filler.amount)
     }
@@ -127,6 +132,7 @@ pub fn assess(crawl: Crawl, rule: Pattern, accepted: [Pattern]) -> Impact {
   Impact {
     members,
     addresses,
+    sample: answered,
     lost,
     redated,
     filler,

@@ -27,8 +27,13 @@ pub fn show(review: Review, policy: Policy, fetches_read: Size) {
   addresses = counted(impact.addresses, "address", "addresses")
   fact("Sample", "{fetches} of {addresses} {as_of(review.fetches_read, fetches_read)}")
   recent = review.tally.recent
-  lately = "{per_fetch(recent)} per fetch in the last {recent.fetches.with_commas()}"
-  fact("Lately", "{lately}, against a minimum of {policy.min_yield}")
+  if recent.fetches == 0 {
+    fact("Lately", "nothing to go by, since every fetch failed")
+  } else {
+    lately = "{per_fetch(recent)} per fetch in the last {recent.fetches.with_commas()}"
+    fact("Lately", "{lately}, against a minimum of {policy.min_yield}")
+  }
+
   fact("Would have lost", "{amount(impact.lost)} of new text", bold)
   if impact.redated > 0 {
     fact("", "{impact.redated.with_commas()} of them only changing another's date")

@@ -55,7 +55,7 @@ pub spec fn Row.is_fair_proposal(
   policy: Policy,
 ) -> Bool {
   @tally.counts(fetches.filter(fetch => @pattern.takes_in(fetch.address)))
-    and @tally.addresses >= policy.min_sample
+    and @tally.sample >= policy.min_sample
     and any _, site in trees { site.has_exhausted(@pattern, @tally) }
 }
 

@@ -65,7 +65,7 @@ pub spec fn Branch.is_exact(self, fetches: [Fetch], origin: Str, policy: Policy)
   @pattern.origin == origin
     and @tally.counts(fetches.filter(fetch => @pattern.takes_in(fetch.address)))
     and @tally.has_yields(fetches.filter(fetch => @pattern.takes_in(fetch.address)), policy)
-    and (@verdict is :sampling) == (@tally.addresses < policy.min_sample)
+    and (@verdict is :sampling) == (@tally.sample < policy.min_sample)
     and (@verdict is not :exhausted(_)
       or @tally.recent.passages * 100 < policy.min_yield.units * @tally.recent.fetches)
     and every child in @children { child.is_exact(fetches, origin, policy) }
@@ -121,7 +121,7 @@ fn grow(fetches: [Fetch], parent: Pattern, take group: Group, policy: Policy) ->
   }
 
   is_open = not division.groups.is_empty()
-  is_divided = is_open and tally.addresses >= policy.min_sample and stem.steps.size < max_steps
+  is_divided = is_open and tally.sample >= policy.min_sample and stem.steps.size < max_steps
   children = if is_divided { grow_children(fetches, stem, division, policy) } else { [] }
   branch(Pattern { ..stem, is_open }, tally, children, policy)
 }

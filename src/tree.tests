@@ -1,4 +1,5 @@
-import ./helpers { Page, crawl_of, origin, pages, random_log }
+import random
+import ./helpers { Page, crawl_of, origin, pages, random_log, with_status }
 
 fn Branch.flattened(self) -> List<Branch> {
   [self] + @children.flat_map(child => child.flattened())
@@ -71,13 +72,40 @@ test "every branch counts what its pattern matches, and is judged safely" (seed:
   for each in branches {
     matched = crawl.fetches.filter(fetch => each.pattern.matches(fetch.address))
     expect each.tally.fetches == matched.size
-    expect each.tally.addresses == Set.of(matched.map(fetch => fetch.address.text)).size
+    expect each.tally.sample == Set.of(matched.map(fetch => fetch.address.text)).size
     expect each.tally.new.passages == matched.sum(fetch => fetch.harvest.new.passages)
     expect each.children.is_empty()
       or each.children.sum(child => child.tally.fetches) == matched.size
     if each.verdict is :exhausted(_) {
-      expect each.tally.addresses >= policy.min_sample
+      expect each.tally.sample >= policy.min_sample
       expect each.flattened().all(below => below.verdict is not :productive)
     }
+  }
+}
+
+test "a section that has only failed keeps its own branch" {
+  log = ["a", "b", "c", "d", "e"].flat_map(name => pages(1, "/{name}", ""))
+    + with_status(pages(30, "/news/#", "Sorry."))
+  expect drawn(log) == [`/news/{n} 30 sampling`, "/* 5 sampling"]
+}
+
+test "every branch is measured as if its failed fetches weren't in the log" (seed: u64, size: u8) {
+  var rng = random.new(seed), log = List<Page>(), answers = List<Page>()
+  for page in random_log(seed) + random_log(seed) {
+    has_failed = rng.below(3) == 0
+    log.append(with_status([page], if has_failed { "503" } else { "404" }))
+    if not has_failed { answers.push(page) }
+  }
+
+  if log.is_empty() { return }
+  policy = Policy { min_sample: 1 + size % 8, counts_filler: each(false, true) }
+  plain = crawl_of(answers).fetches
+  for each in learn_site(crawl_of(log), origin, policy).flattened() {
+    members = List
+      .filled_by(plain.size, i => Size(i))
+      .filter(member => each.pattern.matches(plain[member].address))
+    expect each.tally.fetches
+      == log.count(page => each.pattern.matches(helpers.address_at(page.tail)))
+    expect Tally { ..each.tally, fetches: members.size } == measure(plain, members, policy)
   }
 }

@@ -11,7 +11,7 @@ pub const default_min_sample: MinSample = 20
 pub const default_min_yield: MinYield = 0.5
 
 pub data Policy {
-  // The number of different addresses that a branch needs before it's judged.
+  // The number of different addresses that have to answer before a branch is judged.
   min_sample: MinSample = default_min_sample,
   // A branch that yields fewer new passages than this per fetch is exhausted.
   min_yield: MinYield = default_min_yield,
@@ -27,14 +27,15 @@ pub fn Rate.is_below(self, minimum: MinYield) -> Bool {
 
 pub data Tally {
   fetches: Int = 0,
-  addresses: Int = 0,
+  // The number of different addresses with a fetch that didn't fail.
+  sample: Int = 0,
   new: Amount = Amount {},
   // The number of new passages that only change an earlier one's date.
   redated: Int = 0,
   // The number of fetches that had anything new, apart from filler that's left out.
   fruitful: Int = 0,
   // The yield over the whole crawl and over its latest part, leaving out redated passages, filler
-  // unless it's counted, and revisits that found nothing else.
+  // unless it's counted, revisits that found nothing else, and failed fetches.
   overall: Rate = Rate {},
   recent: Rate = Rate {},
   // The filler passages that were left out of `recent`.
@@ -46,7 +47,7 @@ pub data Tally {
 // The tally's sample and its new text are exactly those of these fetches.
 pub spec fn Tally.counts(self, counted: [Fetch]) -> Bool {
   @fetches == counted.size
-    and @addresses == counted.count(fetch => not fetch.is_revisit)
+    and @sample == counted.count(fetch => fetch.is_first_answer)
     and @new.passages == counted.sum(fetch => fetch.harvest.new.passages)
     and @new.characters == counted.sum(fetch => fetch.harvest.new.characters)
 }
@@ -62,7 +63,9 @@ pub spec fn Tally.has_yields(self, counted: [Fetch], policy: Policy) -> Bool {
 }
 
 spec fn evidence_in(fetches: [Fetch], policy: Policy) -> List<Fetch> {
-  fetches.filter(fetch => not fetch.is_revisit or worth(fetch, policy) > 0)
+  fetches.filter(fetch => {
+    fetch.failure is none and (fetch.is_first_answer or worth(fetch, policy) > 0)
+  })
 }
 
 spec fn Rate.is_yield_of(self, fetches: [Fetch], policy: Policy) -> Bool {
@@ -101,9 +104,10 @@ fn yield_of(fetch: Fetch, policy: Policy) -> Int {
   fetch.harvest.new.passages - fetch.redated - filler_left_out(fetch, policy)
 }
 
-// Fetching a page again for nothing says nothing about the addresses that haven't been tried.
+// Neither a failure, nor fetching a page again for nothing, says anything about the addresses that
+// haven't been tried.
 fn is_evidence(fetch: Fetch, policy: Policy) -> Bool {
-  not fetch.is_revisit or yield_of(fetch, policy) > 0
+  fetch.failure is none and (fetch.is_first_answer or yield_of(fetch, policy) > 0)
 }
 
 // `members` are the branch's positions in `fetches`, in order.
@@ -123,7 +127,7 @@ pub fn measure(fetches: [Fetch], members: [Size], policy: Policy) -> Tally {
     invariant tally.overall.is_yield_of(evidence_in(done, policy), policy)
 
     fetch = fetches[member]
-    tally.addresses += Int(not fetch.is_revisit)
+    tally.sample += Int(fetch.is_first_answer)
     tally.new.add(fetch.harvest.new)
     tally.redated += fetch.redated
     tally.fruitful += Int(fetch.harvest.new.passages > filler_left_out(fetch, policy))
@@ -160,7 +164,7 @@ fn Rate.add(edit self, fetch: Fetch, policy: Policy) {
 
 // `parts` are the branches directly below this one.
 pub fn judge(tally: Tally, parts: [Judged], policy: Policy) -> Verdict {
-  claim (result is :sampling) == (tally.addresses < policy.min_sample)
+  claim (result is :sampling) == (tally.sample < policy.min_sample)
   claim if result is :exhausted(_) {
     tally.recent.passages * 100 < policy.min_yield.units * tally.recent.fetches
   }
@@ -170,7 +174,7 @@ pub fn judge(tally: Tally, parts: [Judged], policy: Policy) -> Verdict {
     every part in parts { part.verdict is :sampling | :exhausted(_) }
   }
 
-  if tally.addresses < policy.min_sample { return :sampling }
+  if tally.sample < policy.min_sample { return :sampling }
   if not tally.recent.is_below(policy.min_yield) { return :productive }
   if parts.any(part => part.verdict is :productive | :mixed) { return :mixed }
   if small_parts_yield_text(parts, policy) { return :mixed }
@@ -186,7 +190,7 @@ pub proof fn names_decide_nothing(
   other_parts: [Judged],
   policy: Policy,
 ) {
-  require tally.addresses == other.addresses and tally.recent == other.recent
+  require tally.sample == other.sample and tally.recent == other.recent
   require parts.size == other_parts.size and every at, part in parts {
     part.tally.overall == other_parts[at].tally.overall
       and differ_only_in_name(part.verdict, other_parts[at].verdict)
@@ -209,7 +213,7 @@ fn small_parts_yield_text(parts: [Judged], policy: Policy) -> Bool {
     fetches: small.sum(part => part.tally.overall.fetches),
   }
 
-  not small.is_empty() and not pooled.is_below(policy.min_yield)
+  pooled.fetches > 0 and not pooled.is_below(policy.min_yield)
 }
 
 fn cause(tally: Tally, policy: Policy) -> Cause {
@@ -217,5 +221,5 @@ fn cause(tally: Tally, policy: Policy) -> Cause {
   with_filler = Rate { ..tally.recent, passages: tally.recent.passages + tally.recent_filler }
   if not with_filler.is_below(policy.min_yield) { return :template }
   if tally.recent_with_text == 0 { return :no_text }
-  if tally.fruitful * 4 > tally.addresses { :dried_up } else { :maze }
+  if tally.fruitful * 4 > tally.sample { :dried_up } else { :maze }
 }

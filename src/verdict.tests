@@ -1,4 +1,4 @@
-import ./helpers { Page, crawl_of, pages, stamped, stories }
+import ./helpers { Page, crawl_of, pages, stamped, stories, with_status }
 
 const counting = Policy { counts_filler: true }
 
@@ -20,7 +20,7 @@ test "fetching the same addresses again neither fills the sample nor exhausts a 
   expect judged(pages(100, "/", "Home.")).verdict == :sampling
   recrawled = judged(fresh(20) + fresh(20) + fresh(20))
   expect recrawled.verdict == :productive
-  expect recrawled.tally.fetches == 60 and recrawled.tally.addresses == 20
+  expect recrawled.tally.fetches == 60 and recrawled.tally.sample == 20
 }
 
 test "dated posts that are fetched again with only a fresh timestamp stay productive" {
@@ -204,4 +204,41 @@ test "stories that are fetched again with only a fresh timestamp stay productive
   expect judged(log).verdict == :productive
   expect judged(log).tally.recent == Rate { passages: 75, fetches: 25 }
   expect judged(log, policy: counting).tally.recent == Rate { passages: 50, fetches: 50 }
+}
+
+fn outage(count: Size) -> List<Page> { with_status(pages(count, "/down/#", "Sorry, $.")) }
+
+test "an address that has only failed doesn't fill the sample" {
+  expect judged(outage(100)).verdict == :sampling
+  expect judged(copies(19) + outage(100)).verdict == :sampling
+  expect judged(with_status(copies(20)) + copies(20)).verdict == :exhausted(:maze)
+}
+
+test "an address's first fetch that doesn't fail is judged as its first, and no later one is" {
+  failed = with_status(copies(1))
+  tally = judged(fresh(1) + failed + failed + copies(1) + failed + copies(1)).tally
+  expect tally.recent == Rate { passages: 1, fetches: 2 } and tally.sample == 2
+}
+
+test "failed fetches don't change a branch's name" {
+  policy = each(Policy {}, counting)
+  dated = with_status(pages(100, "/events/2031/01/#", "Sorry."))
+  for (log, name) in [
+    (fresh(20) + copies(20), Cause.dried_up),
+    (copies(20), Cause.maze),
+    (pages(20, "/#.png", ""), Cause.no_text),
+  ] {
+    expect judged(log + dated, policy: policy).verdict == :exhausted(name)
+  }
+
+  expect judged(pages(20, "/events/2031/01/#", "None.") + outage(100), policy: policy).verdict
+    == :exhausted(:calendar)
+}
+
+test "failed fetches neither lower nor raise the joint yield of small parts" {
+  policy = each(Policy {}, counting)
+  down = judged(outage(10), policy: policy)
+  expect judged(copies(100), [judged(fresh(1), policy: policy), down], policy).verdict == :mixed
+  expect judged(copies(100), [judged(copies(5)), down], policy).verdict == :exhausted(:maze)
+  expect judged(copies(100), [down], policy).verdict == :exhausted(:maze)
 }

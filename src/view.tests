@@ -4,8 +4,8 @@ import random
 import system { FakeDisk }
 import ./exclusions { Exclusions }
 import ./helpers {
-  Page, address_at, empty_months, empty_searches, log_text, news_site, pages, spelled, stamped,
-  stories,
+  Page, address_at, empty_months, empty_searches, log_text, news_site, numbered, pages, spelled,
+  stamped, stories, story_text, with_status,
 }
 import ./pattern { Pattern }
 import ./review { Review }
@@ -639,4 +639,86 @@ test "the fullest review still has room for its sample at 80 by 24" {
   ] {
     expect lines.any(line => line.contains(wanted))
   }
+}
+
+// The last hundred pages are apologies with this status.
+fn interrupted_news(status: Str?) -> List<Page> {
+  with_status(numbered(1, 300, "/news/#", story_text), "200")
+    + with_status(numbered(301, 400, "/news/#", "Service unavailable."), status)
+}
+
+test "stories stay productive through an outage" {
+  policy = Policy { counts_filler: each(false, true) }
+  var screen = Screen.new(interrupted_news(each("503", "429", "500", "599")), policy)
+  shown = screen.press("")
+  expect shown.contains(`/news/{n} 400 900 2.25 3.00 productive`)
+    and shown.contains("Proposals (0)")
+  review = screen.press("{down}\r")
+  expect review.contains("Lately 3.00 per fetch in the last 75,")
+}
+
+test "apologies with any other status, or none, are taken for pages" {
+  statuses: List<Str?> = ["404", "499", "600", `"503"`, "null", none]
+  var screen = Screen.new(interrupted_news(statuses[each(0..statuses.size)]))
+  shown = screen.review_only_proposal()
+  expect shown.contains(`/news/{n} dried up`) and shown.contains("Lately 0.01 ")
+  expect shown.contains("Would have lost 901 passages")
+  expect not shown.contains("Skipped") and not shown.contains("fail")
+}
+
+test "the text of a failed fetch doesn't save a maze" {
+  var screen = Screen.new(
+    numbered(1, 100, "/shop?p=#", "Nothing here.")
+      + with_status(numbered(101, 110, "/shop?p=#", story_text))
+  )
+  shown = screen.review_only_proposal()
+  expect shown.contains(`/shop?p={n} duplicate maze`) and shown.contains("Sample 110 fetches")
+  expect shown.contains("Lately 0.00 per fetch in the last 25,")
+  expect shown.contains("Would have lost 1 passage (12 characters)")
+}
+
+test "the text of a failed fetch is still new on a later page, and is nowhere else" {
+  ferry = "The ferry is late."
+  var screen = Screen.new(with_status(pages(1, "/a", ferry), "500") + pages(1, "/b", ferry))
+  expect screen.press("").starts_with("2 fetches, 1 new passage ")
+  shown = screen.press("{down}{down}\r")
+  expect shown.contains("https://a.org/b sampling 1/20")
+  expect shown.contains("Would have lost 1 passage (15 characters)")
+  expect shown.contains("Nowhere else 1 passage (15 characters)")
+}
+
+// Appends these pages with a null for each empty text.
+fn Screen.append_with_nulls(edit self, log: [Page]) {
+  io.append_lines("log", log_text(log).replace(`"text":""`, `"text":null`))
+  @wait()
+}
+
+test "retries that find only old text dry a branch up" {
+  news = stories("/news/#")
+  var screen = Screen.new(news)
+  screen.append_with_nulls(with_status(numbered(101, 200, "/news/#", "")))
+  expect screen.press("").contains("Proposals (0)")
+  screen.append(numbered(101, 200, "/news/#", news[0].text))
+  shown = screen.review_only_proposal()
+  expect shown.contains(`/news/{n} dried up`) and shown.contains("Sample 300 fetches")
+  expect shown.contains("Lately 0.00 per fetch in the last 50,")
+  expect shown.contains("Would have lost 300 passages")
+}
+
+test "apologies don't give text to a branch that has none" {
+  var screen = Screen.new([])
+  screen.append_with_nulls(
+    numbered(1, 100, "/img/#", "") + with_status(numbered(101, 130, "/img/#", "Try later."))
+  )
+  shown = screen.review_only_proposal()
+  expect shown.contains(`/img/{n} no text`) and shown.contains("Sample 130 fetches")
+  expect shown.contains("Would have lost 0 passages (0 characters)")
+}
+
+test "a branch whose fetches have all failed has no recent yield, and can't be accepted" {
+  var screen = Screen.new(with_status(pages(30, "/news/#", "Sorry.")))
+  shown = screen.press("")
+  expect shown.contains(`/news/{n} 30 0 0.00 – sampling 0/20`) and shown.contains("Proposals (0)")
+  expect screen.press("{down}\ra").contains("Lately nothing to go by, since every fetch failed")
+  expect not io.exists("out")
 }

@@ -15,7 +15,7 @@ pub const bad = Style { color: :red }
 
 pub fn state_of(verdict: Verdict, tally: Tally, policy: Policy) -> (Text, Style) {
   match verdict {
-    :sampling => ("sampling {tally.addresses}/{policy.min_sample}", dim)
+    :sampling => ("sampling {tally.sample}/{policy.min_sample}", dim)
     :productive => ("productive", good)
     :mixed => ("mixed", caution)
     :exhausted(cause) => (cause.label, bad)
@@ -24,6 +24,7 @@ pub fn state_of(verdict: Verdict, tally: Tally, policy: Policy) -> (Text, Style)
 
 // This rounds down, so that a rate below the minimum is never shown as reaching it.
 pub fn per_fetch(rate: Rate) -> Text {
+  if rate.fetches == 0 { return "–" }  // All of them failed.
   hundredths = rate.passages * 100 / rate.fetches
   "{hundredths / 100}.{(hundredths % 100).zero_pad(2)}"
 }

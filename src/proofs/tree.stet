@@ -205,7 +205,7 @@ pub proof fn exhausted_is_exact(
   require top.is_exact(fetches, origin, policy)
   claim if top.has_exhausted(pattern, tally) {
     tally.counts(fetches.filter(fetch => pattern.takes_in(fetch.address)))
-      and tally.addresses >= policy.min_sample
+      and tally.sample >= policy.min_sample
   }
 
   if top.children.first_where(child => child.has_exhausted(pattern, tally)) is some(child) {
