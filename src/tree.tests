@@ -72,7 +72,8 @@ test "every branch counts what its pattern matches, and is judged safely" (seed:
   for each in branches {
     matched = crawl.fetches.filter(fetch => each.pattern.matches(fetch.address))
     expect each.tally.fetches == matched.size
-    expect each.tally.sample == Set.of(matched.map(fetch => fetch.address.text)).size
+    expect each.tally.addresses == Set.of(matched.map(fetch => fetch.address.text)).size
+    expect each.tally.sample == each.tally.addresses
     expect each.tally.new.passages == matched.sum(fetch => fetch.harvest.new.passages)
     expect each.children.is_empty()
       or each.children.sum(child => child.tally.fetches) == matched.size
@@ -104,8 +105,10 @@ test "every branch is measured as if its failed fetches weren't in the log" (see
     members = List
       .filled_by(plain.size, i => Size(i))
       .filter(member => each.pattern.matches(plain[member].address))
-    expect each.tally.fetches
-      == log.count(page => each.pattern.matches(helpers.address_at(page.tail)))
-    expect Tally { ..each.tally, fetches: members.size } == measure(plain, members, policy)
+    tails =
+      log.map(page => page.tail).filter(tail => each.pattern.matches(helpers.address_at(tail)))
+    without_failures = measure(plain, members, policy)
+    expect each.tally
+      == Tally { ..without_failures, fetches: tails.size, addresses: Set.of(tails).size }
   }
 }

@@ -27,7 +27,8 @@ pub fn Rate.is_below(self, minimum: MinYield) -> Bool {
 
 pub data Tally {
   fetches: Int = 0,
-  // The number of different addresses with a fetch that didn't fail.
+  addresses: Int = 0,
+  // How many of those have had a fetch that didn't fail.
   sample: Int = 0,
   new: Amount = Amount {},
   // The number of new passages that only change an earlier one's date.
@@ -47,6 +48,7 @@ pub data Tally {
 // The tally's sample and its new text are exactly those of these fetches.
 pub spec fn Tally.counts(self, counted: [Fetch]) -> Bool {
   @fetches == counted.size
+    and @addresses == counted.count(fetch => not fetch.is_revisit)
     and @sample == counted.count(fetch => fetch.is_first_answer)
     and @new.passages == counted.sum(fetch => fetch.harvest.new.passages)
     and @new.characters == counted.sum(fetch => fetch.harvest.new.characters)
@@ -89,7 +91,7 @@ pub table Cause | label: Str         | explanation: Str {
 pub type Verdict =
   | sampling
   | productive
-  // Its recent yield is low, but some part of it is still worth fetching.
+  // Its recent yield is low, but some part of it is still worth fetching, or may be.
   | mixed
   | exhausted(Cause)
 
@@ -127,6 +129,7 @@ pub fn measure(fetches: [Fetch], members: [Size], policy: Policy) -> Tally {
     invariant tally.overall.is_yield_of(evidence_in(done, policy), policy)
 
     fetch = fetches[member]
+    tally.addresses += Int(not fetch.is_revisit)
     tally.sample += Int(fetch.is_first_answer)
     tally.new.add(fetch.harvest.new)
     tally.redated += fetch.redated
@@ -174,11 +177,25 @@ pub fn judge(tally: Tally, parts: [Judged], policy: Policy) -> Verdict {
     every part in parts { part.verdict is :sampling | :exhausted(_) }
   }
 
+  // Nor does it take a section that failures have kept from being judged.
+  claim if result is :exhausted(_) {
+    every part in parts {
+      part.tally.sample >= policy.min_sample
+        or part.tally.addresses < part.tally.sample + policy.min_sample
+    }
+  }
+
   if tally.sample < policy.min_sample { return :sampling }
   if not tally.recent.is_below(policy.min_yield) { return :productive }
   if parts.any(part => part.verdict is :productive | :mixed) { return :mixed }
+  if parts.any(part => is_cut_off(part.tally, policy)) { return :mixed }
   if small_parts_yield_text(parts, policy) { return :mixed }
   :exhausted(cause(tally, policy))
+}
+
+// Too few of its addresses have answered for it to be judged, and a whole sample has only failed.
+fn is_cut_off(tally: Tally, policy: Policy) -> Bool {
+  tally.sample < policy.min_sample <= tally.addresses - tally.sample
 }
 
 // Only the sample and the yields decide whether a branch is exhausted. So neither its own name nor
@@ -192,7 +209,9 @@ pub proof fn names_decide_nothing(
 ) {
   require tally.sample == other.sample and tally.recent == other.recent
   require parts.size == other_parts.size and every at, part in parts {
-    part.tally.overall == other_parts[at].tally.overall
+    part.tally.addresses == other_parts[at].tally.addresses
+      and part.tally.sample == other_parts[at].tally.sample
+      and part.tally.overall == other_parts[at].tally.overall
       and differ_only_in_name(part.verdict, other_parts[at].verdict)
   }
 

@@ -242,3 +242,12 @@ test "failed fetches neither lower nor raise the joint yield of small parts" {
   expect judged(copies(100), [judged(copies(5)), down], policy).verdict == :exhausted(:maze)
   expect judged(copies(100), [down], policy).verdict == :exhausted(:maze)
 }
+
+test "a part that failures have kept from being judged protects the branch above it" {
+  expect judged(copies(100), [judged(copies(each(0, 19)) + outage(20))]).verdict == :mixed
+
+  // Retries aren't more addresses, and a part that has its sample is judged by that.
+  for log in [copies(19) + outage(19), outage(19) + outage(19), copies(20) + outage(100)] {
+    expect judged(copies(100), [judged(log)]).verdict == :exhausted(:maze)
+  }
+}

@@ -722,3 +722,15 @@ test "a branch whose fetches have all failed has no recent yield, and can't be a
   expect screen.press("{down}\ra").contains("Lately nothing to go by, since every fetch failed")
   expect not io.exists("out")
 }
+
+test "a section that has only failed isn't proposed along with the maze beside it" {
+  guides = numbered(1, 50, "/docs/guide/#", "")
+  var screen = Screen.new(pages(30, "/docs/print/#", "Same.") + with_status(guides))
+  expect screen.review_only_proposal().contains(`/docs/print/{n} duplicate maze`)
+  _ = screen.press(escape)
+  shown = screen.press("1{down}\r")
+  expect shown.contains("/docs… mixed") and shown.contains("or has been failing.\n")
+
+  screen.append(guides)
+  expect screen.press("").contains("/docs… no text")
+}
