@@ -11,6 +11,8 @@ import ./verdict { Cause, Policy }
 pub data Impact {
   // The positions in the crawl of the fetches that the pattern matches.
   members: List<Size>,
+  // How many of those fetches failed.
+  failed: Int,
   addresses: Int,
   // How many of those addresses have had a fetch that didn't fail.
   sample: Int,
@@ -73,6 +75,7 @@ pub fn propose(crawl: Crawl, branch: Branch, policy: Policy, accepted: [Pattern]
     proposal.pattern == branch.pattern
       and is_exact(proposal.impact.lost, crawl.fetches, branch.pattern)
       and is_exact_filler(proposal.impact.filler, crawl.fetches, branch.pattern)
+      and proposal.impact.failed == failures(crawl.fetches, branch.pattern)
   }
 
   proof tree.exhausted_all_the_way_down(branch)
@@ -84,6 +87,10 @@ pub fn propose(crawl: Crawl, branch: Branch, policy: Policy, accepted: [Pattern]
 
 pub spec fn sample(fetches: [Fetch], rule: Pattern) -> Int {
   fetches.count(fetch => rule.takes_in(fetch.address) and fetch.is_first_answer)
+}
+
+pub spec fn failures(fetches: [Fetch], rule: Pattern) -> Int {
+  fetches.count(fetch => rule.takes_in(fetch.address) and fetch.failure is not none)
 }
 
 pub spec fn is_exact(lost: Amount, fetches: [Fetch], rule: Pattern) -> Bool {
@@ -111,16 +118,19 @@ pub fn assess(crawl: Crawl, rule: Pattern, accepted: [Pattern]) -> Impact {
     member < crawl.fetches.size and rule.takes_in(crawl.fetches[member].address)
   }
 
+  claim result.failed == failures(crawl.fetches, rule)
   claim result.addresses
     == crawl.fetches.count(fetch => rule.takes_in(fetch.address) and not fetch.is_revisit)
   claim result.sample == sample(crawl.fetches, rule)
   claim is_exact(result.lost, crawl.fetches, rule)
   claim is_exact_filler(result.filler, crawl.fetches, rule)
 
-  var members = List<Size>(), addresses = 0, answered = 0, lost = Amount {}, filler = Amount {}
+  var members = List<Size>(), failed = 0, addresses = 0, answered = 0
+  var lost = Amount {}, filler = Amount {}
   for index, fetch in crawl.fetches {
     if rule.matches(fetch.address) {
       members.push(index)
+      failed += Int(fetch.failure is not none)
       addresses += Int(not fetch.is_revisit)
       answered += Int(fetch.is_first_answer)
       lost.add(fetch.harvest.new)
@@ -131,6 +141,7 @@ pub fn assess(crawl: Crawl, rule: Pattern, accepted: [Pattern]) -> Impact {
   redated = members.sum(member => crawl.fetches[member].redated)
   Impact {
     members,
+    failed,
     addresses,
     sample: answered,
     lost,

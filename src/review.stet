@@ -33,14 +33,15 @@ pub type Review {
   pub readonly quote: Quote? = none,
 }
 
-// The review's loss, filler and samples are those of its own pattern, over all the fetches that
-// have been read. It offers that pattern only if it has the minimum sample, and the log has been
-// read to its end.
+// The review's loss, filler, failures and samples are those of its own pattern, over all the
+// fetches that have been read. It offers that pattern only if it has the minimum sample, and the
+// log has been read to its end.
 pub spec fn Review.is_fair(self, watcher: Monitor) -> Bool {
   fetches = watcher.crawl.fetches
   if @fetches_read != fetches.size { return false }
   if not proposal.is_exact(@finding.impact().lost, fetches, @pattern) { return false }
   if not proposal.is_exact_filler(@finding.impact().filler, fetches, @pattern) { return false }
+  if @finding.impact().failed != proposal.failures(fetches, @pattern) { return false }
   if not @has_own_samples(fetches) { return false }
   :proposed(offer) = @finding else return true
   offer.pattern == @pattern

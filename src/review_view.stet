@@ -24,8 +24,9 @@ pub fn show(review: Review, policy: Policy, fetches_read: Size) {
   ui.text(advice(review, policy))
 
   fetches = counted(impact.members.size, "fetch", "fetches")
+  failed = if impact.failed > 0 { " ({impact.failed.with_commas()} failed)" } else { "" }
   addresses = counted(impact.addresses, "address", "addresses")
-  fact("Sample", "{fetches} of {addresses} {as_of(review.fetches_read, fetches_read)}")
+  fact("Sample", "{fetches}{failed} of {addresses} {as_of(review.fetches_read, fetches_read)}")
   recent = review.tally.recent
   if recent.fetches == 0 {
     fact("Lately", "nothing to go by, since every fetch failed")
@@ -110,6 +111,7 @@ fn sample_page(sample: Sample, branch_has_filler: Bool) {
     :pieces([]) => ui.text("(This page has no text.)", style: dim)
     :pieces(pieces) =>
       ui.styled_text(pieces.map(piece => { Run { text: piece.text, style: style_of(piece.kind) } }))
+    :failed(status) => ui.text("(This fetch failed with status {status}.)", style: caution)
     :unavailable(reason) => ui.text(reason, style: caution)
   })
 }

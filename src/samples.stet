@@ -2,7 +2,7 @@
 import io
 import unicode
 import ./crawl { Crawl, Fetch }
-import ./entry { Entry }
+import ./entry { Entry, FailedStatus }
 import ./passages { Fingerprint, Passage }
 
 // No more of a page than this is shown, since it's laid out again for every frame.
@@ -18,7 +18,7 @@ pub table Pick | description: Str {
 
 pub type Kind = repeated | new | filler
 pub data Piece { text: Text, kind: Kind }
-pub type Content = pieces(List<Piece>) | unavailable(reason: Text)
+pub type Content = pieces(List<Piece>) | failed(FailedStatus) | unavailable(reason: Text)
 
 pub data Sample {
   pick: Pick,
@@ -116,6 +116,7 @@ fn commonest_frame(crawl: Crawl, members: [Size]) -> FrameCount? {
 }
 
 fn load(log: Path, crawl: Crawl, fetch: Fetch) -> Content {
+  if fetch.failure is some(status) { return :failed(status) }
   page = reread(log, crawl, fetch) catch e { return :unavailable(e.reason) }
   filler = Set.of(fetch.filler.passages.map(each => Int(each.position)))
   :pieces(excerpt(page.text, page.new, filler))

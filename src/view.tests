@@ -12,6 +12,7 @@ import ./review { Review }
 
 with Fs, Disk, FileInfo, FileControl = FakeDisk.new()
 
+const up = "\x1b[A"
 const down = "\x1b[B"
 const right = "\x1b[C"
 const escape = "\x1b"
@@ -654,6 +655,7 @@ test "stories stay productive through an outage" {
   expect shown.contains(`/news/{n} 400 900 2.25 3.00 productive`)
     and shown.contains("Proposals (0)")
   review = screen.press("{down}\r")
+  expect review.contains("Sample 400 fetches (100 failed) of 400 addresses")
   expect review.contains("Lately 3.00 per fetch in the last 75,")
 }
 
@@ -672,7 +674,7 @@ test "the text of a failed fetch doesn't save a maze" {
       + with_status(numbered(101, 110, "/shop?p=#", story_text))
   )
   shown = screen.review_only_proposal()
-  expect shown.contains(`/shop?p={n} duplicate maze`) and shown.contains("Sample 110 fetches")
+  expect shown.contains(`/shop?p={n} duplicate maze`) and shown.contains("110 fetches (10 failed)")
   expect shown.contains("Lately 0.00 per fetch in the last 25,")
   expect shown.contains("Would have lost 1 passage (12 characters)")
 }
@@ -684,7 +686,12 @@ test "the text of a failed fetch is still new on a later page, and is nowhere el
   shown = screen.press("{down}{down}\r")
   expect shown.contains("https://a.org/b sampling 1/20")
   expect shown.contains("Would have lost 1 passage (15 characters)")
-  expect shown.contains("Nowhere else 1 passage (15 characters)")
+  expect shown.contains("Nowhere else 1 passage (15 characters)") and not shown.contains("fail")
+
+  _ = screen.press(escape)
+  failed = screen.press("{up}\r")
+  expect failed.contains("│https://a.org/a ") and failed.contains("1 fetch (1 failed) of 1 address")
+  expect failed.contains("│(This fetch failed with status 500.) ") and not failed.contains("ferry")
 }
 
 // Appends these pages with a null for each empty text.
@@ -700,7 +707,8 @@ test "retries that find only old text dry a branch up" {
   expect screen.press("").contains("Proposals (0)")
   screen.append(numbered(101, 200, "/news/#", news[0].text))
   shown = screen.review_only_proposal()
-  expect shown.contains(`/news/{n} dried up`) and shown.contains("Sample 300 fetches")
+  expect shown.contains(`/news/{n} dried up`)
+  expect shown.contains("Sample 300 fetches (100 failed) of 200 addresses")
   expect shown.contains("Lately 0.00 per fetch in the last 50,")
   expect shown.contains("Would have lost 300 passages")
 }
@@ -733,4 +741,43 @@ test "a section that has only failed isn't proposed along with the maze beside i
 
   screen.append(guides)
   expect screen.press("").contains("/docs… no text")
+}
+
+test "an open review keeps up with failures, and a retried page shows its own text" {
+  var screen = Screen.new(pages(20, "/maze/#", "Same."))
+  _ = screen.press("2\r")
+  retried = pages(1, "/maze/77", "At last.")
+  screen.append(with_status(retried, "429") + with_status(retried) + retried)
+  expect screen.press("").contains("23 fetches (2 failed) of 21 addresses")
+  expect screen.press(right).contains("│At last. ")
+}
+
+test "the fullest review has room for its failures too, even while it's behind the log" {
+  tail = "/{"long".repeat(200)}/2024/03/za$"
+  text = "Closed on day #.\nResults for {"more ".repeat(30)}za$\n\nThe end."
+  log = pages(30, tail, text) + with_status(numbered(30, 1029, tail, ""))
+  var screen = Screen.new(log, Policy { counts_filler: true, min_yield: 5 })
+  io.append_lines("log", "oops\n")
+  screen.wait()
+  _ = screen.press("2\r")
+  is_behind = each(false, true)
+  if is_behind {
+    screen.append(pages(1, "/a", "") + pages(1, "/long", " ".repeat(1 << 20)))
+  }
+
+  shown = screen.press("")
+  expect shown.contains("addresses as of fetch\n1,030\n") == is_behind
+  for wanted in [
+    "1,030 fetches (1,000 failed) of 1,030 addresses",
+    "another's date",
+    "29 like “Results for more",
+    "Rule",
+    "│Closed on day 0.",
+    "Skipped",
+    "a accept",
+  ] {
+    expect shown.contains(wanted)
+  }
+
+  expect screen.press(right).contains("│(This fetch failed with status 503.) ")
 }
