@@ -67,9 +67,7 @@ pub type Crawl {
       @failed.has(fetch.address.text)
     }
   }
-  claim every text in @answered {
-    any fetch in @fetches { fetch.address.text == text and fetch.failure is none }
-  }
+  claim every text in @answered { has_answered(@fetches, text) }
   claim every text in @failed {
     any fetch in @fetches { fetch.address.text == text }
   }
@@ -79,6 +77,16 @@ pub type Crawl {
       @fetches[later].is_revisit or @fetches[later].address.text != @fetches[earlier].address.text
     }
   }
+  // Just one fetch of an address counts toward a sample, which is the first that didn't fail.
+  claim every later in 0..@fetches.size {
+    @fetches[later].is_first_answer
+      == (@fetches[later].failure is none
+        and not has_answered(@fetches[..later], @fetches[later].address.text))
+  }
+
+spec fn has_answered(fetches: [Fetch], address: Str) -> Bool {
+  any fetch in fetches { fetch.address.text == address and fetch.failure is none }
+}
 
 // Each fetch's figures are those of the text that's new on its page, after all the pages before it.
 spec fn have_their_yields(fetches: [Fetch], pages: [List<Sentence>]) -> Bool {
@@ -112,6 +120,7 @@ pub fn Crawl.add(edit self, entry: Entry, place: Place) {
   claim @fetches.last() is some(added)
     and added.address == entry.address
     and added.place == place
+    and added.failure == entry.failure
     and added.is_revisit
       == any earlier in old @fetches { earlier.address.text == entry.address.text }
   claim @pages == old @pages + [passages.split(entry.text)] and @texts == old @texts + [entry.text]
@@ -119,6 +128,15 @@ pub fn Crawl.add(edit self, entry: Entry, place: Place) {
   // A copy of an earlier page adds nothing, however it's spaced and wherever its lines are broken.
   claim if any earlier in old @texts { without_spacing(earlier) == without_spacing(entry.text) } {
     @fetches.last() is some(added)
+      and added.harvest.new.passages == 0
+      and added.harvest.new.characters == 0
+  }
+
+  // A failed fetch finds nothing, and changes nothing that decides which later text is new.
+  claim if entry.failure is not none {
+    @corpus.history == old @corpus.history
+      and @frames.history == old @frames.history
+      and @fetches.last() is some(added)
       and added.harvest.new.passages == 0
       and added.harvest.new.characters == 0
   }
@@ -135,6 +153,7 @@ pub fn Crawl.add(edit self, entry: Entry, place: Place) {
   harvest = @corpus.add_page(page)
   is_dated = calendar.has_date(entry.address)
   new = framed(entry, @corpus.new_passages(page, harvest), is_dated, edit @undated_passages)
+  prove if entry.failure is not none { page.is_empty() and new.is_empty() }
   filler = @frames.add_page(new)
 
   is_post_copy = is_dated and harvest.new.passages == 0 and calendar.is_below_date(entry.address)

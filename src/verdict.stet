@@ -64,6 +64,14 @@ pub spec fn Tally.has_yields(self, counted: [Fetch], policy: Policy) -> Bool {
     and @recent.is_yield_of(evidence[evidence.size - window..], policy)
 }
 
+// A branch's yields are just what they'd be without its failed fetches.
+pub proof fn failures_change_no_yield(tally: Tally, counted: [Fetch], policy: Policy) {
+  spec answers = counted.filter(fetch => fetch.failure is none)
+  claim tally.has_yields(counted, policy) == tally.has_yields(answers, policy)
+
+  prove evidence_in(counted, policy) == evidence_in(answers, policy)
+}
+
 spec fn evidence_in(fetches: [Fetch], policy: Policy) -> List<Fetch> {
   fetches.filter(fetch => {
     fetch.failure is none and (fetch.is_first_answer or worth(fetch, policy) > 0)
