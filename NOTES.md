@@ -55,7 +55,7 @@ Failed fetches
 - A failed fetch counts as a fetch, and its address as an address, in the totals, the lists and the reviews. It has no text, so it's no source for "Nowhere else".
 - It's left out of "Lately", the joint yield of small branches and the choice of a name. An address's first fetch that doesn't fail is judged as its first.
 - A branch whose fetches have all failed is "sampling", and has a dash for "Lately".
-- A review says how many of its fetches failed, if any did. Failed fetches are picked as samples like any others, and show their status in place of their text.
+- A review says how many of its fetches failed, if any did. Failed fetches are picked as samples too, and show their status in place of their text. But the first sample is a failure only if all the fetches are.
 
 Patterns
 - Addresses are compared as they're spelled, apart from a #fragment. So http and https are different sites, and the order of a query matters.

@@ -79,11 +79,12 @@ pub fn still_represent(chosen: [Sample], crawl: Crawl, members: [Size]) -> Bool 
   chosen.first()?.member == members[richest] and chosen.all(sample => members.has(sample.member))
 }
 
-// The richest page has the most new characters that aren't filler.
+// The richest page has the most new characters that aren't filler. Any page beats a failure, so
+// that a curator always has one to read.
 fn find_richest(crawl: Crawl, members: [Size]) -> Size? {
   members.find_max_by(member => {
     fetch = crawl.fetches[member]
-    fetch.harvest.new.characters - fetch.filler.amount.characters
+    (fetch.harvest.new.characters - fetch.filler.amount.characters, fetch.failure is none)
   })
 }
 

@@ -1,5 +1,5 @@
 import system { FakeDisk }
-import ./helpers { Page, log_text, pages }
+import ./helpers { Page, log_text, pages, with_status }
 import ./monitor { Monitor }
 import ./verdict { Policy }
 
@@ -105,4 +105,12 @@ test "other text is never quoted in a passage's place, and one that's been read 
   io.save("log", each("", log_text(pages(3, "/#", "Ash #."))))
   expect quoted(crawl, [0, 1, 2]) == (2, :unavailable("This page is no longer in the log."))
   expect quoted(crawl, [0, 1, 2], earlier) == (2, :text("Elm 1."))
+}
+
+test "a page with nothing new is still richer than a failure" {
+  down = with_status(pages(4, "/down/#", "Sorry."))
+  crawl = crawl_in_log(pages(1, "/a", "Old.") + down[..1] + pages(1, "/b", "Old.") + down[1..])
+  samples = choose("log", crawl, [1, 2, 3, 4, 5])
+  expect samples[0].content == :pieces([Piece { text: "Old.", kind: :repeated }])
+  expect samples[1..].map(sample => sample.content) == List.filled(4, Content.failed(503))
 }
