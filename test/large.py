@@ -1,6 +1,6 @@
 #!/usr/bin/env python3
 """Runs the demo's crawl at length, and then logs of outsized pages, addresses and site counts,
-of long lists, and of a template maze."""
+of long lists, of a template maze, and of an outage."""
 import json
 import os
 import subprocess
@@ -19,8 +19,8 @@ with Screen("demo.jsonl") as screen:
     screen.press("a", r"Accepted \(1\)")
 
 with open("outsized.jsonl", "w") as file:
-    def fetch(url, text):
-        print(json.dumps({"url": url, "text": text}), file=file)
+    def fetch(url, text, **others):
+        print(json.dumps({"url": url, "text": text, **others}), file=file)
 
     fetch("https://a.org/long", "".join(f"Sentence {n}. " for n in range(500_000)))
     fetch("https://a.org/unbroken", "x" * 5_000_000)
@@ -83,3 +83,20 @@ with Screen("template.jsonl") as screen:
     screen.press("f", r"filler counted.*Proposals \(0\)", seconds=10)
     screen.press("f", r"Proposals \(1\)", seconds=10)
     screen.press("\r", r"Filler +499,998 passages.*299,999 like “Results for ziggggg”", seconds=10)
+
+# A long outage follows the stories, and then the crawler's retries find only an old one.
+with open("outage.jsonl", "w") as file:
+    for n, word in enumerate(words[:100_000]):
+        fetch(f"https://a.org/news/{n}", f"We saw {word}.", status=200)
+    for n in range(100_000, 300_000):
+        fetch(f"https://a.org/news/{n}", f"Sorry, {words[n]}.", status=503)
+
+with Screen("outage.jsonl") as screen:
+    screen.press("", r"300,000 fetches, 100,000 new.*following the log.*Proposals \(0\)", seconds=60)
+    screen.press("\x1b[B\r", r"productive.*300,000 fetches \(200,000 failed\).*1\.00 per fetch")
+    screen.press("\x1b[C", "failed with status 503")
+    with open("outage.jsonl", "a") as file:
+        for n in range(100_000, 300_000):
+            fetch(f"https://a.org/news/{n}", f"We saw {words[0]}.", status=200)
+
+    screen.press("", r"dried up.*500,000 fetches \(200,000 failed\) of 300,000 addresses", seconds=60)
