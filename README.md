@@ -51,6 +51,19 @@ The guess has limits:
 - In scripts without spaces, such as Chinese, Japanese or Thai, a whole clause is one word. So an echo inside a clause is missed. And a clause with a digit is left out whole, so quite different sentences that have a number in each clause share the empty frame, and are taken for filler.
 - A template is missed if it's filled with words that aren't in the address, such as a month's name or a random tip, or if it echoes more than four words, or spells them differently. Accents count, as does the way that they're encoded, and `ß` isn't `SS`, nor is Turkish `ı` the same as `I`.
 
+## What counts as a failed fetch
+
+A site that's overloaded, or is throttling the crawler, answers every address with the same apology. That isn't held against its pages. A fetch has **failed** if its `status` is a whole number, either 429 or from 500 to 599. Any other status, such as 404 or the string `"503"`, is ignored, so a maze of 404s is still proposed.
+
+A failed fetch still needs its `url` and `text`, and counts as a fetch in the totals, the lists and the reviews. But it's taken to have no text, whatever its line says. In either setting for filler, it's left out of **Lately**, of the joint yield of branches that are too small to judge, and of the choice of a branch's name. A review says how many of its fetches failed, and a sample page that failed shows its status in place of its text.
+
+Crawlers retry, so an address's first fetch that doesn't fail is judged as its first. Only then does the address count toward the minimum sample. A branch whose fetches have all failed stays "sampling", with a dash for **Lately**. If a branch is too small to judge, and the addresses in it that have only failed would fill a minimum sample, the branches above it aren't proposed either. They're "mixed", unless they're productive or too small themselves.
+
+That has limits:
+- An apology that's sent with status 200, or logged with no status, is still taken for a page.
+- A maze that only ever fails isn't proposed by itself.
+- Failed addresses still help to learn the patterns, so they can regroup a site's branches.
+
 ## Running it
 
     stet build
@@ -59,14 +72,14 @@ The guess has limits:
 
 To watch it grow, fill the log with `python3 demo/crawl.py 2000 40 > /tmp/crawl.jsonl &` instead.
 
-The log has a line of JSON for each fetch. Other fields are ignored, and `text` may be null.
+The log has a line of JSON for each fetch. `text` may be null, `status` may be left out, and other fields are ignored.
 
-    {"url": "https://gazette.example/news/1", "text": "The ferry is late."}
+    {"url": "https://gazette.example/news/1", "text": "The ferry is late.", "status": 200}
 
 | Option | Default | |
 |-|-|-|
 | `--out FILE` | exclusions.txt | where accepted exclusions are saved |
-| `--min-sample N` | 20 | how many different addresses a pattern needs before it's judged |
+| `--min-sample N` | 20 | how many different addresses a pattern needs before it's judged, apart from those that have only failed |
 | `--min-yield N` | 0.5 | a pattern is exhausted below this many new passages per fetch |
 | `--count-filler` | | start with filler counted, and not left out of the judging |
 
@@ -99,6 +112,13 @@ Each of these is proved for every input, and is followed by where its proof stop
 - Given the frames of each page's new passages, and which of them only change a date, the filler recorded for a fetch is exactly the passages and characters of the others whose frame an earlier one had.
 - A review's filler figures are exactly the sum of those, for the same fetches as its "Would have lost".
 - Picking out a page's new passages for this, and working out their words and frames, are only tested, against plain models. Frames are compared by fingerprint too.
+
+**Failed fetches**
+- Given which fetches failed, such a fetch has no new text, and leaves the passages and frames that have been seen as they were.
+- An address counts toward a sample just once, at its first fetch that doesn't fail. Given each fetch's figures, a branch's "Lately" and overall yield are just what they'd be without its failed fetches.
+- A review's number of failed fetches is exact, for the same fetches as its "Would have lost".
+- Given the figures of a branch's parts, it isn't exhausted if one of them is too small to judge and has a minimum sample of addresses that have only failed.
+- Reading a line's status is only tested. So is that failed fetches change no branch's name or joint yield, and that the other fetches' figures are those of a log without them.
 
 **Proposals**
 - Each branch of the tree counts exactly the fetches, different addresses, new passages and characters of the fetches that its pattern matches.
