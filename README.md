@@ -110,24 +110,27 @@ Each of these is proved for every input, and is followed by where its proof stop
 
 **Filler**
 - Given the frames of each page's new passages, and which of them only change a date, the filler recorded for a fetch is exactly the passages and characters of the others whose frame an earlier one had.
-- A review's filler figures are exactly the sum of those, for the same fetches as its "Would have lost".
+- A review's "Filler" line is exactly the sum of those, for the same fetches as its "Would have lost".
 - Picking out a page's new passages for this, and working out their words and frames, are only tested, against plain models. Frames are compared by fingerprint too.
 
 **Failed fetches**
 - Given which fetches failed, such a fetch has no new text, and leaves the passages and frames that have been seen as they were.
-- An address counts toward a sample just once, at its first fetch that doesn't fail. Given each fetch's figures, a branch's "Lately" and overall yield are just what they'd be without its failed fetches.
+- An address counts toward a sample just once, at its first fetch that doesn't fail.
+- Given each fetch's figures, the "Lately" of the addresses in a branch is just what it would be without their failed fetches.
 - A review's number of failed fetches is exact, for the same fetches as its "Would have lost".
 - Given the figures of a branch's parts, it isn't exhausted if one of them is too small to judge and has a minimum sample of addresses that have only failed.
-- Reading a line's status is only tested. So is that failed fetches change no branch's name or joint yield, and that the other fetches' figures are those of a log without them.
+- Reading a line's status is only tested. So is that failed fetches are left out of a branch's name and of the joint yield of small branches, and that the other fetches' figures are those of a log without them.
+- None of this covers which addresses share a branch, and failed fetches can change that. Even one can merge a productive branch with a maze, and get both proposed. REVIEWS.md has an example.
 
 **Proposals**
 - Each branch of the tree counts exactly the fetches, different addresses, new passages and characters of the fetches that its pattern matches.
 - So does each row of the Proposals list, and it has at least the minimum sample. The tree and the list are exact for the fetches that had been read when they were last redrawn, and "as of fetch N" gives their number.
 - A review's "Would have lost" figures are exact for all the fetches that had been read when it was opened or last redrawn. Its samples are among those fetches, and match its pattern. It offers its pattern only if that has the minimum sample, and the log has been read to its end.
-- Only an exhausted branch is proposed, and no branch at any depth below it is productive or mixed. A branch isn't exhausted if its recent yield reaches the minimum.
-- Given each fetch's figures, every branch's "Lately" and overall yield are exactly those of its fetches under the current setting for filler. A switch leaves each site's tree just as it would be learned afresh with the new setting.
+- Only an exhausted branch is proposed, and no branch at any depth below it is productive or mixed. A branch isn't exhausted if its "Lately" reaches the minimum. That protects the branches that the tree has, and not good pages that share a `{n}` or `*` with a maze.
+- Given each fetch's figures, every branch's "Lately" is exactly that of its fetches under the current setting for filler. A switch leaves each site's tree just as it would be learned afresh with the new setting.
 - Given the samples and yields of a branch and its parts, the names that they're given can't change whether it's exhausted. An exhausted branch with the minimum sample can be proposed under any name.
-- Matching one part of an address, redrawing the lists after a switch and drawing the figures are only tested. So is that branches side by side share no address, and that the list leaves out no proposal. That each address has a branch to go to is checked whenever a branch is divided.
+- Matching one part of an address, redrawing the lists after a switch and drawing the figures are only tested. So is that branches side by side share no address. That each address has a branch to go to is checked whenever a branch is divided.
+- It's only tested that a maze does get proposed, and that small branches which yield text together protect the branch above them.
 
 **Saving**
 - No file is changed except by accepting just after `a` is pressed, or withdrawing just after `w` is.
@@ -139,4 +142,4 @@ Each of these is proved for every input, and is followed by where its proof stop
 - The log's lines depend only on its bytes, wherever the reads of it end. Each one that has ended and isn't blank counts once, as a fetch or as unreadable.
 - Reading the file, noticing that it's been replaced, finding where a line's object ends, and reading a line's JSON are only tested.
 
-Also only tested: learning patterns, spotting calendars, choosing a branch's name, the "Nowhere else" figure and a sample's dimmed text (against plain models), which pages are picked as samples, which filler is quoted, that accepting reads the latest fetches first, and the screens.
+Also only tested: learning patterns, spotting calendars, choosing a branch's name, the "Nowhere else" figure and a sample's dimmed text (against plain models), which pages are picked as samples, which filler is quoted and its count, that accepting reads the latest fetches first, and the screens.
