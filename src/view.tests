@@ -781,3 +781,68 @@ test "the fullest review has room for its failures too, even while it's behind t
 
   expect screen.press(right).contains("│(This fetch failed with status 503.) ")
 }
+
+fn copies(first: Size, last: Size, tail: Str) -> List<Page> {
+  numbered(first, last, tail, "Nothing here.")
+}
+
+fn failures(first: Size, last: Size, tail: Str) -> List<Page> {
+  with_status(numbered(first, last, tail, "Service unavailable."))
+}
+
+// Makes sections below a folder, which have names of letters alone and pages that are copies.
+fn sections(count: Size, folder: Str, size: Size) -> List<Page> {
+  List.filled_by(count, i => copies(1, size, "{folder}/z{spelled(i)}/#")).flat_map(each => each)
+}
+
+test "a failure doesn't merge a productive section with a maze" {
+  var screen = Screen.new(
+    numbered(1, 40, "/forum/1/#", story_text)
+      + copies(1, 100, "/forum/2/#")
+      + failures(1, 1, "/forum/3/#")
+  )
+  tree = screen.press("")
+  expect tree.starts_with("141 fetches") and tree.contains(`/1/{n} 40 120 3.00 3.00 productive`)
+  shown = screen.review_only_proposal()
+  expect shown.contains(`/forum/2/{n} duplicate maze`) and shown.contains("Sample 100 fetches of")
+  expect shown.contains("Would have lost 1 passage (12 characters)")
+}
+
+test "many failed sections don't turn those that answered into a wildcard" {
+  var screen = Screen.new(
+    numbered(1, 40, "/s/essays/#", story_text)
+      + copies(1, 45, "/s/tags/#")
+      + with_status(sections(40, "/s", 6))
+  )
+  expect screen.press("").contains(`/essays/{n} 40 120 3.00 3.00 productive`)
+  shown = screen.review_only_proposal()
+  expect shown.contains(`/s/tags/{n} duplicate maze`) and shown.contains("Sample 45 fetches of")
+}
+
+test "failures don't take a good page out of the wildcard that it keeps productive" {
+  ferry = Page {
+    tail: "/wiki/ferry",
+    text: pages(15, "", "We saw $. ").map(page => page.text).join(""),
+  }
+
+  var screen = Screen.new(copies(1, 30, "/wiki/z$") + [ferry] + failures(1, 4, "/wiki/ferry?rev=#"))
+  expect screen.press("").contains("Proposals (0)")
+}
+
+fn news_and_prints() -> List<Page> {
+  numbered(1, 50, "/news/#", story_text) + copies(1, 100, "/docs/print/#")
+}
+
+test "failures beside a maze don't widen its proposal" {
+  failed = each(
+    failures(1, 1, "/docs/guide/#"),
+    failures(1, 19, "/docs/guide/#"),
+    with_status(sections(20, "/docs", 15)),
+  )
+  (more, fetches) = each((100, "100 fetches"), (110, "110 fetches (10 failed)"))
+  var screen = Screen.new(news_and_prints() + failed + failures(101, more, "/docs/print/#"))
+  shown = screen.review_only_proposal()
+  expect shown.contains(`/docs/print/{n} duplicate maze`) and shown.contains("Sample {fetches} of")
+  _ = screen.press("a")
+  expect io.read_text("out") == `^https://a\.org/docs/print/[0-9]+(#.*)?$` + "\n"
+}
