@@ -94,6 +94,32 @@ pub fn random_log(seed: u64) -> List<Page> {
   log
 }
 
+const folders = [
+  "", "/a", "/a", "/a/1", "/a/2", "/a/3", "/a/b", "/a/zh", "/a/2024", "/a/2025", "/c",
+]
+
+const endings = ["", "/#", "/#", "/z$", "/z$/1", "/#/x", "?p=#", "/z$?p=1", "/p#", "/"]
+
+// Draws a site whose sections overlap, and have sizes near those at which patterns change. Each
+// has stories or copies, and none, some or all of its fetches fail. A few sites are so deep that
+// their addresses end near the last part that's given a branch.
+pub fn log_with_outages(seed: u64) -> List<Page> {
+  var rng = random.new(seed), log = List<Page>()
+  top = if rng.below(8) == 0 { "/d".repeat(28 + rng.below(4)) } else { "" }
+  for section in 0..1 + rng.below(9) {
+    tail = top + folders[rng.below(folders.size)] + endings[rng.below(endings.size)]
+    text = if rng.below(4) == 0 { "Story {spelled(section)} $." } else { "Same." }
+    first = 1 + rng.below(2) * rng.below(12)
+    failures_in_four = [0, 0, 1, 4, 4][rng.below(5)]
+    for page in numbered(first, first + [0, 1, 3, 4, 7, 11][rng.below(6)], tail, text) {
+      log.push(Page { ..page, status: if rng.below(4) < failures_in_four { "503" } else { none } })
+    }
+  }
+
+  if rng.below(2) == 0 { rng.shuffle(edit log) }
+  log
+}
+
 fn log_line(page: Page) -> Text {
   fields = `"url":` + json.quote(origin + page.tail) + `,"text":` + json.quote(page.text)
   if page.status is some(status) { "\{{fields},\"status\":{status}}\n" } else { "\{{fields}}\n" }

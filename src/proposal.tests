@@ -163,3 +163,40 @@ test "copies of dated posts are a duplicate maze" {
   expect reviewed(blog("/2024/MONTH/TITLE.html", "showComment"))
     == [`/2024/{n}/*?showComment={n} duplicate maze, 180 fetches, 0 lost`]
 }
+
+// The rules in the Proposals list, and all those that can be accepted from the tree.
+fn offers(log: [Page], policy: Policy) -> (List<Pattern>, List<Pattern>) {
+  site = tree.learn_site(crawl_of(log), origin, policy)
+  exhausted = below(site).filter(each => each.verdict is :exhausted(_))
+  (candidates(site).map(each => each.pattern), exhausted.map(each => each.pattern))
+}
+
+test "whatever is proposed would also be blocked without the failed lines" (seed: u64, size: u8) {
+  set_time_limit(120s)
+  for round in 0..8 {
+    log = helpers.log_with_outages(seed +% u64(round))
+    answers = log.filter(page => page.status is none)
+    if answers.is_empty() { continue }
+    policy = Policy { min_sample: 1 + size % 8 }
+    (listed, acceptable) = offers(log, policy)
+    (listed_anyway, acceptable_anyway) = offers(answers, policy)
+
+    // A rule blocks addresses that were never fetched too.
+    for page in log {
+      for more in ["", "7", "q", "/new", "?new"] {
+        address = helpers.address_at(page.tail + more)
+        for (rules, anyway) in [
+          (listed[..], listed_anyway[..]),
+          (acceptable[..], acceptable_anyway[..]),
+        ] {
+          if rules.any(rule => rule.matches(address)) {
+            expect anyway.any(rule => rule.matches(address))
+          }
+        }
+      }
+    }
+
+    // Nor can a curator accept at once what would have taken several rules.
+    expect acceptable.all(rule => rule.is_covered_by(acceptable_anyway))
+  }
+}

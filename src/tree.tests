@@ -112,3 +112,33 @@ test "every branch is measured as if its failed fetches weren't in the log" (see
       == Tally { ..without_failures, fetches: tails.size, addresses: Set.of(tails).size }
   }
 }
+
+// The ways in which the site's branches group the addresses that have answered.
+fn groupings(log: [Page], policy: Policy) -> Set<List<Text>> {
+  answered = log.filter(page => page.status is none).map(page => page.tail)
+  branches = learn_site(crawl_of(log), origin, policy).flattened()
+  groups =
+    branches.map(each => answered.filter(tail => each.pattern.matches(helpers.address_at(tail))))
+  Set.of(groups.filter(group => not group.is_empty()))
+}
+
+test "failed fetches regroup no address that has answered, and each has one branch" (
+  seed: u64,
+  size: u8,
+) {
+  set_time_limit(120s)
+  for round in 0..8 {
+    log = helpers.log_with_outages(seed +% u64(round))
+    answers = log.filter(page => page.status is none)
+    if answers.is_empty() { continue }
+    policy = Policy { min_sample: 1 + size % 8 }
+    expect groupings(log, policy) == groupings(answers, policy)
+
+    branches = learn_site(crawl_of(log), origin, policy).flattened()
+    expect Set.of(branches.map(each => each.pattern.outline())).size == branches.size
+    for page in log {
+      address = helpers.address_at(page.tail)
+      expect branches.count(each => each.children.is_empty() and each.pattern.matches(address)) == 1
+    }
+  }
+}
