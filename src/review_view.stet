@@ -21,7 +21,7 @@ pub fn show(review: Review, policy: Policy, fetches_read: Size) {
     Run { text: "{shortened(review.pattern.label())}  ", style: bold },
     Run { text: state, style },
   ])
-  ui.text(advice(review, policy))
+  ui.text(advice(review))
 
   fetches = counted(impact.members.size, "fetch", "fetches")
   failed = if impact.failed > 0 { " ({impact.failed.with_commas()} failed)" } else { "" }
@@ -55,7 +55,7 @@ pub fn show(review: Review, policy: Policy, fetches_read: Size) {
   )
 }
 
-fn advice(review: Review, policy: Policy) -> Text {
+fn advice(review: Review) -> Text {
   if review.finding is :still_reading(_) {
     return "Nothing is proposed until the log has been read."
   }
@@ -65,7 +65,7 @@ fn advice(review: Review, policy: Policy) -> Text {
     :exhausted(cause) => cause.explanation
     :sampling => "Not proposed: it hasn't reached the minimum sample."
     :productive => "Not proposed: it's still yielding new text."
-    :mixed if review.tally.addresses - review.tally.sample >= policy.min_sample =>
+    :mixed if review.tally.addresses > review.tally.sample =>
       "Not proposed: part of it is still yielding new text, or has been failing."
     :mixed => "Not proposed: part of it is still yielding new text."
   }

@@ -5,8 +5,8 @@ part proofs/tree
 import ./address { first_part }
 import ./crawl { Crawl, Fetch }
 import ./pattern { Pattern, Step, no_match_goes_on, rest_after }
-import ./variation
-import ./verdict { Judged, Policy, Tally, Verdict, judge, measure }
+import ./variation { Learned }
+import ./verdict { Judged, Policy, Tally, Verdict, is_cut_off, judge, measure }
 
 // An address can be endless, so whatever follows this many parts stays in one open branch.
 const max_steps = 32
@@ -49,6 +49,10 @@ data Member { index: Size, tail: Str }
 data Division { ended: List<Member>, groups: List<Group> }
 data Group { step: Step, members: List<Member> }
 
+// The positions in the crawl of the failed fetches in sections that failures have kept from being
+// judged, and that have no branch of their own. No branch that has one of them is exhausted.
+type Unread = Set<Size>
+
 pub fn Branch.find(self, outline: Pattern) -> read Branch? {
   if @pattern.outline() == outline { return self }
   for child in @children {
@@ -86,22 +90,30 @@ pub fn learn_site(crawl: Crawl, origin: Str, policy: Policy) -> Branch {
   fetches = crawl.fetches
   members = crawl.sites[origin].map(index => Member { index, tail: fetches[index].address.tail() })
   tally = measure(fetches, crawl.sites[origin], policy)
-  division = divide(fetches, members)
+  var unread = Unread()
+  division = divide(fetches, members, policy, edit unread)
   proof whole_site(fetches, origin)
   proof dividing(division, members, fetches, origin, [])
-  children = grow_children(fetches, Pattern { origin }, division, policy)
-  branch(Pattern { origin, is_open: true }, tally, children, policy)
+  children = grow_children(fetches, Pattern { origin }, division, policy, edit unread)
+  branch(Pattern { origin, is_open: true }, tally, children, policy, not unread.is_empty())
 }
 
-fn grow(fetches: [Fetch], parent: Pattern, take group: Group, policy: Policy) -> Branch {
+fn grow(
+  fetches: [Fetch],
+  parent: Pattern,
+  take group: Group,
+  policy: Policy,
+  edit unread: Unread,
+) -> Branch {
   proved require are_members(group.members, fetches, parent.origin, parent.steps + [group.step])
   claim result.is_exact(fetches, parent.origin, policy)
   claim result.is_judged_or_leaf()
 
   spec members = group.members
-  tally = measure(fetches, group.members.map(member => member.index), policy)
+  indexes = group.members.map(member => member.index)
+  tally = measure(fetches, indexes, policy)
   var stem = Pattern { origin: parent.origin, steps: parent.steps + [group.step] }
-  var division = divide(fetches, group.members)
+  var division = divide(fetches, group.members, policy, edit unread)
   spec counted = matched(fetches, stem.origin, stem.steps, true)
   proof measuring(members, fetches, counted)
   proof dividing(division, members, fetches, stem.origin, stem.steps)
@@ -114,7 +126,7 @@ fn grow(fetches: [Fetch], parent: Pattern, take group: Group, policy: Policy) ->
     only = division.groups.remove(0)
     spec remaining = only.members
     stem.steps.push(only.step)
-    division = divide(fetches, only.members)
+    division = divide(fetches, only.members, policy, edit unread)
 
     // The longer stem still matches the fetches that were measured.
     proof dividing(division, remaining, fetches, stem.origin, stem.steps)
@@ -122,8 +134,19 @@ fn grow(fetches: [Fetch], parent: Pattern, take group: Group, policy: Policy) ->
 
   is_open = not division.groups.is_empty()
   is_divided = is_open and tally.sample >= policy.min_sample and stem.steps.size < max_steps
-  children = if is_divided { grow_children(fetches, stem, division, policy) } else { [] }
-  branch(Pattern { ..stem, is_open }, tally, children, policy)
+  children = if is_divided {
+    grow_children(fetches, stem, division, policy, edit unread)
+  } else {
+    []
+  }
+
+  branch(
+    Pattern { ..stem, is_open },
+    tally,
+    children,
+    policy,
+    indexes.any(index => unread.has(index)),
+  )
 }
 
 // Returns the busiest first.
@@ -132,6 +155,7 @@ fn grow_children(
   stem: Pattern,
   take division: Division,
   policy: Policy,
+  edit unread: Unread,
 ) -> List<Branch> {
   proved require not stem.is_open and division.lies_at(fetches, stem.origin, stem.steps)
   claim every child in result { child.is_exact(fetches, stem.origin, policy) }
@@ -141,10 +165,13 @@ fn grow_children(
   if not division.ended.is_empty() {
     tally = measure(fetches, division.ended.map(member => member.index), policy)
     proof measuring(division.ended, fetches, matched(fetches, stem.origin, stem.steps, false))
-    children.push(branch(stem, tally, [], policy))
+    is_held_back = division.ended.any(member => unread.has(member.index))
+    children.push(branch(stem, tally, [], policy, is_held_back))
   }
 
-  for group in take division.groups { children.push(grow(fetches, stem, group, policy)) }
+  for group in take division.groups {
+    children.push(grow(fetches, stem, group, policy, edit unread))
+  }
 
   children.sort_by(child => -child.tally.fetches)
   children
@@ -155,19 +182,23 @@ fn branch(
   tally: Tally,
   take children: List<Branch>,
   policy: Policy,
+  is_held_back: Bool,
 ) -> Branch {
   proved require every child in children { child.is_judged_or_leaf() }
 
   parts = children.map(child => Judged { tally: child.tally, verdict: child.verdict })
-  Branch { pattern, tally, verdict: judge(tally, parts, policy), children }
+  var verdict = judge(tally, parts, policy)
+  if is_held_back and verdict is :exhausted(_) { verdict = :mixed }
+  Branch { pattern, tally, verdict, children }
 }
 
-fn divide(fetches: [Fetch], members: [Member]) -> Division {
+fn divide(fetches: [Fetch], members: [Member], policy: Policy, edit unread: Unread) -> Division {
   from members
   claim result.divides(members)
 
   var ended = List<Member>()
-  var groups = learn_steps(fetches, members).map(step => Group { step, members: [] })
+  var groups =
+    learn_steps(fetches, members, policy, edit unread).map(step => Group { step, members: [] })
   for at, member in members {
     invariant Division { ended, groups }.divides(members[..at])
 
@@ -177,20 +208,55 @@ fn divide(fetches: [Fetch], members: [Member]) -> Division {
   Division { ended, groups }
 }
 
-fn learn_steps(fetches: [Fetch], members: [Member]) -> List<Step> {
-  var addresses = Map<Ascii, Map<Str, Size>>()
-  for member in members {
-    part = first_part(member.tail) else continue
-    edit by_value = addresses.get_or_insert(part.separator, Map())
-    by_value.get_or_insert(part.value, 0) += Int(not fetches[member.index].is_revisit)
-  }
-
+fn learn_steps(
+  fetches: [Fetch],
+  members: [Member],
+  policy: Policy,
+  edit unread: Unread,
+) -> List<Step> {
+  has_failures = members.any(member => fetches[member.index].failure is not none)
+  answered = count_parts(members, index => has_failures and fetches[index].is_first_answer)
   var steps = List<Step>()
-  for separator, by_value in addresses {
-    for values in variation.learn(by_value) { steps.push(Step { separator, values }) }
+  for separator, by_value in count_parts(members, index => not fetches[index].is_revisit) {
+    learned = if has_failures {
+      variation.learn_with_failures(by_value, answered.get(separator) else Map())
+    } else {
+      Learned { branches: variation.learn(by_value) }
+    }
+
+    for values in learned.branches { steps.push(Step { separator, values }) }
+    for values in learned.forgone {
+      unread.extend(unread_at(Step { separator, values }, fetches, members, policy))
+    }
   }
 
   steps
+}
+
+// Counts the members that have each separator and value next.
+fn count_parts(members: [Member], is_counted: fn(Size) -> Bool) -> Map<Ascii, Map<Str, Size>> {
+  from members
+
+  var counts = Map<Ascii, Map<Str, Size>>()
+  for member in members {
+    if is_counted(member.index) and first_part(member.tail) is some(part) {
+      counts.get_or_insert(part.separator, Map()).get_or_insert(part.value, 0) += 1
+    }
+  }
+
+  counts
+}
+
+// If failures have kept the section at this step from being judged, returns the fetches of its
+// addresses that have only failed.
+fn unread_at(step: Step, fetches: [Fetch], members: [Member], policy: Policy) -> List<Size> {
+  section =
+    members.filter(member => step.strip(member.tail) is not none).map(member => member.index)
+  if not is_cut_off(measure(fetches, section, policy), policy) { return [] }
+
+  answers = section.filter(index => fetches[index].is_first_answer)
+  answered = Set.of(answers.map(index => fetches[index].address.text[..]))
+  section.filter(index => not answered.has(fetches[index].address.text))
 }
 
 // Only one group should match. Trying them all keeps the tallies exact even if two did.

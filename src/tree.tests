@@ -1,5 +1,5 @@
 import random
-import ./helpers { Page, crawl_of, origin, pages, random_log, with_status }
+import ./helpers { Page, crawl_of, numbered, origin, pages, random_log, with_status }
 
 fn Branch.flattened(self) -> List<Branch> {
   [self] + @children.flat_map(child => child.flattened())
@@ -141,4 +141,19 @@ test "failed fetches regroup no address that has answered, and each has one bran
       expect branches.count(each => each.children.is_empty() and each.pattern.matches(address)) == 1
     }
   }
+}
+
+test "a section with a whole sample of failed addresses is spared, though it's in a wildcard" {
+  maze = pages(40, "/docs/z$/1", "Same.") + pages(30, "/print/#", "Same.")
+  (few, many) = (numbered(1, 19, "/docs/guide/#", ""), numbered(1, 20, "/docs/guide/#", ""))
+  expect drawn(maze + with_status(many))[..3]
+    == ["/docs… 60 mixed", "/docs/*/1 40 exhausted(maze)", `/docs/guide/{n} 20 sampling`]
+
+  // One of its addresses has answered, so it stays where that one belongs.
+  answer = pages(1, "/docs/guide/99", "Same.")
+  numbered_maze = maze + pages(3, "/docs/zg/2#", "Same.") + answer
+  expect drawn(numbered_maze + with_status(few))[0] == `/docs/*/{n} 63 exhausted(maze)`
+  expect drawn(numbered_maze + with_status(many))
+    == [`/docs/*/{n} 64 mixed`, `/print/{n} 30 exhausted(maze)`]
+  expect drawn(numbered_maze + with_status(many) + many).all(line => line.contains("exhausted"))
 }

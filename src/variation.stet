@@ -20,6 +20,35 @@ const hex_characters = ascii_set("0123456789abcdefABCDEF-#")
 
 data Candidate { shape: Shape, addresses: Size }
 
+pub data Learned {
+  // Each value matches exactly one of these.
+  branches: List<Values>,
+  // The other branches that there would have been, if every address had answered.
+  forgone: List<Values> = [],
+}
+
+// Takes the number of addresses that have each value, and the number of those that have answered.
+// The latter are grouped as if there were no others. A value that has only failed joins one of
+// their branches, unless it can have its own without taking any of them along.
+pub fn learn_with_failures(all: Map<Str, Size>, answered: Map<Str, Size>) -> Learned {
+  (if_answered, settled) = (learn(all), shapes_in(learn(answered)))
+  var shapes = shapes_in(if_answered).filter(shape => {
+    settled.has(shape) or not answered.any((value, _) => shape.matches(value))
+  })
+
+  for shape in settled { shapes.push_unique(shape) }
+  var branches = shapes.map(shape => Values.one(shape))
+  if all.any((value, _) => not shapes.any(shape => shape.matches(value))) {
+    branches.push(:others(shapes.filter(shape => not shape.matches(""))))
+  }
+
+  Learned { forgone: if_answered.filter(values => not branches.has(values)), branches }
+}
+
+fn shapes_in(branches: [Values]) -> List<Shape> {
+  branches.filter_map(values => if values is :one(shape) { shape } else { none })
+}
+
 // Takes the number of addresses that have each value. Each of those values matches exactly one of
 // the results.
 pub fn learn(addresses_by_value: Map<Str, Size>) -> List<Values> {

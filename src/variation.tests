@@ -1,5 +1,5 @@
 import ./address { Part }
-import ./pattern { Step }
+import ./pattern { Pattern, Step }
 
 fn learned(counts: [(Text, Size)]) -> List<Values> {
   var addresses_by_value = Map<Str, Size>()
@@ -47,5 +47,35 @@ test "each value belongs to exactly one branch" (drawn: List<(List<u8>, u8)>) {
   steps = learned(counts).map(values => Step { separator: '/', values })
   for (value, _) in counts {
     expect steps.count(step => step.matches(Part { separator: '/', value })) == 1
+  }
+}
+
+fn counts_of(drawn: [(List<u8>, u8)]) -> List<(Text, Size)> {
+  drawn.map(((choices, addresses)) => {
+    value = choices.first_items(3).map(choice => "ax12".bytes[choice % 4]).utf8_lossy()
+    (value, Size(1 + addresses % 9))
+  })
+}
+
+test "failures give each value one branch, and only ever narrow that of one that answered" (
+  first: List<(List<u8>, u8)>,
+  second: List<(List<u8>, u8)>,
+) {
+  (answered, failed) = (counts_of(first), counts_of(second))
+  both = failed + answered
+  var all = Map<Str, Size>(), answers = Map<Str, Size>()
+  for (value, addresses) in both { all.get_or_insert(value, 0) += addresses }
+  for (value, addresses) in answered { answers.get_or_insert(value, 0) += addresses }
+
+  steps = learn_with_failures(all, answers).branches.map(values => Step { separator: '/', values })
+  settled = learn(answers).map(values => Step { separator: '/', values })
+  for (value, _) in both {
+    expect steps.count(step => step.matches(Part { separator: '/', value })) == 1
+  }
+
+  for (value, _) in answered {
+    part = Part { separator: '/', value }
+    own = Pattern { origin: "", steps: steps.filter(step => step.matches(part)) }
+    expect Pattern { origin: "", steps: settled.filter(step => step.matches(part)) }.covers(own)
   }
 }

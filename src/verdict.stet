@@ -202,7 +202,7 @@ pub fn judge(tally: Tally, parts: [Judged], policy: Policy) -> Verdict {
 }
 
 // Too few of its addresses have answered for it to be judged, and a whole sample has only failed.
-fn is_cut_off(tally: Tally, policy: Policy) -> Bool {
+pub fn is_cut_off(tally: Tally, policy: Policy) -> Bool {
   tally.sample < policy.min_sample <= tally.addresses - tally.sample
 }
 
