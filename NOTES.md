@@ -1,11 +1,9 @@
 # Notes
 
 ## Open questions
-- **Does an address that has only failed count toward the minimum sample?** Here it doesn't, or one empty page and 19 failures could get a pattern excluded. So a maze that only ever fails is never proposed by itself.
-- **May a section that has only failed be proposed as part of a larger branch?** Not here, if it's too small to judge and the addresses that have only failed would fill a minimum sample. The branch above is "mixed" until the crawler has retried them, and its exhausted parts are still proposed. A section with fewer protects nothing.
-- **Do failed fetches help to learn the patterns?** Here they do, since each needs a branch to be counted in. So they can regroup a site's branches, though they never change the "Lately" of a given pattern.
-
 The owner has settled these as they're answered here.
+- **Does an address that has only failed count toward the minimum sample?** Here it doesn't, or one empty page and 19 failures could get a pattern excluded. So a maze that only ever fails is never proposed by itself.
+- **May a section that has only failed be proposed as part of a larger branch?** Not here, if it's too small to judge and the addresses that have only failed would fill a minimum sample. The branch above is "mixed" until the crawler has retried them, and its exhausted parts are still proposed. A section with fewer is only taken in by a rule that would have blocked it anyway.
 - **While filler is counted, does a fetch that found only filler count toward "dried up"?** Here it does, since it counts toward the yield that dried up. Only the name is affected.
 - **Are `Straße` and `STRASSE` the same word?** Here they aren't, since that would make `Maße` and `Masse` the same too. Nor is an accented letter the same as a letter and a separate accent. Both err toward less filler.
 - **Is a part later than a date if it begins with the day?** Here a part is later if the parts before it read as a date by themselves. So copies of the post `/2024/03/10-tips.html` are a maze, but so is a calendar at `/events/2024/01/15.html` whose pages are all the same. Only the name is affected.
@@ -31,6 +29,7 @@ The owner has settled these as they're answered here.
 10. After any switching, every branch is judged as if the program had started with that setting.
 11. A failed fetch never changes a branch's "Lately", or which text is new.
 12. A log with no failed fetch gives the same answers as it would with no statuses.
+13. Every address that a proposal blocks would also be blocked by a proposal for the same log without its failed lines.
 
 ## Other rules
 Passages
@@ -64,6 +63,7 @@ Patterns
 - A value with five addresses keeps its own branch, unless it looks like a hexadecimal id. If more than 30 would, only those with ten times the median do. Five or more other values become `*`.
 - Below a site, a branch isn't divided until it has the minimum sample.
 - Those rules group the addresses that have answered as if there were no others. A value that has only failed gets the branch that it would have had if it had answered, unless that would take in a value that has. Then it goes in `{n}` if there's one for it, and otherwise in `*`.
+- A branch that's only there because of failed addresses, such as `/docs…` above a lone `/docs/print/{n}`, is never proposed. When it would be exhausted, the tree shows its parts in its place. If it's too deep to have parts, it's "mixed".
 
 Verdicts
 - "Lately" covers the latest quarter of a branch's fetches, and at least the minimum sample. It leaves out filler, unless that's being counted, and so does the joint yield of branches that are too small to judge. In either setting, both leave out a fetch of an address again that found nothing that they count.

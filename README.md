@@ -59,10 +59,11 @@ A failed fetch still needs its `url` and `text`, and counts as a fetch in the to
 
 Crawlers retry, so an address's first fetch that doesn't fail is judged as its first. Only then does the address count toward the minimum sample. A branch whose fetches have all failed stays "sampling", with a dash for **Lately**. If a branch is too small to judge, and the addresses in it that have only failed would fill a minimum sample, the branches above it aren't proposed either. They're "mixed", unless they're productive or too small themselves.
 
+Failures can narrow a proposal or hold it back, but never cause or widen one. The addresses that have answered are grouped as if there were no others. Those that have only failed count in any pattern that matches them, and otherwise get branches of their own.
+
 That has limits:
 - An apology that's sent with status 200, or logged with no status, is still taken for a page.
 - A maze that only ever fails isn't proposed by itself.
-- Failed addresses still help to learn the patterns, so they can regroup a site's branches.
 
 ## Running it
 
@@ -120,7 +121,7 @@ Each of these is proved for every input, and is followed by where its proof stop
 - A review's number of failed fetches is exact, for the same fetches as its "Would have lost".
 - Given the figures of a branch's parts, it isn't exhausted if one of them is too small to judge and has a minimum sample of addresses that have only failed.
 - Reading a line's status is only tested. So is that failed fetches are left out of a branch's name and of the joint yield of small branches, and that the other fetches' figures are those of a log without them.
-- None of this covers which addresses share a branch, and failed fetches can change that. Even one can merge a productive branch with a maze, and get both proposed. REVIEWS.md has an example.
+- None of this covers which addresses share a branch. It's only tested, on drawn sites, that failures regroup no address that has answered, and never cause or widen a proposal. The protection of a failed section that has no branch of its own is only tested too.
 
 **Proposals**
 - Each branch of the tree counts exactly the fetches, different addresses, new passages and characters of the fetches that its pattern matches.

@@ -98,16 +98,18 @@ pub fn learn_site(crawl: Crawl, origin: Str, policy: Policy) -> Branch {
   branch(Pattern { origin, is_open: true }, tally, children, policy, not unread.is_empty())
 }
 
+// Returns the group's branch. If only failures have made that so wide, it mustn't be proposed, so
+// when it's exhausted its parts take its place.
 fn grow(
   fetches: [Fetch],
   parent: Pattern,
   take group: Group,
   policy: Policy,
   edit unread: Unread,
-) -> Branch {
+) -> List<Branch> {
   proved require are_members(group.members, fetches, parent.origin, parent.steps + [group.step])
-  claim result.is_exact(fetches, parent.origin, policy)
-  claim result.is_judged_or_leaf()
+  claim every each in result { each.is_exact(fetches, parent.origin, policy) }
+  claim every each in result { each.is_judged_or_leaf() }
 
   spec members = group.members
   indexes = group.members.map(member => member.index)
@@ -133,20 +135,33 @@ fn grow(
   }
 
   is_open = not division.groups.is_empty()
-  is_divided = is_open and tally.sample >= policy.min_sample and stem.steps.size < max_steps
+  has_room = stem.steps.size < max_steps
+  is_divided = is_open and tally.sample >= policy.min_sample and has_room
+  is_widened = division.is_only_due_to_failures(fetches, has_room)
+  is_held_back = (is_widened and not is_divided) or indexes.any(index => unread.has(index))
   children = if is_divided {
     grow_children(fetches, stem, division, policy, edit unread)
   } else {
     []
   }
 
-  branch(
-    Pattern { ..stem, is_open },
-    tally,
-    children,
-    policy,
-    indexes.any(index => unread.has(index)),
-  )
+  grown = branch(Pattern { ..stem, is_open }, tally, children, policy, is_held_back)
+  if is_widened and grown.verdict is :exhausted(_) { grown.children } else { [grown] }
+}
+
+// Without its failed fetches, the branch would have ended here, or else gone on to a longer stem if
+// there was room for one.
+fn Division.is_only_due_to_failures(self, fetches: [Fetch], has_room: Bool) -> Bool {
+  ways_on = @groups.count(group => has_answer(fetches, group.members))
+  if has_answer(fetches, @ended) {
+    ways_on == 0 and not @groups.is_empty()
+  } else {
+    ways_on == 1 and has_room
+  }
+}
+
+fn has_answer(fetches: [Fetch], members: [Member]) -> Bool {
+  members.any(member => fetches[member.index].is_first_answer)
 }
 
 // Returns the busiest first.
@@ -170,7 +185,7 @@ fn grow_children(
   }
 
   for group in take division.groups {
-    children.push(grow(fetches, stem, group, policy, edit unread))
+    children.append(grow(fetches, stem, group, policy, edit unread))
   }
 
   children.sort_by(child => -child.tally.fetches)

@@ -157,3 +157,25 @@ test "a section with a whole sample of failed addresses is spared, though it's i
     == [`/docs/*/{n} 64 mixed`, `/print/{n} 30 exhausted(maze)`]
   expect drawn(numbered_maze + with_status(many) + many).all(line => line.contains("exhausted"))
 }
+
+test "a branch that only failures have widened gives way to its parts, if it's exhausted" {
+  failed = with_status(pages(1, "/docs/guide/#", ""))
+  expect drawn(pages(30, "/docs/print/#", "Same.") + failed)
+    == [`/docs/print/{n} 30 exhausted(maze)`, "/docs/guide/0 1 sampling"]
+  expect drawn(pages(30, "/docs/print/#", "Story $.") + failed)[0] == "/docs… 31 productive"
+}
+
+test "stray failures inside a maze don't break its proposal up" {
+  maze = pages(30, "/shop?a=#", "Same.") + pages(30, "/shop?b=#", "Same.")
+  failed = with_status(pages(1, each("/shop?a=#&b=1", "/shop?a", "/shop?c=#"), ""))
+  expect drawn(maze + failed)[0] == "/shop… 61 exhausted(maze)"
+}
+
+test "a failure below the last part that's given a branch holds a proposal back" {
+  deepest = "/d".repeat(max_steps - 1) + "/#"
+  maze = pages(20, deepest, "Same.")
+  expect drawn(maze).map(line => line.ends_with(`/{n} 20 exhausted(maze)`)) == [true]
+  expect drawn(maze + with_status(pages(1, "{deepest}/more", "")))
+      .map(line => line.ends_with(`/{n}… 21 mixed`))
+    == [true]
+}
