@@ -2,6 +2,7 @@
 import io
 import random
 import system { FakeDisk }
+import tasks
 import ./exclusions { Exclusions }
 import ./helpers {
   Page, address_at, empty_months, empty_searches, log_text, news_site, numbered, pages, spelled,
@@ -845,4 +846,37 @@ test "failures beside a maze don't widen its proposal" {
   expect shown.contains(`/docs/print/{n} duplicate maze`) and shown.contains("Sample {fetches} of")
   _ = screen.press("a")
   expect io.read_text("out") == `^https://a\.org/docs/print/[0-9]+(#.*)?$` + "\n"
+}
+
+const about_text = "About $. Ask for $. Write to $."
+
+fn news_and_about(status: Str) -> List<Page> {
+  interrupted_news(status) + numbered(1, 5, "/about/#", about_text)
+}
+
+// Changes the log in place, a moment after it was last written.
+fn overwrite(log: [u8]) {
+  _ = tasks.sleep(10ms)
+  file = io.open_to_write("log")
+  file.write_at(0, log)
+  file.resize(log.size)
+}
+
+test "a log that's overwritten by a corrected one of the same size is counted again" {
+  var screen = Screen.new(news_and_about("200"))
+  expect screen.press("").contains(`/news/{n} 400 901 2.25 0.01 dried up`)
+  overwrite(log_text(news_and_about("503")))
+  screen.wait()
+  shown = screen.press("")
+  expect shown.starts_with("405 fetches, 915 new passages") and shown.contains("Proposals (0)")
+  expect shown.contains(`/news/{n} 400 900 2.25 3.00 productive`)
+}
+
+test "nothing is saved if the log has just been corrected, even if it has grown too" {
+  var screen = Screen.new(news_and_about("200"))
+  _ = screen.review_only_proposal()
+  overwrite(log_text(news_and_about("503") + numbered(6, 6, "/about/#", about_text)))
+  shown = screen.press("a")
+  expect shown.contains("Not saved. The log was replaced") and not io.exists("out")
+  expect shown.starts_with("406 fetches, 918 new passages")
 }
