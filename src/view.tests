@@ -1,4 +1,5 @@
 // A Session runs the view with no terminal.
+import file_details
 import io
 import random
 import system { FakeDisk }
@@ -879,4 +880,49 @@ test "nothing is saved if the log has just been corrected, even if it has grown 
   shown = screen.press("a")
   expect shown.contains("Not saved. The log was replaced") and not io.exists("out")
   expect shown.starts_with("406 fetches, 918 new passages")
+}
+
+// Returns the log as it was, or with a byte changed, two lines swapped or its end cut off.
+fn altered(log: [Page], edit rng: random.Rng) -> List<u8> {
+  var lines = copy log
+  if rng.below(4) == 0 { lines.swap(rng.below(log.size), rng.below(log.size)) }
+  var bytes = log_text(lines).into_bytes()
+  if rng.below(2) == 0 { bytes[rng.below(bytes.size)] = 'x' }
+  if rng.below(8) == 0 { bytes.truncate(rng.below(bytes.size)) }
+  bytes
+}
+
+fn Screen.expect_a_fresh_count(edit self) {
+  var fresh = Monitor.new("log", Policy {})
+  _ = fresh.read_log()
+  expect @app.monitor.crawl.fetches == fresh.crawl.fetches
+}
+
+test "however a log is changed without growing, the count becomes that of a fresh start" (
+  seed: u64,
+  keeps_its_time: Bool,
+) {
+  var rng = random.new(seed), screen = Screen.new(news_site())
+  before = io.open("log").stat().modified
+  overwrite(altered(news_site(), edit rng))
+  if keeps_its_time { file_details.set_times("log", before, before) }
+  screen.wait()
+  screen.expect_a_fresh_count()
+}
+
+test "however a log is changed, a rule is saved just if it still has all that was read" (
+  seed: u64,
+  has_grown: Bool,
+  is_polled: Bool,
+) {
+  var rng = random.new(seed), screen = Screen.new(news_site())
+  _ = screen.press("2\r")
+  more = if has_grown { log_text(pages(1, "/about", "About us.")) } else { "" }
+  log = concat([altered(news_site(), edit rng), more])
+  overwrite(log)
+  if is_polled { screen.wait() }
+
+  _ = screen.press("a")
+  expect io.exists("out") == log.starts_with(log_text(news_site()))
+  screen.expect_a_fresh_count()
 }
