@@ -30,6 +30,7 @@ The owner has settled these as they're answered here.
 11. A failed fetch never changes a branch's "Lately", or which text is new.
 12. A log with no failed fetch gives the same answers as it would with no statuses.
 13. Every address that a proposal blocks would also be blocked by a proposal for the same log without its failed lines.
+14. No rule is saved on the strength of fetches that the log no longer has when `a` is pressed.
 
 ## Other rules
 Passages
@@ -82,7 +83,7 @@ Files
 - A line of the log that can't be read is skipped, and the screen counts them. That includes one with no `text` field.
 - A fetch counts as soon as its object is whole, even with no line break. Anything that follows it on that line is read as if it were another line.
 - The log and `--out` have to be files, and not pipes or devices.
-- If the log is replaced or cut short, the count starts again from the new log.
+- If the log is replaced, rewritten or cut short, the count starts again from the new log, within the limit that README.md gives. A log that's only touched, or overwritten in place with the same bytes, keeps its count.
 - A review's samples are picked when it's opened. They're picked again if its rule stops blocking one, if a page arrives with more new characters that aren't filler, or if it was opened while the log was being read.
 - A sample shows at most 20,000 bytes of its page. They take in its first new passage that isn't filler, or its first filler if it has no other.
 - Changes that others make to the exclusions file are picked up. Rules that this program wouldn't have written are kept, but the figures don't allow for them.

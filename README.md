@@ -77,6 +77,8 @@ The log has a line of JSON for each fetch. `text` may be null, `status` may be l
 
     {"url": "https://gazette.example/news/1", "text": "The ferry is late.", "status": 200}
 
+If you replace or correct the log while it's being followed, it's counted again from its start. The screen can miss a correction if the log also grew since the last look at it, usually a quarter of a second earlier, or if it was made within one tick of the disk's clock after the last write. The old figures then stay until you press `a`. That always checks all that was read, and if any of it has changed, nothing is saved and the count starts again.
+
 | Option | Default | |
 |-|-|-|
 | `--out FILE` | exclusions.txt | where accepted exclusions are saved |
@@ -135,12 +137,13 @@ Each of these is proved for every input, and is followed by where its proof stop
 
 **Saving**
 - No file is changed except by accepting just after `a` is pressed, or withdrawing just after `w` is.
+- A rule is saved only if the log has just been checked, and has passed. That the check notices any change to what was read is only tested. It goes by a 64-bit checksum.
 - Given the file's contents, accepting only adds to their end. It gives the rule a line of its own, unless it has one already. Withdrawing removes the rule's lines, and keeps all the others, byte for byte and in order.
 - That the rule is the one on the screen and has no line break, and that those contents are the file's and are written back safely, through crashes and beside another curator, are only tested.
 - That a rule blocks just what its proposal counted is only tested, by Python's regular expressions. test/drawn_sites.stet runs the rules for 200 drawn sites, on their fetched addresses and on others. test/crawler_agrees.py runs those that the built program saves for one site, against the figures on its screen.
 
 **The log**
 - The log's lines depend only on its bytes, wherever the reads of it end. Each one that has ended and isn't blank counts once, as a fetch or as unreadable.
-- Reading the file, noticing that it's been replaced, finding where a line's object ends, and reading a line's JSON are only tested.
+- Reading the file, noticing that it's been replaced or rewritten, finding where a line's object ends, and reading a line's JSON are only tested.
 
 Also only tested: learning patterns, spotting calendars, choosing a branch's name, the "Nowhere else" figure and a sample's dimmed text (against plain models), which pages are picked as samples, which filler is quoted and its count, that accepting reads the latest fetches first, and the screens.

@@ -137,14 +137,18 @@ fn App.catch_up(edit self) {
   @refresh_review()
 }
 
-// Saves the proposal under review, unless the latest fetches have overturned it.
+// Saves the proposal under review, unless the latest fetches have overturned it, or the log no
+// longer has the earlier ones.
 pub fn App.accept(edit self) {
   shown = copy @review?.pattern
   @catch_up()
+  is_confirmed = @monitor.confirm_log()
+  if not is_confirmed and @monitor.log_problem is none { @tick() }  // The count starts again.
+
   finding = @review?.finding
   if @monitor.log_problem is not none or finding is some(:still_reading(_)) {
     @notice = "Not saved: the latest fetches couldn't be read."
-  } else if finding is some(:proposed(accepted)) and shown == accepted.pattern {
+  } else if is_confirmed and finding is some(:proposed(accepted)) and shown == accepted.pattern {
     @exclusions.accept(accepted) catch e {
       @notice = "Not saved: {e}"
       return

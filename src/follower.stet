@@ -2,28 +2,40 @@
 //
 // A line ends at a line break, or sooner if its JSON object does. A crawler that's stopped may
 // never write the break, and may add its next fetch right there.
+import file_details
 import io
+import unix { Metadata }
+import xxh { Xxh64 }
 import ./nesting { Nesting }
 
 // One poll reads at most this much, so that keys are answered while a long log is loading.
 const default_batch_bytes = 1 << 20
 
-// This many of the bytes that were last read are compared, to notice a log that was rewritten.
+// Every poll compares this many of the bytes that were last read, to notice a log that was
+// rewritten. All of them are checked only if it has changed without growing, or on request.
 const anchor_bytes = 256
+
+// A file's time changes as a write begins, so it's checked again when that should have ended.
+const second_check_delay = 2s
 
 // Where a line is in the log. Lines count from 1.
 pub data Place { line: Size, offset: Size, size: Size }
 pub data Line { place: Place, bytes: List<u8> }
 
-// If `is_restart`, the log was replaced or cut short, and these lines begin the new one.
+// If `is_restart`, the log was replaced, rewritten or cut short, and these lines begin the new one.
 pub data Batch { is_restart: Bool, lines: List<Line> }
 
 pub type Follower {
   pub readonly bytes_read: Size = 0,
   // The log's size at the last poll.
   pub readonly log_size: Size = 0,
-  file: io.Stat? = none,
+  file: Metadata? = none,
   anchor: List<u8> = [],
+  // The hash of all that's been read.
+  checksum: Xxh64 = Xxh64.new(),
+  second_check: MonotonicTime? = none,
+  // The log was found to lack what's been read, so the next poll starts again.
+  is_outdated: Bool = false,
   // The start of a line whose end hasn't been written yet.
   pending: List<u8> = [],
   nesting: Nesting = :blank,
@@ -49,8 +61,10 @@ pub fn Follower.poll(edit self, path: Path, batch_bytes: Size = default_batch_by
   }
 
   file = io.open(path)
-  stat = file.stat()
-  is_restart = not @continues_in(file, stat)
+  (stat, now) = (file_details.metadata_of(file), Clock.monotonic())
+  is_touched = @file is some(earlier) and has_changed_without_growing(earlier, stat)
+  needs_check = is_touched or (@second_check is some(due) and due <= now)
+  is_restart = not @continues_in(file, stat) or (needs_check and not @is_all_in(file))
   offset = if is_restart { 0 } else { @bytes_read }
   chunk =
     file.read_exact(offset, min(stat.size - offset, batch_bytes)) else fail file.error(:changed)
@@ -59,12 +73,36 @@ pub fn Follower.poll(edit self, path: Path, batch_bytes: Size = default_batch_by
   if is_restart { self = Follower.new() }
   @file = stat
   @log_size = stat.size
+  if needs_check {
+    @second_check = if is_touched { now + second_check_delay } else { none }
+  }
+
   Batch { is_restart, lines: @split(chunk) }
 }
 
-fn Follower.continues_in(self, file: io.File, stat: io.Stat) -> Bool {
+// Returns whether the log still has all that's been read. If not, the next poll starts again.
+pub fn Follower.confirm(edit self, path: Path) -> Bool {
+  if not @is_all_in(io.open(path)) { @is_outdated = true }
+  not @is_outdated
+}
+
+// A writer can put a file's `modified` time back, but not its `changed` time.
+fn has_changed_without_growing(earlier: Metadata, later: Metadata) -> Bool {
+  later.size < earlier.size
+    or (later.size == earlier.size
+      and (later.modified, later.changed) != (earlier.modified, earlier.changed))
+}
+
+fn Follower.is_all_in(self, file: io.File) -> Bool {
+  var found = Xxh64.new()
+  file.read_with(max_bytes: @bytes_read, chunk => found.add(chunk))
+  found.digest() == @checksum.digest()
+}
+
+fn Follower.continues_in(self, file: io.File, stat: Metadata) -> Bool {
   earlier = @file else return true
-  if not earlier.is_same_file(stat) or stat.size < @bytes_read { return false }
+  is_same_file = earlier.device == stat.device and earlier.inode == stat.inode
+  if @is_outdated or not is_same_file or stat.size < @bytes_read { return false }
   file.read_exact(@bytes_read - @anchor.size, @anchor.size) == @anchor
 }
 
@@ -117,6 +155,7 @@ fn Follower.split(edit self, chunk: [u8]) -> List<Line> {
   @nesting = nesting
   @bytes_read += chunk.size
   @anchor = copy (@anchor + chunk.last_items(anchor_bytes)).last_items(anchor_bytes)
+  @checksum.add(chunk)
   @taken = proof_only(@taken + chunk)
   @returned = proof_only(@returned + lines.map(line => line.bytes))
   lines

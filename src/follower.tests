@@ -1,4 +1,5 @@
 import system { FakeDisk }
+import tasks
 import ./entry { Entry }
 
 with Fs, Disk, FileInfo, FileControl = FakeDisk.new()
@@ -107,4 +108,38 @@ test "a monitor that watched any log grow reads the same as one that's started l
   at_once = lines_read(log, [log.size], log.size)
   expect lines_read(log, sizes, Int(batch) + 1) == at_once
   expect lines_read(log, List.filled_by(log.size, at => at + 1), 1) == at_once
+}
+
+fn long_log(first_line: Str) -> Text { "{first_line}\n" + "more\n".repeat(anchor_bytes) }
+
+test "a log that's touched but not changed isn't read from its start" {
+  var follower = Follower.new()
+  write(long_log("one"))
+  _ = follower.poll("log")
+  _ = tasks.sleep(1s)
+  Fs.write_file("log", long_log("one"))
+  expect follower.poll("log") == Batch { is_restart: false, lines: [] } and follower.confirm("log")
+}
+
+test "a rewrite that was still going on when the log was checked is noticed soon after" {
+  var follower = Follower.new()
+  write(long_log("one"))
+  _ = follower.poll("log")
+  _ = tasks.sleep(1s)
+  Fs.write_file("log", long_log("one"))
+  expect not follower.poll("log").is_restart
+
+  Fs.files["log"][0] = 'O'  // This leaves the file's times as they are.
+  expect not follower.poll("log").is_restart
+  _ = tasks.sleep(second_check_delay)
+  expect follower.poll("log").is_restart
+}
+
+test "a rewrite is noticed while the log is still being read, even if it's shorter" {
+  var follower = Follower.new()
+  write(long_log("one") + "last\n")
+  _ = follower.poll("log", 2 * anchor_bytes)
+  write(long_log("two"))
+  batch = follower.poll("log")
+  expect batch.is_restart and texts(batch)[0] == "two"
 }

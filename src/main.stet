@@ -34,6 +34,9 @@ claim before Exclusions.accept(_, _) inside view.show {
   last ui.is_pressed(key, _, _) returned true and key is :char('a')
 }
 
+// The log has just been found to have all that was read from it.
+claim before Exclusions.accept(_, _) inside view.show { last Monitor.confirm_log returned true }
+
 claim before Exclusions.withdraw(_, _) inside view.show {
   last ui.is_pressed(key, _, _) returned true and key is :char('w')
 }

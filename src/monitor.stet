@@ -69,6 +69,17 @@ pub fn Monitor.read_log(edit self) -> Bool {
   batch.is_restart
 }
 
+// Returns true if the log still has all that's been read. Otherwise either it can't be read, or the
+// next `read_log` starts the count again.
+pub fn Monitor.confirm_log(edit self) -> Bool {
+  claim if (old self).has_counted_every_line() { @has_counted_every_line() }
+
+  @follower.confirm(@log) catch e {
+    @log_problem = "Can't read the log: {e}"
+    false
+  }
+}
+
 fn Monitor.add_line(edit self, line: Line) {
   proved require @is_stale
 
