@@ -926,3 +926,22 @@ test "however a log is changed, a rule is saved just if it still has all that wa
   expect io.exists("out") == log.starts_with(log_text(news_site()))
   screen.expect_a_fresh_count()
 }
+
+fn docs_with(guide: [Page]) -> List<Page> { news_and_prints() + guide + sections(6, "/docs", 19) }
+
+test "small mazes don't outvote a small section of stories" {
+  var screen = Screen.new(docs_with(numbered(1, each(19, 5), "/docs/guide/#", about_text)))
+  expect screen.press("{down}\r").contains("/docs… mixed")
+  _ = screen.press(escape)
+  expect screen.review_only_proposal().contains(`/docs/print/{n} duplicate maze`)
+}
+
+test "four stories, or one long page, are too few to protect a maze" {
+  long = Page {
+    tail: "/docs/guide/1",
+    text: pages(30, "", "Turn to $. ").map(page => page.text).join(""),
+  }
+
+  var screen = Screen.new(docs_with(each(numbered(1, 4, "/docs/guide/#", about_text), [long])))
+  expect screen.review_only_proposal().contains("/docs… duplicate maze")
+}
