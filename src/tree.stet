@@ -64,7 +64,7 @@ pub fn Branch.find(self, outline: Pattern) -> read Branch? {
 
 // This branch and all those below it count exactly the fetches that their patterns match, and are
 // judged only if those have the minimum sample. Their yields are those of this policy, and none is
-// exhausted if it reaches the minimum.
+// exhausted if it reaches the minimum, or if it has a part of any size that shows good text.
 pub spec fn Branch.is_exact(self, fetches: [Fetch], origin: Str, policy: Policy) -> Bool {
   @pattern.origin == origin
     and @tally.counts(fetches.filter(fetch => @pattern.takes_in(fetch.address)))
@@ -72,6 +72,8 @@ pub spec fn Branch.is_exact(self, fetches: [Fetch], origin: Str, policy: Policy)
     and (@verdict is :sampling) == (@tally.sample < policy.min_sample)
     and (@verdict is not :exhausted(_)
       or @tally.recent.passages * 100 < policy.min_yield.units * @tally.recent.fetches)
+    and (@verdict is not :exhausted(_)
+      or every child in @children { not child.tally.shows_good_text(policy) })
     and every child in @children { child.is_exact(fetches, origin, policy) }
 }
 

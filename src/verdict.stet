@@ -35,6 +35,8 @@ pub data Tally {
   redated: Int = 0,
   // The number of fetches that had anything new, apart from filler that's left out.
   fruitful: Int = 0,
+  // The number of fetches that found text that counts toward a yield.
+  yielding: Int = 0,
   // The yield over the whole crawl and over its latest part, leaving out redated passages, filler
   // unless it's counted, revisits that found nothing else, and failed fetches.
   overall: Rate = Rate {},
@@ -60,8 +62,14 @@ pub spec fn Tally.has_yields(self, counted: [Fetch], policy: Policy) -> Bool {
 
   evidence = evidence_in(counted, policy)
   window = min(evidence.size, max(policy.min_sample, evidence.size / 4))
-  @overall.is_yield_of(evidence, policy)
+  @yielding == evidence.count(fetch => worth(fetch, policy) > 0)
+    and @overall.is_yield_of(evidence, policy)
     and @recent.is_yield_of(evidence[evidence.size - window..], policy)
+}
+
+// Five fetches or more found text, and the latest reach the minimum yield.
+pub spec fn Tally.shows_good_text(self, policy: Policy) -> Bool {
+  @yielding >= 5 and @recent.passages * 100 >= policy.min_yield.units * @recent.fetches
 }
 
 // A branch's yields are just what they'd be without its failed fetches.
@@ -135,6 +143,7 @@ pub fn measure(fetches: [Fetch], members: [Size], policy: Policy) -> Tally {
 
     invariant Tally { ..tally, fetches: at }.counts(done)
     invariant tally.overall.is_yield_of(evidence_in(done, policy), policy)
+    invariant tally.yielding == evidence_in(done, policy).count(each => worth(each, policy) > 0)
 
     fetch = fetches[member]
     tally.addresses += Int(not fetch.is_revisit)
@@ -142,7 +151,10 @@ pub fn measure(fetches: [Fetch], members: [Size], policy: Policy) -> Tally {
     tally.new.add(fetch.harvest.new)
     tally.redated += fetch.redated
     tally.fruitful += Int(fetch.harvest.new.passages > filler_left_out(fetch, policy))
-    if is_evidence(fetch, policy) { tally.overall.add(fetch, policy) }
+    if is_evidence(fetch, policy) {
+      tally.overall.add(fetch, policy)
+      tally.yielding += Int(yield_of(fetch, policy) > 0)
+    }
   }
 
   // The window grows with the branch, so that a short dry spell doesn't condemn a large one.
@@ -183,6 +195,13 @@ pub fn judge(tally: Tally, parts: [Judged], policy: Policy) -> Verdict {
   // Excluding an exhausted branch never takes a productive one with it.
   claim if result is :exhausted(_) {
     every part in parts { part.verdict is :sampling | :exhausted(_) }
+  }
+
+  // Nor does it take one that has good text but is too small to judge, whatever is beside that.
+  claim if result is :exhausted(_) {
+    every part in parts {
+      part.verdict is not :sampling or not part.tally.shows_good_text(policy)
+    }
   }
 
   // Nor does it take a section that failures have kept from being judged.
