@@ -1,6 +1,8 @@
 # Notes
 
 ## Open questions
+- **Must a small branch's five fetches with text be among those that "Lately" covers?** Here they needn't, which protects more. It only matters if the branch's few addresses have been fetched again and again.
+
 The owner has settled these as they're answered here.
 - **Does an address that has only failed count toward the minimum sample?** Here it doesn't, or one empty page and 19 failures could get a pattern excluded. So a maze that only ever fails is never proposed by itself.
 - **May a section that has only failed be proposed as part of a larger branch?** Not here, if it's too small to judge and the addresses that have only failed would fill a minimum sample. The branch above is "mixed" until the crawler has retried them, and its exhausted parts are still proposed. A section with fewer is only taken in by a rule that would have blocked it anyway.
@@ -72,7 +74,7 @@ Verdicts
 - An address has a date if its numbers read as one, or if it has a number and either "calend", "kalend" or a name whose last word is year, month, week, day or date. README.md says when a run-together name counts.
 - The letter that follows a path's date may be of any script, and is taken as it's spelled, so `%C3%A9` has one.
 - On an address with a date, a passage that differs from an earlier one on a dated page, even the same page, only in numbers, punctuation, case or English month and day names is left out of "Lately". It still counts as new, and as lost.
-- A branch with a low yield is "mixed", and isn't proposed, if a branch below it is productive, or if those that are too small to judge reach the minimum yield together. It's also mixed if one of those has as many addresses that have only failed as the minimum sample.
+- A branch with a low yield is "mixed", and isn't proposed, if a branch below it is productive, or if those that are too small to judge reach the minimum yield together. It's also mixed if one of those has as many addresses that have only failed as the minimum sample, or if its "Lately" reaches the minimum and at least five of its fetches found text that "Lately" counts.
 - If such a section has no branch of its own, because a few of its addresses have answered and belong elsewhere, no branch that has one of its other addresses is proposed.
 - The widest exhausted branches are proposed, but a whole site only if no part of it can be. Any exhausted branch can be accepted from the tree.
 - Nothing is proposed until the log has been read to its end. Accepting reads the latest fetches first, and is refused if they overturn the proposal or can't be read.

@@ -14,6 +14,8 @@ Is the crawl finding text? This terminal monitor follows a crawler's log, learns
 
 `{n}` is a number, `*` is any value that has no branch of its own, and `…` includes everything below. **New** counts new passages, which are sentences, headings and list items. **Lately** is the yield that a branch is judged by, which leaves out filler unless you ask for that to be counted.
 
+A branch with a low yield is **mixed**, and isn't proposed, if a part of it is productive. Its exhausted parts still are. A part that's too small to judge protects it too, if that part's **Lately** reaches the minimum, and at least five of its fetches found text that **Lately** counts. So do all its small parts, if they reach the minimum together.
+
 ## What counts as a repeat
 
 A passage is new only on its first appearance, and its spacing is ignored. Line breaks can't always tell a heading from wrapped prose, so there's a second rule. An **ending** is the text from the start of any passage to the end of its sentence. If it reads the same as an earlier ending, none of it is new, wherever the lines of either were broken and whatever stood above them. So after `We met John there.`, a copy that says `Print view⏎We met⏎John there.` adds only its heading.
@@ -130,6 +132,7 @@ Each of these is proved for every input, and is followed by where its proof stop
 - So does each row of the Proposals list, and it has at least the minimum sample. The tree and the list are exact for the fetches that had been read when they were last redrawn, and "as of fetch N" gives their number.
 - A review's "Would have lost" figures are exact for all the fetches that had been read when it was opened or last redrawn. Its samples are among those fetches, and match its pattern. It offers its pattern only if that has the minimum sample, and the log has been read to its end.
 - Only an exhausted branch is proposed, and no branch at any depth below it is productive or mixed. A branch isn't exhausted if its "Lately" reaches the minimum. That protects the branches that the tree has, and not good pages that share a `{n}` or `*` with a maze.
+- Nor is a branch exhausted if one below it, however small, has a "Lately" that reaches the minimum and five fetches that found text which "Lately" counts.
 - Given each fetch's figures, every branch's "Lately" is exactly that of its fetches under the current setting for filler. A switch leaves each site's tree just as it would be learned afresh with the new setting.
 - Given the samples and yields of a branch and its parts, the names that they're given can't change whether it's exhausted. An exhausted branch with the minimum sample can be proposed under any name.
 - Matching one part of an address, redrawing the lists after a switch and drawing the figures are only tested. So is that branches side by side share no address. That each address has a branch to go to is checked whenever a branch is divided.

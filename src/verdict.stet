@@ -10,6 +10,10 @@ pub type MinYield = Decimal(2) where it > 0, "must be more than 0"
 pub const default_min_sample: MinSample = 20
 pub const default_min_yield: MinYield = 0.5
 
+// A branch that's too small to judge can protect those above it, once this many of its fetches have
+// found text.
+const min_yielding = 5
+
 pub data Policy {
   // The number of different addresses that have to answer before a branch is judged.
   min_sample: MinSample = default_min_sample,
@@ -216,8 +220,15 @@ pub fn judge(tally: Tally, parts: [Judged], policy: Policy) -> Verdict {
   if not tally.recent.is_below(policy.min_yield) { return :productive }
   if parts.any(part => part.verdict is :productive | :mixed) { return :mixed }
   if parts.any(part => is_cut_off(part.tally, policy)) { return :mixed }
+  if parts.any(part => is_promising(part, policy)) { return :mixed }
   if small_parts_yield_text(parts, policy) { return :mixed }
   :exhausted(cause(tally, policy))
+}
+
+fn is_promising(part: Judged, policy: Policy) -> Bool {
+  part.verdict is :sampling
+    and part.tally.yielding >= min_yielding
+    and not part.tally.recent.is_below(policy.min_yield)
 }
 
 // Too few of its addresses have answered for it to be judged, and a whole sample has only failed.
@@ -238,7 +249,9 @@ pub proof fn names_decide_nothing(
   require parts.size == other_parts.size and every at, part in parts {
     part.tally.addresses == other_parts[at].tally.addresses
       and part.tally.sample == other_parts[at].tally.sample
+      and part.tally.yielding == other_parts[at].tally.yielding
       and part.tally.overall == other_parts[at].tally.overall
+      and part.tally.recent == other_parts[at].tally.recent
       and differ_only_in_name(part.verdict, other_parts[at].verdict)
   }
 

@@ -251,3 +251,25 @@ test "a part that failures have kept from being judged protects the branch above
     expect judged(copies(100), [judged(log)]).verdict == :exhausted(:maze)
   }
 }
+
+// Judges a maze that has this small part, and enough small mazes to outvote it.
+fn outvoted(part: [Page], policy: Policy = Policy {}) -> Verdict {
+  parts = [judged(part, policy: policy)] + List.filled(6, judged(copies(19), policy: policy))
+  judged(copies(100), parts, policy).verdict
+}
+
+test "a small part protects by itself just if five fetches found text, and it reaches the minimum" {
+  expect outvoted(each(fresh(5), fresh(5) + copies(5), fresh(5) + outage(19))) == :mixed
+  expect outvoted(each(fresh(4), fresh(5) + copies(6), fresh(4) + fresh(4))) == :exhausted(:maze)
+
+  // They're fetches, and needn't be of different addresses.
+  expect outvoted(pages(5, "/", "Update $.")) == :mixed
+}
+
+test "a small part's fetches are counted only if they found text that counts toward its yield" {
+  expect outvoted(fresh(3) + figures(5)) == :exhausted(:maze)
+  expect outvoted(fresh(3) + figures(5), counting) == :mixed
+
+  days = pages(5, "/events/2031/01/#", "No events on # January.")
+  expect outvoted(fresh(3) + days, each(Policy {}, counting)) == :exhausted(:maze)
+}
