@@ -945,3 +945,27 @@ test "four stories, or one long page, are too few to protect a maze" {
   var screen = Screen.new(docs_with(each(numbered(1, 4, "/docs/guide/#", about_text), [long])))
   expect screen.review_only_proposal().contains("/docs… duplicate maze")
 }
+
+test "a branch's text is still nowhere else once it's excluded" {
+  var screen = Screen.new(news_and_about("200"))
+  expect screen.review_only_proposal().contains("Nowhere else 901 passages")
+  shown = screen.press("a1{down}\r")
+  expect shown.contains("An accepted exclusion covers this branch.")
+  expect shown.contains("Nowhere else 901 passages")
+}
+
+test "two mirrors' text is nowhere else once both are excluded, and not before" {
+  var screen = Screen.new(copies(1, 30, "/shop/#") + copies(1, 30, "/tags/#"))
+  for keys in ["2\r", "a1{down}\r"] {
+    shown = screen.press(keys)
+    expect shown.contains(`/shop/{n} duplicate maze`) and shown.contains("Nowhere else 0 passages")
+  }
+
+  _ = screen.press(escape)
+  expect screen.press("2\ra").contains("Accepted (2)")
+  for (keys, label) in [("1\r", `/shop/{n} dup`), ("{down}\r", `/tags/{n} dup`)] {
+    shown = screen.press(keys)
+    expect shown.contains(label) and shown.contains("Nowhere else 1 passage (12 characters)")
+    _ = screen.press(escape)
+  }
+}
