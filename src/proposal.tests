@@ -89,10 +89,29 @@ test "both losses, and the filler that's lost, match a plain model's" (
     }
   }
 
-  missing = collected_without(log, [accepted]).difference(collected_without(log, [accepted, rule]))
+  own = log.filter(page => rule.matches(helpers.address_at(page.tail))).flat_map(sentences_in)
+  missing = Set.of(own).difference(collected_without(log, [accepted, rule]))
   impact = assess(crawl, rule, [accepted])
   expect impact.lost == amount_of(first_found) and impact.irreplaceable == amount_of(missing.keys())
   expect impact.filler == amount_of(filler)
+}
+
+test "accepting any rule never lowers the text that a branch has and no other page does" (
+  seed: u64,
+  choices: List<u8>,
+) {
+  crawl = crawl_of(random_log(seed))
+  if crawl.fetches.is_empty() { return }
+  rules = below(tree.learn_site(crawl, origin, Policy { min_sample: 2 })).map(each => each.pattern)
+  rule = rules[Int(seed % u64(rules.size))]
+  var accepted = List<Pattern>()
+  for next in choices.first_items(4).map(choice => rules[choice % rules.size]) + [rule] {
+    before = assess(crawl, rule, accepted).irreplaceable
+    accepted.push(next)
+    after = assess(crawl, rule, accepted).irreplaceable
+    expect after.passages >= before.passages and after.characters >= before.characters
+    if rule.covers(next) { expect after == before }
+  }
 }
 
 fn proposed(log: [Page]) -> List<Text> {
