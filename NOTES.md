@@ -33,6 +33,7 @@ The owner has settled these as they're answered here.
 12. A log with no failed fetch gives the same answers as it would with no statuses.
 13. Every address that a proposal blocks would also be blocked by a proposal for the same log without its failed lines.
 14. No rule is saved on the strength of fetches that the log no longer has when `a` is pressed.
+15. Accepting a branch's rule never lowers its "Nowhere else".
 
 ## Other rules
 Passages

@@ -96,7 +96,7 @@ If you replace or correct the log while it's being followed, it's counted again 
 | Review | `a` accepts and saves, `d` dismisses, ← → change the sample page, ↑ ↓ scroll it, and Esc goes back |
 | Accepted | `w` withdraws an exclusion |
 
-A review states two losses, in passages and characters. **Would have lost** is the text that was new when the pattern's pages were fetched. **Nowhere else** is the text on those pages that no other allowed page has, given the exclusions that you've already accepted.
+A review states two losses, in passages and characters. **Would have lost** is the text that was new when the pattern's pages were fetched. **Nowhere else** is the text on those pages that no allowed page outside the branch has, given the exclusions that you've already accepted. It's the same whether or not some or all of the branch itself is excluded.
 
 The exclusions file has a regular expression on each line, which matches whole addresses. Some use `(?!…)`, so the crawler needs Perl-style expressions, as in Python or Java. Accepting the calendar above saves this:
 

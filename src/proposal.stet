@@ -22,7 +22,7 @@ pub data Impact {
   redated: Int,
   // The part of the lost text that's filler.
   filler: Amount,
-  // The text that the corpus would lack altogether, beyond what the accepted exclusions lose.
+  // The text on those pages that no other allowed page has.
   irreplaceable: Amount,
 }
 
@@ -151,16 +151,20 @@ pub fn assess(crawl: Crawl, rule: Pattern, accepted: [Pattern]) -> Impact {
   }
 }
 
-// Two mirrors can each be excluded for nothing, but not both, so a page only counts as a source if
-// no accepted exclusion blocks it.
+// Two mirrors can each be excluded for nothing, but not both, so a page outside the rule only
+// counts as a source if no accepted exclusion blocks it. The rule's own pages count either way.
 fn irreplaceable(crawl: Crawl, rule: Pattern, accepted: [Pattern]) -> Amount {
   lengths = crawl.corpus.lengths
   var is_inside = List.filled(lengths.size, false), is_outside = List.filled(lengths.size, false)
   by_origin = accepted.group_by(each => each.origin[..])
   for fetch in crawl.fetches {
+    is_own = rule.matches(fetch.address)
     rules = by_origin.get(fetch.address.origin())
-    if rules is some(own) and own.any(each => each.matches(fetch.address)) { continue }
-    edit is_held = if rule.matches(fetch.address) { is_inside } else { is_outside }
+    if not is_own and rules is some(site) and site.any(each => each.matches(fetch.address)) {
+      continue
+    }
+
+    edit is_held = if is_own { is_inside } else { is_outside }
     for id in fetch.harvest.held { is_held[id] = true }
   }
 
