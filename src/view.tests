@@ -969,3 +969,23 @@ test "two mirrors' text is nowhere else once both are excluded, and not before" 
     _ = screen.press(escape)
   }
 }
+
+// Returns the review of a site's one page, and the first lines of its sample.
+fn only_sample(text: Str) -> (Text, List<Text>) {
+  var screen = Screen.new([Page { tail: "/a", text }])
+  shown = screen.press("{down}\r")
+  (_, some(sample)) = shown.cut_text("is dimmed. │\n") else panic("a sample is shown")
+  (shown, sample.lines()[..4].map(line => "{line.replace("│", "").trim()}"))
+}
+
+test "a sample begins with its text, however much spacing is above that" {
+  (shown, lines) = only_sample(each("\n".repeat(120), " ".repeat(22_000)) + "The ferry is late.")
+  expect lines == ["The ferry is late.", "", "", ""]
+  expect shown.contains("Would have lost 1 passage (15 characters)")
+}
+
+test "a sample shows a run of blank lines as one" {
+  gap = each("\n".repeat(120), " \t\r\n".repeat(22_000), "\r\u{c}\u{200b}\u{2028}")
+  (_, lines) = only_sample("Harbour News{gap}The ferry is late.")
+  expect lines == ["Harbour News", "", "The ferry is late.", ""]
+}
