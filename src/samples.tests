@@ -1,3 +1,4 @@
+import random
 import system { FakeDisk }
 import ./helpers { Page, log_text, pages, with_status }
 import ./monitor { Monitor }
@@ -8,7 +9,7 @@ with Fs, Disk, FileInfo, FileControl = FakeDisk.new()
 fn crawl_in_log(log: [Page]) -> Crawl {
   io.save("log", log_text(log))
   var watcher = Monitor.new("log", Policy {})
-  _ = watcher.read_log()
+  while not watcher.follower.is_caught_up() { _ = watcher.read_log() }
   watcher.crawl
 }
 
@@ -113,4 +114,46 @@ test "a page with nothing new is still richer than a failure" {
   samples = choose("log", crawl, [1, 2, 3, 4, 5])
   expect samples[0].content == :pieces([Piece { text: "Old.", kind: :repeated }])
   expect samples[1..].map(sample => sample.content) == List.filled(4, Content.failed(503))
+}
+
+const spacing = [" ", "\t", "\u{a0}", "\u{200b}", "\n", "\n", "\r\n", "\r", "\u{c}", "\u{2028}"]
+
+fn drawn_gap(edit rng: random.Rng) -> Text {
+  var gap = Text()
+  for _ in 0..rng.below(4) {
+    gap.add(spacing[rng.below(spacing.size)].repeat([1, 1, 2, 150, excerpt_bytes][rng.below(5)]))
+  }
+
+  gap
+}
+
+// Has a \n for each line break, and no other spacing.
+fn plain_lines(text: Str) -> Text {
+  var plain = text.replace("\r\n", "\n")
+  for line_break in ["\r", "\u{c}", "\u{2028}"] { plain = plain.replace(line_break, "\n") }
+  for space in spacing[..4] { plain = plain.replace(space, "") }
+  plain
+}
+
+test "however a page is spaced, its sample begins with text and has its first new passage" (
+  seed: u64,
+) {
+  set_time_limit(120s)
+  var rng = random.new(seed), text = drawn_gap(edit rng)
+  for word in ["Old.", "Fresh.", "Old.", "More."][rng.below(2)..] {
+    text.add(word + drawn_gap(edit rng))
+  }
+
+  crawl = crawl_in_log(pages(1, "/a", "Old.") + [Page { tail: "/b", text }])
+  :pieces(pieces) = choose("log", crawl, [1])[0].content else panic("it's in the log")
+
+  shown = pieces.map(piece => piece.text).join("")
+  expect shown.trim_prefix("[…] ")[0].is_letter() and not plain_lines(shown).contains("\n\n\n")
+  new = pieces.filter(piece => piece.kind is :new).map(piece => plain_lines(piece.text))
+  expect new[0].trim() == "Fresh." and new.all(each => not each.contains("Old"))
+
+  // Nothing else is lost, so lines that were apart still are.
+  var whole = "{plain_lines(text).trim_start()}"
+  while whole.contains("\n\n\n") { whole = whole.replace("\n\n\n", "\n\n") }
+  expect whole.contains(plain_lines(shown).replace("[…]", ""))
 }
