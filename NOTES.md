@@ -88,5 +88,5 @@ Files
 - The log and `--out` have to be files, and not pipes or devices.
 - If the log is replaced, rewritten or cut short, the count starts again from the new log, within the limit that README.md gives. A log that's only touched, or overwritten in place with the same bytes, keeps its count.
 - A review's samples are picked when it's opened. They're picked again if its rule stops blocking one, if a page arrives with more new characters that aren't filler, or if it was opened while the log was being read.
-- A sample shows at most 20,000 bytes of its page. They take in its first new passage that isn't filler, or its first filler if it has no other.
+- A sample leaves out the spacing at its start, and shows a run of blank lines as one. It shows at most 20,000 bytes of what's left. They take in its first new passage that isn't filler, or its first filler if it has no other.
 - Changes that others make to the exclusions file are picked up. Rules that this program wouldn't have written are kept, but the figures don't allow for them.

@@ -123,7 +123,7 @@ fn load(log: Path, crawl: Crawl, fetch: Fetch) -> Content {
   :pieces(excerpt(page.text, page.new, filler))
 }
 
-// A page's text, and the passages that were new when it was fetched.
+// A page's tidied text, and the passages that were new when it was fetched.
 data Reread { text: Text, new: List<Passage> }
 data Unavailable { reason: Text }
 
@@ -136,8 +136,8 @@ fn reread(log: Path, crawl: Crawl, fetch: Fetch) -> Reread {
 
   page = Entry.parse(line else fail gone) catch _ { fail gone }
   if page.address != fetch.address { fail gone }
-  new = crawl.corpus.new_passages(passages.split(page.text), fetch.harvest)
-  Reread { text: page.text, new }
+  text = passages.tidied(page.text)
+  Reread { new: crawl.corpus.new_passages(passages.split(text), fetch.harvest), text }
 }
 
 // One of the new passages, with a single space for each run of spaces and line breaks.
@@ -152,24 +152,21 @@ fn Reread.one_line(self, position: Size) -> Text {
 fn excerpt(text: Str, new: [Passage], filler: Set<Int>) -> List<Piece> {
   var best = 0
   while filler.has(best) { best += 1 }
-  start = if (new.get(best) else new.first()) is some(first)
-      and first.start > excerpt_bytes / 2
-      and text.size > excerpt_bytes {
-    first.start
-  } else {
-    0
-  }
+  above = (new.get(best) else new.first())?.start else 0
+  wanted = above + passages.spacing_at_start(text[above..])
+  start = if wanted > excerpt_bytes / 2 and text.size > excerpt_bytes { wanted } else { 0 }
 
   end = start + text[start..].first_bytes(excerpt_bytes).size
   var pieces = List<Piece>(), at = start
   if start > 0 { pieces.push(Piece { text: "[…] ", kind: :repeated }) }
   for position, passage in new {
-    if passage.start < start { continue }
+    if passage.end <= start { continue }
     if passage.start >= end { break }
-    pieces.push(Piece { text: text[at..passage.start], kind: :repeated })
+    from = max(passage.start, start)
+    pieces.push(Piece { text: text[at..from], kind: :repeated })
     at = min(passage.end, end)
     pieces.push(Piece {
-      text: text[passage.start..at],
+      text: text[from..at],
       kind: if filler.has(position) { :filler } else { :new },
     })
   }

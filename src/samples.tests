@@ -41,7 +41,7 @@ test "a long page is shown from its new text" {
   filler = "Déjà vu. ".repeat(3000)
   crawl = crawl_in_log(pages(1, "/a", filler) + pages(1, "/b", "{filler}Fresh. {filler}"))
   :pieces(pieces) = choose("log", crawl, [1])[0].content else panic("it's in the log")
-  expect pieces.size == 4 and pieces[1] == Piece { text: " Fresh.", kind: :new }
+  expect pieces.size == 4 and pieces[1] == Piece { text: "Fresh.", kind: :new }
   expect pieces[0].text == "[…] " and pieces[3].text == " […]"
 }
 
@@ -70,8 +70,8 @@ test "filler is marked apart, and doesn't make a page the richest" {
 test "a long page is shown from its first new text that isn't filler, or else from its filler" {
   padding = "Déjà vu. ".repeat(3000)
   (ending, first) = each(
-    ("Fresh.", Piece { text: " Fresh.", kind: :new }),
-    ("", Piece { text: " Made at 2.", kind: :filler }),
+    ("Fresh.", Piece { text: "Fresh.", kind: :new }),
+    ("", Piece { text: "Made at 2.", kind: :filler }),
   )
 
   crawl = crawl_in_log(
