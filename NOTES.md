@@ -6,6 +6,7 @@
 The owner has settled these as they're answered here.
 - **Does an address that has only failed count toward the minimum sample?** Here it doesn't, or one empty page and 19 failures could get a pattern excluded. So a maze that only ever fails is never proposed by itself.
 - **May a section that has only failed be proposed as part of a larger branch?** Not here, if it's too small to judge and the addresses that have only failed would fill a minimum sample. The branch above is "mixed" until the crawler has retried them, and its exhausted parts are still proposed. A section with fewer is only taken in by a rule that would have blocked it anyway.
+- **Should `w` ask first?** Here it acts at once, and has no undo.
 - **While filler is counted, does a fetch that found only filler count toward "dried up"?** Here it does, since it counts toward the yield that dried up. Only the name is affected.
 - **Are `Straße` and `STRASSE` the same word?** Here they aren't, since that would make `Maße` and `Masse` the same too. Nor is an accented letter the same as a letter and a separate accent. Both err toward less filler.
 - **Is a part later than a date if it begins with the day?** Here a part is later if the parts before it read as a date by themselves. So copies of the post `/2024/03/10-tips.html` are a maze, but so is a calendar at `/events/2024/01/15.html` whose pages are all the same. Only the name is affected.

@@ -16,6 +16,10 @@ Is the crawl finding text? This terminal monitor follows a crawler's log, learns
 
 A branch with a low yield is **mixed**, and isn't proposed, if a part of it is productive. Its exhausted parts still are. A part that's too small to judge protects it too, if that part's **Lately** reaches the minimum, and at least five of its fetches found text that **Lately** counts. So do all its small parts, if they reach the minimum together.
 
+The patterns have limits:
+- A rule with `…` also blocks paths that were never fetched, even if the maze was only in a query, so `/shop…` blocks `/shop/item/1` when only `/shop?sort={n}` and `/shop?size={n}` were seen.
+- Good pages that share a `{n}` or `*` with a maze that answers are judged with it.
+
 ## What counts as a repeat
 
 A passage is new only on its first appearance, and its spacing is ignored. Line breaks can't always tell a heading from wrapped prose, so there's a second rule. An **ending** is the text from the start of any passage to the end of its sentence. If it reads the same as an earlier ending, none of it is new, wherever the lines of either were broken and whatever stood above them. So after `We met John there.`, a copy that says `Print view⏎We met⏎John there.` adds only its heading.
@@ -27,6 +31,8 @@ That has a limit. A change of spacing can still make old text count as new if th
 - A heading or list item is directly above a number that's taken for a wrapped one, as described next, and the two are counted as one passage. So a list that's numbered from `1000.` on counts as new again when it's reordered.
 
 A sentence's last line continues the line directly above it if, up to and including its sentence mark, it has no letter and at least four digits. So `It opened in⏎2005.` is new after `It opened in⏎1999.` A line with no letter is still in no passage if it isn't joined to one with a letter, and a sentence that differs only there is missed. That happens if the number has fewer digits, which are taken for a list's number, or is below a blank line, or has no sentence mark on its line. So `It rose by⏎15.` adds nothing after `It rose by⏎12.`
+
+A change only after a decimal point can be missed, so `The fare rose to 3.75.` adds nothing after `The fare rose to 3.50.`
 
 ## What counts as a calendar
 
@@ -50,6 +56,7 @@ An exhausted branch is a **template maze** if it isn't an endless calendar, and 
 
 The guess has limits:
 - Real pages that differ only in their figures, such as prices, scores or weather reports, are filler too. So are short entries that differ only in words of their address. If you want those, press `f` or start with `--count-filler`. The top line then says "filler counted", and no exclusion or dismissal changes.
+- Counting filler doesn't rescue figures at dated addresses, so weather reports at `/weather/2024/03/14` are proposed as a calendar in either setting.
 - In scripts without spaces, such as Chinese, Japanese or Thai, a whole clause is one word. So an echo inside a clause is missed. And a clause with a digit is left out whole, so quite different sentences that have a number in each clause share the empty frame, and are taken for filler.
 - A template is missed if it's filled with words that aren't in the address, such as a month's name or a random tip, or if it echoes more than four words, or spells them differently. Accents count, as does the way that they're encoded, and `ß` isn't `SS`, nor is Turkish `ı` the same as `I`.
 
@@ -79,6 +86,8 @@ The log has a line of JSON for each fetch. `text` may be null, `status` may be l
 
     {"url": "https://gazette.example/news/1", "text": "The ferry is late.", "status": 200}
 
+A line that can't be read is skipped, and the screen counts those. A fetch that's appended to a broken line is skipped with it.
+
 If you replace or correct the log while it's being followed, it's counted again from its start. The screen can miss a correction if the log also grew since the last look at it, usually a quarter of a second earlier, or if it was made within one tick of the disk's clock after the last write. The old figures then stay until you press `a`. That always checks all that was read, and if any of it has changed, nothing is saved and the count starts again.
 
 | Option | Default | |
@@ -94,7 +103,7 @@ If you replace or correct the log while it's being followed, it's counted again 
 | Tree | → opens a branch, ← closes it, and Enter reviews it |
 | Proposals | Enter reviews one |
 | Review | `a` accepts and saves, `d` dismisses, ← → change the sample page, ↑ ↓ scroll it, and Esc goes back |
-| Accepted | `w` withdraws an exclusion |
+| Accepted | `w` withdraws an exclusion at once |
 
 A review states two losses, in passages and characters. **Would have lost** is the text that was new when the pattern's pages were fetched. **Nowhere else** is the text on those pages that no allowed page outside the branch has, given the exclusions that you've already accepted. It's the same whether or not some or all of the branch itself is excluded.
 
@@ -102,7 +111,7 @@ The exclusions file has a regular expression on each line, which matches whole a
 
     ^https://gazette\.example/events/[0-9]+/[0-9]+/[0-9]+(#.*)?$
 
-A demo log of a million fetches (860 MB) took 17 seconds and 980 MB to load. At that size, each redrawing of the tree, or press of `f`, holds up the keys for almost a second. Every ending is remembered, so long lists and menus cost more for their size: two million different lines with no sentence mark took 2.5 seconds and 310 MB. A long text with no sentence mark is slower still if it's wrapped differently on every page: 10,000 such pages of 1,000 words took 25 seconds. Finding filler adds 15% to 75% to the time, and up to 60% to the memory. It can more than double the time if every address has hundreds of different words, and every page only a few.
+A demo log of a million fetches (860 MB) took 17 seconds and 980 MB to load. At that size, each redrawing of the tree, or press of `f`, holds up the keys for almost a second, or half as long again if some fetches failed. Checking that log before a rule is saved takes a quarter of a second. Every ending is remembered, so long lists and menus cost more for their size: two million different lines with no sentence mark took 2.5 seconds and 310 MB. A long text with no sentence mark is slower still if it's wrapped differently on every page: 10,000 such pages of 1,000 words took 25 seconds. Finding filler adds 15% to 75% to the time, and up to 60% to the memory. It can more than double the time if every address has hundreds of different words, and every page only a few.
 
 ## What's proved, and what's tested
 
