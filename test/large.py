@@ -1,6 +1,6 @@
 #!/usr/bin/env python3
 """Runs the demo's crawl at length, and then logs of outsized pages, addresses and site counts,
-of long lists, of a template maze, and of an outage."""
+of long lists, of a template maze, of an outage, and of scattered failures."""
 import json
 import os
 import subprocess
@@ -100,3 +100,14 @@ with Screen("outage.jsonl") as screen:
             fetch(f"https://a.org/news/{n}", f"We saw {words[0]}.", status=200)
 
     screen.press("", r"dried up.*500,000 fetches \(200,000 failed\) of 300,000 addresses", seconds=60)
+
+# Failures are scattered beside and below a maze's pages, and never widen its proposal.
+with open("scattered.jsonl", "w") as file:
+    for n, word in enumerate(words[:100_000]):
+        fetch(f"https://a.org/docs/print/{word}", "Same.", status=200)
+        fetch(f"https://a.org/docs/print/{word}?rev=1", "Sorry.", status=503)
+        fetch(f"https://a.org/docs/{words[n % 30]}/{word}/{n}", "Sorry.", status=503)
+
+with Screen("scattered.jsonl") as screen:
+    screen.press("2", r"300,000 fetches.*following the log.*Proposals \(1\)", seconds=60)
+    screen.press("\r", r"/docs/print/\*  duplicate maze.*100,000 fetches of 100,000 addresses")
