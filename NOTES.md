@@ -77,7 +77,7 @@ Verdicts
 - The letter that follows a path's date may be of any script, and is taken as it's spelled, so `%C3%A9` has one.
 - On an address with a date, a passage that differs from an earlier one on a dated page, even the same page, only in numbers, punctuation, case or English month and day names is left out of "Lately". It still counts as new, and as lost.
 - A branch with a low yield is "mixed", and isn't proposed, if a branch below it is productive, or if those that are too small to judge reach the minimum yield together. It's also mixed if one of those has as many addresses that have only failed as the minimum sample, or if its "Lately" reaches the minimum and at least five of its fetches found text that "Lately" counts.
-- If such a section has no branch of its own, because a few of its addresses have answered and belong elsewhere, no branch that has one of its other addresses is proposed.
+- A section that failures have kept from being judged may have no branch of its own, because a few of its addresses have answered and belong elsewhere. Then no branch that has one of its other addresses is proposed.
 - The widest exhausted branches are proposed, but a whole site only if no part of it can be. Any exhausted branch can be accepted from the tree.
 - Nothing is proposed until the log has been read to its end. Accepting reads the latest fetches first, and is refused if they overturn the proposal or can't be read.
 - The lists and an open review show the figures as of the last redrawing, which on a large crawl can be some seconds behind the totals at the top. They then say "as of fetch N".
