@@ -1,13 +1,12 @@
+import /test/branches { flattened }
 import ./helpers { Page, crawl_of, empty_months, news_site, origin, pages, random_log }
 import ./pattern
 import ./tree
 
-fn below(branch: Branch) -> List<Branch> { [branch] + branch.children.flat_map(below) }
-
 const counting = Policy { counts_filler: true }
 
 fn branch_at(crawl: Crawl, label: Str, policy: Policy = Policy {}) -> Branch {
-  below(tree.learn_site(crawl, origin, policy))
+  flattened(tree.learn_site(crawl, origin, policy))
       .first_where(each => each.pattern.label_from(0) == label)
     else panic("no branch is {label}")
 }
@@ -74,7 +73,7 @@ test "both losses, and the filler that's lost, match a plain model's" (
   log = random_log(seed)
   if log.is_empty() { return }
   crawl = crawl_of(log)
-  branches = below(tree.learn_site(crawl, origin, Policy { min_sample: 2 }))
+  branches = flattened(tree.learn_site(crawl, origin, Policy { min_sample: 2 }))
   (rule, accepted) =
     (branches[first % branches.size].pattern, branches[second % branches.size].pattern)
 
@@ -102,7 +101,8 @@ test "accepting any rule never lowers the text that a branch has and no other pa
 ) {
   crawl = crawl_of(random_log(seed))
   if crawl.fetches.is_empty() { return }
-  rules = below(tree.learn_site(crawl, origin, Policy { min_sample: 2 })).map(each => each.pattern)
+  rules =
+    flattened(tree.learn_site(crawl, origin, Policy { min_sample: 2 })).map(each => each.pattern)
   rule = rules[Int(seed % u64(rules.size))]
   var accepted = List<Pattern>()
   for next in choices.first_items(4).map(choice => rules[choice % rules.size]) + [rule] {
@@ -186,7 +186,7 @@ test "copies of dated posts are a duplicate maze" {
 // The rules in the Proposals list, and all those that can be accepted from the tree.
 fn offers(log: [Page], policy: Policy) -> (List<Pattern>, List<Pattern>) {
   site = tree.learn_site(crawl_of(log), origin, policy)
-  exhausted = below(site).filter(each => each.verdict is :exhausted(_))
+  exhausted = flattened(site).filter(each => each.verdict is :exhausted(_))
   (candidates(site).map(each => each.pattern), exhausted.map(each => each.pattern))
 }
 

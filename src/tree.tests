@@ -1,13 +1,10 @@
 import random
+import /test/branches { flattened }
 import ./helpers { Page, crawl_of, numbered, origin, pages, random_log, with_status }
-
-fn Branch.flattened(self) -> List<Branch> {
-  [self] + @children.flat_map(child => child.flattened())
-}
 
 // Describes each branch below the site's root.
 fn drawn(log: [Page]) -> List<Text> {
-  learn_site(crawl_of(log), origin, Policy {}).flattened()[1..].map(each => {
+  flattened(learn_site(crawl_of(log), origin, Policy {}))[1..].map(each => {
     "{each.pattern.label_from(0)} {each.tally.fetches} {each.verdict}"
   })
 }
@@ -66,7 +63,7 @@ test "every branch counts what its pattern matches, and is judged safely" (seed:
   crawl = crawl_of(random_log(seed))
   if crawl.fetches.is_empty() { return }
   policy = Policy { min_sample: 1 + size % 8 }
-  branches = learn_site(crawl, origin, policy).flattened()
+  branches = flattened(learn_site(crawl, origin, policy))
   expect Set.of(branches.map(each => each.pattern.outline())).size == branches.size
 
   for each in branches {
@@ -79,7 +76,7 @@ test "every branch counts what its pattern matches, and is judged safely" (seed:
       or each.children.sum(child => child.tally.fetches) == matched.size
     if each.verdict is :exhausted(_) {
       expect each.tally.sample >= policy.min_sample
-      expect each.flattened().all(below => below.verdict is not :productive)
+      expect flattened(each).all(below => below.verdict is not :productive)
     }
   }
 }
@@ -101,7 +98,7 @@ test "every branch is measured as if its failed fetches weren't in the log" (see
   if log.is_empty() { return }
   policy = Policy { min_sample: 1 + size % 8, counts_filler: each(false, true) }
   plain = crawl_of(answers).fetches
-  for each in learn_site(crawl_of(log), origin, policy).flattened() {
+  for each in flattened(learn_site(crawl_of(log), origin, policy)) {
     members = List
       .filled_by(plain.size, i => Size(i))
       .filter(member => each.pattern.matches(plain[member].address))
@@ -116,7 +113,7 @@ test "every branch is measured as if its failed fetches weren't in the log" (see
 // The ways in which the site's branches group the addresses that have answered.
 fn groupings(log: [Page], policy: Policy) -> Set<List<Text>> {
   answered = log.filter(page => page.status is none).map(page => page.tail)
-  branches = learn_site(crawl_of(log), origin, policy).flattened()
+  branches = flattened(learn_site(crawl_of(log), origin, policy))
   groups =
     branches.map(each => answered.filter(tail => each.pattern.matches(helpers.address_at(tail))))
   Set.of(groups.filter(group => not group.is_empty()))
@@ -134,7 +131,7 @@ test "failed fetches regroup no address that has answered, and each has one bran
     policy = Policy { min_sample: 1 + size % 8 }
     expect groupings(log, policy) == groupings(answers, policy)
 
-    branches = learn_site(crawl_of(log), origin, policy).flattened()
+    branches = flattened(learn_site(crawl_of(log), origin, policy))
     expect Set.of(branches.map(each => each.pattern.outline())).size == branches.size
     for page in log {
       address = helpers.address_at(page.tail)

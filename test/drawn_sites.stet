@@ -10,8 +10,9 @@ import /src/entry { Entry }
 import /src/follower { Place }
 import /src/proposal { Proposal }
 import /src/regex
-import /src/tree { Branch }
+import /src/tree
 import /src/verdict { Policy }
+import ./branches { flattened }
 
 const sites = 200
 
@@ -82,8 +83,6 @@ fn draw_urls(edit rng: random.Rng, count: Size) -> List<Text> {
 
   urls
 }
-
-fn flattened(branch: Branch) -> List<Branch> { [branch] + branch.children.flat_map(flattened) }
 
 // No page has text, so each branch that has its sample can be proposed.
 fn proposals_for(fetched: [Address], policy: Policy) -> List<Proposal> {
