@@ -58,21 +58,21 @@ test "a line needs an address and a text" {
   expect Entry.parse(line) fails Unreadable { .. }
 }
 
-fn with_status(status: Str) -> Entry {
+fn parse_with_status(status: Str) -> Entry {
   Entry.parse(`{"url":"https://a/b","status":` + status + `,"text":"Sorry."}`)
 }
 
 test "a fetch has failed, and has no text, just if its status is 429 or from 500 to 599" {
   failures = [429] + List.filled_by(100, i => 500 + i)
   for status in -600..1600 {
-    read = with_status("{status}")
+    read = parse_with_status("{status}")
     expect (read.failure, read.text)
       == if failures.has(status) { (FailedStatus(status), "") } else { (none, "Sorry.") }
   }
 }
 
 test "a status goes by its value, and the last of several counts" {
-  expect with_status(each("503.0", "5.03e2", "50300E-2", " 503 ", `200,"status":503`)).failure
+  expect parse_with_status(each("503.0", "5.03e2", "50300E-2", " 503 ", `200,"status":503`)).failure
     == 503
 }
 
@@ -92,7 +92,7 @@ test "any other status, of any type, is ignored" {
     "[".repeat(200) + "]".repeat(200),
     `503,"status":200`,
   )
-  expect with_status(status) == Entry.parse(`{"url":"https://a/b","text":"Sorry."}`)
+  expect parse_with_status(status) == Entry.parse(`{"url":"https://a/b","text":"Sorry."}`)
 }
 
 test "a failed fetch still needs one address and one text" {

@@ -57,7 +57,7 @@ table Word | written: Str {
 // `own` are the address's words.
 data Visit { is_dated: Bool, own: List<Word>, sentences: List<List<Word>> }
 
-fn spelled(words: [Word], gap: Str) -> Text { words.map(word => word.written).join(gap) }
+fn written_out(words: [Word], gap: Str) -> Text { words.map(word => word.written).join(gap) }
 
 fn plain(words: [Word]) -> List<Text> {
   words.filter(word => word is not :one | :two).map(word => word.written.lower_ascii())
@@ -69,8 +69,8 @@ test "each fetch's filler is a plain model's" (visits: List<Visit>) {
   for visit in visits {
     var text = Text(), positions = List<Int>(), amount = Amount {}, position = -1
     for sentence in visit.sentences {
-      text.add("{spelled(sentence, " ")}. ")
-      (unspaced, words) = ("{spelled(sentence, "")}.", plain(sentence))
+      text.add("{written_out(sentence, " ")}. ")
+      (unspaced, words) = ("{written_out(sentence, "")}.", plain(sentence))
       if words.is_empty() or seen.has(unspaced) { continue }
       seen.push(unspaced)
       position += 1
@@ -90,7 +90,7 @@ test "each fetch's filler is a plain model's" (visits: List<Visit>) {
     }
 
     date = if visit.is_dated { "/2024/03" } else { "" }
-    log.push(Page { tail: "{date}/?{spelled(visit.own, "+")}", text })
+    log.push(Page { tail: "{date}/?{written_out(visit.own, "+")}", text })
     expected.push((positions, amount))
   }
 

@@ -5,8 +5,10 @@ import ./address { Address }
 import ./crawl { Crawl }
 import ./entry { Entry }
 import ./follower { Place }
+import ./verdict { Policy }
 
 pub const origin = "https://a.org"
+pub const counting = Policy { counts_filler: true }
 
 // `tail` is the part of the address after `origin`, and `status` is any JSON.
 pub data Page { tail: Text, text: Text, status: Text? = none }
@@ -55,6 +57,16 @@ pub fn with_status(log: [Page], status: Str? = "503") -> List<Page> {
 // The pages that are numbered from `first` to `last`, as `pages` makes them.
 pub fn numbered(first: Size, last: Size, tail: Str, text: Str) -> List<Page> {
   pages(last + 1, tail, text)[first..]
+}
+
+// Numbered pages that all have the same sentence.
+pub fn copies(first: Size, last: Size, tail: Str) -> List<Page> {
+  numbered(first, last, tail, "Nothing here.")
+}
+
+// Numbered fetches that failed, each with an apology of its own.
+pub fn failures(first: Size, last: Size, tail: Str) -> List<Page> {
+  with_status(numbered(first, last, tail, "Sorry, $."))
 }
 
 pub fn crawl_of(log: [Page]) -> Crawl {

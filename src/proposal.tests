@@ -1,9 +1,7 @@
 import /test/branches { flattened }
-import ./helpers { Page, crawl_of, empty_months, news_site, origin, pages, random_log }
+import ./helpers { Page, counting, crawl_of, empty_months, news_site, origin, pages, random_log }
 import ./pattern
 import ./tree
-
-const counting = Policy { counts_filler: true }
 
 fn branch_at(crawl: Crawl, label: Str, policy: Policy = Policy {}) -> Branch {
   flattened(tree.learn_site(crawl, origin, policy))

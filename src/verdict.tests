@@ -1,6 +1,4 @@
-import ./helpers { Page, crawl_of, pages, stamped, stories, with_status }
-
-const counting = Policy { counts_filler: true }
+import ./helpers { Page, counting, crawl_of, failures, pages, stamped, stories, with_status }
 
 fn judged(log: [Page], parts: [Judged] = [], policy: Policy = Policy {}) -> Judged {
   tally = measure(crawl_of(log).fetches, List.filled_by(log.size, i => Size(i)), policy)
@@ -8,11 +6,13 @@ fn judged(log: [Page], parts: [Judged] = [], policy: Policy = Policy {}) -> Judg
 }
 
 fn fresh(count: Size) -> List<Page> { pages(count, "/fresh/#", "Story $.") }
-fn copies(count: Size) -> List<Page> { pages(count, "/copy/#", "Story g.") }
+
+// Each of these repeats the first of the fresh pages.
+fn reprints(count: Size) -> List<Page> { pages(count, "/copy/#", "Story g.") }
 
 test "a branch is judged once it has its minimum sample" {
-  expect judged(copies(19)).verdict == :sampling and judged(fresh(19)).verdict == :sampling
-  expect judged(copies(20)).verdict == :exhausted(:maze)
+  expect judged(reprints(19)).verdict == :sampling and judged(fresh(19)).verdict == :sampling
+  expect judged(reprints(20)).verdict == :exhausted(:maze)
   expect judged(fresh(20)).verdict == :productive
 }
 
@@ -32,21 +32,21 @@ test "dated posts that are fetched again with only a fresh timestamp stay produc
 }
 
 test "a revisit that finds new text counts" {
-  expect judged(copies(20) + pages(10, "/copy/0", "Update $.")).verdict == :productive
+  expect judged(reprints(20) + pages(10, "/copy/0", "Update $.")).verdict == :productive
 }
 
 test "a yield that's exactly the minimum is productive" {
-  expect judged(fresh(10) + copies(10)).verdict == :productive
-  expect judged(fresh(10) + copies(11)).verdict == :exhausted(:dried_up)
+  expect judged(fresh(10) + reprints(10)).verdict == :productive
+  expect judged(fresh(10) + reprints(11)).verdict == :exhausted(:dried_up)
 }
 
 test "a large branch needs a long dry spell" {
-  expect judged(fresh(400) + copies(50)).verdict == :productive
-  expect judged(fresh(400) + copies(60)).verdict == :exhausted(:dried_up)
+  expect judged(fresh(400) + reprints(50)).verdict == :productive
+  expect judged(fresh(400) + reprints(60)).verdict == :exhausted(:dried_up)
 }
 
 test "a branch recovers when it yields again" {
-  expect judged(copies(40) + fresh(20)).verdict == :productive
+  expect judged(reprints(40) + fresh(20)).verdict == :productive
 }
 
 expect judged(pages(20, "/#.png", "")).verdict == :exhausted(:no_text)
@@ -70,9 +70,9 @@ test "a page counts as having text just if it has a letter, whatever came before
 }
 
 test "a part that yields text protects the branch above it, even if it's small" {
-  maze = judged(copies(100))
-  expect judged(copies(100), [maze, judged(fresh(each(1, 20)))]).verdict == :mixed
-  expect judged(copies(100), [maze, judged(copies(5))]).verdict == :exhausted(:maze)
+  maze = judged(reprints(100))
+  expect judged(reprints(100), [maze, judged(fresh(each(1, 20)))]).verdict == :mixed
+  expect judged(reprints(100), [maze, judged(reprints(5))]).verdict == :exhausted(:maze)
 }
 
 test "a calendar is spotted though each page names its date, and its count stays exact" {
@@ -179,23 +179,23 @@ test "empty pages below a date have no text" {
 fn figures(count: Size) -> List<Page> { pages(count, "/figures/#", "It rose by #.") }
 
 test "a template maze's latest fetches reach the minimum yield with their filler" {
-  expect judged(copies(20) + figures(10)).verdict == :exhausted(:template)
-  expect judged(copies(20) + figures(9)).verdict == :exhausted(:maze)
-  expect judged(copies(20) + fresh(6) + figures(5)).verdict == :exhausted(:template)
+  expect judged(reprints(20) + figures(10)).verdict == :exhausted(:template)
+  expect judged(reprints(20) + figures(9)).verdict == :exhausted(:maze)
+  expect judged(reprints(20) + fresh(6) + figures(5)).verdict == :exhausted(:template)
 
   // Filler that's counted isn't counted again for the name.
-  expect judged(copies(40) + figures(9), policy: counting).verdict == :exhausted(:maze)
+  expect judged(reprints(40) + figures(9), policy: counting).verdict == :exhausted(:maze)
 }
 
 test "a fetch that found only filler hasn't dried up, unless filler is counted" {
-  expect judged(figures(20) + copies(20)).verdict == :exhausted(:maze)
-  expect judged(figures(20) + copies(20), policy: counting).verdict == :exhausted(:dried_up)
-  expect judged(stamped(fresh(20)) + copies(20)).verdict == :exhausted(:dried_up)
+  expect judged(figures(20) + reprints(20)).verdict == :exhausted(:maze)
+  expect judged(figures(20) + reprints(20), policy: counting).verdict == :exhausted(:dried_up)
+  expect judged(stamped(fresh(20)) + reprints(20)).verdict == :exhausted(:dried_up)
 }
 
 test "small parts that yield only filler protect the branch above them only if it's counted" {
   for (policy, verdict) in [(Policy {}, Verdict.exhausted(:maze)), (counting, Verdict.mixed)] {
-    expect judged(copies(100), [judged(figures(5), policy: policy)], policy).verdict == verdict
+    expect judged(reprints(100), [judged(figures(5), policy: policy)], policy).verdict == verdict
   }
 }
 
@@ -206,17 +206,15 @@ test "stories that are fetched again with only a fresh timestamp stay productive
   expect judged(log, policy: counting).tally.recent == Rate { passages: 50, fetches: 50 }
 }
 
-fn outage(count: Size) -> List<Page> { with_status(pages(count, "/down/#", "Sorry, $.")) }
-
 test "an address that has only failed doesn't fill the sample" {
-  expect judged(outage(100)).verdict == :sampling
-  expect judged(copies(19) + outage(100)).verdict == :sampling
-  expect judged(with_status(copies(20)) + copies(20)).verdict == :exhausted(:maze)
+  expect judged(failures(1, 100, "/down/#")).verdict == :sampling
+  expect judged(reprints(19) + failures(1, 100, "/down/#")).verdict == :sampling
+  expect judged(with_status(reprints(20)) + reprints(20)).verdict == :exhausted(:maze)
 }
 
 test "an address's first fetch that doesn't fail is judged as its first, and no later one is" {
-  failed = with_status(copies(1))
-  tally = judged(fresh(1) + failed + failed + copies(1) + failed + copies(1)).tally
+  failed = with_status(reprints(1))
+  tally = judged(fresh(1) + failed + failed + reprints(1) + failed + reprints(1)).tally
   expect tally.recent == Rate { passages: 1, fetches: 2 } and tally.sample == 2
 }
 
@@ -224,43 +222,51 @@ test "failed fetches don't change a branch's name" {
   policy = each(Policy {}, counting)
   dated = with_status(pages(100, "/events/2031/01/#", "Sorry."))
   for (log, name) in [
-    (fresh(20) + copies(20), Cause.dried_up),
-    (copies(20), Cause.maze),
+    (fresh(20) + reprints(20), Cause.dried_up),
+    (reprints(20), Cause.maze),
     (pages(20, "/#.png", ""), Cause.no_text),
   ] {
     expect judged(log + dated, policy: policy).verdict == :exhausted(name)
   }
 
-  expect judged(pages(20, "/events/2031/01/#", "None.") + outage(100), policy: policy).verdict
-    == :exhausted(:calendar)
+  expect judged(
+    pages(20, "/events/2031/01/#", "None.") + failures(1, 100, "/down/#"),
+    policy: policy,
+  ).verdict == :exhausted(:calendar)
 }
 
 test "failed fetches neither lower nor raise the joint yield of small parts" {
   policy = each(Policy {}, counting)
-  down = judged(outage(10), policy: policy)
-  expect judged(copies(100), [judged(fresh(1), policy: policy), down], policy).verdict == :mixed
-  expect judged(copies(100), [judged(copies(5)), down], policy).verdict == :exhausted(:maze)
-  expect judged(copies(100), [down], policy).verdict == :exhausted(:maze)
+  down = judged(failures(1, 10, "/down/#"), policy: policy)
+  expect judged(reprints(100), [judged(fresh(1), policy: policy), down], policy).verdict == :mixed
+  expect judged(reprints(100), [judged(reprints(5)), down], policy).verdict == :exhausted(:maze)
+  expect judged(reprints(100), [down], policy).verdict == :exhausted(:maze)
 }
 
 test "a part that failures have kept from being judged protects the branch above it" {
-  expect judged(copies(100), [judged(copies(each(0, 19)) + outage(20))]).verdict == :mixed
+  expect judged(reprints(100), [judged(reprints(each(0, 19)) + failures(1, 20, "/down/#"))]).verdict
+    == :mixed
 
   // Retries aren't more addresses, and a part that has its sample is judged by that.
-  for log in [copies(19) + outage(19), outage(19) + outage(19), copies(20) + outage(100)] {
-    expect judged(copies(100), [judged(log)]).verdict == :exhausted(:maze)
+  for log in [
+    reprints(19) + failures(1, 19, "/down/#"),
+    failures(1, 19, "/down/#") + failures(1, 19, "/down/#"),
+    reprints(20) + failures(1, 100, "/down/#"),
+  ] {
+    expect judged(reprints(100), [judged(log)]).verdict == :exhausted(:maze)
   }
 }
 
 // Judges a maze that has this small part, and enough small mazes to outvote it.
 fn outvoted(part: [Page], policy: Policy = Policy {}) -> Verdict {
-  parts = [judged(part, policy: policy)] + List.filled(6, judged(copies(19), policy: policy))
-  judged(copies(100), parts, policy).verdict
+  parts = [judged(part, policy: policy)] + List.filled(6, judged(reprints(19), policy: policy))
+  judged(reprints(100), parts, policy).verdict
 }
 
 test "a small part protects by itself just if five fetches found text, and it reaches the minimum" {
-  expect outvoted(each(fresh(5), fresh(5) + copies(5), fresh(5) + outage(19))) == :mixed
-  expect outvoted(each(fresh(4), fresh(5) + copies(6), fresh(4) + fresh(4))) == :exhausted(:maze)
+  expect outvoted(each(fresh(5), fresh(5) + reprints(5), fresh(5) + failures(1, 19, "/down/#")))
+    == :mixed
+  expect outvoted(each(fresh(4), fresh(5) + reprints(6), fresh(4) + fresh(4))) == :exhausted(:maze)
 
   // They're fetches, and needn't be of different addresses.
   expect outvoted(pages(5, "/", "Update $.")) == :mixed

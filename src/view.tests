@@ -6,8 +6,8 @@ import system { FakeDisk }
 import tasks
 import ./exclusions { Exclusions }
 import ./helpers {
-  Page, address_at, empty_months, empty_searches, log_text, news_site, numbered, pages, spelled,
-  stamped, stories, story_text, with_status,
+  Page, address_at, copies, counting, empty_months, empty_searches, failures, log_text, news_site,
+  numbered, pages, spelled, stamped, stories, story_text, with_status,
 }
 import ./pattern { Pattern }
 import ./review { Review }
@@ -594,7 +594,7 @@ test "filler is still counted after the log is replaced" {
 }
 
 test "switching during a burst of fetches proposes nothing until they've all been read" {
-  var screen = Screen.new(empty_searches(), Policy { counts_filler: true })
+  var screen = Screen.new(empty_searches(), counting)
   screen.append(pages(1, "/long", " ".repeat(1 << 20)))
   shown = screen.press("f")
   expect shown.contains("0.00 template maze") and shown.contains("Proposals (0)")
@@ -782,14 +782,6 @@ test "the fullest review has room for its failures too, even while it's behind t
   }
 
   expect screen.press(right).contains("│(This fetch failed with status 503.) ")
-}
-
-fn copies(first: Size, last: Size, tail: Str) -> List<Page> {
-  numbered(first, last, tail, "Nothing here.")
-}
-
-fn failures(first: Size, last: Size, tail: Str) -> List<Page> {
-  with_status(numbered(first, last, tail, "Service unavailable."))
 }
 
 // Makes sections below a folder, which have names of letters alone and pages that are copies.
