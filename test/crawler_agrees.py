@@ -1,14 +1,14 @@
 #!/usr/bin/env python3
 """Accepts every proposal for an awkward site. Each saved rule is then run by Python's own regular
 expressions, as a crawler would run it, and has to block and lose just what its review said."""
-import json
 import random
 import re
 
+from logs import Log
 from screen import Screen
 
 rng = random.Random(7)
-log = []
+pages = []
 
 
 def word():
@@ -16,7 +16,7 @@ def word():
 
 
 def fetch(url, sentences):
-    log.append((url, sentences))
+    pages.append((url, sentences))
 
 
 def stale():
@@ -35,9 +35,9 @@ for n in range(80):
     fetch(f"{site}/shopping/{n}", [f"Tip {word()}."])
     fetch(f"https://a.org.uk/wiki/{word()}", [f"Mirror {word()}."])
 
-with open("log", "w") as file:
-    for url, sentences in log:
-        print(json.dumps({"url": url, "text": rng.choice([" ", "\n"]).join(sentences)}), file=file)
+with Log("log") as log:
+    for url, sentences in pages:
+        log.fetch(url, rng.choice([" ", "\n"]).join(sentences))
 
 stated = []
 with Screen("log", "--out", "rules") as screen:
@@ -54,7 +54,7 @@ assert len(rules) == 3 and any("(?!" in rule for rule in rules), rules
 
 for rule, figures in zip(rules, stated):
     seen, blocked, lost = set(), 0, []
-    for url, sentences in log:
+    for url, sentences in pages:
         new = {sentence.replace(" ", "") for sentence in sentences} - seen
         seen |= new
         if re.search(rule, url):

@@ -1,36 +1,31 @@
 #!/usr/bin/env python3
 """Corrects a large log on a real disk while it's being followed, in each way that a curator might.
 A log that only grows mustn't be read again."""
-import json
 import os
 import re
 import shutil
 
+from logs import Log, spelled
 from screen import Screen
 
 
-def spelled(number):
-    return "z" + "".join(chr(ord("g") + int(digit)) for digit in str(number))
-
-
-def line(tail, text, status=200):
-    return json.dumps({"url": f"https://a.org{tail}", "text": text, "status": status}) + "\n"
-
-
-def story(tail, number):
-    return line(tail, "We saw {0}. Then {0} left. Nobody missed {0}.".format(spelled(number)))
+def story(number):
+    return "We saw {0}. Then {0} left. Nobody missed {0}.".format(spelled(number))
 
 
 def write(name, status):
-    with open(name, "w") as file:
-        file.writelines(story(f"/news/{n}", n) for n in range(30_000))
-        file.writelines(line(f"/news/{n}", "Sorry.", status) for n in range(30_000, 40_000))
-        file.writelines(story(f"/about/{n}", 40_000 + n) for n in range(5))
+    with Log(name) as log:
+        for n in range(30_000):
+            log.fetch(f"https://a.org/news/{n}", story(n), status=200)
+        for n in range(30_000, 40_000):
+            log.fetch(f"https://a.org/news/{n}", "Sorry.", status=status)
+        for n in range(5):
+            log.fetch(f"https://a.org/about/{n}", story(40_000 + n), status=200)
 
 
 def append(number):
-    with open("log", "a") as file:
-        file.write(story(f"/about/{number}", 40_000 + number))
+    with Log("log", "a") as log:
+        log.fetch(f"https://a.org/about/{number}", story(40_000 + number), status=200)
 
 
 def overwrite():
