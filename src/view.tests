@@ -622,28 +622,6 @@ test "after any switching, the lists are those of a program that started so" (se
   expect screen.app.proposals.rows == fresh.proposals.rows
 }
 
-test "the fullest review still has room for its sample at 80 by 24" {
-  folder = "/{"long".repeat(200)}/2024/03"
-  text = "Closed on day #.\nResults for {"more ".repeat(30)}za$\n\nThe end."
-  var screen =
-    Screen.new(pages(30, "{folder}/za$", text), Policy { counts_filler: true, min_yield: 5 })
-  io.append_lines("log", "oops\n")
-  screen.wait()
-  lines = screen.press("2\r").lines().map(line => "{line}")
-  expect lines.count(line => line.contains("more more")) == 2
-  for wanted in [
-    "another's date",
-    "29 like “Results for more",
-    "Rule",
-    "│Closed on day 0.",
-    "filler counted",
-    "Skipped",
-    "a accept",
-  ] {
-    expect lines.any(line => line.contains(wanted))
-  }
-}
-
 // The last hundred pages are apologies with this status.
 fn interrupted_news(status: Str?) -> List<Page> {
   with_status(numbered(1, 300, "/news/#", story_text), "200")
@@ -754,15 +732,15 @@ test "an open review keeps up with failures, and a retried page shows its own te
   expect screen.press(right).contains("│At last. ")
 }
 
-test "the fullest review has room for its failures too, even while it's behind the log" {
+test "the fullest review has room for its sample at 80 by 24, even with failures or a backlog" {
+  (has_failures, is_behind) = each((false, false), (true, false), (true, true))
   tail = "/{"long".repeat(200)}/2024/03/za$"
   text = "Closed on day #.\nResults for {"more ".repeat(30)}za$\n\nThe end."
-  log = pages(30, tail, text) + with_status(numbered(30, 1029, tail, ""))
+  log = pages(30, tail, text) + if has_failures { failures(30, 1029, tail) } else { [] }
   var screen = Screen.new(log, Policy { counts_filler: true, min_yield: 5 })
   io.append_lines("log", "oops\n")
   screen.wait()
   _ = screen.press("2\r")
-  is_behind = each(false, true)
   if is_behind {
     screen.append(pages(1, "/a", "") + pages(1, "/long", " ".repeat(1 << 20)))
   }
@@ -770,18 +748,23 @@ test "the fullest review has room for its failures too, even while it's behind t
   shown = screen.press("")
   expect shown.contains("addresses as of fetch\n1,030\n") == is_behind
   for wanted in [
-    "1,030 fetches (1,000 failed) of 1,030 addresses",
     "another's date",
     "29 like “Results for more",
     "Rule",
     "│Closed on day 0.",
+    "filler counted",
     "Skipped",
     "a accept",
   ] {
     expect shown.contains(wanted)
   }
 
-  expect screen.press(right).contains("│(This fetch failed with status 503.) ")
+  if has_failures {
+    expect shown.contains("1,030 fetches (1,000 failed) of 1,030 addresses")
+    expect screen.press(right).contains("│(This fetch failed with status 503.) ")
+  } else {
+    expect shown.lines().count(line => line.contains("more more")) == 2
+  }
 }
 
 // Makes sections below a folder, which have names of letters alone and pages that are copies.
