@@ -69,6 +69,11 @@ pub fn failures(first: Size, last: Size, tail: Str) -> List<Page> {
   with_status(numbered(first, last, tail, "Sorry, $."))
 }
 
+// Makes sections below a folder, which have names of letters alone and pages that are copies.
+pub fn sections(count: Size, folder: Str, size: Size) -> List<Page> {
+  List.filled_by(count, i => copies(1, size, "{folder}/z{spelled(i)}/#")).flat_map(each => each)
+}
+
 pub fn crawl_of(log: [Page]) -> Crawl {
   var crawl = Crawl.new()
   for index, page in log {
@@ -145,6 +150,22 @@ pub fn news_site() -> List<Page> {
   pages(30, "/news/#", "Story $.")
     + pages(31, "/news/#?print=1", "Story  $.")
     + pages(25, "/events/2031/01/#", "No events on # January.")
+}
+
+pub fn news_and_prints() -> List<Page> {
+  numbered(1, 50, "/news/#", story_text) + copies(1, 100, "/docs/print/#")
+}
+
+// The last hundred pages are apologies with this status.
+pub fn interrupted_news(status: Str?) -> List<Page> {
+  with_status(numbered(1, 300, "/news/#", story_text), "200")
+    + with_status(numbered(301, 400, "/news/#", "Service unavailable."), status)
+}
+
+pub const about_text = "About $. Ask for $. Write to $."
+
+pub fn news_and_about(status: Str) -> List<Page> {
+  interrupted_news(status) + numbered(1, 5, "/about/#", about_text)
 }
 
 const months =

@@ -1,4 +1,4 @@
-// A Session runs the view with no terminal.
+// Runs the view with no terminal, for the tests in screens/, which has a file for each subject.
 import file_details
 import io
 import random
@@ -6,23 +6,23 @@ import system { FakeDisk }
 import tasks
 import ./exclusions { Exclusions }
 import ./helpers {
-  Page, address_at, copies, counting, empty_months, empty_searches, failures, log_text, news_site,
-  numbered, pages, spelled, stamped, stories, story_text, with_status,
+  Page, about_text, copies, counting, empty_months, empty_searches, failures, interrupted_news,
+  log_text, news_and_about, news_and_prints, news_site, numbered, pages, random_log, sections,
+  stamped, stories, story_text, with_status,
 }
-import ./pattern { Pattern }
 import ./review { Review }
 
 with Fs, Disk, FileInfo, FileControl = FakeDisk.new()
 
-const up = "\x1b[A"
-const down = "\x1b[B"
-const right = "\x1b[C"
-const escape = "\x1b"
-const left = "\x1b[D"
+pub const up = "\x1b[A"
+pub const down = "\x1b[B"
+pub const right = "\x1b[C"
+pub const escape = "\x1b"
+pub const left = "\x1b[D"
 
-type Screen { app: App, session: ui.Session }
+pub type Screen { pub app: App, pub session: ui.Session }
 
-fn Screen.new(log: [Page], policy: Policy = Policy {}) -> Screen {
+pub fn Screen.new(log: [Page], policy: Policy = Policy {}) -> Screen {
   io.save("log", log_text(log))
   var screen = Screen {
     app: App.new(Monitor.new("log", policy), Exclusions.open("out")),
@@ -34,54 +34,32 @@ fn Screen.new(log: [Page], policy: Policy = Policy {}) -> Screen {
   screen
 }
 
-fn Screen.render(edit self) -> tui.Frame {
+pub fn Screen.render(edit self) -> tui.Frame {
   @session.render((edit provider) => with ui.View = edit provider { show(edit @app) })
 }
 
-fn Screen.wait(edit self) {
+pub fn Screen.wait(edit self) {
   @session.advance(poll_interval)
   _ = @render()
 }
 
-fn Screen.append(edit self, log: [Page]) {
+pub fn Screen.append(edit self, log: [Page]) {
   io.append_lines("log", log_text(log))
   @wait()
 }
 
 // Returns the screen's text after these keys, with each run of spaces cut to one.
-fn Screen.press(edit self, keys: Str) -> Text {
+pub fn Screen.press(edit self, keys: Str) -> Text {
   @session.send_keys(keys)
   @render().text().lines().map(line => line.words().list().join(" ")).join("\n")
 }
 
-fn Screen.selection(edit self) -> Text { ui.highlighted_text(@render()) }
+pub fn Screen.selection(edit self) -> Text { ui.highlighted_text(@render()) }
 
-test "the tree shows each pattern's yield and state" {
-  var screen = Screen.new(news_site())
-  expect screen.press("").lines()[..8] == [
-    "86 fetches, 56 new passages following the log",
-    "[1] Tree [2] Proposals (2) [3] Accepted (0)",
-    "Pattern Fetches New /fetch Lately State",
-    "▾ https://a.org 86 56 0.65 0.00 mixed",
-    `├▾ /news/{n}… 61 31 0.50 0.05 mixed`,
-    "│ ├─ ?print=1 31 1 0.03 0.05 duplicate maze",
-    "│ └─ (itself) 30 30 1.00 1.00 productive",
-    `└─ /events/2031/01/{n} 25 25 1.00 0.00 endless calendar`,
-  ]
-}
-
-test "Left closes a branch or goes to its parent, and Right opens it" {
-  var screen = Screen.new(news_site())
-  expect not screen.press("{down}{down}{left}{left}").contains("?print=1")
-  expect screen.selection().contains("/news/")
-  expect screen.press(right).contains("?print=1")
-}
-
-test "the selection follows its branch as the tree is redrawn" {
-  var screen = Screen.new(news_site())
-  _ = screen.press(down)
-  screen.append(pages(100, "/forum/#", "Post $."))
-  expect screen.press("").lines()[4].contains("/forum/") and screen.selection().contains("/news/")
+// Opens the review of the one proposal, and returns the screen.
+pub fn Screen.review_only_proposal(edit self) -> Text {
+  expect @press("2").contains("Proposals (1)")
+  @press("\r")
 }
 
 test "a log that's replaced is counted from its start" {
@@ -118,95 +96,6 @@ test "a review closes if its branch is regrouped" {
   expect screen.press("").contains("regrouped")
 }
 
-test "the proposals are listed with their losses, until they're dismissed" {
-  var screen = Screen.new(news_site())
-  expect screen.press(each("2", "\t")).lines()[2..5] == [
-    "Pattern Fetches Passages lost Reason",
-    `https://a.org/news/{n}?print=1 31 1 duplicate maze`,
-    `https://a.org/events/2031/01/{n} 25 25 endless calendar`,
-  ]
-  expect screen.press("\rd").contains("Proposals (1)") and screen.selection().contains("/events/")
-  screen.append(pages(1, "/news/77?print=1", ""))
-  expect screen.press("").contains("Proposals (1)")
-}
-
-// The fetches, different addresses and first-found sentences on the pages that a pattern matches.
-fn plain_figures(log: [Page], rule: Pattern) -> (Int, Int, Int) {
-  var seen = Set<Text>(), addresses = Set<Text>(), fetches = 0, lost = 0
-  for page in log {
-    known = seen.size
-    for sentence in page.text.replace(" ", "").split('.') {
-      if not sentence.is_empty() { seen.add(sentence) }
-    }
-
-    if not rule.matches(address_at(page.tail)) { continue }
-    fetches += 1
-    addresses.add(page.tail)
-    lost += seen.size - known
-  }
-
-  (fetches, addresses.size, lost)
-}
-
-test "the list draws a plain model's figures, as two sites' fetches arrive in pieces" (seed: u64) {
-  var rng = random.new(seed)
-  policy = Policy { min_sample: 1 + rng.below(6) }
-  log = helpers.random_log(seed)
-    .map(page => Page { ..page, tail: "{[".uk", ""][rng.below(2)]}{page.tail}" })
-  whole = log_text(log).into_bytes()
-  var screen = Screen.new([], policy), written = 0
-  _ = screen.press("2")
-  while written < whole.size {
-    written = min(written + 1 + rng.below(2000), whole.size)
-    Fs.files["log"] = copy whole[..written]
-    screen.wait()
-    fetched = log[..whole[..written].count(byte => byte == '}')]
-    shown = screen.press("").lines().map(line => "{line}")
-    expect shown[0].starts_with("{fetched.size} fetch")
-    for at, row in screen.app.proposals.rows.first_items(15) {
-      (fetches, addresses, lost) = plain_figures(fetched, row.pattern)
-      expect shown[3 + at].contains(" {fetches} {lost} ") and addresses >= policy.min_sample
-    }
-
-    // The list leaves nothing out, apart from a whole site.
-    for row in screen.app.tree.rows {
-      if row.depth > 0 and row.verdict is :exhausted(_) {
-        expect screen.app.proposals.rows.any(listed => listed.pattern.covers(row.pattern))
-      }
-    }
-  }
-}
-
-test "rewrapped print copies are proposed as a maze" {
-  var screen = Screen.new(List.filled_by(20, i => i + 1).flat_map(n => [
-    Page { tail: "/news/{n}", text: "Home\n\nReport {spelled(n)} reached Mayor {n} today." },
-    Page {
-      tail: "/print/{n}",
-      text: "Print view\n\nReport {spelled(n)} reached\nMayor {n} today.",
-    },
-  ]))
-  shown = screen.press("")
-  expect shown.contains(`/news/{n} 20 21 1.05 1.05 productive`)
-  expect shown.contains(`/print/{n} 20 1 0.05 0.05 duplicate maze`)
-  expect screen.press("2\r").contains("Would have lost 1 passage (9 characters)")
-}
-
-test "a proposal appears with the last address of its minimum sample" {
-  maze = pages(20, "/maze/#", "Same.")
-  var screen = Screen.new(maze[..19] + maze[..19])
-  expect screen.press("2").contains("Nothing to review")
-  screen.append(maze[19..])
-  expect screen.press("").contains("Proposals (1)")
-}
-
-test "nothing is proposed while part of the log is unread" {
-  var screen = Screen.new(pages(20, "/maze/#", "Same.") + pages(1, "/long", " ".repeat(1 << 20)))
-  expect screen.press("{down}\r").contains("Nothing is proposed until")
-  expect screen.press(escape).contains("Proposals (0)")
-  screen.wait()
-  expect screen.press("").contains("Proposals (1)")
-}
-
 test "an accepted proposal is saved at once, and comes back if it's withdrawn" {
   var screen = Screen.new(news_site())
   expect screen.press("2\ra").contains("Proposals (1) [3] Accepted (1)")
@@ -240,7 +129,7 @@ test "any keys are safe at any size, and save only exhausted patterns" (
   seed: u64,
   choices: List<u8>,
 ) {
-  var screen = Screen.new(news_site() + helpers.random_log(seed).first_items(30))
+  var screen = Screen.new(news_site() + random_log(seed).first_items(30))
   _ = screen.press(each("", "2\r"))  // Random keys seldom find their own way to a proposal.
   screen.session.resize((1 + Int(seed % 100), 1 + Int(seed % 31)))
   for choice in choices.first_items(20) {
@@ -331,7 +220,7 @@ test "as the log grows, a review's samples are its own pages, and begin with its
   seed: u64,
 ) {
   var rng = random.new(seed)
-  log = helpers.random_log(seed)
+  log = random_log(seed)
   start = min(log.size, 15)
   var screen = Screen.new(log[..start], Policy { min_sample: 2 })
   _ = screen.press("{down.repeat(rng.below(6))}\r")
@@ -397,41 +286,6 @@ test "whatever others do to the rest of the file, w withdraws the rule that was 
 
   _ = screen.press("w")
   expect io.read_text("out") == rules_for(names.filter(name => name != chosen))
-}
-
-test "a loss that's behind the totals says how far it goes" {
-  var screen = Screen.new(news_site())
-  _ = screen.press(each("2", "2\r"))
-  screen.append(pages(1, "/news/77?print=1", "More.") + pages(1, "/long", " ".repeat(1 << 20)))
-  shown = screen.press("")
-  expect shown.starts_with("87 fetches") and shown.contains("as of fetch 86")
-  screen.wait()
-  expect not screen.press("").contains("as of")
-}
-
-test "a stated loss is always exact for as many fetches as the screen says" (seed: u64) {
-  set_time_limit(120s)
-  var rng = random.new(seed), log = pages(20, "/maze/#", "Same.")
-  var screen = Screen.new(log)
-  is_review = each(false, true)
-  _ = screen.press(if is_review { "2\r" } else { "2" })
-  rule = copy screen.app.proposals.rows[0].pattern
-  for round in 0..4 {
-    more = pages(1, "/maze/{20 + round}", "Fresh {round}.")
-      + pages(1, "/long", " ".repeat(rng.below(2) << 20))
-    log.append(more)
-    screen.append(more)
-    shown = screen.press("")
-    stated = (shown.cut_text("as of fetch ").1 else shown).words().first()?.to_int()
-    (fetches, _, lost) = plain_figures(log[..stated else panic("it's a number")], rule)
-    expect shown.contains(if is_review { "lost {lost} passage" } else { " {fetches} {lost} dup" })
-  }
-}
-
-// Opens the review of the one proposal, and returns the screen.
-fn Screen.review_only_proposal(edit self) -> Text {
-  expect @press("2").contains("Proposals (1)")
-  @press("\r")
 }
 
 fn losses(lost: Str, filler: Str) -> Text {
@@ -605,7 +459,7 @@ test "switching during a burst of fetches proposes nothing until they've all bee
 test "after any switching, the lists are those of a program that started so" (seed: u64) {
   var rng = random.new(seed)
   var policy = Policy { min_sample: 1 + rng.below(6), counts_filler: rng.below(2) == 0 }
-  log = stamped(helpers.random_log(seed))
+  log = stamped(random_log(seed))
     .map(page => Page { ..page, tail: "{[".uk", ""][rng.below(2)]}{page.tail}" })
   var screen = Screen.new([], policy)
   for more in log.chunks(20) {
@@ -620,12 +474,6 @@ test "after any switching, the lists are those of a program that started so" (se
   expect screen.app.monitor.trees == fresh.monitor.trees
   expect screen.app.tree.rows == fresh.tree.rows
   expect screen.app.proposals.rows == fresh.proposals.rows
-}
-
-// The last hundred pages are apologies with this status.
-fn interrupted_news(status: Str?) -> List<Page> {
-  with_status(numbered(1, 300, "/news/#", story_text), "200")
-    + with_status(numbered(301, 400, "/news/#", "Service unavailable."), status)
 }
 
 test "stories stay productive through an outage" {
@@ -767,11 +615,6 @@ test "the fullest review has room for its sample at 80 by 24, even with failures
   }
 }
 
-// Makes sections below a folder, which have names of letters alone and pages that are copies.
-fn sections(count: Size, folder: Str, size: Size) -> List<Page> {
-  List.filled_by(count, i => copies(1, size, "{folder}/z{spelled(i)}/#")).flat_map(each => each)
-}
-
 test "a failure doesn't merge a productive section with a maze" {
   var screen = Screen.new(
     numbered(1, 40, "/forum/1/#", story_text)
@@ -806,10 +649,6 @@ test "failures don't take a good page out of the wildcard that it keeps producti
   expect screen.press("").contains("Proposals (0)")
 }
 
-fn news_and_prints() -> List<Page> {
-  numbered(1, 50, "/news/#", story_text) + copies(1, 100, "/docs/print/#")
-}
-
 test "failures beside a maze don't widen its proposal" {
   failed = each(
     failures(1, 1, "/docs/guide/#"),
@@ -822,12 +661,6 @@ test "failures beside a maze don't widen its proposal" {
   expect shown.contains(`/docs/print/{n} duplicate maze`) and shown.contains("Sample {fetches} of")
   _ = screen.press("a")
   expect io.read_text("out") == `^https://a\.org/docs/print/[0-9]+(#.*)?$` + "\n"
-}
-
-const about_text = "About $. Ask for $. Write to $."
-
-fn news_and_about(status: Str) -> List<Page> {
-  interrupted_news(status) + numbered(1, 5, "/about/#", about_text)
 }
 
 // Changes the log in place, a moment after it was last written.
@@ -900,25 +733,6 @@ test "however a log is changed, a rule is saved just if it still has all that wa
   _ = screen.press("a")
   expect io.exists("out") == log.starts_with(log_text(news_site()))
   screen.expect_a_fresh_count()
-}
-
-fn docs_with(guide: [Page]) -> List<Page> { news_and_prints() + guide + sections(6, "/docs", 19) }
-
-test "small mazes don't outvote a small section of stories" {
-  var screen = Screen.new(docs_with(numbered(1, each(19, 5), "/docs/guide/#", about_text)))
-  expect screen.press("{down}\r").contains("/docs… mixed")
-  _ = screen.press(escape)
-  expect screen.review_only_proposal().contains(`/docs/print/{n} duplicate maze`)
-}
-
-test "four stories, or one long page, are too few to protect a maze" {
-  long = Page {
-    tail: "/docs/guide/1",
-    text: pages(30, "", "Turn to $. ").map(page => page.text).join(""),
-  }
-
-  var screen = Screen.new(docs_with(each(numbered(1, 4, "/docs/guide/#", about_text), [long])))
-  expect screen.review_only_proposal().contains("/docs… duplicate maze")
 }
 
 test "a branch's text is still nowhere else once it's excluded" {
