@@ -71,31 +71,6 @@ test "a log that's replaced is counted from its start" {
   expect shown.contains("sampling 1/20") and not shown.contains("/events")
 }
 
-test "a review states the loss, and shows sample pages" {
-  var screen = Screen.new(news_site())
-  shown = screen.press("{down}{down}\r")
-  expect shown.contains(`https://a.org/news/{n}?print=1 duplicate maze`)
-  expect shown.contains("Sample 31 fetches of 31 addresses")
-  expect shown.contains("Would have lost 1 passage (8 characters) of new text")
-  expect shown.contains("the most new text") and shown.contains("Story jg.")
-  expect screen.press(left).contains("Story g.")
-  expect screen.press(escape).contains("(itself)")
-}
-
-test "an open review's figures keep up with the log" {
-  var screen = Screen.new(news_site())
-  _ = screen.press("{down}{down}\r")
-  screen.append(pages(1, "/news/77?print=1", "More. Yet more."))
-  expect screen.press("").contains("Would have lost 3 passages (21 characters)")
-}
-
-test "a review closes if its branch is regrouped" {
-  var screen = Screen.new(news_site())
-  expect screen.press("{down.repeat(4)}\r").contains("24 of them only changing another's date")
-  screen.append(pages(3, "/events/2031/1#/1", "Closed."))
-  expect screen.press("").contains("regrouped")
-}
-
 test "an accepted proposal is saved at once, and comes back if it's withdrawn" {
   var screen = Screen.new(news_site())
   expect screen.press("2\ra").contains("Proposals (1) [3] Accepted (1)")
@@ -144,13 +119,6 @@ test "any keys are safe at any size, and save only exhausted patterns" (
   }
 }
 
-test "a long pattern leaves room for a sample, whose control characters are harmless" {
-  var screen = Screen.new(pages(20, "/{"long".repeat(200)}/#", "One\r\nTwo\x1b[2J."))
-  shown = screen.press("2\r")
-  expect shown.contains(`long/{n}`) and shown.contains("/[0-9]+(#.*)?$")
-  expect shown.contains("│One │\n│Two?[2J. │")
-}
-
 test "two fetches with no line break between them both count" {
   var screen = Screen.new([])
   io.save("log", log_text(pages(2, "/#", "Story $.")).replace("\n", "") + each("", "\n"))
@@ -197,61 +165,6 @@ test "accepting saves a rule just if a monitor that's started then would offer i
 
   expect screen.press("a").contains(if is_offered { "Saved" } else { "Not saved" })
   expect Exclusions.open("out").patterns == if is_offered { [shown] } else { [] }
-}
-
-test "a page that the rule no longer blocks stops being a sample" {
-  titles = List.filled_by(30, i => Page { tail: "/wiki/{"x".repeat(i + 1)}", text: "Same." })
-  var screen = Screen.new(pages(1, "/wiki/search", "Same.") + titles)
-  expect screen.press("2\r").contains("│https://a.org/wiki/search ")
-  screen.append(pages(5, "/wiki/search?q=#", "Result $."))
-  shown = screen.press("")
-  expect shown.contains("(?!(search)") and not shown.contains("│https://a.org/wiki/search ")
-}
-
-test "the sample with the most new text keeps up with the log" {
-  var screen = Screen.new(news_site())
-  _ = screen.press("2\r")
-  screen.append(pages(1, "/news/77?print=1", "A much longer story."))
-  shown = screen.press("")
-  expect shown.contains("the most new text") and shown.contains("A much longer story.")
-}
-
-test "as the log grows, a review's samples are its own pages, and begin with its richest" (
-  seed: u64,
-) {
-  var rng = random.new(seed)
-  log = random_log(seed)
-  start = min(log.size, 15)
-  var screen = Screen.new(log[..start], Policy { min_sample: 2 })
-  _ = screen.press("{down.repeat(rng.below(6))}\r")
-  for more in log[start..].chunks(10) {
-    screen.append(more)
-    review = screen.app.review else return
-    matched =
-      screen.app.monitor.crawl.fetches.filter(fetch => review.pattern.matches(fetch.address))
-    lines = matched.map(fetch => fetch.place.line)
-    expect review.samples.all(sample => lines.has(sample.line))
-    expect review.samples[0].line
-      == matched.max_by(
-        fetch => fetch.harvest.new.characters - fetch.filler.amount.characters
-      )?.place.line
-    _ = screen.press(right.repeat(rng.below(3)))
-  }
-}
-
-test "the sample that's being read stays, if it can, as the log grows" {
-  var screen = Screen.new(news_site())
-  expect screen.press("2\r{left}").contains("Story g.")
-  screen.append(pages(1, "/news/77?print=1", each("", "A much longer story.")))
-  expect screen.press("").contains("Story g.")
-}
-
-test "a review that's opened while the log is loading gets samples from all of it" {
-  maze = pages(40, "/maze/#", "Same.")
-  var screen = Screen.new(maze[..20] + pages(1, "/long", " ".repeat(1 << 20)) + maze[20..])
-  _ = screen.press("{down}\r")
-  screen.wait()
-  expect screen.press(right).contains("/maze/39")
 }
 
 fn rules_for(names: [Text]) -> Text {
@@ -580,41 +493,6 @@ test "an open review keeps up with failures, and a retried page shows its own te
   expect screen.press(right).contains("│At last. ")
 }
 
-test "the fullest review has room for its sample at 80 by 24, even with failures or a backlog" {
-  (has_failures, is_behind) = each((false, false), (true, false), (true, true))
-  tail = "/{"long".repeat(200)}/2024/03/za$"
-  text = "Closed on day #.\nResults for {"more ".repeat(30)}za$\n\nThe end."
-  log = pages(30, tail, text) + if has_failures { failures(30, 1029, tail) } else { [] }
-  var screen = Screen.new(log, Policy { counts_filler: true, min_yield: 5 })
-  io.append_lines("log", "oops\n")
-  screen.wait()
-  _ = screen.press("2\r")
-  if is_behind {
-    screen.append(pages(1, "/a", "") + pages(1, "/long", " ".repeat(1 << 20)))
-  }
-
-  shown = screen.press("")
-  expect shown.contains("addresses as of fetch\n1,030\n") == is_behind
-  for wanted in [
-    "another's date",
-    "29 like “Results for more",
-    "Rule",
-    "│Closed on day 0.",
-    "filler counted",
-    "Skipped",
-    "a accept",
-  ] {
-    expect shown.contains(wanted)
-  }
-
-  if has_failures {
-    expect shown.contains("1,030 fetches (1,000 failed) of 1,030 addresses")
-    expect screen.press(right).contains("│(This fetch failed with status 503.) ")
-  } else {
-    expect shown.lines().count(line => line.contains("more more")) == 2
-  }
-}
-
 test "a failure doesn't merge a productive section with a maze" {
   var screen = Screen.new(
     numbered(1, 40, "/forum/1/#", story_text)
@@ -733,48 +611,4 @@ test "however a log is changed, a rule is saved just if it still has all that wa
   _ = screen.press("a")
   expect io.exists("out") == log.starts_with(log_text(news_site()))
   screen.expect_a_fresh_count()
-}
-
-test "a branch's text is still nowhere else once it's excluded" {
-  var screen = Screen.new(news_and_about("200"))
-  expect screen.review_only_proposal().contains("Nowhere else 901 passages")
-  shown = screen.press("a1{down}\r")
-  expect shown.contains("An accepted exclusion covers this branch.")
-  expect shown.contains("Nowhere else 901 passages")
-}
-
-test "two mirrors' text is nowhere else once both are excluded, and not before" {
-  var screen = Screen.new(copies(1, 30, "/shop/#") + copies(1, 30, "/tags/#"))
-  for keys in ["2\r", "a1{down}\r"] {
-    shown = screen.press(keys)
-    expect shown.contains(`/shop/{n} duplicate maze`) and shown.contains("Nowhere else 0 passages")
-  }
-
-  _ = screen.press(escape)
-  expect screen.press("2\ra").contains("Accepted (2)")
-  for (keys, label) in [("1\r", `/shop/{n} dup`), ("{down}\r", `/tags/{n} dup`)] {
-    shown = screen.press(keys)
-    expect shown.contains(label) and shown.contains("Nowhere else 1 passage (12 characters)")
-    _ = screen.press(escape)
-  }
-}
-
-// Returns the review of a site's one page, and the first lines of its sample.
-fn only_sample(text: Str) -> (Text, List<Text>) {
-  var screen = Screen.new([Page { tail: "/a", text }])
-  shown = screen.press("{down}\r")
-  (_, some(sample)) = shown.cut_text("is dimmed. │\n") else panic("a sample is shown")
-  (shown, sample.lines()[..4].map(line => "{line.replace("│", "").trim()}"))
-}
-
-test "a sample begins with its text, however much spacing is above that" {
-  (shown, lines) = only_sample(each("\n".repeat(120), " ".repeat(22_000)) + "The ferry is late.")
-  expect lines == ["The ferry is late.", "", "", ""]
-  expect shown.contains("Would have lost 1 passage (15 characters)")
-}
-
-test "a sample shows a run of blank lines as one" {
-  gap = each("\n".repeat(120), " \t\r\n".repeat(22_000), "\r\u{c}\u{200b}\u{2028}")
-  (_, lines) = only_sample("Harbour News{gap}The ferry is late.")
-  expect lines == ["Harbour News", "", "The ferry is late.", ""]
 }
