@@ -1,16 +1,13 @@
 // Runs the view with no terminal, for the tests in screens/, which has a file for each subject.
-import file_details
 import io
 import random
 import system { FakeDisk }
-import tasks
 import ./exclusions { Exclusions }
 import ./helpers {
-  Page, about_text, copies, counting, empty_months, empty_searches, failures, interrupted_news,
-  log_text, news_and_about, news_and_prints, news_site, numbered, pages, random_log, sections,
-  stamped, stories, story_text, with_status,
+  Page, copies, counting, empty_months, empty_searches, failures, interrupted_news, log_text,
+  news_and_prints, news_site, numbered, pages, random_log, sections, stamped, stories, story_text,
+  with_status,
 }
-import ./review { Review }
 
 with Fs, Disk, FileInfo, FileControl = FakeDisk.new()
 
@@ -60,145 +57,6 @@ pub fn Screen.selection(edit self) -> Text { ui.highlighted_text(@render()) }
 pub fn Screen.review_only_proposal(edit self) -> Text {
   expect @press("2").contains("Proposals (1)")
   @press("\r")
-}
-
-test "a log that's replaced is counted from its start" {
-  var screen = Screen.new(news_site())
-  io.save("log", log_text(pages(1, "/news/#", "Story $.")))
-  screen.wait()
-  shown = screen.press("")
-  expect shown.contains("1 fetch, 1 new passage") and shown.contains("The log was replaced")
-  expect shown.contains("sampling 1/20") and not shown.contains("/events")
-}
-
-test "an accepted proposal is saved at once, and comes back if it's withdrawn" {
-  var screen = Screen.new(news_site())
-  expect screen.press("2\ra").contains("Proposals (1) [3] Accepted (1)")
-  expect io.read_text("out") == `^https://a\.org/news/[0-9]+\?print=1(#.*)?$` + "\n"
-  expect screen.press("1").contains("?print=1 31 1 0.03 0.05 excluded")
-  expect screen.press("3w").contains("Proposals (2) [3] Accepted (0)") and io.read_text("out") == ""
-}
-
-test "a branch that isn't proposed can't be accepted" {
-  var screen = Screen.new(news_site() + pages(19, "/maze/#", ""))
-  expect screen.press("{down.repeat(each(0, 1, 3, 5))}\ra").contains("Not proposed")
-  expect not io.exists("out")
-}
-
-test "a proposal that the latest fetches overturn isn't saved" {
-  var screen = Screen.new(news_site())
-  _ = screen.press("2\r")
-  io.append_lines("log", log_text(pages(20, "/news/9#9?print=1", "Scoop $.")))
-  expect screen.press("a").contains("Not saved") and not io.exists("out")
-}
-
-test "a save that fails is reported, and can be tried again" {
-  var screen = Screen.new(news_site())
-  Fs.free_bytes = 0
-  expect screen.press("2\ra").contains("Not saved")
-  Fs.free_bytes = 1_000_000
-  expect screen.press("a").contains("Accepted (1)")
-}
-
-test "any keys are safe at any size, and save only exhausted patterns" (
-  seed: u64,
-  choices: List<u8>,
-) {
-  var screen = Screen.new(news_site() + random_log(seed).first_items(30))
-  _ = screen.press(each("", "2\r"))  // Random keys seldom find their own way to a proposal.
-  screen.session.resize((1 + Int(seed % 100), 1 + Int(seed % 31)))
-  for choice in choices.first_items(20) {
-    events = screen.session.active_events()
-    screen.session.send_event(events[choice % events.size])
-    _ = screen.render()
-  }
-
-  for saved in Exclusions.open("out").patterns {
-    expect screen.app.monitor.trees[saved.origin].find(saved.outline())?.verdict
-      is some(:exhausted(_))
-  }
-}
-
-test "two fetches with no line break between them both count" {
-  var screen = Screen.new([])
-  io.save("log", log_text(pages(2, "/#", "Story $.")).replace("\n", "") + each("", "\n"))
-  screen.wait()
-  screen.wait()
-  shown = screen.press("")
-  expect shown.contains("2 fetches, 2 new passages") and not shown.contains("Skipped")
-}
-
-test "a proposal is saved though more than a batch of the log has just been written" {
-  var screen = Screen.new(news_site())
-  _ = screen.press("2\r")
-  io.append_lines("log", log_text(pages(1, "/long", " ".repeat(1 << 20))))
-  expect screen.press("a").contains("Accepted (1)")
-}
-
-test "a proposal isn't saved while the latest fetches can't be read" {
-  var screen = Screen.new(news_site())
-  _ = screen.press("2\r")
-  io.append_lines("log", log_text(pages(20, "/news/9#9?print=1", "Scoop $.")))
-  io.rename("log", "away")
-  expect screen.press("a").contains("Not saved") and not io.exists("out")
-}
-
-test "accepting saves a rule just if a monitor that's started then would offer it" (seed: u64) {
-  set_time_limit(120s)
-  var rng = random.new(seed), screen = Screen.new(news_site())
-  _ = screen.press("2\r")
-  shown = copy screen.app.review?.pattern else panic("a review is open")
-
-  // These may overturn the proposal, regroup its branch or just take a while to read.
-  late = [
-    pages(1 + rng.below(15), "/news/9#9?print=1", "Scoop $."),
-    pages(6, "/news/#?print=#", ""),
-    pages(1, "/long", " ".repeat(rng.below(3 << 19))),
-  ]
-  for _ in 0..rng.below(4) { io.append_lines("log", log_text(late[rng.below(late.size)])) }
-  if rng.below(5) == 0 { io.remove("log") }
-
-  var later = Monitor.new("log", Policy {})
-  while not later.follower.is_caught_up() and later.log_problem is none { _ = later.read_log() }
-  later.learn()
-  is_offered = Review.open(later, shown, [])?.finding is some(:proposed(_))
-
-  expect screen.press("a").contains(if is_offered { "Saved" } else { "Not saved" })
-  expect Exclusions.open("out").patterns == if is_offered { [shown] } else { [] }
-}
-
-fn rules_for(names: [Text]) -> Text {
-  names.map(name => `^https://a\.org/` + "{name}(#.*)?$\n").join("")
-}
-
-test "the selected rule is withdrawn, though someone else has just removed one above it" {
-  io.save("out", rules_for(["a", "b", "c"]))
-  var screen = Screen.new([])
-  _ = screen.press("3{down}")
-  io.save("out", rules_for(["b", "c"]))
-  screen.wait()
-  _ = screen.press("w")
-  expect io.read_text("out") == rules_for(["c"])
-}
-
-test "whatever others do to the rest of the file, w withdraws the rule that was selected" (
-  seed: u64,
-) {
-  var rng = random.new(seed), names = List.filled_by(8, i => "r{i}")
-  io.save("out", rules_for(names[..5]))
-  var screen = Screen.new([])
-  row = rng.below(5)
-  chosen = copy names[row]
-  _ = screen.press("3{down.repeat(row)}")
-  for _ in 0..3 {
-    rng.shuffle(edit names)
-    names.retain(name => name == chosen or rng.below(5) > 0)
-    io.save("out", rules_for(names))
-    screen.wait()
-  }
-
-  _ = screen.press("w")
-  expect io.read_text("out") == rules_for(names.filter(name => name != chosen))
 }
 
 fn losses(lost: Str, filler: Str) -> Text {
@@ -539,76 +397,4 @@ test "failures beside a maze don't widen its proposal" {
   expect shown.contains(`/docs/print/{n} duplicate maze`) and shown.contains("Sample {fetches} of")
   _ = screen.press("a")
   expect io.read_text("out") == `^https://a\.org/docs/print/[0-9]+(#.*)?$` + "\n"
-}
-
-// Changes the log in place, a moment after it was last written.
-fn overwrite(log: [u8]) {
-  _ = tasks.sleep(10ms)
-  file = io.open_to_write("log")
-  file.write_at(0, log)
-  file.resize(log.size)
-}
-
-test "a log that's overwritten by a corrected one of the same size is counted again" {
-  var screen = Screen.new(news_and_about("200"))
-  expect screen.press("").contains(`/news/{n} 400 901 2.25 0.01 dried up`)
-  overwrite(log_text(news_and_about("503")))
-  screen.wait()
-  shown = screen.press("")
-  expect shown.starts_with("405 fetches, 915 new passages") and shown.contains("Proposals (0)")
-  expect shown.contains(`/news/{n} 400 900 2.25 3.00 productive`)
-}
-
-test "nothing is saved if the log has just been corrected, even if it has grown too" {
-  var screen = Screen.new(news_and_about("200"))
-  _ = screen.review_only_proposal()
-  overwrite(log_text(news_and_about("503") + numbered(6, 6, "/about/#", about_text)))
-  shown = screen.press("a")
-  expect shown.contains("Not saved. The log was replaced") and not io.exists("out")
-  expect shown.starts_with("406 fetches, 918 new passages")
-}
-
-// Returns the log as it was, or with a byte changed, two lines swapped or its end cut off.
-fn altered(log: [Page], edit rng: random.Rng) -> List<u8> {
-  var lines = copy log
-  if rng.below(4) == 0 { lines.swap(rng.below(log.size), rng.below(log.size)) }
-  var bytes = log_text(lines).into_bytes()
-  if rng.below(2) == 0 { bytes[rng.below(bytes.size)] = 'x' }
-  if rng.below(8) == 0 { bytes.truncate(rng.below(bytes.size)) }
-  bytes
-}
-
-fn Screen.expect_a_fresh_count(edit self) {
-  var fresh = Monitor.new("log", Policy {})
-  _ = fresh.read_log()
-  expect @app.monitor.crawl.fetches == fresh.crawl.fetches
-}
-
-test "however a log is changed without growing, the count becomes that of a fresh start" (
-  seed: u64,
-  keeps_its_time: Bool,
-) {
-  var rng = random.new(seed), screen = Screen.new(news_site())
-  before = io.open("log").stat().modified
-  overwrite(altered(news_site(), edit rng))
-  if keeps_its_time { file_details.set_times("log", before, before) }
-  screen.wait()
-  screen.expect_a_fresh_count()
-}
-
-test "however a log is changed, a rule is saved just if it still has all that was read" (
-  seed: u64,
-  has_grown: Bool,
-  is_polled: Bool,
-) {
-  var rng = random.new(seed), screen = Screen.new(news_site())
-  _ = screen.press("2\r")
-  more = if has_grown { log_text(pages(1, "/about", "About us.")) } else { "" }
-  log = concat([altered(news_site(), edit rng), more])
-  overwrite(log)
-  if is_polled { screen.wait() }
-
-  _ = screen.press("a")
-  expect io.exists("out") == log.starts_with(log_text(news_site()))
-  screen.expect_a_fresh_count()
 }
