@@ -152,6 +152,10 @@ pub fn news_site() -> List<Page> {
     + pages(25, "/events/2031/01/#", "No events on # January.")
 }
 
+// A maze, and the line that's saved to exclude it.
+pub fn shop() -> List<Page> { copies(1, 30, "/shop/#") }
+pub const shop_rule = `^https://a\.org/shop/[0-9]+(#.*)?$` + "\n"
+
 pub fn news_and_prints() -> List<Page> {
   numbered(1, 50, "/news/#", story_text) + copies(1, 100, "/docs/print/#")
 }

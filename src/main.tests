@@ -3,7 +3,7 @@ import extra/tui
 import server/scenarios {
   HostProcess, becomes_true, read_file, run_command, start_command, write_file,
 }
-import ./helpers { empty_searches, log_text, news_site }
+import ./helpers { empty_searches, log_text, news_site, shop, shop_rule }
 
 const one_fetch = `{"url":"https://a.org/","text":"Hello."}` + "\n"
 
@@ -70,6 +70,24 @@ test "two curators share one exclusions file, which a later run picks up" with s
     press(later, "", "Proposals (0)")
     later.type_text("q")
     expect later.wait_for_exit(1s) == 0
+  })
+}
+
+test "other people's lines in the file that -o names are counted and kept" with scenarios {
+  theirs = "# mine\n\\.jpg$\n/shop/\n"
+  scenarios.run(main, autostart: false, files: [("log", log_text(shop()))], () => {
+    write_file("rules.txt", theirs)
+    monitor = start_command("log -o rules.txt", has_terminal: true)
+    press(monitor, "", "Proposals (1) [3] Accepted (0)")
+    press(monitor, "3", "Saved in rules.txt")
+    press(monitor, "", "The figures don't allow for 2 rules that someone else wrote there.")
+    press(monitor, "2\ra", "Accepted (1)")
+    expect read_file("rules.txt") == theirs + shop_rule
+
+    press(monitor, "3w", `Withdrew https://a.org/shop/{n}`)
+    press(monitor, "", "Proposals (1) [3] Accepted (0)")
+    expect read_file("rules.txt") == theirs
+    monitor.signal(:kill)
   })
 }
 

@@ -37,6 +37,12 @@ pub fn Screen.append(edit self, log: [Page]) {
   @wait()
 }
 
+// Appends these pages with a null for each empty text.
+pub fn Screen.append_with_nulls(edit self, log: [Page]) {
+  io.append_lines("log", log_text(log).replace(`"text":""`, `"text":null`))
+  @wait()
+}
+
 // Returns the screen's text after these keys, with each run of spaces cut to one.
 pub fn Screen.press(edit self, keys: Str) -> Text {
   @session.send_keys(keys)

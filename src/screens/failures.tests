@@ -56,12 +56,6 @@ test "the text of a failed fetch is still new on a later page, and is nowhere el
   expect failed.contains("│(This fetch failed with status 500.) ") and not failed.contains("ferry")
 }
 
-// Appends these pages with a null for each empty text.
-fn Screen.append_with_nulls(edit self, log: [Page]) {
-  io.append_lines("log", log_text(log).replace(`"text":""`, `"text":null`))
-  @wait()
-}
-
 test "retries that find only old text dry a branch up" {
   news = stories("/news/#")
   var screen = Screen.new(news)

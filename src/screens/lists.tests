@@ -1,9 +1,10 @@
 // The tree and the list of proposals: what they show, and which branches are proposed.
+import io
 import random
 import system { FakeDisk }
 import ../helpers {
-  Page, about_text, address_at, log_text, news_and_prints, news_site, numbered, pages, random_log,
-  sections, spelled,
+  Page, about_text, address_at, copies, log_text, news_and_prints, news_site, numbered, pages,
+  random_log, sections, spelled, story_text,
 }
 import ../pattern { Pattern }
 import ../verdict { Policy }
@@ -23,6 +24,16 @@ test "the tree shows each pattern's yield and state" {
     "│ └─ (itself) 30 30 1.00 1.00 productive",
     `└─ /events/2031/01/{n} 25 25 1.00 0.00 endless calendar`,
   ]
+}
+
+test "an empty log has nothing in any list, and makes no exclusions file" {
+  var screen = Screen.new([])
+  tree = screen.press("")
+  expect tree.starts_with("0 fetches, 0 new passages ")
+  expect tree.contains("No fetches have been read yet.")
+  expect screen.press("\t").contains("Nothing to review.")
+  expect screen.press("\t").contains("No exclusions have been accepted.")
+  expect screen.press("\t") == tree and not io.exists("out")
 }
 
 test "Left closes a branch or goes to its parent, and Right opens it" {
@@ -98,6 +109,28 @@ test "four stories, or one long page, are too few to protect a maze" {
 
   var screen = Screen.new(docs_with(each(numbered(1, 4, "/docs/guide/#", about_text), [long])))
   expect screen.review_only_proposal().contains("/docs… duplicate maze")
+}
+
+// The guide has three stories and 16 copies. Then this many of its pages each get another story.
+fn docs_with_updated_guide(updates: Size) -> List<Page> {
+  copies(1, 100, "/docs/print/#")
+    + numbered(1, 3, "/docs/guide/#", story_text)
+    + copies(4, 19, "/docs/guide/#")
+    + numbered(1, updates, "/docs/guide/#", about_text)
+    + sections(6, "/docs", 19)
+}
+
+test "a small section's five fetches with text needn't be among those that Lately covers" {
+  var screen = Screen.new(docs_with_updated_guide(2))
+  expect screen.press("").contains(`/guide/{n} 21 15 0.71 0.60 sampling 19/20`)
+  expect screen.press("{down}\r").contains("/docs… mixed")
+  _ = screen.press(escape)
+  expect screen.review_only_proposal().contains(`/docs/print/{n} duplicate maze`)
+
+  screen = Screen.new(docs_with_updated_guide(1))
+  shown = screen.review_only_proposal()
+  expect shown.contains("https://a.org/docs… ") and shown.contains("Sample 234 fetches of")
+  expect shown.contains("Would have lost 13 passages")
 }
 
 test "a loss that's behind the totals says how far it goes" {

@@ -4,7 +4,9 @@ import io
 import random
 import system { FakeDisk }
 import tasks
-import ../helpers { Page, about_text, log_text, news_and_about, news_site, numbered, pages }
+import ../helpers {
+  Page, about_text, copies, log_text, news_and_about, news_site, numbered, pages, shop,
+}
 import ../monitor { Monitor }
 import ../verdict { Policy }
 import ../view { Screen }
@@ -20,6 +22,22 @@ test "two fetches with no line break between them both count" {
   expect shown.contains("2 fetches, 2 new passages") and not shown.contains("Skipped")
 }
 
+test "a log that's renamed for a while keeps its count, and is picked up where it was" {
+  var screen = Screen.new(shop())
+  io.rename("log", "away")
+  screen.wait()
+  away = screen.press("")
+  expect away.contains("Can't read the log:")
+  expect away.starts_with("30 fetches") and away.contains("Proposals (1)")
+
+  io.append_lines("away", log_text(copies(31, 31, "/shop/#")))
+  io.rename("away", "log")
+  screen.wait()
+  back = screen.press("")
+  expect back.starts_with("31 fetches")
+  expect not back.contains("Can't read") and not back.contains("replaced")
+}
+
 test "a log that's replaced is counted from its start" {
   var screen = Screen.new(news_site())
   io.save("log", log_text(pages(1, "/news/#", "Story $.")))
@@ -27,6 +45,13 @@ test "a log that's replaced is counted from its start" {
   shown = screen.press("")
   expect shown.contains("1 fetch, 1 new passage") and shown.contains("The log was replaced")
   expect shown.contains("sampling 1/20") and not shown.contains("/events")
+}
+
+test "nothing is saved if the log has just been replaced, even by one with the same proposal" {
+  var screen = Screen.new(shop())
+  _ = screen.review_only_proposal()
+  io.save("log", log_text(shop()))
+  expect screen.press("a").contains("Not saved. The log was replaced") and not io.exists("out")
 }
 
 // Changes the log in place, a moment after it was last written.

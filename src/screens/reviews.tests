@@ -1,7 +1,9 @@
 // A review: the figures that it states, and how they keep up with the log.
 import io
 import system { FakeDisk }
-import ../helpers { copies, failures, news_and_about, news_site, pages }
+import ../helpers {
+  copies, failures, log_text, news_and_about, news_site, numbered, pages, story_text,
+}
 import ../verdict { Policy }
 import ../view { Screen, down, escape, left, right }
 
@@ -54,6 +56,22 @@ test "two mirrors' text is nowhere else once both are excluded, and not before" 
     expect shown.contains(label) and shown.contains("Nowhere else 1 passage (12 characters)")
     _ = screen.press(escape)
   }
+}
+
+test "a whole site with no text is proposed, and its pages under http are another site" {
+  var screen = Screen.new([])
+  screen.append_with_nulls(numbered(1, 10, "/a/#", "") + numbered(1, 10, "/b/#", ""))
+  io.append_lines("log", log_text(numbered(1, 19, "/a/#", story_text)).replace("https:", "http:"))
+  screen.wait()
+  shown = screen.review_only_proposal()
+  expect shown.contains("https://a.org… no text") and shown.contains("Sample 20 fetches of")
+  expect shown.contains("(This page has no text.)")
+  _ = screen.press("a")
+  expect io.read_text("out") == `^https://a\.org([/?&=;#].*)?$` + "\n"
+
+  other = screen.press("1{down.repeat(3)}\r")
+  expect other.contains("http://a.org… sampling 19/20")
+  expect other.contains("Not proposed: it hasn't reached the minimum sample.")
 }
 
 test "a long pattern leaves room for a sample, whose control characters are harmless" {

@@ -3,7 +3,7 @@ import io
 import random
 import system { FakeDisk }
 import ../exclusions { Exclusions }
-import ../helpers { log_text, news_site, pages, random_log }
+import ../helpers { log_text, news_site, pages, random_log, shop, shop_rule }
 import ../monitor { Monitor }
 import ../review { Review }
 import ../verdict { Policy }
@@ -19,6 +19,15 @@ test "an accepted proposal is saved at once, and comes back if it's withdrawn" {
   expect screen.press("3w").contains("Proposals (2) [3] Accepted (0)") and io.read_text("out") == ""
 }
 
+test "a dismissed proposal can still be accepted from the tree" {
+  var screen = Screen.new(shop())
+  expect screen.press("2\rd").contains("Proposals (0)")
+  expect screen.press("1{down}\r").contains("a accept")
+  expect screen.press("a")
+    .contains(`Saved https://a.org/shop/{n}, which would have lost 1 passage (12 characters).`)
+  expect io.read_text("out") == shop_rule
+}
+
 test "a branch that isn't proposed can't be accepted" {
   var screen = Screen.new(news_site() + pages(19, "/maze/#", ""))
   expect screen.press("{down.repeat(each(0, 1, 3, 5))}\ra").contains("Not proposed")
@@ -29,7 +38,16 @@ test "a proposal that the latest fetches overturn isn't saved" {
   var screen = Screen.new(news_site())
   _ = screen.press("2\r")
   io.append_lines("log", log_text(pages(20, "/news/9#9?print=1", "Scoop $.")))
-  expect screen.press("a").contains("Not saved") and not io.exists("out")
+  expect screen.press("a").contains("Not saved. This proposal has just changed.")
+  expect not io.exists("out")
+}
+
+test "a proposal that the latest fetches regroup isn't saved" {
+  var screen = Screen.new(news_site())
+  _ = screen.press("2{down}\r")
+  io.append_lines("log", log_text(pages(3, "/events/2031/1#/1", "Closed.")))
+  expect screen.press("a").contains("Not saved. New fetches have regrouped that branch.")
+  expect not io.exists("out")
 }
 
 test "a proposal is saved though more than a batch of the log has just been written" {
@@ -44,7 +62,8 @@ test "a proposal isn't saved while the latest fetches can't be read" {
   _ = screen.press("2\r")
   io.append_lines("log", log_text(pages(20, "/news/9#9?print=1", "Scoop $.")))
   io.rename("log", "away")
-  expect screen.press("a").contains("Not saved") and not io.exists("out")
+  expect screen.press("a").contains("Not saved: the latest fetches couldn't be read.")
+  expect not io.exists("out")
 }
 
 test "accepting saves a rule just if a monitor that's started then would offer it" (seed: u64) {
