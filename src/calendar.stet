@@ -2,7 +2,7 @@
 // though it's of no more use than a copy.
 import unicode
 import ./address { Address }
-import ./frame { is_mark }
+import ./frame { is_accent_or_vowel_sign }
 import ./passages { Fingerprint, fingerprint }
 import ./pattern { digits }
 
@@ -96,7 +96,7 @@ fn is_compact_date(number: Str) -> Bool {
 pub fn undated(passage: Str) -> Fingerprint {
   var kept = Text(), word = Text()
   for char in "{passage} ".chars {
-    if unicode.is_letter(char) or is_mark(char) {
+    if unicode.is_letter(char) or is_accent_or_vowel_sign(char) {
       word.push_char(unicode.lower_char(char))
     } else {
       if not date_names.has(word) { kept.add(word) }

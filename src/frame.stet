@@ -41,7 +41,7 @@ fn each_plain_word(text: Str, handle: fn(Str)) {
       end = lowered.skip(end, plain_letters)
       word.add(lowered[at..end])
     } else if Int(char) >= 128
-        and (unicode.is_letter(char) or (not word.is_empty() and is_mark(char))) {
+        and (unicode.is_letter(char) or (not word.is_empty() and is_accent_or_vowel_sign(char))) {
       word.push_char(without_case(char))
     } else if unicode.is_digit(char) {
       word.push_char(char)
@@ -64,7 +64,7 @@ fn without_case(char: Char) -> Char {
   if char == 'İ' { 'i' } else { unicode.fold_char(char) }
 }
 
-// An accent, or a vowel sign such as Hindi's.
-pub fn is_mark(char: Char) -> Bool {
+// Unicode's combining marks, such as Hindi's vowel signs.
+pub fn is_accent_or_vowel_sign(char: Char) -> Bool {
   unicode.category(char) is :nonspacing_mark | :spacing_mark | :enclosing_mark
 }

@@ -23,7 +23,7 @@ pub data Impact {
   // The part of the lost text that's filler.
   filler: Amount,
   // The text on those pages that no other allowed page has.
-  irreplaceable: Amount,
+  nowhere_else: Amount,
 }
 
 pub type Proposal {
@@ -147,13 +147,13 @@ pub fn assess(crawl: Crawl, rule: Pattern, accepted: [Pattern]) -> Impact {
     lost,
     redated,
     filler,
-    irreplaceable: irreplaceable(crawl, rule, accepted),
+    nowhere_else: text_nowhere_else(crawl, rule, accepted),
   }
 }
 
 // Two mirrors can each be excluded for nothing, but not both, so a page outside the rule only
 // counts as a source if no accepted exclusion blocks it. The rule's own pages count either way.
-fn irreplaceable(crawl: Crawl, rule: Pattern, accepted: [Pattern]) -> Amount {
+fn text_nowhere_else(crawl: Crawl, rule: Pattern, accepted: [Pattern]) -> Amount {
   lengths = crawl.corpus.lengths
   var is_inside = List.filled(lengths.size, false), is_outside = List.filled(lengths.size, false)
   by_origin = accepted.group_by(each => each.origin[..])

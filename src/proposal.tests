@@ -15,28 +15,28 @@ test "a proposal counts the text that was first found on its pages" {
     propose(crawl, branch_at(crawl, `/news/{n}?print=1`), Policy {}, []) else panic("it's a maze")
   expect copies.impact.members.size == 31
   expect copies.impact.lost == Amount { passages: 1, characters: "Storyjg.".size }
-  expect copies.impact.irreplaceable == copies.impact.lost
+  expect copies.impact.nowhere_else == copies.impact.lost
   expect propose(crawl, branch_at(crawl, `/news/{n}`), Policy {}, []) is none
 }
 
-test "text that turns up elsewhere later is still lost, but isn't irreplaceable" {
+test "text that turns up elsewhere later is still lost, but isn't counted as nowhere else" {
   crawl = crawl_of(news_site() + pages(1, "/news/30", "Story jg."))
   impact = assess(crawl, branch_at(crawl, `/news/{n}?print=1`).pattern, [])
-  expect impact.lost.passages == 1 and impact.irreplaceable.passages == 0
+  expect impact.lost.passages == 1 and impact.nowhere_else.passages == 0
 }
 
-test "the second of two mirrors is irreplaceable once the first is excluded" {
+test "the second of two mirrors has text that's nowhere else, once the first is excluded" {
   crawl = crawl_of(pages(20, "/one/#", "Same.") + pages(20, "/two/#", "Same."))
   (one, two) = (branch_at(crawl, `/one/{n}`).pattern, branch_at(crawl, `/two/{n}`).pattern)
-  expect assess(crawl, two, []).irreplaceable.passages == 0
-  expect assess(crawl, two, [one]).irreplaceable.passages == 1
+  expect assess(crawl, two, []).nowhere_else.passages == 0
+  expect assess(crawl, two, [one]).nowhere_else.passages == 1
 }
 
 fn losses_of_first(first: Str, second: Str) -> (Amount, Amount) {
   crawl = crawl_of(pages(1, "/a", first) + pages(1, "/b", second))
   rule = Pattern { origin, steps: [pattern.Step { separator: '/', values: :one(:word("a")) }] }
   impact = assess(crawl, rule, [])
-  (impact.lost, impact.irreplaceable)
+  (impact.lost, impact.nowhere_else)
 }
 
 test "a page that repeats an ending is another source for it" {
@@ -89,7 +89,7 @@ test "both losses, and the filler that's lost, match a plain model's" (
   own = log.filter(page => rule.matches(helpers.address_at(page.tail))).flat_map(sentences_in)
   missing = Set.of(own).difference(collected_without(log, [accepted, rule]))
   impact = assess(crawl, rule, [accepted])
-  expect impact.lost == amount_of(first_found) and impact.irreplaceable == amount_of(missing.keys())
+  expect impact.lost == amount_of(first_found) and impact.nowhere_else == amount_of(missing.keys())
   expect impact.filler == amount_of(filler)
 }
 
@@ -104,9 +104,9 @@ test "accepting any rule never lowers the text that a branch has and no other pa
   rule = rules[Int(seed % u64(rules.size))]
   var accepted = List<Pattern>()
   for next in choices.first_items(4).map(choice => rules[choice % rules.size]) + [rule] {
-    before = assess(crawl, rule, accepted).irreplaceable
+    before = assess(crawl, rule, accepted).nowhere_else
     accepted.push(next)
-    after = assess(crawl, rule, accepted).irreplaceable
+    after = assess(crawl, rule, accepted).nowhere_else
     expect after.passages >= before.passages and after.characters >= before.characters
     if rule.covers(next) { expect after == before }
   }

@@ -49,12 +49,14 @@ pub spec fn fingerprint_of(points: [Int]) -> List<u8> {
   sha256_of(encoded(from_first_word(points)).reversed())[..16]
 }
 
-spec fn is_mark(point: Int) -> Bool { char_of(point) is some(char) and is_sentence_mark(char) }
+spec fn ends_sentence(point: Int) -> Bool {
+  char_of(point) is some(char) and is_sentence_mark(char)
+}
 
 // What follows the last sentence mark.
 pub spec fn unfinished(points: [Int]) -> List<Int> {
   last = points.last() else return []
-  if is_mark(last) { [] } else { unfinished(points[..points.size - 1]) + [last] }
+  if ends_sentence(last) { [] } else { unfinished(points[..points.size - 1]) + [last] }
 }
 
 // A sentence's fingerprint, or nothing if it has no letter.
@@ -66,7 +68,7 @@ pub spec fn if_prose(sentence: [Int]) -> List<List<u8>> {
 pub spec fn finished(points: [Int]) -> List<List<u8>> {
   last = points.last() else return []
   before = points[..points.size - 1]
-  finished(before) + if is_mark(last) { if_prose(unfinished(before) + [last]) } else { [] }
+  finished(before) + if ends_sentence(last) { if_prose(unfinished(before) + [last]) } else { [] }
 }
 
 // The fingerprints of all of a page's sentences. They depend on nothing but how it reads.

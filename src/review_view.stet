@@ -42,7 +42,7 @@ pub fn show(review: Review, policy: Policy, fetches_read: Size) {
 
   if has_filler { fact("Filler", "{amount(impact.filler)} of that") }
   if review.quote is some(quote) { commonest_filler(quote) }
-  fact("Nowhere else", "{amount(impact.irreplaceable)} on no other allowed page")
+  fact("Nowhere else", "{amount(impact.nowhere_else)} on no other allowed page")
   fact("Rule", shortened(regex.write(review.pattern)))
 
   title = "Sample page {review.shown_sample + 1} of {review.samples.size}"
