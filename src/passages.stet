@@ -189,42 +189,13 @@ fn is_wrapped_number(bytes: [u8], line_start: Size) -> Bool {
   false
 }
 
-// Leaves out the spacing at a text's start, and makes each run of blank lines one. The result has
-// the same passages.
-pub fn tidied(text: Str) -> Text {
-  var tidy = Text(), gap = Text(), breaks = 0
-  for char in text[spacing_at_start(text)..].chars {
-    if not is_spacing(char) {
-      tidy.add(gap)
-      tidy.push_char(char)
-      gap.clear()
-      breaks = 0
-      continue
-    }
-
-    if is_line_break(char) and not (char == '\n' and gap.ends_with("\r")) { breaks += 1 }
-    if is_line_break(char) and breaks > 1 { gap = "\n\n" } else { gap.push_char(char) }
-  }
-
-  tidy + gap
-}
-
-// The number of bytes of spacing that a text begins with.
-pub fn spacing_at_start(text: Str) -> Size {
-  var size = 0
-  for char in text.chars {
-    if not is_spacing(char) { break }
-    size += char.utf8_size()
-  }
-
-  size
-}
-
 // Runs of these are skipped at once, for speed.
 const inside_line = ascii_set_where(byte => byte >= ' ')
 
 // Unicode's mandatory breaks, which begin with LF, VT, FF and CR.
-fn is_line_break(char: Char) -> Bool { char is '\n'..='\r' | '\u{85}' | '\u{2028}' | '\u{2029}' }
+pub fn is_line_break(char: Char) -> Bool {
+  char is '\n'..='\r' | '\u{85}' | '\u{2028}' | '\u{2029}'
+}
 
 // A text's bytes without its spacing, in reverse order. Punctuation at its start isn't part of a
 // passage, because it may be a bullet or the last sentence's closing quote. That takes up
@@ -268,7 +239,7 @@ fn unspaced(text: Str) -> Unspaced {
 }
 
 // Whitespace, and the spaces that have no width.
-fn is_spacing(char: Char) -> Bool {
+pub fn is_spacing(char: Char) -> Bool {
   claim result == reading.is_space(Int(char))
 
   char.is_space() or char is '\u{200b}' | '\u{2060}' | '\u{feff}'

@@ -122,19 +122,3 @@ test "which line breaks begin a passage matches a plain model" (seed: u64) {
   expect texts(page.replace("\n", line_break))
     == expected.map(text => text.replace("\n", line_break))
 }
-
-// What identifies each of a text's passages, wherever it is.
-fn identities(text: Str) -> List<List<(Fingerprint, Fingerprint, Size)>> {
-  split(text).map(
-    sentence => sentence.passages.map(each => (each.fingerprint, each.ending, each.characters))
-  )
-}
-
-test "a text that's been tidied has the same passages" (choices: List<u8>) {
-  scraps = ["We", "met", "2005", ".", " ", "\u{200b}", "\n", "\n", "\r", "\r\n", "\u{2028}"]
-  text = choices.map(choice => scraps[choice % scraps.size]).join("")
-  expect identities(tidied(text)) == identities(text)
-}
-
-expect tidied(" \n\u{feff}One  two\r\n  three \r\n \r\n\r\n  Four\n")
-  == "One  two\r\n  three\n\n  Four\n"

@@ -3,7 +3,7 @@ import io
 import unicode
 import ./crawl { Crawl, Fetch }
 import ./entry { Entry, FailedStatus }
-import ./passages { Fingerprint, Passage }
+import ./passages { Fingerprint, Passage, is_line_break, is_spacing }
 
 // No more of a page than this is shown, since it's laid out again for every frame.
 const excerpt_bytes = 20_000
@@ -136,8 +136,39 @@ fn reread(log: Path, crawl: Crawl, fetch: Fetch) -> Reread {
 
   page = Entry.parse(line else fail gone) catch _ { fail gone }
   if page.address != fetch.address { fail gone }
-  text = passages.tidied(page.text)
+  text = tidied(page.text)
   Reread { new: crawl.corpus.new_passages(passages.split(text), fetch.harvest), text }
+}
+
+// Leaves out the spacing at a text's start, and makes each run of blank lines one. The result has
+// the same passages.
+fn tidied(text: Str) -> Text {
+  var tidy = Text(), gap = Text(), breaks = 0
+  for char in text[spacing_at_start(text)..].chars {
+    if not is_spacing(char) {
+      tidy.add(gap)
+      tidy.push_char(char)
+      gap.clear()
+      breaks = 0
+      continue
+    }
+
+    if is_line_break(char) and not (char == '\n' and gap.ends_with("\r")) { breaks += 1 }
+    if is_line_break(char) and breaks > 1 { gap = "\n\n" } else { gap.push_char(char) }
+  }
+
+  tidy + gap
+}
+
+// The number of bytes of spacing that a text begins with.
+fn spacing_at_start(text: Str) -> Size {
+  var size = 0
+  for char in text.chars {
+    if not is_spacing(char) { break }
+    size += char.utf8_size()
+  }
+
+  size
 }
 
 // One of the new passages, with a single space for each run of spaces and line breaks.
@@ -153,7 +184,7 @@ fn excerpt(text: Str, new: [Passage], filler: Set<Int>) -> List<Piece> {
   var best = 0
   while filler.has(best) { best += 1 }
   above = (new.get(best) else new.first())?.start else 0
-  wanted = above + passages.spacing_at_start(text[above..])
+  wanted = above + spacing_at_start(text[above..])
   start = if wanted > excerpt_bytes / 2 and text.size > excerpt_bytes { wanted } else { 0 }
 
   end = start + text[start..].first_bytes(excerpt_bytes).size

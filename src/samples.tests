@@ -157,3 +157,19 @@ test "however a page is spaced, its sample begins with text and has its first ne
   while whole.contains("\n\n\n") { whole = whole.replace("\n\n\n", "\n\n") }
   expect whole.contains(plain_lines(shown).replace("[…]", ""))
 }
+
+// What identifies each of a text's passages, wherever it is.
+fn identities(text: Str) -> List<List<(Fingerprint, Fingerprint, Size)>> {
+  passages.split(text).map(
+    sentence => sentence.passages.map(each => (each.fingerprint, each.ending, each.characters))
+  )
+}
+
+test "a text that's been tidied has the same passages" (choices: List<u8>) {
+  scraps = ["We", "met", "2005", ".", " ", "\u{200b}", "\n", "\n", "\r", "\r\n", "\u{2028}"]
+  text = choices.map(choice => scraps[choice % scraps.size]).join("")
+  expect identities(tidied(text)) == identities(text)
+}
+
+expect tidied(" \n\u{feff}One  two\r\n  three \r\n \r\n\r\n  Four\n")
+  == "One  two\r\n  three\n\n  Four\n"
