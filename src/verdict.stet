@@ -12,7 +12,7 @@ pub const default_min_yield: MinYield = 0.5
 
 // A branch that's too small to judge can protect those above it, once this many of its fetches have
 // found text.
-const min_yielding = 5
+const min_fetches_with_good_text = 5
 
 pub data Policy {
   // The number of different addresses that have to answer before a branch is judged.
@@ -35,18 +35,24 @@ pub data Tally {
   // How many of those have had a fetch that didn't fail.
   sample: Int = 0,
   new: Amount = Amount {},
-  // The number of new passages that only change an earlier one's date.
-  redated: Int = 0,
-  // The number of fetches that had anything new, apart from filler that's left out.
-  fruitful: Int = 0,
-  // The number of fetches that found text that counts toward a yield.
-  yielding: Int = 0,
+  // The fetches that added to a yield, which neither a changed date nor left-out filler does.
+  // Enough of them let a branch that's too small to judge protect those above it.
+  fetches_with_good_text: Int = 0,
   // The yield over the whole crawl and over its latest part, leaving out redated passages, filler
   // unless it's counted, revisits that found nothing else, and failed fetches.
   overall: Rate = Rate {},
   recent: Rate = Rate {},
-  // The filler passages that were left out of `recent`.
+  for_name: NameClues = NameClues {},
+}
+
+// The figures that choose an exhausted branch's name, and decide nothing else.
+pub data NameClues {
+  // The fetches that had any new passage, even a changed date, apart from filler that's left out.
+  // A branch that has had many has dried up, and wasn't always a maze.
+  fetches_with_any_new_text: Int = 0,
+  // The filler passages that were left out of the recent yield.
   recent_filler: Int = 0,
+  // How many of the fetches in that yield had a passage, and how many looked like a calendar's.
   recent_with_text: Int = 0,
   recent_like_calendar: Int = 0,
 }
@@ -66,14 +72,15 @@ pub spec fn Tally.has_yields(self, counted: [Fetch], policy: Policy) -> Bool {
 
   evidence = evidence_in(counted, policy)
   window = min(evidence.size, max(policy.min_sample, evidence.size / 4))
-  @yielding == evidence.count(fetch => worth(fetch, policy) > 0)
+  @fetches_with_good_text == evidence.count(fetch => worth(fetch, policy) > 0)
     and @overall.is_yield_of(evidence, policy)
     and @recent.is_yield_of(evidence[evidence.size - window..], policy)
 }
 
 // Five fetches or more found text, and the latest reach the minimum yield.
 pub spec fn Tally.shows_good_text(self, policy: Policy) -> Bool {
-  @yielding >= 5 and @recent.passages * 100 >= policy.min_yield.units * @recent.fetches
+  @fetches_with_good_text >= 5
+    and @recent.passages * 100 >= policy.min_yield.units * @recent.fetches
 }
 
 // A branch's yields are just what they'd be without its failed fetches.
@@ -147,17 +154,18 @@ pub fn measure(fetches: [Fetch], members: [Size], policy: Policy) -> Tally {
 
     invariant Tally { ..tally, fetches: at }.counts(done)
     invariant tally.overall.is_yield_of(evidence_in(done, policy), policy)
-    invariant tally.yielding == evidence_in(done, policy).count(each => worth(each, policy) > 0)
+    invariant tally.fetches_with_good_text
+      == evidence_in(done, policy).count(each => worth(each, policy) > 0)
 
     fetch = fetches[member]
     tally.addresses += Int(not fetch.is_revisit)
     tally.sample += Int(fetch.is_first_answer)
     tally.new.add(fetch.harvest.new)
-    tally.redated += fetch.redated
-    tally.fruitful += Int(fetch.harvest.new.passages > filler_left_out(fetch, policy))
+    has_any_new_text = fetch.harvest.new.passages > filler_left_out(fetch, policy)
+    tally.for_name.fetches_with_any_new_text += Int(has_any_new_text)
     if is_evidence(fetch, policy) {
       tally.overall.add(fetch, policy)
-      tally.yielding += Int(yield_of(fetch, policy) > 0)
+      tally.fetches_with_good_text += Int(yield_of(fetch, policy) > 0)
     }
   }
 
@@ -176,9 +184,9 @@ pub fn measure(fetches: [Fetch], members: [Size], policy: Policy) -> Tally {
     fetch = fetches[member]
     if not is_evidence(fetch, policy) { continue }
     tally.recent.add(fetch, policy)
-    tally.recent_filler += filler_left_out(fetch, policy)
-    tally.recent_like_calendar += Int(fetch.is_like_calendar)
-    tally.recent_with_text += Int(fetch.has_text)
+    tally.for_name.recent_filler += filler_left_out(fetch, policy)
+    tally.for_name.recent_like_calendar += Int(fetch.is_like_calendar)
+    tally.for_name.recent_with_text += Int(fetch.has_text)
   }
 
   tally
@@ -227,7 +235,7 @@ pub fn judge(tally: Tally, parts: [Judged], policy: Policy) -> Verdict {
 
 fn is_promising(part: Judged, policy: Policy) -> Bool {
   part.verdict is :sampling
-    and part.tally.yielding >= min_yielding
+    and part.tally.fetches_with_good_text >= min_fetches_with_good_text
     and not part.tally.recent.is_below(policy.min_yield)
 }
 
@@ -249,7 +257,7 @@ pub proof fn names_decide_nothing(
   require parts.size == other_parts.size and every at, part in parts {
     part.tally.addresses == other_parts[at].tally.addresses
       and part.tally.sample == other_parts[at].tally.sample
-      and part.tally.yielding == other_parts[at].tally.yielding
+      and part.tally.fetches_with_good_text == other_parts[at].tally.fetches_with_good_text
       and part.tally.overall == other_parts[at].tally.overall
       and part.tally.recent == other_parts[at].tally.recent
       and differ_only_in_name(part.verdict, other_parts[at].verdict)
@@ -276,9 +284,10 @@ fn small_parts_yield_text(parts: [Judged], policy: Policy) -> Bool {
 }
 
 fn cause(tally: Tally, policy: Policy) -> Cause {
-  if tally.recent_like_calendar * 2 > tally.recent.fetches { return :calendar }
-  with_filler = Rate { ..tally.recent, passages: tally.recent.passages + tally.recent_filler }
+  clues = tally.for_name
+  if clues.recent_like_calendar * 2 > tally.recent.fetches { return :calendar }
+  with_filler = Rate { ..tally.recent, passages: tally.recent.passages + clues.recent_filler }
   if not with_filler.is_below(policy.min_yield) { return :template }
-  if tally.recent_with_text == 0 { return :no_text }
-  if tally.fruitful * 4 > tally.sample { :dried_up } else { :maze }
+  if clues.recent_with_text == 0 { return :no_text }
+  if clues.fetches_with_any_new_text * 4 > tally.sample { :dried_up } else { :maze }
 }

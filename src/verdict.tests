@@ -65,7 +65,7 @@ test "a page counts as having text just if it has a letter, whatever came before
   crawl = crawl_of(List.filled_by(texts.size, i => Page { tail: "/{i}", text: texts[i] }))
   for index, text in texts {
     has_letter = text.bytes.any(byte => byte.is_letter())
-    expect measure(crawl.fetches, [index], Policy {}).recent_with_text == Int(has_letter)
+    expect measure(crawl.fetches, [index], Policy {}).for_name.recent_with_text == Int(has_letter)
   }
 }
 
@@ -76,9 +76,11 @@ test "a part that yields text protects the branch above it, even if it's small" 
 }
 
 test "a calendar is spotted though each page names its date, and its count stays exact" {
-  empty_months = judged(pages(20, "/events/2031/01/#", "No events on # January."))
+  log = pages(20, "/events/2031/01/#", "No events on # January.")
+  empty_months = judged(log)
   expect empty_months.verdict == :exhausted(:calendar)
-  expect empty_months.tally.new.passages == 20 and empty_months.tally.redated == 19
+  expect empty_months.tally.new.passages == 20
+  expect crawl_of(log).fetches.sum(fetch => fetch.redated) == 19
 }
 
 test "dated pages with their own words are productive" {
@@ -138,7 +140,7 @@ table LaterPart | written: Str   | has_letter: Bool {
   dated         | "v2031-05"     | true
 }
 
-// Of 20 pages, the first `fruitful` each name another day, and the rest are copies.
+// Of 20 pages, the first `days_named` each name another day, and the rest are copies.
 test "copies make a calendar only if no word follows their path's date, and yield the same" (
   later: List<LaterPart>,
   has_section: Bool,
@@ -148,16 +150,16 @@ test "copies make a calendar only if no word follows their path's date, and yiel
   query = each("", "view=list&", "next=/2031/01/list&")
   section = if has_section { "/blog" } else { "" }
   tail = "{section}/{date}{later.map(part => "/{part.written}").join("")}?{query}"
-  fruitful = 1 + choice % 20
+  days_named = 1 + choice % 20
   found = judged(
-    pages(fruitful, "{tail}day=#", "No events on # January.")
-      + pages(20 - fruitful, "{tail}copy=#", "No events on 0 January.")
+    pages(days_named, "{tail}day=#", "No events on # January.")
+      + pages(20 - days_named, "{tail}copy=#", "No events on 0 January.")
   )
 
-  is_calendar = fruitful > 10 or not later.any(part => part.has_letter)
-  name: Cause = if is_calendar { :calendar } else if fruitful > 5 { :dried_up } else { :maze }
+  is_calendar = days_named > 10 or not later.any(part => part.has_letter)
+  name: Cause = if is_calendar { :calendar } else if days_named > 5 { :dried_up } else { :maze }
   expect found.verdict == :exhausted(name)
-  expect found.tally.new.passages == fruitful
+  expect found.tally.new.passages == days_named
   expect found.tally.recent == Rate { passages: 1, fetches: 20 }
 }
 
