@@ -157,10 +157,14 @@ pub fn Crawl.add(edit self, entry: Entry, place: Place) {
   filler = @frames.add_page(new)
 
   is_post_copy = is_dated and harvest.new.passages == 0 and calendar.is_below_date(entry.address)
-  is_first_answer = entry.failure is none and @answered.add(entry.address.text)
-  is_revisit =
-    @failed.has(entry.address.text) or (not is_first_answer and @answered.has(entry.address.text))
+
+  // An earlier fetch of the address has put it in at least one of these sets.
+  had_answered = @answered.has(entry.address.text)
+  is_revisit = had_answered or @failed.has(entry.address.text)
+  is_first_answer = entry.failure is none and not had_answered
+  if is_first_answer { @answered.add(entry.address.text) }
   if entry.failure is not none { @failed.add(entry.address.text) }
+
   @texts = proof_only(@texts + [entry.text])
   @pages = proof_only(@pages + [page])
   @framed_pages = proof_only(@framed_pages + [new])
