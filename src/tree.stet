@@ -242,7 +242,7 @@ fn learn_steps(
     }
 
     for values in learned.branches { steps.push(Step { separator, values }) }
-    for values in learned.forgone {
+    for values in learned.without_branch {
       unread.extend(unread_at(Step { separator, values }, fetches, members, policy))
     }
   }

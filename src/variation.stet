@@ -23,26 +23,27 @@ data Candidate { shape: Shape, addresses: Size }
 pub data Learned {
   // Each value matches exactly one of these.
   branches: List<Values>,
-  // The other branches that there would have been, if every address had answered.
-  forgone: List<Values> = [],
+  // The sections that would have had a branch if every address had answered, and don't.
+  without_branch: List<Values> = [],
 }
 
 // Takes the number of addresses that have each value, and the number of those that have answered.
 // The latter are grouped as if there were no others. A value that has only failed joins one of
 // their branches, unless it can have its own without taking any of them along.
 pub fn learn_with_failures(all: Map<Str, Size>, answered: Map<Str, Size>) -> Learned {
-  (if_answered, settled) = (learn(all), shapes_in(learn(answered)))
-  var shapes = shapes_in(if_answered).filter(shape => {
-    settled.has(shape) or not answered.any((value, _) => shape.matches(value))
+  if_all_answered = learn(all)
+  shapes_of_answers = shapes_in(learn(answered))
+  var shapes = shapes_in(if_all_answered).filter(shape => {
+    shapes_of_answers.has(shape) or not answered.any((value, _) => shape.matches(value))
   })
 
-  for shape in settled { shapes.push_unique(shape) }
+  for shape in shapes_of_answers { shapes.push_unique(shape) }
   var branches = shapes.map(shape => Values.one(shape))
   if all.any((value, _) => not shapes.any(shape => shape.matches(value))) {
     branches.push(:others(shapes.filter(shape => not shape.matches(""))))
   }
 
-  Learned { forgone: if_answered.filter(values => not branches.has(values)), branches }
+  Learned { without_branch: if_all_answered.filter(values => not branches.has(values)), branches }
 }
 
 fn shapes_in(branches: [Values]) -> List<Shape> {

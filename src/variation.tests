@@ -68,7 +68,7 @@ test "failures give each value one branch, and only ever narrow that of one that
   for (value, addresses) in answered { answers.get_or_insert(value, 0) += addresses }
 
   steps = learn_with_failures(all, answers).branches.map(values => Step { separator: '/', values })
-  settled = learn(answers).map(values => Step { separator: '/', values })
+  answered_steps = learn(answers).map(values => Step { separator: '/', values })
   for (value, _) in both {
     expect steps.count(step => step.matches(Part { separator: '/', value })) == 1
   }
@@ -76,6 +76,8 @@ test "failures give each value one branch, and only ever narrow that of one that
   for (value, _) in answered {
     part = Part { separator: '/', value }
     own = Pattern { origin: "", steps: steps.filter(step => step.matches(part)) }
-    expect Pattern { origin: "", steps: settled.filter(step => step.matches(part)) }.covers(own)
+    expect Pattern { origin: "", steps: answered_steps.filter(step => step.matches(part)) }.covers(
+      own
+    )
   }
 }
