@@ -1,6 +1,6 @@
 // Learns a site's tree of address patterns. Each branch counts exactly the fetches that its pattern
 // matches, and its children divide those among them.
-part proofs/tree
+part tree_failures, proofs/tree
 
 import ./address { first_part }
 import ./crawl { Crawl, Fetch }
@@ -43,15 +43,17 @@ pub spec fn Branch.has_nothing_productive(self) -> Bool {
 spec fn Branch.is_judged_or_leaf(self) -> Bool { @verdict is not :sampling or @children.is_empty() }
 
 // A fetch's position in the crawl, and the parts of its address that have no step yet.
-data Member { index: Size, tail: Str }
+data Member {
+  index: Size,
+  tail: Str,
+  // Its address has only failed, in a section that has no branch and that failures have kept from
+  // being judged. The mark goes down the tree with it.
+  is_cut_off: Bool = false,
+}
 
-// The members of a branch, divided by their next part.
-data Division { ended: List<Member>, groups: List<Group> }
+// The members whose addresses begin with the stem, divided by their next part.
+data Division { stem: Pattern, ended: List<Member>, groups: List<Group> }
 data Group { step: Step, members: List<Member> }
-
-// The positions in the crawl of the failed fetches in sections that failures have kept from being
-// judged, and that have no branch of their own. No branch that has one of them is exhausted.
-type Unread = Set<Size>
 
 pub fn Branch.find(self, outline: Pattern) -> read Branch? {
   if @pattern.outline() == outline { return self }
@@ -92,104 +94,54 @@ pub fn learn_site(crawl: Crawl, origin: Str, policy: Policy) -> Branch {
   fetches = crawl.fetches
   members = crawl.sites[origin].map(index => Member { index, tail: fetches[index].address.tail() })
   tally = measure(fetches, crawl.sites[origin], policy)
-  var unread = Unread()
-  division = divide(fetches, members, policy, edit unread)
   proof whole_site(fetches, origin)
-  proof dividing(division, members, fetches, origin, [])
-  children = grow_children(fetches, Pattern { origin }, division, policy, edit unread)
-  branch(Pattern { origin, is_open: true }, tally, children, policy, not unread.is_empty())
+  division = divide(fetches, Pattern { origin }, members, policy)
+  is_held_back = division.has_cut_off_member()
+  children = grow_children(fetches, division, policy)
+  branch(Pattern { origin, is_open: true }, tally, children, policy, is_held_back)
 }
 
 // Returns the group's branch. If only failures have made that so wide, it mustn't be proposed, so
 // when it's exhausted its parts take its place.
-fn grow(
-  fetches: [Fetch],
-  parent: Pattern,
-  take group: Group,
-  policy: Policy,
-  edit unread: Unread,
-) -> List<Branch> {
+fn grow(fetches: [Fetch], parent: Pattern, take group: Group, policy: Policy) -> List<Branch> {
   proved require are_members(group.members, fetches, parent.origin, parent.steps + [group.step])
   claim every each in result { each.is_exact(fetches, parent.origin, policy) }
   claim every each in result { each.is_judged_or_leaf() }
 
-  spec members = group.members
-  indexes = group.members.map(member => member.index)
-  tally = measure(fetches, indexes, policy)
-  var stem = Pattern { origin: parent.origin, steps: parent.steps + [group.step] }
-  var division = divide(fetches, group.members, policy, edit unread)
-  spec counted = matched(fetches, stem.origin, stem.steps, true)
-  proof measuring(members, fetches, counted)
-  proof dividing(division, members, fetches, stem.origin, stem.steps)
-
-  // Parts that all the members share belong to this branch's own pattern.
-  while division.ended.is_empty() and division.groups.size == 1 and stem.steps.size < max_steps {
-    invariant matched(fetches, stem.origin, stem.steps, true) == counted
-    invariant division.lies_at(fetches, stem.origin, stem.steps)
-
-    only = division.groups.remove(0)
-    spec remaining = only.members
-    stem.steps.push(only.step)
-    division = divide(fetches, only.members, policy, edit unread)
-
-    // The longer stem still matches the fetches that were measured.
-    proof dividing(division, remaining, fetches, stem.origin, stem.steps)
-  }
-
-  is_open = not division.groups.is_empty()
-  has_room = stem.steps.size < max_steps
-  is_divided = is_open and tally.sample >= policy.min_sample and has_room
-  is_widened = division.is_only_due_to_failures(fetches, has_room)
-  is_held_back = (is_widened and not is_divided) or indexes.any(index => unread.has(index))
-  children = if is_divided {
-    grow_children(fetches, stem, division, policy, edit unread)
-  } else {
-    []
-  }
-
-  grown = branch(Pattern { ..stem, is_open }, tally, children, policy, is_held_back)
+  proof measuring(
+    group.members,
+    fetches,
+    matched(fetches, parent.origin, parent.steps + [group.step], true),
+  )
+  tally = measure(fetches, group.members.map(member => member.index), policy)
+  division = divide_at_fork(fetches, parent, group, policy)
+  pattern = Pattern { ..division.stem, is_open: not division.groups.is_empty() }
+  is_divided = pattern.is_open and tally.sample >= policy.min_sample and has_room(pattern)
+  is_widened = division.is_widened(fetches)
+  is_held_back = (is_widened and not is_divided) or division.has_cut_off_member()
+  children = if is_divided { grow_children(fetches, division, policy) } else { [] }
+  grown = branch(pattern, tally, children, policy, is_held_back)
   if is_widened and grown.verdict is :exhausted(_) { grown.children } else { [grown] }
 }
 
-// Without its failed fetches, the branch would have ended here, or else gone on to a longer stem if
-// there was room for one.
-fn Division.is_only_due_to_failures(self, fetches: [Fetch], has_room: Bool) -> Bool {
-  ways_on = @groups.count(group => has_answer(fetches, group.members))
-  if has_answer(fetches, @ended) {
-    ways_on == 0 and not @groups.is_empty()
-  } else {
-    ways_on == 1 and has_room
-  }
-}
-
-fn has_answer(fetches: [Fetch], members: [Member]) -> Bool {
-  members.any(member => fetches[member.index].is_first_answer)
-}
+fn has_room(pattern: Pattern) -> Bool { pattern.steps.size < max_steps }
 
 // Returns the busiest first.
-fn grow_children(
-  fetches: [Fetch],
-  stem: Pattern,
-  take division: Division,
-  policy: Policy,
-  edit unread: Unread,
-) -> List<Branch> {
-  proved require not stem.is_open and division.lies_at(fetches, stem.origin, stem.steps)
-  claim every child in result { child.is_exact(fetches, stem.origin, policy) }
+fn grow_children(fetches: [Fetch], take division: Division, policy: Policy) -> List<Branch> {
+  proved require division.is_exact(fetches)
+  claim every child in result { child.is_exact(fetches, division.stem.origin, policy) }
   claim every child in result { child.is_judged_or_leaf() }
 
+  stem = division.stem
   var children = List<Branch>()
   if not division.ended.is_empty() {
     tally = measure(fetches, division.ended.map(member => member.index), policy)
     proof measuring(division.ended, fetches, matched(fetches, stem.origin, stem.steps, false))
-    is_held_back = division.ended.any(member => unread.has(member.index))
+    is_held_back = division.ended.any(member => member.is_cut_off)
     children.push(branch(stem, tally, [], policy, is_held_back))
   }
 
-  for group in take division.groups {
-    children.append(grow(fetches, stem, group, policy, edit unread))
-  }
-
+  for group in take division.groups { children.append(grow(fetches, stem, group, policy)) }
   children.sort_by(child => -child.tally.fetches)
   children
 }
@@ -209,31 +161,77 @@ fn branch(
   Branch { pattern, tally, verdict, children }
 }
 
-fn divide(fetches: [Fetch], members: [Member], policy: Policy, edit unread: Unread) -> Division {
-  from members
-  claim result.divides(members)
+// Parts that all a group's members share belong to its branch's own pattern. So this lengthens the
+// stem by those, and divides the members where they first differ or end.
+fn divide_at_fork(
+  fetches: [Fetch],
+  parent: Pattern,
+  take group: Group,
+  policy: Policy,
+) -> Division {
+  from group
+  proved require are_members(group.members, fetches, parent.origin, parent.steps + [group.step])
 
-  var ended = List<Member>()
-  var groups =
-    learn_steps(fetches, members, policy, edit unread).map(step => Group { step, members: [] })
+  spec counted = matched(fetches, parent.origin, parent.steps + [(old group).step], true)
+  claim result.is_exact(fetches) and result.stem.origin == parent.origin
+  claim matched(fetches, parent.origin, result.stem.steps, true) == counted
+
+  start = Pattern { origin: parent.origin, steps: parent.steps + [group.step] }
+  var division = divide(fetches, start, group.members, policy)
+  while division.ended.is_empty() and division.groups.size == 1 and has_room(division.stem) {
+    invariant division.is_exact(fetches) and division.stem.origin == parent.origin
+    invariant matched(fetches, parent.origin, division.stem.steps, true) == counted
+
+    only = division.groups.remove(0)
+    division.stem.steps.push(only.step)
+    division = divide(fetches, take division.stem, only.members, policy)
+  }
+
+  division
+}
+
+fn divide(
+  fetches: [Fetch],
+  take stem: Pattern,
+  take members: List<Member>,
+  policy: Policy,
+) -> Division {
+  from members
+  proved require not stem.is_open and are_members(members, fetches, stem.origin, stem.steps)
+  claim result.stem == stem and result.is_exact(fetches)
+
+  steps = learn_steps(fetches, members)
+  for section in steps.without_branch {
+    invariant are_members(members, fetches, stem.origin, stem.steps)
+
+    mark_if_cut_off(edit members, section, fetches, policy)
+  }
+
+  var ended = List<Member>(), groups = steps.with_branch.map(step => Group { step, members: [] })
   for at, member in members {
-    invariant Division { ended, groups }.divides(members[..at])
+    invariant Division { stem, ended, groups }.divides(members[..at])
 
     if member.tail.is_empty() { ended.push(member) } else { join_group(edit groups, member) }
   }
 
-  Division { ended, groups }
+  proof dividing(Division { stem, ended, groups }, members, fetches)
+  Division { stem, ended, groups }
 }
 
-fn learn_steps(
-  fetches: [Fetch],
-  members: [Member],
-  policy: Policy,
-  edit unread: Unread,
-) -> List<Step> {
+// The steps that some members go on by, and the sections that failures have left without one.
+data NextSteps { with_branch: List<Step> = [], without_branch: List<Step> = [] }
+
+fn learn_steps(fetches: [Fetch], members: [Member]) -> NextSteps {
+  // With no failures, the answers are all the addresses. Counting and learning them a second time
+  // would double the work, and only reorder the branches.
   has_failures = members.any(member => fetches[member.index].failure is not none)
-  answered = count_parts(members, index => has_failures and fetches[index].is_first_answer)
-  var steps = List<Step>()
+  answered = if has_failures {
+    count_parts(members, index => fetches[index].is_first_answer)
+  } else {
+    Map()
+  }
+
+  var steps = NextSteps {}
   for separator, by_value in count_parts(members, index => not fetches[index].is_revisit) {
     learned = if has_failures {
       variation.learn_with_failures(by_value, answered.get(separator) else Map())
@@ -241,10 +239,8 @@ fn learn_steps(
       Learned { branches: variation.learn(by_value) }
     }
 
-    for values in learned.branches { steps.push(Step { separator, values }) }
-    for values in learned.without_branch {
-      unread.extend(unread_at(Step { separator, values }, fetches, members, policy))
-    }
+    for values in learned.branches { steps.with_branch.push(Step { separator, values }) }
+    for values in learned.without_branch { steps.without_branch.push(Step { separator, values }) }
   }
 
   steps
@@ -264,18 +260,6 @@ fn count_parts(members: [Member], is_counted: fn(Size) -> Bool) -> Map<Ascii, Ma
   counts
 }
 
-// If failures have kept the section at this step from being judged, returns the fetches of its
-// addresses that have only failed.
-fn unread_at(step: Step, fetches: [Fetch], members: [Member], policy: Policy) -> List<Size> {
-  section =
-    members.filter(member => step.strip(member.tail) is not none).map(member => member.index)
-  if not is_cut_off(measure(fetches, section, policy), policy) { return [] }
-
-  answers = section.filter(index => fetches[index].is_first_answer)
-  answered = Set.of(answers.map(index => fetches[index].address.text[..]))
-  section.filter(index => not answered.has(fetches[index].address.text))
-}
-
 // Only one group should match. Trying them all keeps the tallies exact even if two did.
 fn join_group(edit groups: List<Group>, member: Member) {
   from member
@@ -291,7 +275,7 @@ fn join_group(edit groups: List<Group>, member: Member) {
   var is_placed = false
   for edit group in groups {
     if group.step.matches(part) {
-      group.members.push(Member { index: member.index, tail: member.tail[part.size()..] })
+      group.members.push(Member { ..member, tail: member.tail[part.size()..] })
       is_placed = true
     }
   }

@@ -27,12 +27,18 @@ spec fn are_members(members: [Member], fetches: [Fetch], origin: Str, steps: [St
     and stand_for(members, fetches, matched(fetches, origin, steps, true))
 }
 
+spec fn are_same_but_for_marks(members: [Member], others: [Member]) -> Bool {
+  members.size == others.size and every at, member in members {
+    member.index == others[at].index and member.tail == others[at].tail
+  }
+}
+
 // The members whose next part the step matches, without that part.
 spec fn advanced(members: [Member], step: Step) -> List<Member> {
   last = members.last() else return []
   earlier = advanced(members[..members.size - 1], step)
   rest = step.rest_of(last.tail) else return earlier
-  earlier + [Member { index: last.index, tail: rest }]
+  earlier + [Member { ..last, tail: rest }]
 }
 
 spec fn Division.divides(self, members: [Member]) -> Bool {
@@ -43,9 +49,11 @@ spec fn Division.divides(self, members: [Member]) -> Bool {
     }
 }
 
-// This is the division of all the fetches that begin with these steps.
-spec fn Division.lies_at(self, fetches: [Fetch], origin: Str, steps: [Step]) -> Bool {
-  stand_for(@ended, fetches, matched(fetches, origin, steps, false))
+// This is the division of all the fetches that begin with its stem.
+spec fn Division.is_exact(self, fetches: [Fetch]) -> Bool {
+  Pattern { origin, steps, is_open } = @stem
+  not is_open
+    and stand_for(@ended, fetches, matched(fetches, origin, steps, false))
     and (every group in @groups {
       are_members(group.members, fetches, origin, steps + [group.step])
     })
@@ -63,16 +71,12 @@ proof fn whole_site(fetches: [Fetch], origin: Str) {
     == matched(fetches, origin, [], true)
 }
 
-proof fn dividing(
-  division: Division,
-  members: [Member],
-  fetches: [Fetch],
-  origin: Str,
-  steps: [Step],
-) {
-  require are_members(members, fetches, origin, steps), division.divides(members)
-  claim division.lies_at(fetches, origin, steps)
+proof fn dividing(division: Division, members: [Member], fetches: [Fetch]) {
+  require not division.stem.is_open, division.divides(members)
+  require are_members(members, fetches, division.stem.origin, division.stem.steps)
+  claim division.is_exact(fetches)
 
+  (origin, steps) = (division.stem.origin, division.stem.steps)
   ending(members, fetches, origin, steps)
   narrowing_to_ended(fetches, origin, steps)
   prove every group in division.groups {
