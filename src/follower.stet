@@ -2,21 +2,12 @@
 //
 // A line ends at a line break, or sooner if its JSON object does. A crawler that's stopped may
 // never write the break, and may add its next fetch right there.
-import file_details
 import io
-import unix { Metadata }
-import xxh { Xxh64 }
+import ./log_changes { ChangeDetector }
 import ./nesting { Nesting }
 
 // One poll reads at most this much, so that keys are answered while a long log is loading.
 const default_batch_bytes = 1 << 20
-
-// Every poll compares this many of the bytes that were last read, to notice a log that was
-// rewritten. All of them are checked only if it has changed without growing, or on request.
-const anchor_bytes = 256
-
-// A file's time changes as a write begins, so it's checked again when that should have ended.
-const second_check_delay = 2s
 
 // Where a line is in the log. Lines count from 1.
 pub data Place { line: Size, offset: Size, size: Size }
@@ -29,13 +20,7 @@ pub type Follower {
   pub readonly bytes_read: Size = 0,
   // The log's size at the last poll.
   pub readonly log_size: Size = 0,
-  file: Metadata? = none,
-  anchor: List<u8> = [],
-  // The hash of all that's been read.
-  checksum: Xxh64 = Xxh64.new(),
-  second_check: MonotonicTime? = none,
-  // The log was found to lack what's been read, so the next poll starts again.
-  is_outdated: Bool = false,
+  changes: ChangeDetector = ChangeDetector.new(),
   // The start of a line whose end hasn't been written yet.
   pending: List<u8> = [],
   nesting: Nesting = :blank,
@@ -50,7 +35,7 @@ pub type Follower {
 
 pub fn Follower.new() -> Follower { Follower {} }
 
-pub fn Follower.is_caught_up(self) -> Bool { @file is not none and @bytes_read == @log_size }
+pub fn Follower.is_caught_up(self) -> Bool { @changes.has_seen_log() and @bytes_read == @log_size }
 
 // Returns the lines that have been completed since the last poll, apart from blank ones.
 pub fn Follower.poll(edit self, path: Path, batch_bytes: Size = default_batch_bytes) -> Batch {
@@ -60,50 +45,22 @@ pub fn Follower.poll(edit self, path: Path, batch_bytes: Size = default_batch_by
       == (if result.is_restart { [] } else { old @returned }) + result.lines.map(line => line.bytes)
   }
 
-  file = io.open(path)
-  (stat, now) = (file_details.metadata_of(file), Clock.monotonic())
-  is_touched = @file is some(earlier) and has_changed_without_growing(earlier, stat)
-  needs_check = is_touched or (@second_check is some(due) and due <= now)
-  is_restart = not @continues_in(file, stat) or (needs_check and not @is_all_in(file))
+  log = io.open(path)
+  inspection = @changes.inspect(log, @bytes_read)
+  (is_restart, size) = (inspection.has_changed, inspection.metadata.size)
   offset = if is_restart { 0 } else { @bytes_read }
-  chunk =
-    file.read_exact(offset, min(stat.size - offset, batch_bytes)) else fail file.error(:changed)
+  chunk = log.read_exact(offset, min(size - offset, batch_bytes)) else fail log.error(:changed)
 
   // Nothing can fail from here on, so a poll that fails has changed nothing.
   if is_restart { self = Follower.new() }
-  @file = stat
-  @log_size = stat.size
-  if needs_check {
-    @second_check = if is_touched { now + second_check_delay } else { none }
-  }
-
+  @changes.record(inspection, chunk)
+  @log_size = size
   Batch { is_restart, lines: @split(chunk) }
 }
 
 // Returns whether the log still has all that's been read. If not, the next poll starts again.
 pub fn Follower.confirm(edit self, path: Path) -> Bool {
-  if not @is_all_in(io.open(path)) { @is_outdated = true }
-  not @is_outdated
-}
-
-// A writer can put a file's `modified` time back, but not its `changed` time.
-fn has_changed_without_growing(earlier: Metadata, later: Metadata) -> Bool {
-  later.size < earlier.size
-    or (later.size == earlier.size
-      and (later.modified, later.changed) != (earlier.modified, earlier.changed))
-}
-
-fn Follower.is_all_in(self, file: io.File) -> Bool {
-  var found = Xxh64.new()
-  file.read_with(max_bytes: @bytes_read, chunk => found.add(chunk))
-  found.digest() == @checksum.digest()
-}
-
-fn Follower.continues_in(self, file: io.File, stat: Metadata) -> Bool {
-  earlier = @file else return true
-  is_same_file = earlier.device == stat.device and earlier.inode == stat.inode
-  if @is_outdated or not is_same_file or stat.size < @bytes_read { return false }
-  file.read_exact(@bytes_read - @anchor.size, @anchor.size) == @anchor
+  @changes.confirm(io.open(path), @bytes_read)
 }
 
 spec fn nesting_of(line: [u8]) -> Nesting {
@@ -154,8 +111,6 @@ fn Follower.split(edit self, chunk: [u8]) -> List<Line> {
   @pending.extend(chunk[start..])
   @nesting = nesting
   @bytes_read += chunk.size
-  @anchor = copy (@anchor + chunk.last_items(anchor_bytes)).last_items(anchor_bytes)
-  @checksum.add(chunk)
   @taken = proof_only(@taken + chunk)
   @returned = proof_only(@returned + lines.map(line => line.bytes))
   lines

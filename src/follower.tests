@@ -1,20 +1,19 @@
 import system { FakeDisk }
-import tasks
 import ./entry { Entry }
 
 with Fs, Disk, FileInfo, FileControl = FakeDisk.new()
 
-fn write(bytes: [u8]) { Fs.files["log"] = copy bytes }
+pub fn write_log(bytes: [u8]) { Fs.files["log"] = copy bytes }
 
-fn texts(batch: Batch) -> List<Text> { batch.lines.map(line => line.bytes.utf8_lossy()) }
+pub fn lines_in(batch: Batch) -> List<Text> { batch.lines.map(line => line.bytes.utf8_lossy()) }
 
 test "half a line waits for its end" {
   var follower = Follower.new()
-  write("one\ntw")
-  expect texts(follower.poll("log")) == ["one"]
-  expect texts(follower.poll("log")) == []
-  write("one\ntwo\n")
-  expect texts(follower.poll("log")) == ["two"]
+  write_log("one\ntw")
+  expect lines_in(follower.poll("log")) == ["one"]
+  expect lines_in(follower.poll("log")) == []
+  write_log("one\ntwo\n")
+  expect lines_in(follower.poll("log")) == ["two"]
 }
 
 test "each line arrives once, however the writes and reads are cut" (cuts: List<u8>, batch: u8) {
@@ -23,7 +22,7 @@ test "each line arrives once, however the writes and reads are cut" (cuts: List<
   log = "{first}\n\n  \nbroken\n{last}"
   var follower = Follower.new(), lines = List<Line>()
   for end in cuts.map(cut => Int(cut) % log.size).sorted() + [log.size] {
-    write(log.bytes[..end])
+    write_log(log.bytes[..end])
     loop {
       polled = follower.poll("log", Int(batch) + 1)
       expect not polled.is_restart
@@ -37,25 +36,15 @@ test "each line arrives once, however the writes and reads are cut" (cuts: List<
   expect lines.all(line => log.bytes[line.place.offset..][..line.place.size] == line.bytes)
 }
 
-test "a log that's cut short or rewritten is read from its start" {
-  var follower = Follower.new()
-  write("one\ntwo\n")
-  _ = follower.poll("log")
-  replacement = each("new\n", "a longer line than before\n")
-  write(replacement)
-  batch = follower.poll("log")
-  expect batch.is_restart and texts(batch) == [replacement.trim()]
-}
-
 test "a log that's missing for a while is picked up where it was" {
   var follower = Follower.new()
-  write("one\n")
+  write_log("one\n")
   _ = follower.poll("log")
   io.rename("log", "away")
   expect follower.poll("log") fails io.Error { reason: :missing, .. }
   io.rename("away", "log")
-  write("one\ntwo\n")
-  expect texts(follower.poll("log")) == ["two"]
+  write_log("one\ntwo\n")
+  expect lines_in(follower.poll("log")) == ["two"]
 }
 
 test "a last line that can be read doesn't wait for its line break" {
@@ -67,15 +56,15 @@ test "a last line that can be read doesn't wait for its line break" {
   )
   expect Entry.parse(line) succeeds
   var follower = Follower.new()
-  write(line)
-  expect texts(follower.poll("log")) == [line]
+  write_log(line)
+  expect lines_in(follower.poll("log")) == [line]
 }
 
 // Writes the log up to each of these sizes in turn, and reads it to its end each time.
 fn lines_read(log: [u8], sizes: [Int], batch_bytes: Size) -> List<Line> {
   var follower = Follower.new(), lines = List<Line>()
   for size in sizes {
-    write(log[..size])
+    write_log(log[..size])
     lines.append(follower.poll("log", batch_bytes).lines)
     while not follower.is_caught_up() { lines.append(follower.poll("log", batch_bytes).lines) }
   }
@@ -108,38 +97,4 @@ test "a monitor that watched any log grow reads the same as one that's started l
   at_once = lines_read(log, [log.size], log.size)
   expect lines_read(log, sizes, Int(batch) + 1) == at_once
   expect lines_read(log, List.filled_by(log.size, at => at + 1), 1) == at_once
-}
-
-fn long_log(first_line: Str) -> Text { "{first_line}\n" + "more\n".repeat(anchor_bytes) }
-
-test "a log that's touched but not changed isn't read from its start" {
-  var follower = Follower.new()
-  write(long_log("one"))
-  _ = follower.poll("log")
-  _ = tasks.sleep(1s)
-  Fs.write_file("log", long_log("one"))
-  expect follower.poll("log") == Batch { is_restart: false, lines: [] } and follower.confirm("log")
-}
-
-test "a rewrite that was still going on when the log was checked is noticed soon after" {
-  var follower = Follower.new()
-  write(long_log("one"))
-  _ = follower.poll("log")
-  _ = tasks.sleep(1s)
-  Fs.write_file("log", long_log("one"))
-  expect not follower.poll("log").is_restart
-
-  Fs.files["log"][0] = 'O'  // This leaves the file's times as they are.
-  expect not follower.poll("log").is_restart
-  _ = tasks.sleep(second_check_delay)
-  expect follower.poll("log").is_restart
-}
-
-test "a rewrite is noticed while the log is still being read, even if it's shorter" {
-  var follower = Follower.new()
-  write(long_log("one") + "last\n")
-  _ = follower.poll("log", 2 * anchor_bytes)
-  write(long_log("two"))
-  batch = follower.poll("log")
-  expect batch.is_restart and texts(batch)[0] == "two"
 }

@@ -6,7 +6,7 @@ import ./address { first_part }
 import ./crawl { Crawl, Fetch }
 import ./pattern { Pattern, Step, no_match_goes_on, rest_after }
 import ./variation { Learned }
-import ./verdict { Judged, Policy, Tally, Verdict, is_cut_off, judge, measure }
+import ./verdict { FailureEffects, Judged, Policy, Tally, Verdict, is_cut_off, judge, measure }
 
 // An address can be endless, so whatever follows this many parts stays in one open branch.
 const max_steps = 32
@@ -96,9 +96,9 @@ pub fn learn_site(crawl: Crawl, origin: Str, policy: Policy) -> Branch {
   tally = measure(fetches, crawl.sites[origin], policy)
   proof whole_site(fetches, origin)
   division = divide(fetches, Pattern { origin }, members, policy)
-  is_held_back = division.has_cut_off_member()
+  failures = division.failure_effects(fetches)
   children = grow_children(fetches, division, policy)
-  branch(Pattern { origin, is_open: true }, tally, children, policy, is_held_back)
+  branch(Pattern { origin, is_open: true }, tally, children, policy, failures)
 }
 
 // Returns the group's branch. If only failures have made that so wide, it mustn't be proposed, so
@@ -116,12 +116,11 @@ fn grow(fetches: [Fetch], parent: Pattern, take group: Group, policy: Policy) ->
   tally = measure(fetches, group.members.map(member => member.index), policy)
   division = divide_at_fork(fetches, parent, group, policy)
   pattern = Pattern { ..division.stem, is_open: not division.groups.is_empty() }
+  failures = division.failure_effects(fetches)
   is_divided = pattern.is_open and tally.sample >= policy.min_sample and has_room(pattern)
-  is_widened = division.is_widened(fetches)
-  is_held_back = (is_widened and not is_divided) or division.has_cut_off_member()
   children = if is_divided { grow_children(fetches, division, policy) } else { [] }
-  grown = branch(pattern, tally, children, policy, is_held_back)
-  if is_widened and grown.verdict is :exhausted(_) { grown.children } else { [grown] }
+  grown = branch(pattern, tally, children, policy, failures)
+  if failures.is_widened and grown.verdict is :exhausted(_) { grown.children } else { [grown] }
 }
 
 fn has_room(pattern: Pattern) -> Bool { pattern.steps.size < max_steps }
@@ -132,16 +131,17 @@ fn grow_children(fetches: [Fetch], take division: Division, policy: Policy) -> L
   claim every child in result { child.is_exact(fetches, division.stem.origin, policy) }
   claim every child in result { child.is_judged_or_leaf() }
 
-  stem = division.stem
+  Division { stem, ended, groups } = take division
   var children = List<Branch>()
-  if not division.ended.is_empty() {
-    tally = measure(fetches, division.ended.map(member => member.index), policy)
-    proof measuring(division.ended, fetches, matched(fetches, stem.origin, stem.steps, false))
-    is_held_back = division.ended.any(member => member.is_cut_off)
-    children.push(branch(stem, tally, [], policy, is_held_back))
+  if not ended.is_empty() {
+    tally = measure(fetches, ended.map(member => member.index), policy)
+    proof measuring(ended, fetches, matched(fetches, stem.origin, stem.steps, false))
+    itself = Division { stem, ended, groups: [] }
+    failures = itself.failure_effects(fetches)
+    children.push(branch(take itself.stem, tally, [], policy, failures))
   }
 
-  for group in take division.groups { children.append(grow(fetches, stem, group, policy)) }
+  for group in take groups { children.append(grow(fetches, stem, group, policy)) }
   children.sort_by(child => -child.tally.fetches)
   children
 }
@@ -151,14 +151,12 @@ fn branch(
   tally: Tally,
   take children: List<Branch>,
   policy: Policy,
-  is_held_back: Bool,
+  failures: FailureEffects,
 ) -> Branch {
   proved require every child in children { child.is_judged_or_leaf() }
 
   parts = children.map(child => Judged { tally: child.tally, verdict: child.verdict })
-  var verdict = judge(tally, parts, policy)
-  if is_held_back and verdict is :exhausted(_) { verdict = :mixed }
-  Branch { pattern, tally, verdict, children }
+  Branch { pattern, tally, verdict: judge(tally, parts, policy, failures), children }
 }
 
 // Parts that all a group's members share belong to its branch's own pattern. So this lengthens the

@@ -27,14 +27,18 @@ fn mark_if_cut_off(edit members: List<Member>, step: Step, fetches: [Fetch], pol
   }
 }
 
-fn Division.has_cut_off_member(self) -> Bool {
-  @ended.any(member => member.is_cut_off)
+// What `judge` needs to know about the branch that has these members.
+fn Division.failure_effects(self, fetches: [Fetch]) -> FailureEffects {
+  has_cut_off_address = @ended.any(member => member.is_cut_off)
     or @groups.any(group => group.members.any(member => member.is_cut_off))
+  FailureEffects { has_cut_off_address, is_widened: @is_widened(fetches) }
 }
 
 // Without its failed fetches, the branch would have ended here, or else gone on to a longer stem if
 // there was room for one.
 fn Division.is_widened(self, fetches: [Fetch]) -> Bool {
+  if @stem.steps.is_empty() { return false }  // A whole site always has the same pattern.
+
   ways_on = @groups.count(group => has_answer(fetches, group.members))
   if has_answer(fetches, @ended) {
     ways_on == 0 and not @groups.is_empty()

@@ -124,6 +124,15 @@ pub type Verdict =
 
 pub data Judged { tally: Tally, verdict: Verdict }
 
+// What failed fetches have done to a branch that neither its tally nor its parts show.
+pub data FailureEffects {
+  // It has an address of a section that failures have kept from being judged, and that has no
+  // branch of its own.
+  has_cut_off_address: Bool = false,
+  // Its pattern would be narrower without its failed addresses.
+  is_widened: Bool = false,
+}
+
 fn filler_left_out(fetch: Fetch, policy: Policy) -> Int {
   if policy.counts_filler { 0 } else { fetch.filler.amount.passages }
 }
@@ -198,7 +207,7 @@ fn Rate.add(edit self, fetch: Fetch, policy: Policy) {
 }
 
 // `parts` are the branches directly below this one.
-pub fn judge(tally: Tally, parts: [Judged], policy: Policy) -> Verdict {
+pub fn judge(tally: Tally, parts: [Judged], policy: Policy, failures: FailureEffects) -> Verdict {
   claim (result is :sampling) == (tally.sample < policy.min_sample)
   claim if result is :exhausted(_) {
     tally.recent.passages * 100 < policy.min_yield.units * tally.recent.fetches
@@ -226,11 +235,21 @@ pub fn judge(tally: Tally, parts: [Judged], policy: Policy) -> Verdict {
 
   if tally.sample < policy.min_sample { return :sampling }
   if not tally.recent.is_below(policy.min_yield) { return :productive }
-  if parts.any(part => part.verdict is :productive | :mixed) { return :mixed }
-  if parts.any(part => is_cut_off(part.tally, policy)) { return :mixed }
-  if parts.any(part => is_promising(part, policy)) { return :mixed }
-  if small_parts_yield_text(parts, policy) { return :mixed }
+  if has_part_worth_fetching(parts, policy) { return :mixed }
+  if is_held_back_by_failures(parts, policy, failures) { return :mixed }
   :exhausted(cause(tally, policy))
+}
+
+fn has_part_worth_fetching(parts: [Judged], policy: Policy) -> Bool {
+  parts.any(part => part.verdict is :productive | :mixed or is_promising(part, policy))
+    or small_parts_yield_text(parts, policy)
+}
+
+// A widened branch that has parts isn't held back, since the tree shows those in its place.
+fn is_held_back_by_failures(parts: [Judged], policy: Policy, failures: FailureEffects) -> Bool {
+  parts.any(part => is_cut_off(part.tally, policy))
+    or failures.has_cut_off_address
+    or (failures.is_widened and parts.is_empty())
 }
 
 fn is_promising(part: Judged, policy: Policy) -> Bool {
@@ -244,14 +263,15 @@ pub fn is_cut_off(tally: Tally, policy: Policy) -> Bool {
   tally.sample < policy.min_sample <= tally.addresses - tally.sample
 }
 
-// Only the sample and the yields decide whether a branch is exhausted. So neither its own name nor
-// its parts' names can, and nor can the figures that are kept to choose a name.
+// Only the sample, the yields and the failures decide whether a branch is exhausted. So neither its
+// own name nor its parts' names can, and nor can the figures that are kept to choose a name.
 pub proof fn names_decide_nothing(
   tally: Tally,
   parts: [Judged],
   other: Tally,
   other_parts: [Judged],
   policy: Policy,
+  failures: FailureEffects,
 ) {
   require tally.sample == other.sample and tally.recent == other.recent
   require parts.size == other_parts.size and every at, part in parts {
@@ -263,7 +283,10 @@ pub proof fn names_decide_nothing(
       and differ_only_in_name(part.verdict, other_parts[at].verdict)
   }
 
-  claim differ_only_in_name(judge(tally, parts, policy), judge(other, other_parts, policy))
+  claim differ_only_in_name(
+    judge(tally, parts, policy, failures),
+    judge(other, other_parts, policy, failures),
+  )
 
   same_small_parts(parts, other_parts)
 }

@@ -2,7 +2,7 @@ import ./helpers { Page, counting, crawl_of, failures, pages, stamped, stories, 
 
 fn judged(log: [Page], parts: [Judged] = [], policy: Policy = Policy {}) -> Judged {
   tally = measure(crawl_of(log).fetches, List.filled_by(log.size, i => Size(i)), policy)
-  Judged { tally, verdict: judge(tally, parts, policy) }
+  Judged { tally, verdict: judge(tally, parts, policy, FailureEffects {}) }
 }
 
 fn fresh(count: Size) -> List<Page> { pages(count, "/fresh/#", "Story $.") }
