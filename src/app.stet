@@ -2,12 +2,16 @@
 import ./exclusions { Exclusions }
 import ./monitor { Monitor }
 import ./pattern { Pattern }
+import ./proposal { Proposal }
 import ./review { Review }
 import ./rows { Folds, Listing, Row }
 import ./wording { amount, shortened }
 
 // Learning a large crawl takes a while, so it rests this many times as long in between.
 const rest_factor = 5
+
+const replaced_notice = "The log was replaced, so it's being read from its start."
+const regrouped_notice = "New fetches have regrouped that branch."
 
 pub table Tab | title: Str {
   tree        | "Tree"
@@ -40,32 +44,40 @@ pub fn App.new(take monitor: Monitor, take exclusions: Exclusions) -> App {
   App { monitor, exclusions }
 }
 
-// Reads more of the log, and redraws the tree if that's due.
 pub fn App.tick(edit self) {
   @reload_exclusions()
-  if @monitor.read_log() {
-    @notice = "The log was replaced, so it's being read from its start."
+  _ = @follow_log()
+}
+
+// Reads more of the log, and redraws the tree if that's due. Returns true if the log had been
+// replaced, in which case the count has started again.
+fn App.follow_log(edit self) -> Bool {
+  was_replaced = @monitor.read_log()
+  if was_replaced {
+    @notice = replaced_notice
     @next_learning = none
     @review = none
   }
 
   // After a burst of fetches, the last tree stays up until all of them have been read.
-  if @monitor.is_complete and not @monitor.follower.is_caught_up() { return }
-
+  is_in_burst = @monitor.is_complete and not @monitor.follower.is_caught_up()
   start = Clock.monotonic()
-  if not @monitor.is_stale or (@next_learning is some(due) and start < due) { return }
+  is_resting = @next_learning is some(due) and start < due
+  if is_in_burst or is_resting or not @monitor.is_stale { return was_replaced }
+
   @monitor.learn()
-  @proposals.redraw(undecided(@monitor, @exclusions.patterns, @dismissed))
+  @proposals.redraw(undecided(@monitor, @exclusions.patterns, @dismissed))  // See `undecided`.
   @refresh_tree()
   @refresh_review()
   end = Clock.monotonic()
   @next_learning = end + (end - start) * rest_factor
+  was_replaced
 }
 
 // This is for the lists, so there's no review to refresh.
 pub fn App.switch_filler(edit self) {
   @monitor.switch_filler()
-  @proposals.redraw(undecided(@monitor, @exclusions.patterns, @dismissed))
+  @proposals.redraw(undecided(@monitor, @exclusions.patterns, @dismissed))  // See `undecided`.
   @refresh_tree()
 }
 
@@ -94,6 +106,9 @@ fn App.refresh_proposals(edit self) {
   @proposals.redraw(undecided(@monitor, @exclusions.patterns, @dismissed))
 }
 
+// Returns the rows of the Proposals list. New trees leave App's claims false until that's redrawn,
+// and no method of App may be called meanwhile. So code that has changed the trees calls this
+// itself, and not `refresh_proposals`.
 fn undecided(watcher: Monitor, accepted: [Pattern], dismissed: Set<Pattern>) -> List<Row> {
   // Until the whole log has been read, a proposal couldn't say what it would lose.
   if not watcher.is_complete { return [] }
@@ -107,7 +122,7 @@ pub fn App.select_proposal(edit self, index: Size) { @proposals.selected = index
 fn App.refresh_review(edit self) {
   current = @review else return
   @review = current.refreshed(@monitor, @exclusions.patterns)
-  if @review is none { @notice = "New fetches have regrouped that branch." }
+  if @review is none { @notice = regrouped_notice }
 }
 
 pub fn App.open_review(edit self) {
@@ -122,45 +137,67 @@ pub fn App.turn_sample(edit self, step: Int) {
   if edit @review is some(current) { current.turn_sample(step) }
 }
 
+// Why the proposal under review can't be saved after all.
+table Refusal | notice: Text {
+  unreadable  | "Not saved: the latest fetches couldn't be read."
+  replaced    | "Not saved. {replaced_notice}"
+  regrouped   | "Not saved. {regrouped_notice}"
+  changed     | "Not saved. This proposal has just changed."
+}
+
+// Saves the proposal under review, if it passes one more check against the log.
+pub fn App.accept(edit self) {
+  accepted = @recheck_proposal() catch refusal {
+    @notice = refusal.notice
+    return
+  }
+
+  @exclusions.accept(accepted) catch e {
+    @notice = "Not saved: {e}"
+    return
+  }
+
+  @notice = "Saved {shortened(accepted.pattern.label())}, which would have lost {amount(accepted.impact.lost)}."
+  @review = none
+  @reload_exclusions()
+}
+
+// Returns the proposal under review with its latest figures. It fails if the latest fetches have
+// overturned it, or if the log no longer has the earlier ones.
+fn App.recheck_proposal(edit self) -> Proposal {
+  shown = copy @review?.pattern
+  was_replaced = @catch_up()
+  if not @monitor.confirm_log() {
+    // If the log can be read, it has been rewritten, and its new count should be shown at once.
+    has_restarted = @monitor.log_problem is none and @follow_log()
+    fail if has_restarted { Refusal.replaced } else { Refusal.unreadable }
+  }
+
+  if @monitor.log_problem is not none { fail Refusal.unreadable }
+  if was_replaced { fail Refusal.replaced }
+  current = @review else fail Refusal.regrouped
+  match current.finding {
+    :proposed(offer) if offer.pattern == shown => offer
+    :still_reading(_) => fail Refusal.unreadable
+    else => fail Refusal.changed
+  }
+}
+
 // Reads the rest of the log for the review's sake, unless it can't be read or the crawler outruns
-// it.
-fn App.catch_up(edit self) {
+// it. Returns true if the log had been replaced, which closes the review.
+fn App.catch_up(edit self) -> Bool {
   var unread = Int.max_value()
   while @review is not none {
+    @reload_exclusions()
     @next_learning = none
-    @tick()
+    if @follow_log() { return true }
     still_unread = @monitor.follower.log_size - @monitor.follower.bytes_read
     if not 0 < still_unread < unread { break }
     unread = still_unread
   }
 
   @refresh_review()
-}
-
-// Saves the proposal under review, unless the latest fetches have overturned it, or the log no
-// longer has the earlier ones.
-pub fn App.accept(edit self) {
-  shown = copy @review?.pattern
-  @catch_up()
-  is_confirmed = @monitor.confirm_log()
-  if not is_confirmed and @monitor.log_problem is none { @tick() }  // The count starts again.
-
-  finding = @review?.finding
-  if @monitor.log_problem is not none or finding is some(:still_reading(_)) {
-    @notice = "Not saved: the latest fetches couldn't be read."
-  } else if is_confirmed and finding is some(:proposed(accepted)) and shown == accepted.pattern {
-    @exclusions.accept(accepted) catch e {
-      @notice = "Not saved: {e}"
-      return
-    }
-
-    @notice = "Saved {shortened(accepted.pattern.label())}, which would have lost {amount(accepted.impact.lost)}."
-    @review = none
-    @reload_exclusions()
-  } else {
-    // If catching up has closed the review, its notice says why.
-    @notice = "Not saved. {@notice else "This proposal has just changed."}"
-  }
+  false
 }
 
 pub fn App.withdraw(edit self) {
