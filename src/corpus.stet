@@ -81,24 +81,14 @@ spec fn is_in_repeat(corpus: Corpus, sentence: Sentence, at: Int) -> Bool {
 
 pub fn Corpus.add_page(edit self, page: [Sentence]) -> Harvest {
   proved require @is_faithful()
+
+  // What's been seen, and what's a repeat, stay just what the pages so far have had.
   claim @is_faithful() and @history == old @history + page
 
   // The figures are exactly those of the page's new passages, neither more nor fewer.
   claim result.new.measures(new_on_page(old @history, page))
 
-  // The corpus has seen just what's been on its pages.
-  claim every text: Fingerprint {
-    @has_seen(text) == ((old self).has_seen(text) or any each in page { appears_in(each, text) })
-  }
-
-  // Every ending on them is a repeat from now on, and nothing that wasn't on them is.
-  claim every text: Fingerprint {
-    @is_repeat(text)
-      == ((old self).is_repeat(text)
-        or any each in page { appears_in(each, text) or ends_with(each, text) })
-  }
-
-  // The count is of different passages, and none of them had been seen before.
+  // Each new passage gets an id, and text that had been seen neither gains one nor changes its own.
   claim result.new.passages == @ids.size - (old @ids).size
   claim every text: Fingerprint {
     if (old self).has_seen(text) { @ids.get(text) == (old @ids).get(text) }
@@ -123,26 +113,8 @@ pub fn Corpus.add_page(edit self, page: [Sentence]) -> Harvest {
 
 fn Corpus.add_sentence(edit self, sentence: Sentence) {
   proved require @is_faithful()
-  claim @is_faithful() and @history == old @history + [sentence]
-  claim @lengths
-    == old @lengths
-      + new_among(old @history, sentence, sentence.passages.size).map(passage => passage.characters)
 
-  claim every text: Fingerprint {
-    @has_seen(text) == ((old self).has_seen(text) or appears_in(sentence, text))
-  }
-
-  claim every text: Fingerprint {
-    if (old self).has_seen(text) { @ids.get(text) == (old @ids).get(text) }
-  }
-
-  claim every text: Fingerprint {
-    @is_repeat(text)
-      == ((old self).is_repeat(text) or appears_in(sentence, text) or ends_with(sentence, text))
-  }
-
-  // Nothing in a repeated sentence or ending is new. Above it, each passage that's unseen is.
-  claim if (old self).has_seen(sentence.fingerprint) { @ids.size == (old @ids).size }
+  // Nothing in a repeated sentence or ending gets an id. Above it, each passage that's unseen does.
   claim every text: Fingerprint {
     if not (old self).has_seen(text) {
       @ids.has(text) == any at, passage in sentence.passages {
@@ -150,6 +122,18 @@ fn Corpus.add_sentence(edit self, sentence: Sentence) {
       }
     }
   }
+
+  // The rest are only steps in the proof of `add_page`, which claims the same of a whole page.
+  claim @is_faithful() and @history == old @history + [sentence]
+  claim @lengths
+    == old @lengths
+      + new_among(old @history, sentence, sentence.passages.size).map(passage => passage.characters)
+
+  claim every text: Fingerprint {
+    if (old self).has_seen(text) { @ids.get(text) == (old @ids).get(text) }
+  }
+
+  claim if (old self).has_seen(sentence.fingerprint) { @ids.size == (old @ids).size }
 
   repeat_start = @repeat_start(sentence)
   for at, passage in sentence.passages {
@@ -195,7 +179,8 @@ fn Corpus.count_as_new(edit self, passage: Passage) {
 }
 
 fn Corpus.add_endings(edit self, sentence: Sentence) {
-  // An ending that's just one passage needs no entry, since that passage has been seen.
+  // These claims are only steps in the proof that `add_sentence` keeps the corpus faithful. An
+  // ending that's just one passage needs no entry, since that passage has been seen.
   claim every passage in sentence.passages {
     passage.ending == passage.fingerprint or @endings.has(passage.ending)
   }
