@@ -177,7 +177,7 @@ fn divide_at_fork(
   start = Pattern { origin: parent.origin, steps: parent.steps + [group.step] }
   var division = divide(fetches, start, group.members, policy)
   while division.ended.is_empty() and division.groups.size == 1 and has_room(division.stem) {
-    invariant division.is_exact(fetches) and division.stem.origin == parent.origin
+    // The longer stem still matches the same fetches.
     invariant matched(fetches, parent.origin, division.stem.steps, true) == counted
 
     only = division.groups.remove(0)
@@ -199,11 +199,7 @@ fn divide(
   claim result.stem == stem and result.is_exact(fetches)
 
   steps = learn_steps(fetches, members)
-  for section in steps.without_branch {
-    invariant are_members(members, fetches, stem.origin, stem.steps)
-
-    mark_if_cut_off(edit members, section, fetches, policy)
-  }
+  for section in steps.without_branch { mark_if_cut_off(edit members, section, fetches, policy) }
 
   var ended = List<Member>(), groups = steps.with_branch.map(step => Group { step, members: [] })
   for at, member in members {

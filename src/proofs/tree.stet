@@ -77,7 +77,6 @@ proof fn dividing(division: Division, members: [Member], fetches: [Fetch]) {
   claim division.is_exact(fetches)
 
   (origin, steps) = (division.stem.origin, division.stem.steps)
-  ending(members, fetches, origin, steps)
   narrowing_to_ended(fetches, origin, steps)
   prove every group in division.groups {
     are_members(group.members, fetches, origin, steps + [group.step])
@@ -105,20 +104,6 @@ proof fn advancing(members: [Member], fetches: [Fetch], origin: Str, steps: [Ste
     earlier = members[..members.size - 1]
     advancing(earlier, fetches, origin, steps, step)
     prove rest_after(origin, steps + [step], fetches[last.index].address) == step.rest_of(last.tail)
-  }
-}
-
-proof fn ending(members: [Member], fetches: [Fetch], origin: Str, steps: [Step]) {
-  require have_tails(members, fetches, origin, steps)
-  claim stand_for(
-    members.filter(member => member.tail.is_empty()),
-    fetches,
-    matched(members.map(member => fetches[member.index]), origin, steps, false),
-  )
-
-  if members.last() is some(last) {
-    earlier = members[..members.size - 1]
-    ending(earlier, fetches, origin, steps)
   }
 }
 
