@@ -13,17 +13,18 @@ part of tree
 fn mark_if_cut_off(edit members: List<Member>, step: Step, fetches: [Fetch], policy: Policy) {
   claim are_same_but_for_marks(members, old members)
 
-  section =
-    members.filter(member => step.strip(member.tail) is not none).map(member => member.index)
+  var positions = List<Size>()
+  for at, member in members {
+    if step.strip(member.tail) is not none { positions.push(at) }
+  }
+
+  section = positions.map(at => members[at].index)
   if not is_cut_off(measure(fetches, section, policy), policy) { return }
 
   answers = section.filter(index => fetches[index].is_first_answer)
   answered = Set.of(answers.map(index => fetches[index].address.text[..]))
-  for edit member in members {
-    if step.strip(member.tail) is not none
-        and not answered.has(fetches[member.index].address.text) {
-      member.is_cut_off = true
-    }
+  for at in positions {
+    if not answered.has(fetches[members[at].index].address.text) { members[at].is_cut_off = true }
   }
 }
 
